@@ -1,0 +1,275 @@
+// Turns a script's text into a Script, in one pass.
+import scan
+import ./scripts {
+  Action, Expression, Operation, Operator, Place, Script, Statement, StatementId, Variable,
+  VariableId, binary,
+}
+import ./tokens { Mistake, Token }
+
+// This keeps the parser and the machine from running out of stack.
+const max_nesting = 200
+
+const keywords: List<Text> = ["lasting", "working", "assert", "and", "or", "not", "true", "false"]
+
+// A link that has to point to whichever statement comes next.
+type LooseEnd = start | after(StatementId)
+
+type Parser {
+  tokens: List<Token>,
+  lines: scan.LineIndex,
+  at: Int = 0,
+  nesting: Int = 0,
+  script: Script = Script {},
+  names: Map<Text, VariableId> = Map(),
+  loose_ends: List<LooseEnd> = [:start],
+}
+
+pub fn parse(source: Str) -> Script {
+  var parser = Parser { tokens: tokens.split(source), lines: scan.LineIndex.new(source) }
+  loop {
+    parser.skip_separators()
+    if parser.peek().kind == :end_of_script { return take parser.script }
+    if parser.peek().text is "lasting" | "working" {
+      parser.declaration()
+    } else {
+      parser.statement()
+    }
+
+    parser.expect_statement_end()
+  }
+}
+
+// Tokens
+
+fn Parser.peek(self) -> read Token { @tokens[@at] }
+
+fn Parser.eat(edit self, text: Str) -> Bool {
+  if @peek().text != text { return false }
+  @at += 1
+  true
+}
+
+fn Parser.mistake(self, message: Str) -> Mistake { Mistake { offset: @peek().offset, message } }
+
+fn Parser.expected(self, wanted: Str) -> Mistake {
+  found = match @peek().kind {
+    :line_break => "the end of the line"
+    :end_of_script => "the end of the script"
+    :word | :number | :message | :symbol => "`{@peek().text}`"
+  }
+
+  @mistake("expected {wanted}, but found {found}")
+}
+
+fn Parser.expect_token(edit self, text: Str) {
+  if not @eat(text) { fail @expected("`{text}`") }
+}
+
+fn Parser.skip_separators(edit self) {
+  while @eat("\n") or @eat(";") {}
+}
+
+fn Parser.expect_statement_end(self) {
+  if @peek().text is not "\n" | ";" | "}" | "" { fail @expected("the end of the statement") }
+}
+
+fn Parser.name(edit self, wanted: Str) -> Text {
+  if @peek().kind != :word or keywords.has(@peek().text) { fail @expected(wanted) }
+  @at += 1
+  @tokens[@at - 1].text
+}
+
+// Reads a whole number, which may have a minus sign.
+fn Parser.number(edit self) -> Int {
+  sign = if @eat("-") { "-" } else { "" }
+  if @peek().kind != :number { fail @expected("a number") }
+  text = "{sign}{@peek().text}"
+  number = text.to_int() else fail @mistake("`{text}` isn't a whole number that fits in 64 bits")
+  @at += 1
+  number
+}
+
+// Returns the text from the token at `first` up to the current one, on one line.
+fn Parser.text_since(self, first: Int) -> Text {
+  var text = ""
+  for at in first..@at {
+    if at > first and @tokens[at].offset > @tokens[at - 1].offset + @tokens[at - 1].text.size {
+      text.push(' ')
+    }
+
+    text.add(@tokens[at].text)
+  }
+
+  text
+}
+
+fn Parser.go_deeper(edit self) {
+  if @nesting == max_nesting { fail @mistake("this is nested more than {max_nesting} deep") }
+  @nesting += 1
+}
+
+// Declarations
+
+fn Parser.declaration(edit self) {
+  first = @at
+  is_lasting = @peek().text == "lasting"
+  @at += 1
+  if @names.has(@peek().text) { fail @mistake("`{@peek().text}` is already declared") }
+
+  var variable = Variable { name: @name("a name"), is_lasting }
+  var assigned: Expression? = none
+  if @eat("[") {
+    if @peek().text.to_int() is some(size) and size < 1 or @peek().text == "-" {
+      fail @mistake("an array needs at least one cell")
+    }
+
+    variable.array_size = @number()
+    @expect_token("]")
+  } else if @eat("=") {
+    if is_lasting { @initial_values(edit variable) } else { assigned = @expression() }
+  }
+
+  if is_lasting and @eat("may") {
+    @expect_token("differ")
+    variable.may_differ = true
+  }
+
+  name = variable.name
+  @script.variables.push(variable)
+  id = VariableId.at(@script.variables, @script.variables.size - 1)
+  @names[name] = id
+
+  // Nothing fills working memory before the script runs, so this value takes a step.
+  if assigned is some(value) {
+    _ = @emit(first, :assign(Place { variable: id, index: :number(0) }, value))
+  }
+}
+
+fn Parser.initial_values(edit self, edit variable: Variable) {
+  is_array = @eat("[")
+  variable.initial.push(@number())
+  if not is_array { return }
+
+  while @eat(",") and @peek().text != "]" { variable.initial.push(@number()) }
+  @expect_token("]")
+  variable.array_size = variable.initial.size
+}
+
+// Statements
+
+// Adds the statement that began with the token at `first`, and links the loose ends to it.
+fn Parser.emit(edit self, first: Int, take action: Action) -> StatementId {
+  line = @lines.line_at(@tokens[first].offset)
+  @script.statements.push(Statement { line, text: @text_since(first), action })
+  id = StatementId.at(@script.statements, @script.statements.size - 1)
+  @link_to(id)
+  @loose_ends = [:after(id)]
+  id
+}
+
+fn Parser.link_to(edit self, target: StatementId) {
+  for loose_end in replace(edit @loose_ends, []) {
+    match loose_end {
+      :start => @script.start = target
+      :after(id) => @script.statements[id].next = target
+    }
+  }
+}
+
+fn Parser.statement(edit self) {
+  first = @at
+  if @eat("assert") {
+    condition = @expression()
+    if @eat(",") {
+      if @peek().kind != :message { fail @expected("a message in double quotes") }
+      @at += 1
+    }
+
+    _ = @emit(first, :assert(condition))
+  } else {
+    action = @assignment()
+    _ = @emit(first, action)
+  }
+}
+
+fn Parser.assignment(edit self) -> Action {
+  place = @place("a statement")
+  if @eat("=") { return :assign(place, @expression()) }
+  if @eat("+=") {
+    return :assign(place, binary(:load(place), :plus, @expression()))
+  }
+
+  if @eat("-=") {
+    return :assign(place, binary(:load(place), :minus, @expression()))
+  }
+
+  fail @expected("`=`, `+=` or `-=`")
+}
+
+// Expressions
+
+fn Parser.place(edit self, wanted: Str) -> Place {
+  offset = @peek().offset
+  name = @name(wanted)
+  variable = @names.get(name) else fail Mistake { offset, message: "`{name}` hasn't been declared" }
+  if @script.variables[variable].array_size is none {
+    if @peek().text == "[" { fail Mistake { offset, message: "`{name}` isn't an array" } }
+    return Place { variable, index: :number(0) }
+  }
+
+  if not @eat("[") {
+    fail Mistake { offset, message: "`{name}` is an array, so it needs an index" }
+  }
+
+  index = @expression()
+  @expect_token("]")
+  Place { variable, index }
+}
+
+// Reads an expression whose operators bind at least as tightly as `precedence`.
+fn Parser.expression(edit self, precedence: Int = 1) -> Expression {
+  if precedence > Operator.times.precedence { return @operand() }
+
+  is_comparison = precedence == Operator.equal.precedence
+  if is_comparison and @eat("not") {
+    @go_deeper()
+    negated = @expression(precedence)
+    @nesting -= 1
+    return binary(negated, :equal, :number(0))
+  }
+
+  first = @expression(precedence + 1)
+  var rest = List<Operation>()
+  while @next_operator() is some(operator) and operator.precedence == precedence {
+    if is_comparison and not rest.is_empty() { fail @mistake("join two comparisons with `and`") }
+    @at += 1
+    rest.push(Operation { operator, operand: @expression(precedence + 1) })
+  }
+
+  if rest.is_empty() { first } else { :chain(first, rest) }
+}
+
+fn Parser.next_operator(self) -> Operator? {
+  Operator.all.first_where(operator => operator.symbol == @peek().text)
+}
+
+fn Parser.operand(edit self) -> Expression {
+  is_negative_number = @peek().text == "-" and @tokens[@at + 1].kind == :number
+  if @peek().kind == :number or is_negative_number { return :number(@number()) }
+  if @eat("true") { return :number(1) }
+  if @eat("false") { return :number(0) }
+
+  @go_deeper()
+  operand: Expression = if @eat("-") {
+    binary(:number(0), :minus, @operand())
+  } else if @eat("(") {
+    inner = @expression()
+    @expect_token(")")
+    inner
+  } else {
+    :load(@place("a value"))
+  }
+
+  @nesting -= 1
+  operand
+}

@@ -1,0 +1,55 @@
+// Returns the mistake in a script, after the offset where it was found.
+fn mistake_in(source: Str) -> Text {
+  _ = parse(source) catch mistake { return "{mistake.offset}: {mistake.message}" }
+  "none"
+}
+
+test "declarations say where a variable lives, and what it starts with" {
+  script =
+    parse("lasting a; lasting b = -3 may differ\nlasting c[4]\nlasting d = [1,\n2,]\nworking e[2]")
+  expect script.variables == [
+    Variable { name: "a", is_lasting: true },
+    Variable { name: "b", is_lasting: true, initial: [-3], may_differ: true },
+    Variable { name: "c", is_lasting: true, array_size: 4 },
+    Variable { name: "d", is_lasting: true, array_size: 2, initial: [1, 2] },
+    Variable { name: "e", is_lasting: false, array_size: 2 },
+  ]
+  expect script.start is none
+}
+
+test "a statement keeps its line and its text" {
+  script = parse("working n = 1\n\n  n  += (2 + # why\n  3)\nassert n == 6, \"six\"")
+  expect script.statements.map(statement => "{statement.line} {statement.text}")
+    == ["1 working n = 1", "3 n += (2 + 3)", "5 assert n == 6, \"six\""]
+}
+
+test "mistakes in declarations" {
+  expect mistake_in("lasting a; working a") == "19: `a` is already declared"
+  expect mistake_in("lasting not") == "8: expected a name, but found `not`"
+  expect mistake_in(each("lasting a[0]", "lasting a[-1]")) == "10: an array needs at least one cell"
+  expect mistake_in("lasting a = []") == "13: expected a number, but found `]`"
+  expect mistake_in("working a = a") == "12: `a` hasn't been declared"
+  expect mistake_in("working a may differ")
+    == "10: expected the end of the statement, but found `may`"
+  expect mistake_in("lasting a = 9223372036854775808")
+    == "12: `9223372036854775808` isn't a whole number that fits in 64 bits"
+  expect mistake_in("lasting a = -9223372036854775808") == "none"
+}
+
+test "mistakes in statements" {
+  expect mistake_in("a = 1") == "0: `a` hasn't been declared"
+  expect mistake_in("lasting a; a[0] = 1") == "11: `a` isn't an array"
+  expect mistake_in("lasting a[2]; a = 1") == "14: `a` is an array, so it needs an index"
+  expect mistake_in("lasting a; a == 1") == "13: expected `=`, `+=` or `-=`, but found `==`"
+  expect mistake_in("assert 1 +\n2") == "10: expected a value, but found the end of the line"
+  expect mistake_in("assert (1") == "9: expected `)`, but found the end of the script"
+  expect mistake_in("assert 1 < 2 < 3") == "13: join two comparisons with `and`"
+  expect mistake_in("assert 1, 2") == "10: expected a message in double quotes, but found `2`"
+  expect mistake_in("}") == "0: expected a statement, but found `}`"
+}
+
+test "deep nesting is a mistake, and not a crash" {
+  opener = each("(", "- ", "not ", "a[")
+  expect mistake_in("lasting a[1]; assert {opener.repeat(10_000)}").ends_with("more than 200 deep")
+  expect mistake_in("assert {"(".repeat(200)}1{")".repeat(200)}") == "none"
+}

@@ -1,0 +1,57 @@
+// A script that has been parsed: its variables, and its statements with the links between them.
+
+pub type VariableId = index of Script.variables
+pub type StatementId = index of Script.statements
+
+pub data Script {
+  variables: List<Variable> = [],
+  statements: List<Statement> = [],
+  start: StatementId? = none,
+}
+
+pub data Variable {
+  name: Text,
+  is_lasting: Bool,
+  array_size: Int? = none,
+  // What the first cells hold before the first run. The rest hold 0.
+  initial: List<Int> = [],
+  // Whether a run with cuts may leave other values here than the normal run does.
+  may_differ: Bool = false,
+}
+
+// Running a statement is one step. `next` is none at the end of the script.
+pub data Statement { line: Int, text: Text, action: Action, next: StatementId? = none }
+
+pub type Action = assign(Place, Expression) | assert(Expression)
+
+// A variable that isn't an array has only the index 0.
+pub data Place { variable: VariableId, index: Expression }
+
+pub type Expression =
+  | number(Int)
+  | load(Place)
+  // Applies each operator in turn, from the left. It's a list so that a long sum isn't a deep tree.
+  | chain(first: Expression, rest: List<Operation>)
+
+pub data Operation { operator: Operator, operand: Expression }
+
+// An operator with a higher precedence binds more tightly.
+pub table Operator | symbol: Str | precedence: Int {
+  either           | "or"        | 1
+  both             | "and"       | 2
+  equal            | "=="        | 3
+  unequal          | "!="        | 3
+  less             | "<"         | 3
+  at_most          | "<="        | 3
+  greater          | ">"         | 3
+  at_least         | ">="        | 3
+  plus             | "+"         | 4
+  minus            | "-"         | 4
+  times            | "*"         | 5
+  divide           | "/"         | 5
+  remainder        | "%"         | 5
+}
+
+pub fn binary(take left: Expression, operator: Operator, take right: Expression) -> Expression {
+  :chain(left, [Operation { operator, operand: right }])
+}
