@@ -1,0 +1,109 @@
+// The device that a script runs on, one step at a time.
+import ./memory { Cell, Entry, Memory }
+import ./scripts { Expression, Operator, Place, Script, StatementId, VariableId }
+
+pub type Machine {
+  pub readonly lasting: Memory,
+  pub readonly working: Memory = Memory(),
+  // This is none once the script has finished.
+  pub readonly next: StatementId?,
+}
+
+// What a step did.
+pub type Effect = wrote_lasting(Entry) | wrote_working(Entry) | tested(Bool)
+
+// Why a statement couldn't be completed.
+pub type Fault = broken_assertion | out_of_range(Cell) | division_by_zero | overflow
+
+pub fn Machine.new(script: Script) -> Machine {
+  var lasting = Memory()
+  for variable: VariableId, declared in script.variables {
+    for index, value in declared.initial { lasting.set(Cell { variable, index }, value) }
+  }
+
+  Machine { lasting, next: script.start }
+}
+
+// Runs the next statement. If that fails with a Fault, nothing has changed.
+pub fn Machine.step(edit self, script: Script) -> Effect {
+  statement = script.statements[@next else panic("a finished script has no next step")]
+  effect: Effect = match statement.action {
+    :assign(place, expression) => {
+      entry = Entry { cell: @locate(script, place), value: @evaluate(script, expression) }
+      @store(script, entry)
+    }
+    :assert(condition) => {
+      if @evaluate(script, condition) == 0 { fail Fault.broken_assertion }
+      :tested(true)
+    }
+  }
+
+  @next = statement.next
+  effect
+}
+
+fn Machine.store(edit self, script: Script, entry: Entry) -> Effect {
+  if not script.variables[entry.cell.variable].is_lasting {
+    @working.set(entry.cell, entry.value)
+    return :wrote_working(entry)
+  }
+
+  @lasting.set(entry.cell, entry.value)
+  :wrote_lasting(entry)
+}
+
+// Returns the value that the script would read from a cell.
+pub fn Machine.load(self, script: Script, cell: Cell) -> Int {
+  if script.variables[cell.variable].is_lasting { @lasting.get(cell) } else { @working.get(cell) }
+}
+
+fn Machine.locate(self, script: Script, place: Place) -> Cell {
+  size = script.variables[place.variable].array_size
+    else return Cell { variable: place.variable, index: 0 }
+  cell = Cell { variable: place.variable, index: @evaluate(script, place.index) }
+  if not 0 <= cell.index < size { fail Fault.out_of_range(cell) }
+  cell
+}
+
+fn Machine.evaluate(self, script: Script, expression: Expression) -> Int {
+  match expression {
+    :number(number) => number
+    :load(place) => @load(script, @locate(script, place))
+    :chain(first, rest) => {
+      var value = @evaluate(script, first)
+      for operation in rest {
+        value = match operation.operator {
+          :both if value == 0 => 0
+          :either if value != 0 => 1
+          else => apply(value, operation.operator, @evaluate(script, operation.operand))
+        }
+      }
+
+      value
+    }
+  }
+}
+
+fn apply(left: Int, operator: Operator, right: Int) -> Int {
+  match operator {
+    :either => truth(left != 0 or right != 0)
+    :both => truth(left != 0 and right != 0)
+    :equal => truth(left == right)
+    :unequal => truth(left != right)
+    :less => truth(left < right)
+    :at_most => truth(left <= right)
+    :greater => truth(left > right)
+    :at_least => truth(left >= right)
+    :plus => left.checked_add(right) else fail Fault.overflow
+    :minus => left.checked_sub(right) else fail Fault.overflow
+    :times => left.checked_mul(right) else fail Fault.overflow
+    :divide | :remainder if right == 0 => fail Fault.division_by_zero
+    :divide => left.checked_div(right) else fail Fault.overflow
+    // The smallest number can't be divided by -1, but it does have a remainder.
+    :remainder => if right == -1 { 0 } else { left % right }
+  }
+}
+
+fn truth(holds: Bool) -> Int {
+  if holds { 1 } else { 0 }
+}

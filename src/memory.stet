@@ -1,0 +1,23 @@
+// A memory holds a number in each cell. Only cells that were written take up room, so the size of
+// an array costs nothing.
+import ./scripts { VariableId }
+
+pub data Cell { variable: VariableId, index: Int }
+pub data Entry { cell: Cell, value: Int }
+
+pub type Memory { pub readonly written: Map<Cell, Int> = Map() }
+
+pub fn Memory.new() -> Memory { Memory {} }
+
+pub fn Memory.get(self, cell: Cell) -> Int { @written.get(cell) else 0 }
+
+pub fn Memory.set(edit self, cell: Cell, value: Int) { @written[cell] = value }
+
+// Returns the cells that aren't 0, in the order of their declarations. Two memories that read the
+// same have the same entries.
+pub fn Memory.entries(self) -> List<Entry> {
+  var entries =
+    @written.filter_map((cell, value) => if value != 0 { Entry { cell, value } } else { none })
+  entries.sort_by(entry => (Int(entry.cell.variable), entry.cell.index))
+  entries
+}
