@@ -36,9 +36,10 @@ pub fn Machine.step(edit self, script: Script) -> Effect {
       if @evaluate(script, condition) == 0 { fail Fault.broken_assertion }
       :tested(true)
     }
+    :branch(condition) => :tested(@evaluate(script, condition) != 0)
   }
 
-  @next = statement.next
+  @next = if effect is :tested(false) { statement.otherwise } else { statement.next }
   effect
 }
 

@@ -47,3 +47,25 @@ test "nothing wraps around or goes out of range silently" {
   ) fails Fault.out_of_range(_)
   expect last_written("assert 1 > 2") fails Fault.broken_assertion
 }
+
+test "one arm of an `if` runs, and then what follows it" {
+  start = each(0..4)
+  source = """
+    working x = {start}
+    if x == 0 \{ x = 10 } else if x == 1 \{} else if x == 2 \{ x = 30 }
+    else \{ x = 40 }
+    if x > 100 \{ x = 0 }
+    x += 1
+    """
+  expect last_written(source) == [11, 2, 31, 41][start]
+}
+
+test "loops nest, and may not run at all" {
+  source = `
+    working i; working j; lasting n
+    while i < 4 { j = 0; while j < i { j += 1; if j != 2 { n += 1 } }; i += 1 }
+    while false { n = 0 }
+    n = n
+    `
+  expect last_written(source) == 4
+}

@@ -9,10 +9,12 @@ import ./tokens { Mistake, Token }
 // This keeps the parser and the machine from running out of stack.
 const max_nesting = 200
 
-const keywords: List<Text> = ["lasting", "working", "assert", "and", "or", "not", "true", "false"]
+const keywords: List<Text> = [
+  "lasting", "working", "assert", "if", "else", "while", "and", "or", "not", "true", "false",
+]
 
 // A link that has to point to whichever statement comes next.
-type LooseEnd = start | after(StatementId)
+type LooseEnd = start | after(StatementId) | otherwise(StatementId)
 
 type Parser {
   tokens: List<Token>,
@@ -172,24 +174,84 @@ fn Parser.link_to(edit self, target: StatementId) {
     match loose_end {
       :start => @script.start = target
       :after(id) => @script.statements[id].next = target
+      :otherwise(id) => @script.statements[id].otherwise = target
     }
   }
 }
 
 fn Parser.statement(edit self) {
   first = @at
-  if @eat("assert") {
-    condition = @expression()
-    if @eat(",") {
-      if @peek().kind != :message { fail @expected("a message in double quotes") }
-      @at += 1
-    }
-
-    _ = @emit(first, :assert(condition))
-  } else {
-    action = @assignment()
-    _ = @emit(first, action)
+  match @peek().text {
+    "lasting" | "working" => fail @mistake("declare variables outside all blocks")
+    "if" => @if_chain()
+    "while" => @while_loop()
+    "assert" => _ = @emit(first, @assertion())
+    else => _ = @emit(first, @assignment())
   }
+}
+
+fn Parser.block(edit self) {
+  @go_deeper()
+  @expect_token("\{")
+  loop {
+    @skip_separators()
+    if @eat("}") { break }
+    if @peek().kind == :end_of_script { fail @expected("`}`") }
+    @statement()
+    @expect_statement_end()
+  }
+
+  @nesting -= 1
+}
+
+// Reads a keyword and its condition.
+fn Parser.branch(edit self, keyword: Str) -> StatementId {
+  first = @at
+  @expect_token(keyword)
+  @emit(first, :branch(@expression()))
+}
+
+fn Parser.if_chain(edit self) {
+  var ends_of_blocks = List<LooseEnd>()
+  loop {
+    test = @branch("if")
+    @block()
+    ends_of_blocks.append(replace(edit @loose_ends, [:otherwise(test)]))
+    if not @eat_else() { break }
+    if @peek().text != "if" {
+      @block()
+      break
+    }
+  }
+
+  @loose_ends.append(ends_of_blocks)
+}
+
+// An `else` may be on a later line than the block before it.
+fn Parser.eat_else(edit self) -> Bool {
+  start = @at
+  while @eat("\n") {}
+  if @eat("else") { return true }
+  @at = start
+  false
+}
+
+fn Parser.while_loop(edit self) {
+  test = @branch("while")
+  @block()
+  @link_to(test)
+  @loose_ends = [:otherwise(test)]
+}
+
+fn Parser.assertion(edit self) -> Action {
+  @expect_token("assert")
+  condition = @expression()
+  if @eat(",") {
+    if @peek().kind != :message { fail @expected("a message in double quotes") }
+    @at += 1
+  }
+
+  :assert(condition)
 }
 
 fn Parser.assignment(edit self) -> Action {

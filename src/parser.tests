@@ -53,3 +53,11 @@ test "deep nesting is a mistake, and not a crash" {
   expect mistake_in("lasting a[1]; assert {opener.repeat(10_000)}").ends_with("more than 200 deep")
   expect mistake_in("assert {"(".repeat(200)}1{")".repeat(200)}") == "none"
 }
+
+test "mistakes in blocks" {
+  expect mistake_in(`if 1 { working a }`) == "7: declare variables outside all blocks"
+  expect mistake_in(`while 1 { assert 1`) == "18: expected `}`, but found the end of the script"
+  expect mistake_in(`if 1 assert 1`) == "5: expected `\{`, but found `assert`"
+  expect mistake_in(`else {}`) == "0: expected a statement, but found `else`"
+  expect mistake_in(`if 1 {`.repeat(10_000)).ends_with("more than 200 deep")
+}

@@ -19,10 +19,20 @@ pub data Variable {
   may_differ: Bool = false,
 }
 
-// Running a statement is one step. `next` is none at the end of the script.
-pub data Statement { line: Int, text: Text, action: Action, next: StatementId? = none }
+// Running a statement is one step. A link is none where the script ends.
+pub data Statement {
+  line: Int,
+  text: Text,
+  action: Action,
+  next: StatementId? = none,
+  // Where a branch goes when its condition is false.
+  otherwise: StatementId? = none,
+}
 
-pub type Action = assign(Place, Expression) | assert(Expression)
+pub type Action =
+  | assign(Place, Expression)
+  | assert(Expression)
+  | branch(Expression)  // The test of an `if` or a `while`.
 
 // A variable that isn't an array has only the index 0.
 pub data Place { variable: VariableId, index: Expression }
