@@ -13,7 +13,7 @@ pub type Machine {
 pub type Effect = wrote_lasting(Entry) | wrote_working(Entry) | tested(Bool)
 
 // Why a statement couldn't be completed.
-pub type Fault = broken_assertion | out_of_range(Cell) | division_by_zero | overflow
+pub type Fault = broken_assertion | out_of_range(Cell) | division_by_zero | overflow | out_of_steps
 
 pub fn Machine.new(script: Script) -> Machine {
   var lasting = Memory()

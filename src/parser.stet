@@ -185,7 +185,7 @@ fn Parser.statement(edit self) {
     "lasting" | "working" => fail @mistake("declare variables outside all blocks")
     "if" => @if_chain()
     "while" => @while_loop()
-    "assert" => _ = @emit(first, @assertion())
+    "assert" => @assertion()
     else => _ = @emit(first, @assignment())
   }
 }
@@ -243,15 +243,15 @@ fn Parser.while_loop(edit self) {
   @loose_ends = [:otherwise(test)]
 }
 
-fn Parser.assertion(edit self) -> Action {
+fn Parser.assertion(edit self) {
+  first = @at
   @expect_token("assert")
-  condition = @expression()
+  id = @emit(first, :assert(@expression()))
   if @eat(",") {
     if @peek().kind != :message { fail @expected("a message in double quotes") }
+    @script.statements[id].message = @peek().text.trim_chars("\"")
     @at += 1
   }
-
-  :assert(condition)
 }
 
 fn Parser.assignment(edit self) -> Action {

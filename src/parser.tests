@@ -20,7 +20,8 @@ test "declarations say where a variable lives, and what it starts with" {
 test "a statement keeps its line and its text" {
   script = parse("working n = 1\n\n  n  += (2 + # why\n  3)\nassert n == 6, \"six\"")
   expect script.statements.map(statement => "{statement.line} {statement.text}")
-    == ["1 working n = 1", "3 n += (2 + 3)", "5 assert n == 6, \"six\""]
+    == ["1 working n = 1", "3 n += (2 + 3)", "5 assert n == 6"]
+  expect script.statements[2].message == "six"
 }
 
 test "mistakes in declarations" {

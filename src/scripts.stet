@@ -24,6 +24,8 @@ pub data Statement {
   line: Int,
   text: Text,
   action: Action,
+  // What to say if this assertion breaks.
+  message: Text? = none,
   next: StatementId? = none,
   // Where a branch goes when its condition is false.
   otherwise: StatementId? = none,
