@@ -3,14 +3,18 @@ import ./memory { Cell, Entry, Memory }
 import ./scripts { Expression, Operator, Place, Script, StatementId, VariableId }
 
 pub type Machine {
+  // These two survive a power cut. A restart point of none is the end of the script.
   pub readonly lasting: Memory,
+  pub readonly restart_point: StatementId?,
+
   pub readonly working: Memory = Memory(),
+  pub readonly is_recovering: Bool = false,
   // This is none once the script has finished.
   pub readonly next: StatementId?,
 }
 
 // What a step did.
-pub type Effect = wrote_lasting(Entry) | wrote_working(Entry) | tested(Bool)
+pub type Effect = wrote_lasting(Entry) | wrote_working(Entry) | tested(Bool) | checkpointed
 
 // Why a statement couldn't be completed.
 pub type Fault = broken_assertion | out_of_range(Cell) | division_by_zero | overflow | out_of_steps
@@ -21,7 +25,24 @@ pub fn Machine.new(script: Script) -> Machine {
     for index, value in declared.initial { lasting.set(Cell { variable, index }, value) }
   }
 
-  Machine { lasting, next: script.start }
+  Machine { lasting, restart_point: script.start, next: script.start }
+}
+
+// The power goes, and comes back.
+pub fn Machine.cut_power(edit self, script: Script) {
+  @working = Memory()
+  @is_recovering = true
+  @go_to(script.recovery)
+}
+
+// At the end of the `recover` block, the script goes on from its restart point.
+fn Machine.go_to(edit self, link: StatementId?) {
+  if link is none and @is_recovering {
+    @is_recovering = false
+    @next = @restart_point
+  } else {
+    @next = link
+  }
 }
 
 // Runs the next statement. If that fails with a Fault, nothing has changed.
@@ -37,9 +58,13 @@ pub fn Machine.step(edit self, script: Script) -> Effect {
       :tested(true)
     }
     :branch(condition) => :tested(@evaluate(script, condition) != 0)
+    :checkpoint => {
+      @restart_point = statement.next
+      :checkpointed
+    }
   }
 
-  @next = if effect is :tested(false) { statement.otherwise } else { statement.next }
+  @go_to(if effect is :tested(false) { statement.otherwise } else { statement.next })
   effect
 }
 

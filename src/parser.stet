@@ -10,11 +10,12 @@ import ./tokens { Mistake, Token }
 const max_nesting = 200
 
 const keywords: List<Text> = [
-  "lasting", "working", "assert", "if", "else", "while", "and", "or", "not", "true", "false",
+  "lasting", "working", "assert", "if", "else", "while", "checkpoint", "recover", "and", "or",
+  "not", "true", "false",
 ]
 
 // A link that has to point to whichever statement comes next.
-type LooseEnd = start | after(StatementId) | otherwise(StatementId)
+type LooseEnd = start | recovery | after(StatementId) | otherwise(StatementId)
 
 type Parser {
   tokens: List<Token>,
@@ -24,6 +25,8 @@ type Parser {
   script: Script = Script {},
   names: Map<Text, VariableId> = Map(),
   loose_ends: List<LooseEnd> = [:start],
+  has_recovery: Bool = false,
+  is_in_recovery: Bool = false,
 }
 
 pub fn parse(source: Str) -> Script {
@@ -31,10 +34,10 @@ pub fn parse(source: Str) -> Script {
   loop {
     parser.skip_separators()
     if parser.peek().kind == :end_of_script { return take parser.script }
-    if parser.peek().text is "lasting" | "working" {
-      parser.declaration()
-    } else {
-      parser.statement()
+    match parser.peek().text {
+      "lasting" | "working" => parser.declaration()
+      "recover" => parser.recovery()
+      else => parser.statement()
     }
 
     parser.expect_statement_end()
@@ -173,6 +176,7 @@ fn Parser.link_to(edit self, target: StatementId) {
   for loose_end in replace(edit @loose_ends, []) {
     match loose_end {
       :start => @script.start = target
+      :recovery => @script.recovery = target
       :after(id) => @script.statements[id].next = target
       :otherwise(id) => @script.statements[id].otherwise = target
     }
@@ -183,6 +187,8 @@ fn Parser.statement(edit self) {
   first = @at
   match @peek().text {
     "lasting" | "working" => fail @mistake("declare variables outside all blocks")
+    "recover" => fail @mistake("`recover` can't be inside another block")
+    "checkpoint" => @checkpoint()
     "if" => @if_chain()
     "while" => @while_loop()
     "assert" => @assertion()
@@ -241,6 +247,24 @@ fn Parser.while_loop(edit self) {
   @block()
   @link_to(test)
   @loose_ends = [:otherwise(test)]
+}
+
+fn Parser.checkpoint(edit self) {
+  if @is_in_recovery { fail @mistake("a checkpoint can't be inside `recover`") }
+  @expect_token("checkpoint")
+  _ = @emit(@at - 1, :checkpoint)
+}
+
+// The rest of the script is linked as if this block weren't there.
+fn Parser.recovery(edit self) {
+  if @has_recovery { fail @mistake("a script can have only one `recover` block") }
+  @expect_token("recover")
+  outside = replace(edit @loose_ends, [:recovery])
+  @has_recovery = true
+  @is_in_recovery = true
+  @block()
+  @is_in_recovery = false
+  @loose_ends = outside
 }
 
 fn Parser.assertion(edit self) {

@@ -62,3 +62,9 @@ test "mistakes in blocks" {
   expect mistake_in(`else {}`) == "0: expected a statement, but found `else`"
   expect mistake_in(`if 1 {`.repeat(10_000)).ends_with("more than 200 deep")
 }
+
+test "mistakes in recovery" {
+  expect mistake_in(`recover {}; recover {}`) == "12: a script can have only one `recover` block"
+  expect mistake_in(`if 1 { recover {} }`) == "7: `recover` can't be inside another block"
+  expect mistake_in(`recover { checkpoint }`) == "10: a checkpoint can't be inside `recover`"
+}

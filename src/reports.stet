@@ -7,7 +7,7 @@ pub data Report { text: Text, passed: Bool }
 
 // Runs the script once, and shows every step.
 pub fn replay(script: Script, max_steps: StepLimit) -> Report {
-  run = runs.run(script, max_steps)
+  run = runs.run(script, [], max_steps)
   verdict = if run.stop is some(stop) {
     "FAILED: {stop_text(script, stop, max_steps)}"
   } else {

@@ -1,32 +1,61 @@
-// Runs a whole script, and records what each step did.
+// Runs a whole script with the given power cuts, and records what each step did.
 import ./machines { Effect, Fault, Machine }
+import ./memory { Entry }
 import ./scripts { Script, StatementId }
 
+// The most steps that a script may take each time the power comes on.
 pub type StepLimit = Int where it >= 1
 
 pub const default_step_limit = 10_000
 
-pub data Step { statement: StatementId, effect: Effect }
+// `cuts_before` is how many cuts came before this step, and `number` counts from 1 after each.
+pub data Step { cuts_before: Int, number: Int, statement: StatementId, effect: Effect }
+
+pub data Cut { after_steps: Int, erased: List<Entry>, restart_point: StatementId? }
 
 // The statement that a run couldn't get past.
 pub data Stop { statement: StatementId, fault: Fault }
 
-// `stop` is none if the script finished, and `machine` is as the run left it.
-pub data Run { steps: List<Step>, stop: Stop?, machine: Machine }
+pub data Run {
+  machine: Machine,
+  steps: List<Step> = [],
+  cuts: List<Cut> = [],
+  steps_since_cut: Int = 0,
+  // This is none if the script finished.
+  stop: Stop? = none,
+}
 
-pub fn run(script: Script, max_steps: StepLimit) -> Run {
-  var machine = Machine(script), steps = List<Step>()
-  while machine.next is some(statement) {
-    if steps.size == max_steps {
-      return Run { steps, stop: Stop { statement, fault: :out_of_steps }, machine }
+// Each cut is given as the number of steps that are completed between the power coming on and going
+// off. A cut may follow the last step, since nothing has recorded yet that the script is done. If
+// the run ends before a cut is due, that cut and the later ones don't happen.
+pub fn run(script: Script, cuts: [Int], max_steps: StepLimit) -> Run {
+  var run = Run { machine: Machine(script) }
+  while run.stop is none {
+    if cuts.get(run.cuts.size) == run.steps_since_cut {
+      run.cut_power(script)
+    } else {
+      statement = run.machine.next else break
+      run.step(script, statement, max_steps) catch fault { run.stop = Stop { statement, fault } }
     }
-
-    effect = machine.step(script) catch fault {
-      return Run { steps, stop: Stop { statement, fault }, machine }
-    }
-
-    steps.push(Step { statement, effect })
   }
 
-  Run { steps, stop: none, machine }
+  run
+}
+
+fn Run.step(edit self, script: Script, statement: StatementId, max_steps: StepLimit) {
+  if @steps_since_cut == max_steps { fail Fault.out_of_steps }
+  effect = @machine.step(script)
+  @steps_since_cut += 1
+  @steps.push(Step { cuts_before: @cuts.size, number: @steps_since_cut, statement, effect })
+}
+
+fn Run.cut_power(edit self, script: Script) {
+  @cuts.push(Cut {
+    after_steps: @steps_since_cut,
+    erased: @machine.working.entries(),
+    restart_point: @machine.restart_point,
+  })
+
+  @machine.cut_power(script)
+  @steps_since_cut = 0
 }

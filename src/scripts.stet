@@ -7,6 +7,8 @@ pub data Script {
   variables: List<Variable> = [],
   statements: List<Statement> = [],
   start: StatementId? = none,
+  // The first statement of the `recover` block.
+  recovery: StatementId? = none,
 }
 
 pub data Variable {
@@ -19,7 +21,7 @@ pub data Variable {
   may_differ: Bool = false,
 }
 
-// Running a statement is one step. A link is none where the script ends.
+// Running a statement is one step. A link is none where the script or its `recover` block ends.
 pub data Statement {
   line: Int,
   text: Text,
@@ -35,6 +37,7 @@ pub type Action =
   | assign(Place, Expression)
   | assert(Expression)
   | branch(Expression)  // The test of an `if` or a `while`.
+  | checkpoint
 
 // A variable that isn't an array has only the index 0.
 pub data Place { variable: VariableId, index: Expression }

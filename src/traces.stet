@@ -18,6 +18,7 @@ fn effect_text(script: Script, effect: Effect) -> Text {
     :wrote_lasting(entry) => "{entry_text(script, entry)} (lasting)"
     :wrote_working(entry) => entry_text(script, entry)
     :tested(holds) => "{holds}"
+    :checkpointed => "restart point saved"
   }
 }
 

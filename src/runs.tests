@@ -1,0 +1,39 @@
+import ./parser
+
+// Returns the lasting values that aren't 0 at the end of a run, which has to make all of its cuts.
+fn ending(source: Str, cuts: [Int]) -> Text {
+  script = parser.parse(source)
+  ended = run(script, cuts, default_step_limit)
+  expect ended.stop is none and ended.cuts.size == cuts.size
+  entries = ended.machine.lasting.entries()
+  entries.map(entry => "{script.variables[entry.cell.variable].name}={entry.value}").join(" ")
+}
+
+test "a cut keeps completed lasting writes, and the script starts again" {
+  source = "lasting a = 10; lasting b; a += 1; b += 1"
+  expect ending(source, []) == "a=11 b=1" and ending(source, [0]) == "a=11 b=1"
+  expect ending(source, [1]) == "a=12 b=1" and ending(source, [2]) == "a=12 b=2"
+  expect ending(source, [1, 1, 2]) == "a=14 b=2"
+}
+
+test "a checkpoint saves the place, and not working memory" {
+  source = "lasting a; lasting b; working w = 5; a += 1; checkpoint; b = w + 1"
+  expect ending(source, [2]) == "a=2 b=6" and ending(source, [3]) == "a=1 b=1"
+  expect ending("lasting a; a += 1; checkpoint", [2]) == "a=1"
+}
+
+test "recover runs from its top after each cut, and at no other time" {
+  source = `lasting a; lasting b; lasting c; c = 1; recover { a += 1; if b < 9 { b += 1 } }; c += 1`
+  expect ending(source, []) == "c=2" and ending(source, [0]) == "a=1 b=1 c=2"
+  expect ending(source, [1, 1, 0]) == "a=2 b=1 c=2"
+  expect ending(`lasting a; recover {}; a += 1`, [1]) == "a=2"
+}
+
+test "a cut that's due after the end doesn't happen" {
+  expect run(parser.parse("assert 1"), [2], 9).cuts.is_empty()
+  expect run(parser.parse("assert 0"), [1], 9).cuts.is_empty()
+}
+
+test "the step limit starts again after a cut" {
+  expect run(parser.parse("assert 1; assert 1"), [2, 2], 2).stop is none
+}
