@@ -8,13 +8,22 @@ pub type Machine {
   pub readonly restart_point: StatementId?,
 
   pub readonly working: Memory = Memory(),
+  // Inside a task, this holds its lasting writes until it commits. Otherwise it's none.
+  pub readonly held: Memory? = none,
   pub readonly is_recovering: Bool = false,
   // This is none once the script has finished.
   pub readonly next: StatementId?,
 }
 
 // What a step did.
-pub type Effect = wrote_lasting(Entry) | wrote_working(Entry) | tested(Bool) | checkpointed
+pub type Effect =
+  | wrote_lasting(Entry)
+  | wrote_working(Entry)
+  | held(Entry)
+  | tested(Bool)
+  | checkpointed
+  | began_task
+  | committed
 
 // Why a statement couldn't be completed.
 pub type Fault = broken_assertion | out_of_range(Cell) | division_by_zero | overflow | out_of_steps
@@ -31,6 +40,7 @@ pub fn Machine.new(script: Script) -> Machine {
 // The power goes, and comes back.
 pub fn Machine.cut_power(edit self, script: Script) {
   @working = Memory()
+  @held = none
   @is_recovering = true
   @go_to(script.recovery)
 }
@@ -62,6 +72,17 @@ pub fn Machine.step(edit self, script: Script) -> Effect {
       @restart_point = statement.next
       :checkpointed
     }
+    // A task in the `recover` block leaves the restart point where the script will need it.
+    :begin_task => {
+      @held = Memory()
+      if not @is_recovering { @restart_point = @next }
+      :began_task
+    }
+    :commit_task => {
+      @lasting.set_all(@held.take() else panic("a task's end is only reached from its start"))
+      if not @is_recovering { @restart_point = statement.next }
+      :committed
+    }
   }
 
   @go_to(if effect is :tested(false) { statement.otherwise } else { statement.next })
@@ -74,13 +95,20 @@ fn Machine.store(edit self, script: Script, entry: Entry) -> Effect {
     return :wrote_working(entry)
   }
 
+  if edit @held is some(held) {
+    held.set(entry.cell, entry.value)
+    return :held(entry)
+  }
+
   @lasting.set(entry.cell, entry.value)
   :wrote_lasting(entry)
 }
 
 // Returns the value that the script would read from a cell.
 pub fn Machine.load(self, script: Script, cell: Cell) -> Int {
-  if script.variables[cell.variable].is_lasting { @lasting.get(cell) } else { @working.get(cell) }
+  if not script.variables[cell.variable].is_lasting { return @working.get(cell) }
+  if @held is some(held) and held.written.get(cell) is some(value) { return value }
+  @lasting.get(cell)
 }
 
 fn Machine.locate(self, script: Script, place: Place) -> Cell {

@@ -13,6 +13,10 @@ pub fn Memory.get(self, cell: Cell) -> Int { @written.get(cell) else 0 }
 
 pub fn Memory.set(edit self, cell: Cell, value: Int) { @written[cell] = value }
 
+pub fn Memory.set_all(edit self, changes: Memory) {
+  for cell, value in changes.written { @written[cell] = value }
+}
+
 // Returns the cells that aren't 0, in the order of their declarations. Two memories that read the
 // same have the same entries.
 pub fn Memory.entries(self) -> List<Entry> {

@@ -10,8 +10,8 @@ import ./tokens { Mistake, Token }
 const max_nesting = 200
 
 const keywords: List<Text> = [
-  "lasting", "working", "assert", "if", "else", "while", "checkpoint", "recover", "and", "or",
-  "not", "true", "false",
+  "lasting", "working", "assert", "if", "else", "while", "checkpoint", "task", "recover", "and",
+  "or", "not", "true", "false",
 ]
 
 // A link that has to point to whichever statement comes next.
@@ -27,6 +27,7 @@ type Parser {
   loose_ends: List<LooseEnd> = [:start],
   has_recovery: Bool = false,
   is_in_recovery: Bool = false,
+  is_in_task: Bool = false,
 }
 
 pub fn parse(source: Str) -> Script {
@@ -189,6 +190,7 @@ fn Parser.statement(edit self) {
     "lasting" | "working" => fail @mistake("declare variables outside all blocks")
     "recover" => fail @mistake("`recover` can't be inside another block")
     "checkpoint" => @checkpoint()
+    "task" => @task()
     "if" => @if_chain()
     "while" => @while_loop()
     "assert" => @assertion()
@@ -251,8 +253,26 @@ fn Parser.while_loop(edit self) {
 
 fn Parser.checkpoint(edit self) {
   if @is_in_recovery { fail @mistake("a checkpoint can't be inside `recover`") }
+  if @is_in_task { fail @mistake("a checkpoint can't be inside a task") }
   @expect_token("checkpoint")
   _ = @emit(@at - 1, :checkpoint)
+}
+
+fn Parser.task(edit self) {
+  if @is_in_task { fail @mistake("a task can't be inside another task") }
+  first = @at
+  @expect_token("task")
+  if @peek().text != "\{" { _ = @name("a name or `\{`") }
+  heading = @text_since(first)
+  _ = @emit(first, :begin_task)
+
+  @is_in_task = true
+  @block()
+  @is_in_task = false
+
+  // The closing brace is a step of its own.
+  commit = @emit(@at - 1, :commit_task)
+  @script.statements[commit].text = "end of {heading}"
 }
 
 // The rest of the script is linked as if this block weren't there.

@@ -68,3 +68,9 @@ test "mistakes in recovery" {
   expect mistake_in(`if 1 { recover {} }`) == "7: `recover` can't be inside another block"
   expect mistake_in(`recover { checkpoint }`) == "10: a checkpoint can't be inside `recover`"
 }
+
+test "mistakes in tasks" {
+  expect mistake_in(`task { task {} }`) == "7: a task can't be inside another task"
+  expect mistake_in(`task a { if 1 { checkpoint } }`) == "16: a checkpoint can't be inside a task"
+  expect mistake_in(`task 1 {}`) == "5: expected a name or `\{`, but found `1`"
+}

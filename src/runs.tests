@@ -37,3 +37,26 @@ test "a cut that's due after the end doesn't happen" {
 test "the step limit starts again after a cut" {
   expect run(parser.parse("assert 1; assert 1"), [2, 2], 2).stop is none
 }
+
+test "a task's writes are made once, wherever the cuts fall" {
+  source = `lasting a = 1; lasting b = 5; task { a += 1; b = 0; a += a }`
+  first = each(0..=5)
+  expect ending(source, [first]) == "a=4"
+  if first < 5 { expect ending(source, [first, each(0..=5)]) == "a=4" }
+}
+
+test "recover sees all of a task's writes or none" {
+  source = `lasting a; lasting b; lasting seen; recover { seen = 1 + a + b }; task { a = 1; b = 1 }`
+  expect ending(source, [each(0..=3)]) == "a=1 b=1 seen=1"
+  expect ending(source, [4]) == "a=1 b=1 seen=3"
+}
+
+test "a task restarts from its own start, without working memory" {
+  source = `lasting a; lasting b; working w = 5; a += 1; task { b = w + 1 }`
+  expect ending(source, [3]) == "a=1 b=1" and ending(source, [5]) == "a=1 b=6"
+}
+
+test "a task in recover is all or nothing, and doesn't move the restart point" {
+  source = `lasting a; lasting b; lasting c; recover { task { a += 1; b += 1 } }; c += 1`
+  expect ending(source, [1, 3]) == "a=1 b=1 c=2" and ending(source, [1, 4]) == "a=2 b=2 c=2"
+}

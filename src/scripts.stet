@@ -38,6 +38,8 @@ pub type Action =
   | assert(Expression)
   | branch(Expression)  // The test of an `if` or a `while`.
   | checkpoint
+  | begin_task
+  | commit_task
 
 // A variable that isn't an array has only the index 0.
 pub data Place { variable: VariableId, index: Expression }

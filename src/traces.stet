@@ -18,6 +18,9 @@ fn effect_text(script: Script, effect: Effect) -> Text {
     :wrote_lasting(entry) => "{entry_text(script, entry)} (lasting)"
     :wrote_working(entry) => entry_text(script, entry)
     :tested(holds) => "{holds}"
+    :held(entry) => "{entry_text(script, entry)} (held until the commit)"
+    :began_task => "begun"
+    :committed => "committed"
     :checkpointed => "restart point saved"
   }
 }
