@@ -15,10 +15,28 @@ type Command =
   | run(file: cli.File, RunOptions)  // run the script once, and show every step
 
 data RunOptions {
+  cuts: CutList?,  // cut the power after A steps, again B steps later, and so on
   max_steps: StepLimit = runs.default_step_limit,  // give up after N steps
 }
 
 Options is cli.Cli { command as "COMMAND" }
+RunOptions is cli.Cli { cuts as "--cuts A,B,..." }
+
+type CutList { steps: List<Int> }
+
+CutList is Shown {
+  fn text(self) -> Text { @steps.map(count => "{count}").join(",") }
+}
+
+CutList is FromText {
+  misfit = "must be numbers of steps with commas between them, such as 5 or 5,2"
+
+  fn read(text: Str) -> CutList? {
+    var steps = List<Int>()
+    for part in text.split(',') { steps.push(try Int.of(try part.to_u64())) }
+    CutList { steps }
+  }
+}
 
 // The command can't do what it was asked to.
 type Refusal { message: Text }
@@ -33,7 +51,12 @@ fn load(file: cli.File) -> Script {
 
 fn perform(command: Command) -> Report {
   match command {
-    :run(file, options) => reports.replay(load(file), options.max_steps)
+    :run(file, options) => {
+      script = load(file)
+      reports.replay(script, options.cuts?.steps else [], options.max_steps) catch unreached {
+        fail Refusal { message: unreached.message }
+      }
+    }
   }
 }
 

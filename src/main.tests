@@ -42,7 +42,8 @@ test "a run that stops says why, and exits with 1" with scenarios {
   stopping = each(Stopping.all)
   with_script(stopping.source, () => {
     outcome = run_command("run s")
-    expect outcome.exit_code == 1 and outcome.stdout.ends_with("\nFAILED: {stopping.reason}\n")
+    expect outcome.exit_code == 1
+      and outcome.stdout.ends_with("\nFAILED with no cuts: {stopping.reason}\n")
   })
 }
 
@@ -60,5 +61,53 @@ test "a script that can't be read or parsed is refused" with scenarios {
       == CommandResult { exit_code: 2, stderr: "powercut: s:2:5: `b` hasn't been declared\n" }
     expect run_command("run x")
       == CommandResult { exit_code: 2, stderr: "powercut: x: no such file or folder\n" }
+  })
+}
+
+test "run --cuts shows each cut, and compares the ending with the normal one" with scenarios {
+  source = `
+    lasting count
+    working one = 1
+    checkpoint
+    count += 2 + one
+    `
+  expected = `
+    step  line  statement         effect
+       1     2  working one = 1   one = 1
+       2     3  checkpoint        restart point saved
+    ----  power cut 1 after step 2 (line 3); erased one = 1; restart at line 4
+    ----  power cut 2 before step 1; restart at line 4
+       1     4  count += 2 + one  count = 2 (lasting)
+
+    Lasting memory: count = 2
+
+    FAILED with --cuts 2,0: ends with count = 2 (normally 3)
+      power cut 1 after step 2 (line 3); erased one = 1; restart at line 4
+      power cut 2 before step 1; restart at line 4
+    `
+  with_script(source, () => {
+    expect run_command("run s --cuts 2,0")
+      == CommandResult { exit_code: 1, stdout: expected + "\n" }
+    expect run_command("run s --cuts 1").exit_code == 0
+  })
+}
+
+test "a variable that may differ isn't compared, and a 0 is the same as no write" with scenarios {
+  with_script(`lasting boots may differ; lasting a; recover { boots += 1; a = 0 }`, () => {
+    expect run_command("run s --cuts 0").stdout.ends_with("boots = 1\n\nPASSED\n")
+  })
+}
+
+test "cuts that can't be made are refused" with scenarios {
+  with_script("assert 1", () => {
+    expect run_command("run s --cuts 1,2") == CommandResult {
+      exit_code: 2,
+      stderr: "powercut: cut 2 is due after 2 steps, but the run ends after 1\n",
+    }
+
+    for cuts in ["", "-1", "1,", "a", "9223372036854775808"] {
+      outcome = run_command("run s --cuts={cuts}")
+      expect outcome.exit_code == 2 and outcome.stderr.contains("--cuts")
+    }
   })
 }

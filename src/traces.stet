@@ -2,7 +2,7 @@
 import ./machines { Effect }
 import ./memory { Cell, Entry }
 import ./runs { Run }
-import ./scripts { Script }
+import ./scripts { Script, StatementId }
 
 pub fn cell_text(script: Script, cell: Cell) -> Text {
   variable = script.variables[cell.variable]
@@ -11,6 +11,41 @@ pub fn cell_text(script: Script, cell: Cell) -> Text {
 
 pub fn entry_text(script: Script, entry: Entry) -> Text {
   "{cell_text(script, entry.cell)} = {entry.value}"
+}
+
+pub fn statement_text(script: Script, id: StatementId) -> Text {
+  "line {script.statements[id].line}, `{script.statements[id].text}`"
+}
+
+const most_listed = 6
+
+// Joins the first few items, and says how many more there are.
+pub fn shorten(items: [Text], separator: Str) -> Text {
+  listed = items.first_items(most_listed).join(separator)
+  if items.size > most_listed {
+    "{listed} and {(items.size - most_listed).with_commas()} more"
+  } else {
+    listed
+  }
+}
+
+// Says where one of a run's cuts fell, what it erased and where the script goes on.
+pub fn cut_text(script: Script, run: Run, index: Int) -> Text {
+  cut = run.cuts[index]
+  var text = if run.cuts.size == 1 { "power cut" } else { "power cut {index + 1}" }
+  text += if run.steps.last_where(step => step.cuts_before == index) is some(last) {
+    " after step {last.number} (line {script.statements[last.statement].line})"
+  } else {
+    " before step 1"
+  }
+
+  if not cut.erased.is_empty() {
+    text += "; erased {shorten(cut.erased.map(entry => entry_text(script, entry)), ", ")}"
+  }
+
+  text += if script.recovery is none { "; " } else { "; recover, then " }
+  restart_point = cut.restart_point else return text + "nothing is left to do"
+  text + "restart at line {script.statements[restart_point].line}"
 }
 
 fn effect_text(script: Script, effect: Effect) -> Text {
@@ -38,10 +73,16 @@ pub fn trace(script: Script, run: Run) -> Text {
   aligned = max(width, "statement".size)
 
   var text = row("step", "line", "statement", "effect", aligned)
-  for at, step in run.steps {
-    statement = script.statements[step.statement]
-    effect = effect_text(script, step.effect)
-    text += row("{at + 1}", "{statement.line}", statement.text, effect, aligned)
+  var steps = run.steps[..]
+  for cuts_before in 0..=run.cuts.size {
+    while steps.first() is some(step) and step.cuts_before == cuts_before {
+      statement = script.statements[step.statement]
+      effect = effect_text(script, step.effect)
+      text += row("{step.number}", "{statement.line}", statement.text, effect, aligned)
+      steps = steps[1..]
+    }
+
+    if cuts_before < run.cuts.size { text += "----  {cut_text(script, run, cuts_before)}\n" }
   }
 
   if run.stop is some(stop) {
