@@ -4,7 +4,7 @@ import io
 import scan
 import system
 import ./parser
-import ./reports { Report }
+import ./reports { CheckSettings, Report }
 import ./runs { StepLimit }
 import ./scripts { Script }
 
@@ -12,11 +12,17 @@ import ./scripts { Script }
 data Options { command: Command }
 
 type Command =
+  // run the script with a cut at each step, and report failures
+  | check(file: cli.File, CheckOptions)
   | run(file: cli.File, RunOptions)  // run the script once, and show every step
+
+data CheckOptions {
+  max_steps: StepLimit = runs.default_step_limit,  // give up after N steps without a cut
+}
 
 data RunOptions {
   cuts: CutList?,  // cut the power after A steps, again B steps later, and so on
-  max_steps: StepLimit = runs.default_step_limit,  // give up after N steps
+  max_steps: StepLimit = runs.default_step_limit,  // give up after N steps without a cut
 }
 
 Options is cli.Cli { command as "COMMAND" }
@@ -51,6 +57,10 @@ fn load(file: cli.File) -> Script {
 
 fn perform(command: Command) -> Report {
   match command {
+    :check(file, options) => {
+      settings = CheckSettings { file_name: file.text(), max_steps: options.max_steps }
+      reports.check(load(file), settings)
+    }
     :run(file, options) => {
       script = load(file)
       reports.replay(script, options.cuts?.steps else [], options.max_steps) catch unreached {

@@ -111,3 +111,44 @@ test "cuts that can't be made are refused" with scenarios {
     }
   })
 }
+
+const doubled = `
+  lasting log[2]
+  lasting count
+  log[count] = 42
+  count += 1
+  `
+
+test "check reports a failing cut, with the command that repeats it" with scenarios {
+  expected = `
+    The normal run takes 2 steps.
+
+    FAILED with --cuts 2: ends with log[1] = 42 (normally 0), count = 2 (normally 1)
+      power cut after step 2 (line 4); restart at line 3
+      replay: powercut run s --cuts 2
+
+    FAILED: 1 of 3 runs with cuts
+    `
+  with_script(doubled, () => {
+    expect run_command("check s") == CommandResult { exit_code: 1, stdout: expected + "\n" }
+    expect run_command("check s --max-steps 7").stdout.contains("run s --cuts 2 --max-steps 7\n")
+  })
+}
+
+test "check passes a safe script, and an empty one" with scenarios {
+  (source, stdout) = each(
+    (
+      `lasting n; task { n += 1 }`,
+      "The normal run takes 3 steps.\nPASSED: no failure in 4 runs with cuts\n",
+    ),
+    ("", "The normal run takes 0 steps.\nPASSED: no failure in 1 run with cuts\n"),
+  )
+  with_script(source, () => { expect run_command("check s") == CommandResult { stdout } })
+}
+
+test "check tries no cuts on a script that fails without them" with scenarios {
+  stdout = "FAILED with no cuts: broken assertion at line 1, `assert 0`\n  replay: powercut run s\n"
+  with_script("assert 0", () => {
+    expect run_command("check s") == CommandResult { exit_code: 1, stdout }
+  })
+}

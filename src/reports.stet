@@ -1,6 +1,8 @@
 // Words what the commands found.
+import shlex
 import ./runs { Run, StepLimit, Stop }
 import ./scripts { Script }
+import ./search
 import ./traces { cell_text, shorten, statement_text }
 import ./verdicts { Baseline, BrokenScript, Symptom }
 
@@ -29,12 +31,52 @@ pub fn replay(script: Script, cuts: [Int], max_steps: StepLimit) -> Report {
   Report { text: "{trace}\n{failure_text(baseline, run, symptom)}", passed: false }
 }
 
+pub data CheckSettings { file_name: Str, max_steps: StepLimit }
+
+// Runs the script with every cut, and describes the runs that fail.
+pub fn check(script: Script, settings: CheckSettings) -> Report {
+  baseline = Baseline(script, settings.max_steps) catch broken {
+    text = broken_text(script, broken, settings.max_steps) + replay_line(settings, [])
+    return Report { text, passed: false }
+  }
+
+  findings = search.search(baseline)
+  var text = "The normal run takes {baseline.normal.steps.size.with_noun("step")}.\n"
+  for cuts in findings.failing {
+    run = baseline.run(cuts)
+    symptom = baseline.symptom(run) else panic("the same cuts always give the same run")
+    text += "\n{failure_text(baseline, run, symptom)}{replay_line(settings, cuts)}"
+  }
+
+  passed = findings.failing.is_empty()
+  run_count = findings.run_count.with_noun("run")
+  text += if passed {
+    "PASSED: no failure in {run_count} with cuts\n"
+  } else {
+    "\nFAILED: {findings.failing.size.with_commas()} of {run_count} with cuts\n"
+  }
+
+  Report { text, passed }
+}
+
+fn cuts_text(cuts: [Int]) -> Text { cuts.map(steps => "{steps}").join(",") }
+
+// Returns the command that repeats a run.
+fn replay_line(settings: CheckSettings, cuts: [Int]) -> Text {
+  // A name that begins with a dash would be taken for an option.
+  folder = if settings.file_name.starts_with("-") { "./" } else { "" }
+  var line = "  replay: powercut run {shlex.quote("{folder}{settings.file_name}")}"
+  if not cuts.is_empty() { line += " --cuts {cuts_text(cuts)}" }
+  if settings.max_steps != runs.default_step_limit { line += " --max-steps {settings.max_steps}" }
+  line + "\n"
+}
+
 fn broken_text(script: Script, broken: BrokenScript, max_steps: StepLimit) -> Text {
   "FAILED with no cuts: {stop_text(script, broken.stop, max_steps)}\n"
 }
 
 fn failure_text(baseline: Baseline, run: Run, symptom: Symptom) -> Text {
-  cuts = run.cuts.map(cut => "{cut.after_steps}").join(",")
+  cuts = cuts_text(run.cuts.map(cut => cut.after_steps))
   var text = "FAILED with --cuts {cuts}: {symptom_text(baseline, symptom)}\n"
   for index in 0..run.cuts.size { text += "  {traces.cut_text(baseline.script, run, index)}\n" }
   text

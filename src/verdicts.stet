@@ -32,6 +32,8 @@ pub fn Baseline.symptom(self, run: Run) -> Symptom? {
   if wrong.is_empty() { none } else { :differs(wrong) }
 }
 
+pub fn Baseline.fails_with(self, cuts: [Int]) -> Bool { @symptom(@run(cuts)) is not none }
+
 // Returns the cells that should read the same in both memories and don't, in declaration order.
 fn differences(script: Script, expected: Memory, actual: Memory) -> List<Difference> {
   var found = List<Difference>()
