@@ -84,6 +84,8 @@ test "run --cuts shows each cut, and compares the ending with the normal one" wi
     FAILED with --cuts 2,0: ends with count = 2 (normally 3)
       power cut 1 after step 2 (line 3); erased one = 1; restart at line 4
       power cut 2 before step 1; restart at line 4
+      changed write: line 4, `count += 2 + one`
+        wrote count = 2 at step 1 after cut 2, where the normal run writes count = 3
     `
   with_script(source, () => {
     expect run_command("run s --cuts 2,0")
@@ -125,6 +127,10 @@ test "check reports a failing cut, with the command that repeats it" with scenar
 
     FAILED with --cuts 2: ends with log[1] = 42 (normally 0), count = 2 (normally 1)
       power cut after step 2 (line 4); restart at line 3
+      repeated write: line 3, `log[count] = 42`
+        wrote log[0] = 42 at step 1, and then log[1] = 42 at step 1 after cut 1
+      repeated write: line 4, `count += 1`
+        wrote count = 1 at step 2, and then count = 2 at step 2 after cut 1
       replay: powercut run s --cuts 2
 
     FAILED: 1 of 3 runs with cuts

@@ -1,9 +1,10 @@
 // Words what the commands found.
 import shlex
+import ./blame { Blame, Write }
 import ./runs { Run, StepLimit, Stop }
 import ./scripts { Script }
 import ./search
-import ./traces { cell_text, shorten, statement_text }
+import ./traces { cell_text, entry_text, shorten, statement_text }
 import ./verdicts { Baseline, BrokenScript, Symptom }
 
 pub data Report { text: Text, passed: Bool }
@@ -76,10 +77,39 @@ fn broken_text(script: Script, broken: BrokenScript, max_steps: StepLimit) -> Te
 }
 
 fn failure_text(baseline: Baseline, run: Run, symptom: Symptom) -> Text {
-  cuts = cuts_text(run.cuts.map(cut => cut.after_steps))
+  cuts = cuts_text(run.cut_positions())
   var text = "FAILED with --cuts {cuts}: {symptom_text(baseline, symptom)}\n"
   for index in 0..run.cuts.size { text += "  {traces.cut_text(baseline.script, run, index)}\n" }
+
+  diagnosis = blame.diagnose(baseline, run, symptom)
+  reference = match diagnosis.reference_cuts {
+    0 => "the normal run"
+    else => "the run with --cuts {cuts_text(run.cut_positions()[..diagnosis.reference_cuts])}"
+  }
+
+  for culprit in diagnosis.blames { text += blame_text(baseline.script, culprit, reference) }
+  if diagnosis.blames.is_empty() { text += "  no lasting write is to blame\n" }
   text
+}
+
+fn blame_text(script: Script, culprit: Blame, reference: Str) -> Text {
+  (kind, story) = match culprit {
+    :repeated(first, again) =>
+      ("repeated", "wrote {write_text(script, first)}, and then {write_text(script, again)}")
+    :missed(expected) => ("missed", "{reference} writes {write_text(script, expected)}")
+    :changed(expected, actual) => (
+      "changed",
+      "wrote {write_text(script, actual)}, where {reference} writes {entry_text(script, expected.entry)}",
+    )
+    :extra(actual) => ("extra", "wrote {write_text(script, actual)}, where {reference} doesn't")
+  }
+
+  "  {kind} write: {statement_text(script, culprit.statement())}\n    {story}\n"
+}
+
+fn write_text(script: Script, write: Write) -> Text {
+  after = if write.step.cuts_before == 0 { "" } else { " after cut {write.step.cuts_before}" }
+  "{entry_text(script, write.entry)} at step {write.step.number}{after}"
 }
 
 fn symptom_text(baseline: Baseline, symptom: Symptom) -> Text {

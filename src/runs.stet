@@ -8,10 +8,17 @@ pub type StepLimit = Int where it >= 1
 
 pub const default_step_limit = 10_000
 
-// `cuts_before` is how many cuts came before this step, and `number` counts from 1 after each.
-pub data Step { cuts_before: Int, number: Int, statement: StatementId, effect: Effect }
+// `cuts_before` is how many cuts came before this step, and `number` counts from 1 after each. A
+// section is all that happens from one restart point being saved until the next is, counted from 0.
+pub data Step {
+  cuts_before: Int,
+  number: Int,
+  section: Int,
+  statement: StatementId,
+  effect: Effect,
+}
 
-pub data Cut { after_steps: Int, erased: List<Entry>, restart_point: StatementId? }
+pub data Cut { after_steps: Int, section: Int, erased: List<Entry>, restart_point: StatementId? }
 
 // The statement that a run couldn't get past.
 pub data Stop { statement: StatementId, fault: Fault }
@@ -21,6 +28,7 @@ pub data Run {
   steps: List<Step> = [],
   cuts: List<Cut> = [],
   steps_since_cut: Int = 0,
+  section: Int = 0,
   // This is none if the script finished.
   stop: Stop? = none,
 }
@@ -42,16 +50,29 @@ pub fn run(script: Script, cuts: [Int], max_steps: StepLimit) -> Run {
   run
 }
 
+pub fn Run.cut_positions(self) -> List<Int> { @cuts.map(cut => cut.after_steps) }
+
 fn Run.step(edit self, script: Script, statement: StatementId, max_steps: StepLimit) {
   if @steps_since_cut == max_steps { fail Fault.out_of_steps }
+  restart_point = @machine.restart_point
   effect = @machine.step(script)
   @steps_since_cut += 1
-  @steps.push(Step { cuts_before: @cuts.size, number: @steps_since_cut, statement, effect })
+  @steps.push(Step {
+    cuts_before: @cuts.size,
+    number: @steps_since_cut,
+    section: @section,
+    statement,
+    effect,
+  })
+
+  // A checkpoint in a loop saves the same place again. A task that's restarted saves nothing new.
+  if effect is :checkpointed or @machine.restart_point != restart_point { @section += 1 }
 }
 
 fn Run.cut_power(edit self, script: Script) {
   @cuts.push(Cut {
     after_steps: @steps_since_cut,
+    section: @section,
     erased: @machine.working.entries(),
     restart_point: @machine.restart_point,
   })

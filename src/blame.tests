@@ -1,0 +1,70 @@
+import ./parser
+import ./traces { entry_text }
+
+// Returns each blame for a run's failure, with the cells and values that it's about.
+fn blamed(source: Str, cuts: [Int]) -> List<Text> {
+  baseline = Baseline(parser.parse(source), 100)
+  script = baseline.script
+  run = baseline.run(cuts)
+  expect run.cuts.size == cuts.size
+  symptom = baseline.symptom(run) else panic("the run should fail")
+  diagnose(baseline, run, symptom).blames.map(blame => match blame {
+    :repeated(first, again) =>
+      "repeated {entry_text(script, first.entry)} as {entry_text(script, again.entry)}"
+    :missed(expected) => "missed {entry_text(script, expected.entry)}"
+    :changed(expected, actual) =>
+      "changed {entry_text(script, expected.entry)} to {entry_text(script, actual.entry)}"
+    :extra(actual) => "extra {entry_text(script, actual.entry)}"
+  })
+}
+
+test "a doubled record is blamed, and a harmless repeat isn't" {
+  source = `lasting log[2]; lasting n; lasting on; on = 1; log[n] = 7 * on; n += 1`
+  expect blamed(source, [3]) == ["repeated log[0] = 7 as log[1] = 7", "repeated n = 1 as n = 2"]
+}
+
+test "a repeat is found in a loop with checkpoints, though the loop runs as often as ever" {
+  source = `
+    lasting log[3]; lasting n; lasting x
+    while n < 3 { x = 10 * n + 10; checkpoint; log[n] = x; n += 1; checkpoint }
+    `
+  expect blamed(source, [5]) == ["repeated log[0] = 10 as log[1] = 10", "repeated n = 1 as n = 2"]
+}
+
+test "in a loop that keeps its own place, the write beside the cut is blamed" {
+  expect blamed(`lasting i; lasting n; while i < 4 { n += 1; i += 1 }`, [5])
+    == ["repeated n = 2 as n = 3"]
+  expect blamed(`lasting i; lasting log[3]; while i < 3 { i += 1; log[i - 1] = 7 }`, [5])
+    == ["missed log[1] = 7"]
+}
+
+test "a write is missed if its flag was set too early" {
+  expect blamed(`lasting done; lasting a; if not done { done = 1; a = 5 }`, [2]) == ["missed a = 5"]
+}
+
+test "erased working memory changes a write, skips one or adds one" {
+  start = "lasting a; working w = 5; checkpoint; "
+  expect blamed(start + `task { a = w + 1 }`, [4]) == ["changed a = 6 to a = 1"]
+  expect blamed(start + `checkpoint; if w { a = 1 }`, [2]) == ["missed a = 1"]
+  expect blamed(start + `if not w { a = 1 }`, [2]) == ["extra a = 1"]
+}
+
+test "the blame goes to the first wrong write, and not to those that copy it" {
+  source = `lasting n may differ; lasting boots may differ; lasting a; boots += 1; n += 1; checkpoint; a = n`
+  expect blamed(source, [2]) == ["repeated n = 1 as n = 2"]
+}
+
+test "an exact repeat is blamed if it undoes a later write" {
+  source = `lasting state; lasting done; state = 1; if not done { state = 2; done = 1 }`
+  expect blamed(source, [4]) == ["repeated state = 1 as state = 1"]
+}
+
+test "an interrupted repair is blamed, and not the part of it that was right" {
+  source = `
+    lasting n; lasting owed
+    recover { if owed { n += owed; owed = 0 } }
+    task { owed = 5 }
+    task { n += owed; owed = 0 }
+    `
+  expect blamed(source, [3, 2]) == ["repeated n = 5 as n = 10"]
+}
