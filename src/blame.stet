@@ -5,7 +5,7 @@
 // falls in the first section where they disagree. A write that's made again with the same cell and
 // value is harmless, unless it undoes a later one.
 import ./memory { Cell, Entry }
-import ./runs { Run, Step }
+import ./runs { Run, Step, Stop }
 import ./scripts { StatementId, VariableId }
 import ./suspects { suspects }
 import ./verdicts { Baseline, Symptom }
@@ -16,33 +16,89 @@ pub data Write { position: Int, step: Step, entry: Entry }
 // Each `expected` is a write of the passing run, and the others are the failing run's.
 pub type Blame =
   | repeated(first: Write, again: Write)
+  | retried(first: Write)  // The run stopped while it was making this write again.
   | missed(expected: Write)
   | changed(expected: Write, actual: Write)
   | extra(actual: Write)
+  | surviving(actual: Write)  // The restart went back to code that doesn't expect this write yet.
 
 // `reference_cuts` is how many of the run's cuts the passing run shares with it. There are no
 // blames if lasting memory had no part in the failure.
 pub data Diagnosis { reference_cuts: Int, blames: List<Blame> }
 
-pub fn Blame.statement(self) -> StatementId {
+// Returns the write that's at fault.
+pub fn Blame.write(self) -> Write {
   match self {
-    :repeated(write, _) | :missed(write) | :changed(_, write) | :extra(write) =>
-      write.step.statement
+    :repeated(_, write)
+      | :retried(write)
+      | :missed(write)
+      | :changed(_, write)
+      | :extra(write)
+      | :surviving(write) => write
   }
+}
+
+// What's known of a section, besides its writes.
+type Context {
+  reference_cuts: Int,
+  // If the run stopped in this section, a write that's lacking may just not have been reached.
+  is_complete: Bool,
+  stopped_at: StatementId?,
 }
 
 pub fn diagnose(baseline: Baseline, run: Run, symptom: Symptom) -> Diagnosis {
   reference = closest_passing_run(baseline, run)
+  reference_cuts = reference.cuts.size
   variables = suspects(baseline.script, run, symptom)
   expected = writes_by_section(reference, variables)
-  actual = writes_by_section(run, variables)
-  reference_cuts = reference.cuts.size
-  for section in run.cuts[reference_cuts].section..max(expected.size, actual.size) {
-    blames = compare(expected.get(section) else [], actual.get(section) else [], reference_cuts)
+
+  // Only the rest of a section shows whether a write in it was one too many.
+  whole = if run.stop?.fault == :broken_assertion {
+    ignoring_assertions(baseline, run)
+  } else {
+    run
+  }
+
+  actual = writes_by_section(whole, variables)
+
+  last_section = if run.stop is none { max(run.section, reference.section) } else { run.section }
+  for section in run.cuts[reference_cuts].section..=last_section {
+    is_complete = whole.stop is none or section < whole.section
+    stopped_at = if section == run.section { run.stop?.statement } else { none }
+    context = Context { reference_cuts, is_complete, stopped_at }
+    blames = compare(expected.get(section) else [], actual.get(section) else [], context)
+      .filter(blame => blame is :missed(_) or blame.write().position < run.steps.size)
     if not blames.is_empty() { return Diagnosis { reference_cuts, blames } }
   }
 
-  Diagnosis { reference_cuts, blames: [] }
+  stop = run.stop else panic("a cell can't end up different unless some section leaves it so")
+  made = actual[run.section].filter(write => write.position < run.steps.size)
+  blame = half_done(reference, expected.get(run.section) else [], made, stop)
+  Diagnosis { reference_cuts, blames: if blame is some(found) { [found] } else { [] } }
+}
+
+fn ignoring_assertions(baseline: Baseline, run: Run) -> Run {
+  var script = baseline.script
+  for edit statement in script.statements {
+    if statement.action is :assert(_) { statement.action = :assert(:number(1)) }
+  }
+
+  runs.run(script, run.cut_positions(), baseline.max_steps)
+}
+
+// Explains a run that did nothing wrong, but stopped because it saw a section's work half done.
+fn half_done(reference: Run, expected: [Write], made: [Write], stop: Stop) -> Blame? {
+  if unmatched(expected, made).first() is some(next) {
+    // If the passing run gets past the same statement without this write, it isn't the cause.
+    since = expected.last_where(write => write.position < next.position)?.position else 0
+    is_needed = not reference.steps[since..next.position].any(step => {
+      step.section == next.step.section and step.statement == stop.statement
+    })
+
+    if is_needed { return :missed(next) }
+  }
+
+  :surviving(try made.last_where(write => write.step.cuts_before <= reference.cuts.size))
 }
 
 // Leaves off a run's last cuts until it passes. What recovery did right after the earlier cuts is
@@ -72,12 +128,15 @@ fn writes_by_section(run: Run, variables: Set<VariableId>) -> List<List<Write>> 
     }
   }
 
+  // A task that stopped the run has seen its own writes.
+  if run.machine.held is not none { sections[run.section].append(held) }
+
   sections
 }
 
 // Compares one section's writes. There's at most one blame for each statement, in the script's
 // order.
-fn compare(expected: [Write], actual: [Write], reference_cuts: Int) -> List<Blame> {
+fn compare(expected: [Write], actual: [Write], context: Context) -> List<Blame> {
   expected_by_statement = expected.group_by(write => write.step.statement)
   actual_by_statement = actual.group_by(write => write.step.statement)
   statements = Set.of(expected_by_statement.keys() + actual_by_statement.keys())
@@ -87,11 +146,13 @@ fn compare(expected: [Write], actual: [Write], reference_cuts: Int) -> List<Blam
     compare_statement(
       expected_by_statement.get(statement) else [],
       actual_by_statement.get(statement) else [],
-      reference_cuts,
+      context,
     )
   })
 
-  if blames.is_empty() and overwritten(expected, actual) is some(blame) { return [blame] }
+  if blames.is_empty() and context.is_complete and overwritten(expected, actual) is some(blame) {
+    return [blame]
+  }
 
   // A value that changes after a write too many is likely to be that write's doing.
   blames.filter(blame => {
@@ -108,15 +169,21 @@ fn unmatched(writes: [Write], others: [Write]) -> List<Write> {
   writes.filter(write => not entries.has(write.entry))
 }
 
-fn compare_statement(expected: [Write], actual: [Write], reference_cuts: Int) -> Blame? {
+fn compare_statement(expected: [Write], actual: [Write], context: Context) -> Blame? {
   surplus = unmatched(actual, expected)
   lacking = unmatched(expected, actual)
-  if surplus.size < lacking.size { return :missed(lacking[0]) }
+  if surplus.size < lacking.size and context.is_complete { return :missed(lacking[0]) }
 
-  wrong = try surplus.first()
-  if surplus.size == lacking.size { return :changed(lacking[0], wrong) }
+  // A write that stopped the run counts as one more.
+  before_cut = actual.filter(write => write.step.cuts_before <= context.reference_cuts)
+  was_retried = before_cut.any(write => write.step.statement == context.stopped_at)
+  is_one_too_many = surplus.size > lacking.size or (was_retried and surplus.size == lacking.size)
+  wrong = surplus.first() else {
+    return if is_one_too_many { :retried(before_cut[before_cut.size - 1]) } else { none }
+  }
 
-  before_cut = actual.filter(write => write.step.cuts_before <= reference_cuts)
+  if not is_one_too_many { return :changed(lacking[0], wrong) }
+
   first = before_cut.last() else return :extra(wrong)
 
   // A counter that's doubled early in a loop has no surplus value until the loop's end, but the

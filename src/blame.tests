@@ -11,6 +11,8 @@ fn blamed(source: Str, cuts: [Int]) -> List<Text> {
   diagnose(baseline, run, symptom).blames.map(blame => match blame {
     :repeated(first, again) =>
       "repeated {entry_text(script, first.entry)} as {entry_text(script, again.entry)}"
+    :retried(first) => "retried {entry_text(script, first.entry)}"
+    :surviving(actual) => "surviving {entry_text(script, actual.entry)}"
     :missed(expected) => "missed {entry_text(script, expected.entry)}"
     :changed(expected, actual) =>
       "changed {entry_text(script, expected.entry)} to {entry_text(script, actual.entry)}"
@@ -67,4 +69,39 @@ test "an interrupted repair is blamed, and not the part of it that was right" {
     task { n += owed; owed = 0 }
     `
   expect blamed(source, [3, 2]) == ["repeated n = 5 as n = 10"]
+}
+
+test "a torn record is blamed on the write that the cut came before" {
+  source = `lasting a; lasting b; lasting c; recover { assert a == b }; a += 1; c = 1; b += 1`
+  expect blamed(source, [1]) == ["missed b = 1"]
+}
+
+test "an assertion in the middle of a loop is blamed on the repeat that broke it" {
+  source = `lasting i; lasting n; while i < 4 { n += 5; i += 1; assert n == 5 * i }`
+  expect blamed(source, [2]) == ["repeated n = 5 as n = 10"]
+}
+
+test "a log that overflows is blamed on the doubled record" {
+  expect blamed(`lasting log[1]; lasting n; log[n] = 7; n += 1`, [2]) == ["retried log[0] = 7"]
+  source = `lasting log[2]; lasting n; lasting i; while i < 2 { log[n] = i + 1; n += 1; i += 1 }`
+  expect blamed(source, [3]) == ["repeated log[0] = 1 as log[1] = 1"]
+}
+
+test "a lock that's never released is a missed write" {
+  source = `lasting lock; lasting a; while lock {}; lock = 1; a = 1; lock = 0`
+  expect blamed(source, [2]) == ["missed lock = 0"]
+}
+
+test "an assertion may break because a later write has survived" {
+  expect blamed(`lasting n; assert n == 0; n = 1`, [2]) == ["surviving n = 1"]
+}
+
+test "a task that stops is blamed for the writes that it holds" {
+  source = `lasting a; working w = 5; task { a = w; assert a == 5 }`
+  expect blamed(source, [2]) == ["changed a = 5 to a = 0"]
+}
+
+test "no write is blamed if only working memory is wrong" {
+  source = `lasting log[2]; working w = 5; log[0] = w; checkpoint; assert log[0] == w; log[1] = 1`
+  expect blamed(source, [3]) == []
 }

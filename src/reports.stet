@@ -96,6 +96,10 @@ fn blame_text(script: Script, culprit: Blame, reference: Str) -> Text {
   (kind, story) = match culprit {
     :repeated(first, again) =>
       ("repeated", "wrote {write_text(script, first)}, and then {write_text(script, again)}")
+    :retried(first) =>
+      ("repeated", "wrote {write_text(script, first)}, and stopped on writing it again")
+    :surviving(actual) =>
+      ("surviving", "wrote {write_text(script, actual)}, and the restart went back to before it")
     :missed(expected) => ("missed", "{reference} writes {write_text(script, expected)}")
     :changed(expected, actual) => (
       "changed",
@@ -104,7 +108,7 @@ fn blame_text(script: Script, culprit: Blame, reference: Str) -> Text {
     :extra(actual) => ("extra", "wrote {write_text(script, actual)}, where {reference} doesn't")
   }
 
-  "  {kind} write: {statement_text(script, culprit.statement())}\n    {story}\n"
+  "  {kind} write: {statement_text(script, culprit.write().step.statement)}\n    {story}\n"
 }
 
 fn write_text(script: Script, write: Write) -> Text {
