@@ -17,6 +17,7 @@ type Command =
   | run(file: cli.File, RunOptions)  // run the script once, and show every step
 
 data CheckOptions {
+  all: Bool,  // describe every failure, and not just the first of each kind
   max_steps: StepLimit = runs.default_step_limit,  // give up after N steps without a cut
 }
 
@@ -58,7 +59,12 @@ fn load(file: cli.File) -> Script {
 fn perform(command: Command) -> Report {
   match command {
     :check(file, options) => {
-      settings = CheckSettings { file_name: file.text(), max_steps: options.max_steps }
+      settings = CheckSettings {
+        file_name: file.text(),
+        max_steps: options.max_steps,
+        lists_all: options.all,
+      }
+
       reports.check(load(file), settings)
     }
     :run(file, options) => {

@@ -158,3 +158,18 @@ test "check tries no cuts on a script that fails without them" with scenarios {
     expect run_command("check s") == CommandResult { exit_code: 1, stdout }
   })
 }
+
+test "failures with one cause are described once, unless --all is given" with scenarios {
+  source = `
+    lasting i; lasting n; lasting done; lasting a
+    while i < 9 { n += 1; i += 1 }
+    if not done { done = 1; a = 1 }
+    `
+  with_script(source, () => {
+    grouped = run_command("check s").stdout
+    expect grouped.count("FAILED with") == 2 and grouped.contains("FAILED with --cuts 30: ")
+    expect grouped.contains("same way with --cuts 5 / 8 / 11 / 14 / 17 / 20 and 2 more\n")
+    expect grouped.ends_with("FAILED: 10 of 32 runs with cuts\n")
+    expect run_command("check s --all").stdout.count("FAILED with") == 10
+  })
+}

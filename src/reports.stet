@@ -1,13 +1,38 @@
 // Words what the commands found.
 import shlex
-import ./blame { Blame, Write }
+import ./blame { Blame, Diagnosis, Write }
 import ./runs { Run, StepLimit, Stop }
-import ./scripts { Script }
+import ./scripts { Script, StatementId }
 import ./search
 import ./traces { cell_text, entry_text, shorten, statement_text }
 import ./verdicts { Baseline, BrokenScript, Symptom }
 
 pub data Report { text: Text, passed: Bool }
+
+type Failure { run: Run, symptom: Symptom, diagnosis: Diagnosis }
+
+// Two failures have the same cause if they end in the same way, and blame the same lines for the
+// same things.
+type Cause { ending: Ending, blamed: List<(Text, StatementId)> }
+type Ending = finished | endless | stopped_at(StatementId)
+
+fn Failure.new(baseline: Baseline, take run: Run, take symptom: Symptom) -> Failure {
+  diagnosis = blame.diagnose(baseline, run, symptom)
+  Failure { run, symptom, diagnosis }
+}
+
+fn Failure.cause(self) -> Cause {
+  ending: Ending = match @symptom {
+    :differs(_) => :finished
+    :stopped(stop) if stop.fault == :out_of_steps => :endless
+    :stopped(stop) => :stopped_at(stop.statement)
+  }
+
+  Cause {
+    ending,
+    blamed: @diagnosis.blames.map(culprit => (blame_kind(culprit), culprit.write().step.statement)),
+  }
+}
 
 // A cut was asked for at a step that the run never gets to.
 pub data UnreachedCut { message: Text }
@@ -29,10 +54,16 @@ pub fn replay(script: Script, cuts: [Int], max_steps: StepLimit) -> Report {
 
   trace = traces.trace(script, run)
   symptom = baseline.symptom(run) else return Report { text: "{trace}\nPASSED\n", passed: true }
-  Report { text: "{trace}\n{failure_text(baseline, run, symptom)}", passed: false }
+  Report {
+    text: "{trace}\n{failure_text(baseline, Failure(baseline, run, symptom))}",
+    passed: false,
+  }
 }
 
-pub data CheckSettings { file_name: Str, max_steps: StepLimit }
+pub data CheckSettings { file_name: Str, max_steps: StepLimit, lists_all: Bool }
+
+// Failures with one cause: the first in full, and the cuts of the others.
+type Group { text: Text, other_cuts: List<Text> = [] }
 
 // Runs the script with every cut, and describes the runs that fail.
 pub fn check(script: Script, settings: CheckSettings) -> Report {
@@ -43,10 +74,26 @@ pub fn check(script: Script, settings: CheckSettings) -> Report {
 
   findings = search.search(baseline)
   var text = "The normal run takes {baseline.normal.steps.size.with_noun("step")}.\n"
+  var groups = Map<Cause, Group>()
   for cuts in findings.failing {
     run = baseline.run(cuts)
     symptom = baseline.symptom(run) else panic("the same cuts always give the same run")
-    text += "\n{failure_text(baseline, run, symptom)}{replay_line(settings, cuts)}"
+    failure = Failure(baseline, run, symptom)
+    cause = failure.cause()
+    if settings.lists_all {
+      text += "\n{failure_text(baseline, failure)}{replay_line(settings, cuts)}"
+    } else if edit groups.get(cause) is some(group) {
+      group.other_cuts.push(cuts_text(cuts))
+    } else {
+      groups[cause] = Group { text: failure_text(baseline, failure) + replay_line(settings, cuts) }
+    }
+  }
+
+  for _, group in groups {
+    text += "\n{group.text}"
+    if not group.other_cuts.is_empty() {
+      text += "  fails in the same way with --cuts {shorten(group.other_cuts, " / ")}\n"
+    }
   }
 
   passed = findings.failing.is_empty()
@@ -76,12 +123,12 @@ fn broken_text(script: Script, broken: BrokenScript, max_steps: StepLimit) -> Te
   "FAILED with no cuts: {stop_text(script, broken.stop, max_steps)}\n"
 }
 
-fn failure_text(baseline: Baseline, run: Run, symptom: Symptom) -> Text {
+fn failure_text(baseline: Baseline, failure: Failure) -> Text {
+  Failure { run, symptom, diagnosis } = failure
   cuts = cuts_text(run.cut_positions())
   var text = "FAILED with --cuts {cuts}: {symptom_text(baseline, symptom)}\n"
   for index in 0..run.cuts.size { text += "  {traces.cut_text(baseline.script, run, index)}\n" }
 
-  diagnosis = blame.diagnose(baseline, run, symptom)
   reference = match diagnosis.reference_cuts {
     0 => "the normal run"
     else => "the run with --cuts {cuts_text(run.cut_positions()[..diagnosis.reference_cuts])}"
@@ -92,23 +139,30 @@ fn failure_text(baseline: Baseline, run: Run, symptom: Symptom) -> Text {
   text
 }
 
+fn blame_kind(culprit: Blame) -> Text {
+  match culprit {
+    :repeated(_, _) | :retried(_) => "repeated"
+    :missed(_) => "missed"
+    :changed(_, _) => "changed"
+    :extra(_) => "extra"
+    :surviving(_) => "surviving"
+  }
+}
+
 fn blame_text(script: Script, culprit: Blame, reference: Str) -> Text {
-  (kind, story) = match culprit {
-    :repeated(first, again) =>
-      ("repeated", "wrote {write_text(script, first)}, and then {write_text(script, again)}")
-    :retried(first) =>
-      ("repeated", "wrote {write_text(script, first)}, and stopped on writing it again")
-    :surviving(actual) =>
-      ("surviving", "wrote {write_text(script, actual)}, and the restart went back to before it")
-    :missed(expected) => ("missed", "{reference} writes {write_text(script, expected)}")
-    :changed(expected, actual) => (
-      "changed",
-      "wrote {write_text(script, actual)}, where {reference} writes {entry_text(script, expected.entry)}",
-    )
-    :extra(actual) => ("extra", "wrote {write_text(script, actual)}, where {reference} doesn't")
+  write = write_text(script, culprit.write())
+  story = match culprit {
+    :repeated(first, _) => "wrote {write_text(script, first)}, and then {write}"
+    :retried(_) => "wrote {write}, and stopped on writing it again"
+    :missed(_) => "{reference} writes {write}"
+    :changed(expected, _) =>
+      "wrote {write}, where {reference} writes {entry_text(script, expected.entry)}"
+    :extra(_) => "wrote {write}, where {reference} doesn't"
+    :surviving(_) => "wrote {write}, and the restart went back to before it"
   }
 
-  "  {kind} write: {statement_text(script, culprit.write().step.statement)}\n    {story}\n"
+  place = statement_text(script, culprit.write().step.statement)
+  "  {blame_kind(culprit)} write: {place}\n    {story}\n"
 }
 
 fn write_text(script: Script, write: Write) -> Text {
