@@ -16,7 +16,10 @@ type Command =
   | check(file: cli.File, CheckOptions)
   | run(file: cli.File, RunOptions)  // run the script once, and show every step
 
+type CutCount = Int where it >= 0
+
 data CheckOptions {
+  recovery_cuts: CutCount = 0,  // follow each cut with up to N more, while the script recovers
   all: Bool,  // describe every failure, and not just the first of each kind
   max_steps: StepLimit = runs.default_step_limit,  // give up after N steps without a cut
 }
@@ -62,6 +65,7 @@ fn perform(command: Command) -> Report {
       settings = CheckSettings {
         file_name: file.text(),
         max_steps: options.max_steps,
+        recovery_cuts: options.recovery_cuts,
         lists_all: options.all,
       }
 

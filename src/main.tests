@@ -173,3 +173,45 @@ test "failures with one cause are described once, unless --all is given" with sc
     expect run_command("check s --all").stdout.count("FAILED with") == 10
   })
 }
+
+test "a repair that can't be interrupted fails only with recovery cuts" with scenarios {
+  source = `
+    lasting n; lasting owed
+    recover { if owed { n += owed; owed = 0 } }
+    task { owed = 5 }
+    task { n += owed; owed = 0 }
+    `
+  expected = `
+    The normal run takes 7 steps.
+
+    FAILED with --cuts 3,2: ends with n = 10 (normally 5)
+      power cut 1 after step 3 (line 3); recover, then restart at line 4
+      power cut 2 after step 2 (line 2); recover, then restart at line 4
+      repeated write: line 2, `n += owed`
+        wrote n = 5 at step 2 after cut 1, and then n = 10 at step 2 after cut 2
+      replay: powercut run s --cuts 3,2
+
+    FAILED: 1 of 10 runs with cuts
+    `
+  with_script(source, () => {
+    expect run_command("check s").exit_code == 0
+    expect run_command("check s --recovery-cuts 1")
+      == CommandResult { exit_code: 1, stdout: expected + "\n" }
+    expect run_command("check s --recovery-cuts -1").exit_code == 2
+  })
+}
+
+test "a failure that takes three cuts needs two recovery cuts" with scenarios {
+  with_script(`lasting boots may differ; recover { boots += 1; assert boots < 3 }`, () => {
+    expect run_command("check s --recovery-cuts 1").stdout
+      .ends_with("no failure in 2 runs with cuts\n")
+    expect run_command("check s --recovery-cuts 2").stdout.contains("FAILED with --cuts 0,1,1: ")
+  })
+}
+
+test "the search ends when more cuts lead nowhere new" with scenarios {
+  with_script(`lasting n; while n < 3 { task { n += 1 } }`, () => {
+    outcome = run_command("check s --recovery-cuts 9223372036854775807")
+    expect outcome.exit_code == 0 and outcome.stdout.ends_with("survives any number of them.\n")
+  })
+}

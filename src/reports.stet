@@ -60,7 +60,7 @@ pub fn replay(script: Script, cuts: [Int], max_steps: StepLimit) -> Report {
   }
 }
 
-pub data CheckSettings { file_name: Str, max_steps: StepLimit, lists_all: Bool }
+pub data CheckSettings { file_name: Str, max_steps: StepLimit, recovery_cuts: Int, lists_all: Bool }
 
 // Failures with one cause: the first in full, and the cuts of the others.
 type Group { text: Text, other_cuts: List<Text> = [] }
@@ -72,7 +72,7 @@ pub fn check(script: Script, settings: CheckSettings) -> Report {
     return Report { text, passed: false }
   }
 
-  findings = search.search(baseline)
+  findings = search.search(baseline, settings.recovery_cuts)
   var text = "The normal run takes {baseline.normal.steps.size.with_noun("step")}.\n"
   var groups = Map<Cause, Group>()
   for cuts in findings.failing {
@@ -102,6 +102,10 @@ pub fn check(script: Script, settings: CheckSettings) -> Report {
     "PASSED: no failure in {run_count} with cuts\n"
   } else {
     "\nFAILED: {findings.failing.size.with_commas()} of {run_count} with cuts\n"
+  }
+
+  if passed and findings.is_exhaustive {
+    text += "More cuts lead to no new state, so the script survives any number of them.\n"
   }
 
   Report { text, passed }
