@@ -1,0 +1,62 @@
+import ./memory { Cell }
+import ./model
+import ./parser
+import ./runs { Run }
+import ./scripts { VariableId }
+
+fn outcome_of(script: Script, run: Run) -> model.Outcome {
+  cells = [(0, 0), (1, 0), (2, 0), (3, 0), (4, 0), (4, 1)].map(((variable, index)) => {
+    run.machine.lasting.get(Cell { variable: VariableId.at(script.variables, variable), index })
+  })
+
+  model.Outcome { has_finished: run.stop is none, steps: run.steps_since_cut, cells }
+}
+
+test "every run with up to two cuts ends as it does in the model" (seed: u64) {
+  sample = model.sample(seed)
+  script = parser.parse(sample.source())
+  normal = sample.run([])
+  expect outcome_of(script, runs.run(script, [], model.max_steps)) == normal
+  for first in 0..=normal.steps {
+    once = sample.run([first])
+    expect outcome_of(script, runs.run(script, [first], model.max_steps)) == once
+    for second in 0..=once.steps {
+      twice = runs.run(script, [first, second], model.max_steps)
+      expect outcome_of(script, twice) == sample.run([first, second])
+    }
+  }
+}
+
+test "the search finds a failure just when trying every list of cuts does" {
+  var passed = 0, failed_at_once = 0, failed_in_recovery = 0
+  for seed in 0..600 {
+    sample = model.sample(u64(seed))
+    baseline = Baseline(parser.parse(sample.source()), model.max_steps) catch _ {
+      expect not sample.run([]).has_finished
+      continue
+    }
+
+    first_cuts = List.filled_by(sample.run([]).steps + 1, steps => List.filled(1, steps))
+    failing_first = first_cuts.filter(cuts => sample.fails_with(cuts))
+    for recovery_cuts in 0..=2 {
+      findings = search(baseline, recovery_cuts)
+      expect findings.failing.filter(cuts => cuts.size == 1) == failing_first
+      expect findings.failing.all(
+        cuts => cuts.size <= 1 + recovery_cuts and sample.fails_with(cuts)
+      )
+
+      // An exhaustive search has to hold up to more cuts than it tried.
+      cut_count = if findings.is_exhaustive { 3 } else { 1 + recovery_cuts }
+      expect findings.failing.is_empty() == not sample.can_fail([], cut_count)
+    }
+
+    match search(baseline, 2).failing.first()?.size {
+      none => passed += 1
+      1 => failed_at_once += 1
+      else => failed_in_recovery += 1
+    }
+  }
+
+  // The samples have to include enough of each kind.
+  expect passed >= 100 and failed_at_once >= 100 and failed_in_recovery >= 10
+}
