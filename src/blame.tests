@@ -1,4 +1,6 @@
+import ./model
 import ./parser
+import ./search
 import ./traces { entry_text }
 
 // Returns each blame for a run's failure, with the cells and values that it's about.
@@ -104,4 +106,57 @@ test "a task that stops is blamed for the writes that it holds" {
 test "no write is blamed if only working memory is wrong" {
   source = `lasting log[2]; working w = 5; log[0] = w; checkpoint; assert log[0] == w; log[1] = 1`
   expect blamed(source, [3]) == []
+}
+
+fn Run.has(self, write: Write) -> Bool {
+  @steps.get(write.position) == write.step
+    and write.step.effect is :wrote_lasting(entry) | :held(entry)
+    and entry == write.entry
+}
+
+// Returns whether this run makes the same write from the same statement, in the same section.
+fn Run.also_makes(self, write: Write) -> Bool {
+  @steps.any(step => {
+    step.section == write.step.section
+      and step.statement == write.step.statement
+      and step.effect == :wrote_lasting(write.entry)
+  })
+}
+
+fn is_true_of(blame: Blame, run: Run, reference: Run) -> Bool {
+  match blame {
+    :repeated(first, again) => run.has(first)
+      and run.has(again)
+      and first.step.statement == again.step.statement
+      and first.step.section == again.step.section
+      and first.step.cuts_before < again.step.cuts_before
+    :retried(first) => run.has(first) and run.stop?.statement == first.step.statement
+    :missed(expected) => reference.has(expected) and not run.also_makes(expected)
+    :changed(expected, actual) =>
+      reference.has(expected) and run.has(actual) and expected.entry != actual.entry
+    :extra(actual) => run.has(actual) and not reference.also_makes(actual)
+    :surviving(actual) => run.has(actual)
+      and actual.step.section == run.section
+      and actual.step.cuts_before < run.cuts.size
+  }
+}
+
+test "every blame is true of the runs, and a wrong ending always has one" {
+  for seed in 0..3_000 {
+    baseline = Baseline(parser.parse(model.sample(u64(seed)).source()), model.max_steps) catch _ {
+      continue
+    }
+
+    for cuts in search.search(baseline, 2).failing {
+      // Someone may replay a failure with another cut after it.
+      for run in [baseline.run(cuts), baseline.run(cuts + [1])] {
+        symptom = baseline.symptom(run) else continue
+        diagnosis = diagnose(baseline, run, symptom)
+        reference = baseline.run(run.cut_positions()[..diagnosis.reference_cuts])
+        expect baseline.symptom(reference) is none
+        expect run.stop is not none or not diagnosis.blames.is_empty()
+        for blame in diagnosis.blames { expect is_true_of(blame, run, reference) }
+      }
+    }
+  }
 }

@@ -1,5 +1,6 @@
 // These tests run the real main on a simulated machine.
 import server/scenarios { CommandResult, run_command }
+import ./model
 
 // Runs a test's commands on a machine where the file `s` holds this script.
 fn with_script(source: Str, scene: fn()) {
@@ -213,5 +214,16 @@ test "the search ends when more cuts lead nowhere new" with scenarios {
   with_script(`lasting n; while n < 3 { task { n += 1 } }`, () => {
     outcome = run_command("check s --recovery-cuts 9223372036854775807")
     expect outcome.exit_code == 0 and outcome.stdout.ends_with("survives any number of them.\n")
+  })
+}
+
+test "each replay command prints the failure that it came with" (seed: u64) with scenarios {
+  with_script(model.sample(seed).source(), () => {
+    report = run_command("check s --all --recovery-cuts 1 --max-steps 30").stdout
+    for paragraph in report.split_text("\n\n") {
+      (failure, some(command)) = paragraph.cut_text("  replay: powercut ") else continue
+      replay = run_command(command.trim())
+      expect replay.exit_code == 1 and replay.stdout.ends_with("\n\n{failure}")
+    }
   })
 }
