@@ -37,11 +37,17 @@ fn failing_first_cuts(baseline: Baseline) -> List<List<Int>> {
 // The search goes breadth first, so that's with the fewest cuts, and the most left to follow.
 type Remains { lasting: List<Entry>, restart_point: StatementId? }
 
+// The rest of a machine, at a point where no task holds any writes.
+type Volatile { working: List<Entry>, next: StatementId?, is_recovering: Bool }
+
+// The states that the search has been in.
+type Seen = Map<Remains, Set<Volatile>>
+
 // Some cuts, and the machine as the power comes on after them.
 type PowerOn { cuts: List<Int>, machine: Machine }
 
 fn search_recovery(baseline: Baseline, recovery_cuts: Int, edit findings: Findings) {
-  var seen = Set<Remains>()
+  var seen = Seen()
   first_failures = Set.of(findings.failing)
   start = PowerOn { cuts: [], machine: Machine(baseline.script) }
   var passing = new_restarts(baseline.script, start, edit seen)
@@ -67,16 +73,26 @@ fn search_recovery(baseline: Baseline, recovery_cuts: Int, edit findings: Findin
 }
 
 // Goes through a run that passes, and returns each further cut whose remains haven't been seen.
-fn new_restarts(script: Script, from: PowerOn, edit seen: Set<Remains>) -> List<PowerOn> {
+fn new_restarts(script: Script, from: PowerOn, edit seen: Seen) -> List<PowerOn> {
   var machine = copy from.machine, found = List<PowerOn>(), steps = 0, may_be_new = true
   loop {
-    if may_be_new and seen.put(Remains {
-      lasting: machine.lasting.entries(),
-      restart_point: machine.restart_point,
-    }) {
-      var restarted = machine
-      restarted.cut_power(script)
-      found.push(PowerOn { cuts: from.cuts + [steps], machine: restarted })
+    if may_be_new {
+      remains = Remains { lasting: machine.lasting.entries(), restart_point: machine.restart_point }
+      edit visits = seen.get_or_insert(remains, Set())
+      if visits.is_empty() {
+        var restarted = machine
+        restarted.cut_power(script)
+        found.push(PowerOn { cuts: from.cuts + [steps], machine: restarted })
+      }
+
+      // From here on, this run is the same as one that has been gone through already.
+      visit = Volatile {
+        working: machine.working.entries(),
+        next: machine.next,
+        is_recovering: machine.is_recovering,
+      }
+
+      if not visits.put(visit) { return found }
     }
 
     if machine.next is none { return found }
