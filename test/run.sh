@@ -22,6 +22,13 @@ echo 'lasting count; count += 1' > count.power
 expect_exit 0 "$PROGRAM" run count.power
 expect_text out 'Lasting memory: count = 1'
 
+# A shell has to be able to run the replay command as it's printed, whatever the file is called.
+powercut() { "$PROGRAM" "$@"; }
+cp count.power "./-it's a \$name"
+expect_exit 1 "$PROGRAM" check -- "-it's a \$name"
+expect_exit 1 eval "$(sed -n 's/^  replay: //p' out)"
+expect_text out 'FAILED with --cuts 1: ends with count = 2 (normally 1)'
+
 expect_exit 2 "$PROGRAM" run missing
 expect_text err 'no such file or folder'
 

@@ -1,0 +1,27 @@
+// Checks that each script in examples/ shows what its comment says.
+import ./parser
+
+const examples = embed "../examples/"
+
+table Example | recovery_cuts: Int | finding: Str {
+  doubled     | 0                  | "repeated write: line 6, `count += 1`"
+  torn        | 0                  | "missed write: line 12, `checksum = altitude + speed`"
+  erased      | 0                  | "erased reading = 1200; restart at line 6\n  changed write: line 7"
+  repair      | 1                  | "repeated write: line 7, `miles += pending`"
+  safe        | 1                  | "survives any number of them"
+}
+
+fn check_example(example: Example, recovery_cuts: Int) -> Report {
+  file_name = "{example.name}.power"
+  (_, bytes) = examples.first_where(((name, _)) => name == file_name) else panic("no such example")
+  settings = CheckSettings { file_name, max_steps: 100, recovery_cuts, lists_all: false }
+  check(parser.parse(bytes.utf8_lossy()), settings)
+}
+
+test "each example has its finding" {
+  example = each(Example.all)
+  report = check_example(example, example.recovery_cuts)
+  expect report.passed == (example == :safe) and report.text.contains(example.finding)
+}
+
+test "the repair example survives any one cut" { expect check_example(:repair, 0).passed }

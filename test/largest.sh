@@ -1,0 +1,21 @@
+#!/bin/sh
+# Checks scripts that take as many steps as the default limit allows.
+set -eu
+
+cat > safe.power <<'END'
+lasting log[2000]; lasting n
+assert 1; assert 1; assert 1; assert 1
+while n < 1999 { task { log[n] = n + 1; n += 1 } }
+END
+"$PROGRAM" check safe.power --recovery-cuts 1 > out
+grep -q 'The normal run takes 10,000 steps' out
+grep -q 'survives any number of them' out
+
+cat > doubled.power <<'END'
+lasting log[2500]; lasting n; lasting i
+while i < 2499 { log[n] = i + 1; n += 1; i += 1 }
+END
+code=0
+"$PROGRAM" check doubled.power > out || code=$?
+[ "$code" = 1 ]
+grep -q 'FAILED: 2,499 of 9,998 runs with cuts' out
