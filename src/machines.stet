@@ -39,6 +39,14 @@ pub fn Machine.new(script: Script) -> Machine {
 
 // The power goes, and comes back.
 pub fn Machine.cut_power(edit self, script: Script) {
+  // All working memory is erased, along with the writes of a task that hasn't committed.
+  claim every cell: Cell { @working.get(cell) == 0 }
+  claim @held is none
+
+  // No completed lasting write is lost, and the script recovers or goes on from its restart point.
+  claim identical(@lasting, old @lasting) and @restart_point == old @restart_point
+  claim @next == if script.recovery is none { @restart_point } else { script.recovery }
+
   @working = Memory()
   @held = none
   @is_recovering = true
@@ -55,8 +63,55 @@ fn Machine.go_to(edit self, link: StatementId?) {
   }
 }
 
-// Runs the next statement. If that fails with a Fault, nothing has changed.
+// What a lasting cell would hold if the task that's under way, if any, were to commit.
+spec fn Machine.once_committed(self, cell: Cell) -> Int {
+  if @held is some(held) and held.written.has(cell) {
+    held.written[cell]
+  } else {
+    @lasting.get(cell)
+  }
+}
+
+// Runs the next statement, or fails with a Fault.
 pub fn Machine.step(edit self, script: Script) -> Effect {
+  claim if fails { identical(self, old self) }
+
+  // A task is under way from its first step, and commits at its last and no other.
+  claim if succeeds and old @next is some(id) {
+    (result is :committed) == (script.statements[id].action is :commit_task)
+      and if script.statements[id].action is :begin_task { @held is not none }
+  }
+
+  // Inside a task, lasting memory doesn't change until the commit.
+  claim if succeeds and (old @held) is not none and result is not :committed {
+    identical(@lasting, old @lasting) and @held is not none
+  }
+
+  // The commit makes all of the task's writes, and in the same step moves the restart point past
+  // it.
+  claim if succeeds and result is :committed {
+    @held is none
+      and (every cell: Cell { @lasting.get(cell) == (old self).once_committed(cell) })
+      and (old @is_recovering or @restart_point == @next)
+  }
+
+  // A write changes its own cell and no other, whether it's made at once or held.
+  claim if succeeds and result is :wrote_lasting(entry) | :held(entry) {
+    every cell: Cell {
+      @once_committed(cell)
+        == if cell == entry.cell { entry.value } else { (old self).once_committed(cell) }
+    }
+  }
+
+  // Nothing else changes lasting memory, or what a task holds.
+  claim if succeeds and result is :wrote_working(_) | :tested(_) | :checkpointed {
+    identical(@held, old @held)
+  }
+
+  claim if succeeds and result is not :wrote_lasting(_) | :committed {
+    identical(@lasting, old @lasting)
+  }
+
   statement = script.statements[@next else panic("a finished script has no next step")]
   effect: Effect = match statement.action {
     :assign(place, expression) => {

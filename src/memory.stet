@@ -14,6 +14,11 @@ pub fn Memory.get(self, cell: Cell) -> Int { @written.get(cell) else 0 }
 pub fn Memory.set(edit self, cell: Cell, value: Int) { @written[cell] = value }
 
 pub fn Memory.set_all(edit self, changes: Memory) {
+  claim every cell: Cell {
+    @get(cell)
+      == if changes.written.has(cell) { changes.written[cell] } else { (old self).get(cell) }
+  }
+
   for cell, value in changes.written { @written[cell] = value }
 }
 

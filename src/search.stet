@@ -15,6 +15,14 @@ pub data Findings {
 // Tries a cut before each step of the normal run, and one after the last. Each of those that
 // passes is then followed by up to `recovery_cuts` more, at any step of the restarted run.
 pub fn search(baseline: Baseline, recovery_cuts: Int) -> Findings {
+  // Each list of cuts that's reported makes the script fail when it's run from the start.
+  claim every cuts in result.failing { baseline.fails_with(cuts) }
+
+  // No single cut that makes it fail is left out.
+  claim every steps in 0..=baseline.normal.steps.size {
+    if baseline.fails_with([steps]) { result.failing.has([steps]) }
+  }
+
   var findings = Findings {
     run_count: baseline.normal.steps.size + 1,
     failing: failing_first_cuts(baseline),
