@@ -25,3 +25,26 @@ test "each example has its finding" {
 }
 
 test "the repair example survives any one cut" { expect check_example(:repair, 0).passed }
+
+// A damaged script is either refused, with a place inside it, or checked like any other.
+test "no damage to an example makes the checker panic" (which: u8, edits: List<(u16, u16)>) {
+  (_, bytes) = examples[Int(which) % examples.size]
+  var damaged = copy bytes
+  for (to, from) in edits.first_items(3) {
+    damaged[Int(to) % bytes.size] = bytes[Int(from) % bytes.size]
+  }
+
+  script = parser.parse(damaged.utf8_lossy()) catch mistake {
+    expect mistake.offset <= damaged.size
+    return
+  }
+
+  report = check(script, CheckSettings {
+    file_name: "s",
+    max_steps: 50,
+    recovery_cuts: 1,
+    lists_all: false,
+  })
+
+  expect report.passed != report.text.contains("FAILED")
+}
