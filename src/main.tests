@@ -227,3 +227,174 @@ test "each replay command prints the failure that it came with" (seed: u64) with
     }
   })
 }
+
+// Expects `check` to print this report, and `run` to describe its first failure in the same way.
+fn expect_report(source: Str, options: Str, report: Str) {
+  with_script(source, () => {
+    expect run_command("check s {options}") == CommandResult { exit_code: 1, stdout: "{report}\n" }
+    (_, some(failures)) = report.cut_text("\n\n") else panic("no failure is described")
+    (failure, some(rest)) = failures.cut_text("  replay: powercut ") else panic("no replay")
+    replay = run_command(rest.lines()[0])
+    expect replay.exit_code == 1 and replay.stdout.ends_with("\n\n{failure}")
+  })
+}
+
+test "a doubled record that a loop counts is blamed on both repeated writes" with scenarios {
+  source = `
+    lasting log[4]
+    lasting count
+    working i
+    working found
+    log[count] = 1200
+    count += 1
+    checkpoint
+    while i < count {
+      if log[i] == 1200 { found += 1 }
+      i += 1
+    }
+    assert found == 1, "the reading is logged once"
+    `
+  report = `
+    The normal run takes 9 steps.
+
+    FAILED with --cuts 2: broken assertion at line 12, `assert found == 1`: the reading is logged once
+      power cut after step 2 (line 6); restart at line 5
+      repeated write: line 5, `log[count] = 1200`
+        wrote log[0] = 1200 at step 1, and then log[1] = 1200 at step 1 after cut 1
+      repeated write: line 6, `count += 1`
+        wrote count = 1 at step 2, and then count = 2 at step 2 after cut 1
+      replay: powercut run s --cuts 2
+
+    FAILED: 1 of 10 runs with cuts
+    `
+  expect_report(source, "", report)
+}
+
+test "a torn record that recovery tests with an `if` is blamed on the missed write" with scenarios {
+  source = `
+    lasting alt
+    lasting sum
+    working ok
+    recover {
+      if sum == alt { ok = 1 }
+      assert ok, "the record is whole"
+    }
+    alt = 9000
+    sum = 9000
+    checkpoint
+    `
+  report = `
+    The normal run takes 3 steps.
+
+    FAILED with --cuts 1: broken assertion at line 6, `assert ok`: the record is whole
+      power cut after step 1 (line 8); recover, then restart at line 8
+      missed write: line 9, `sum = 9000`
+        the normal run writes sum = 9000 at step 2
+      replay: powercut run s --cuts 1
+
+    FAILED: 1 of 4 runs with cuts
+    `
+  expect_report(source, "", report)
+}
+
+test "an assertion in an `else` is blamed on the repeat that led there" with scenarios {
+  source = `
+    lasting boots may differ
+    lasting count
+    boots += 1
+    count += 1
+    checkpoint
+    if count == 1 {
+      checkpoint
+    } else {
+      assert false, "doubled"
+    }
+    `
+  report = `
+    The normal run takes 5 steps.
+
+    FAILED with --cuts 2: broken assertion at line 9, `assert false`: doubled
+      power cut after step 2 (line 4); restart at line 3
+      repeated write: line 4, `count += 1`
+        wrote count = 1 at step 2, and then count = 2 at step 2 after cut 1
+      replay: powercut run s --cuts 2
+
+    FAILED: 1 of 6 runs with cuts
+    `
+  expect_report(source, "", report)
+}
+
+test "a doubled count is blamed, and not the alarm that it sets off" with scenarios {
+  source = `
+    lasting count
+    lasting alarm
+    count += 1
+    checkpoint
+    if count > 1 { alarm = 1 }
+    assert alarm == 0
+    `
+  report = `
+    The normal run takes 4 steps.
+
+    FAILED with --cuts 1: broken assertion at line 6, `assert alarm == 0`
+      power cut after step 1 (line 3); restart at line 3
+      repeated write: line 3, `count += 1`
+        wrote count = 1 at step 1, and then count = 2 at step 1 after cut 1
+      replay: powercut run s --cuts 1
+
+    FAILED: 1 of 5 runs with cuts
+    `
+  expect_report(source, "", report)
+}
+
+test "a repeated repair is blamed when it decides an `if`" with scenarios {
+  source = `
+    lasting miles
+    lasting pending
+    working over
+    recover {
+      miles += pending
+      pending = 0
+    }
+    task { pending = 250 }
+    task { miles += pending; pending = 0 }
+    if miles > 250 { over = 1 }
+    assert not over, "counted once"
+    `
+  report = `
+    The normal run takes 9 steps.
+
+    FAILED with --cuts 3,1: broken assertion at line 11, `assert not over`: counted once
+      power cut 1 after step 3 (line 8); recover, then restart at line 9
+      power cut 2 after step 1 (line 5); recover, then restart at line 9
+      repeated write: line 5, `miles += pending`
+        wrote miles = 250 at step 1 after cut 1, and then miles = 500 at step 1 after cut 2
+      replay: powercut run s --cuts 3,1
+
+    FAILED: 1 of 12 runs with cuts
+    `
+  expect_report(source, "--recovery-cuts 1", report)
+}
+
+test "no write is blamed if the `if` around an assertion goes as it should" with scenarios {
+  source = `
+    lasting count
+    working ready
+    task { count += 1 }
+    ready = 1
+    checkpoint
+    if count == 1 { assert ready, "still ready" }
+    `
+  report = `
+    The normal run takes 7 steps.
+
+    FAILED with --cuts 5: broken assertion at line 6, `assert ready`: still ready
+      power cut after step 5 (line 5); erased ready = 1; restart at line 6
+      no lasting write is to blame
+      replay: powercut run s --cuts 5
+      fails in the same way with --cuts 6 / 7
+
+    FAILED: 3 of 8 runs with cuts
+    `
+  expect_report(source, "", report)
+}
