@@ -1,3 +1,4 @@
+import random
 import ./model
 import ./parser
 import ./search
@@ -159,4 +160,131 @@ test "every blame is true of the runs, and a wrong ending always has one" {
       }
     }
   }
+}
+
+// Returns every list of one or two cuts that a run of this script gets to.
+fn short_cut_lists(baseline: Baseline) -> List<List<Int>> {
+  var lists = List<List<Int>>()
+  for first in 0..=baseline.normal.steps.size {
+    lists.push([first])
+    for second in 0..=baseline.run([first]).steps_since_cut { lists.push([first, second]) }
+  }
+
+  lists
+}
+
+test "a write is blamed whenever the failure wouldn't happen without the writes that a cut left" {
+  set_time_limit(120s)
+  var stopped = 0
+  for seed in 0..1_500 {
+    sample = model.sample(u64(seed))
+    baseline = Baseline(parser.parse(sample.source()), model.max_steps) catch _ { continue }
+    is_safe_if_undone = not sample.undoing_writes().can_fail([], 2)
+    for cuts in short_cut_lists(baseline) {
+      run = baseline.run(cuts)
+      symptom = baseline.symptom(run) else continue
+
+      // If a cut one step sooner goes back to the same place, only that step's write sets it apart.
+      last = cuts.size - 1
+      sooner = baseline.run(cuts[..last] + [max(cuts[last] - 1, 0)])
+      is_safe_if_sooner =
+        sooner.cuts[last].section == run.cuts[last].section and baseline.symptom(sooner) is none
+      if is_safe_if_undone or is_safe_if_sooner {
+        expect not diagnose(baseline, run, symptom).blames.is_empty()
+        if run.stop is not none { stopped += 1 }
+      }
+    }
+  }
+
+  expect stopped >= 1_000
+}
+
+// Each of these sets TO to FROM, if that's 1 or 2.
+table Link   | source: Str {
+  copy_of    | `TO = FROM`
+  then_block | `TO = 1; if FROM > 1 { TO = 2 }`
+  skipped    | `TO = 2; if FROM == 1 { TO = 1 }`
+  else_block | `TO = 1; if FROM == 1 {} else { TO = 2 }`
+  else_if    | `TO = 1; if FROM == 1 {} else if true { TO = 2 }`
+  nested     | `TO = 1; if FROM > 1 { if true { TO = 2 } }`
+  counted    | `i = 0; TO = 0; while i < FROM { TO += 1; i += 1 }`
+  in_task    | `TO = 1; if FROM > 1 { task { TO = 2 } }`
+  saved      | `TO = 1; checkpoint; if FROM > 1 { TO = 2 }; checkpoint`
+}
+
+// Each of these passes if FROM is 1, and fails if it's 2.
+table Ending | source: Str {
+  assertion  | `assert FROM == 1`
+  reached    | `if FROM == 1 {} else { assert false }`
+  division   | `if FROM > 1 { i = 1 / 0 }`
+  difference | `if FROM > 1 { out = 1 }`
+  endless    | `if FROM > 1 { while true {} }`
+}
+
+// A link, and whether the variable that it sets is lasting.
+type Route = List<(Link, Bool)> where it.size <= 3
+
+// Returns a script that sets v0 by `opening`, and passes it along the route to the ending.
+fn routed(opening: Str, route: Route, ending: Ending) -> Text {
+  var declarations = "lasting v0 may differ; lasting done; lasting out; working i\n", body = ""
+  for index, (link, is_lasting) in route {
+    name = "v{index + 1}"
+    declarations += if is_lasting { "lasting {name} may differ\n" } else { "working {name}\n" }
+    body += link.source.replace("FROM", "v{index}").replace("TO", name) + "\n"
+  }
+
+  "{declarations}{opening}\n{body}{ending.source.replace("FROM", "v{route.size}")}"
+}
+
+test "a wrong write is blamed whichever way it leads to the failure" (route: Route, end: Ending) {
+  expect blamed(routed(`v0 += 1; checkpoint`, route, end), [1]) == ["repeated v0 = 1 as v0 = 2"]
+  expect blamed(routed(`v0 += 1`, route, end), [1]).has("repeated v0 = 1 as v0 = 2")
+  expect blamed(routed(`v0 += 1; checkpoint`, route, end), [0, 1]) == ["repeated v0 = 1 as v0 = 2"]
+  flagged = `if not done { v0 = 2; done = 1; v0 = 1 }; checkpoint`
+  expect blamed(routed(flagged, route, end), [3]) == ["missed v0 = 1"]
+}
+
+// Scatters a counter over a script. Cuts double it, and it's read in many ways, but none of them
+// makes any difference to the script's own variables.
+fn with_idle_counter(source: Str, seed: u64) -> Text {
+  var rng = random.new(seed), text = "lasting idle may differ; lasting echo may differ\n"
+  for index, line in source.lines() {
+    if index > 1 {
+      text += match rng.below(12) {
+        0 | 1 | 2 => "idle += 1\n"
+        3 => "if idle > 1 \{ echo += 1 }\n"
+        4 => "if idle < 0 \{ a = 7; w = 7 }\n"
+        5 => "kept = w; w = idle; w = kept\n"
+        else => ""
+      }
+    }
+
+    text += match (rng.below(2), line.cut(' ')) {
+      (0, ("assert", _)) => "if idle >= 0 \{ {line} }\n"
+      (0, (keyword, some(rest))) if keyword is "if" | "while" => "{keyword} idle >= 0 and {rest}\n"
+      else => "{line}\n"
+    }
+  }
+
+  "working kept\n{text}"
+}
+
+test "a variable with no bearing on the failure is never blamed" {
+  set_time_limit(120s)
+  var failures = 0
+  for seed in 0..400 {
+    script = parser.parse(with_idle_counter(model.sample(u64(seed)).source(), u64(seed)))
+    baseline = Baseline(script, 100) catch _ { continue }
+    for cuts in short_cut_lists(baseline) {
+      run = baseline.run(cuts)
+      symptom = baseline.symptom(run) else continue
+      failures += 1
+      for blame in diagnose(baseline, run, symptom).blames {
+        name = script.variables[blame.write().entry.cell.variable].name
+        expect name is not "idle" | "echo"
+      }
+    }
+  }
+
+  expect failures >= 1_000
 }

@@ -24,7 +24,11 @@ type Line =
   | task(body: List<Line>)
   | commit
 
-pub type Sample { recovery: List<Line>, body: List<Line> }
+pub type Sample { recovery: List<Line>, body: List<Line>, undoes_writes: Bool = false }
+
+// Returns the same script on a device whose cuts undo every write since the restart point, so that
+// none can be repeated and no record can be torn.
+pub fn Sample.undoing_writes(self) -> Sample { Sample { ..self, undoes_writes: true } }
 
 // Where a block is decides what it may hold.
 type Setting = plain | recovery | task
@@ -95,8 +99,11 @@ pub fn Sample.source(self) -> Text {
 // `steps` counts those since the last cut.
 pub data Outcome { has_finished: Bool, steps: Int, cells: List<Int> }
 
+const first_cells: List<Int> = [0, 1, 0, 0, 0, 0]
+
 type Device {
-  cells: List<Int> = [0, 1, 0, 0, 0, 0],
+  cells: List<Int> = first_cells,
+  at_restart_point: List<Int> = first_cells,
   before_task: List<Int>? = none,
   saved: List<Line>,
   to_do: List<Line>,
@@ -130,6 +137,7 @@ fn Device.step(edit self) -> Bool {
     }
   }
 
+  if line is :checkpoint | :task(_) | :commit and not is_recovering { @at_restart_point = @cells }
   true
 }
 
@@ -143,6 +151,11 @@ pub fn Sample.run(self, cuts: [Int]) -> Outcome {
   var device = Device { saved: @body, to_do: @body }
   for steps in cuts {
     for _ in 0..steps { expect device.step() }
+    if @undoes_writes {
+      device.before_task = none
+      device.cells = device.at_restart_point
+    }
+
     device.lose_power()
     device.to_do = device.saved
     device.to_recover = @recovery
