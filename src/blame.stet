@@ -4,14 +4,12 @@
 // never goes back past a restart point, so they're compared a section at a time, and the blame
 // falls in the first section where they disagree. A write that's made again with the same cell and
 // value is harmless, unless it undoes a later one.
-import ./memory { Cell, Entry }
-import ./runs { Run, Step, Stop }
+import ./runs { Run, Stop }
 import ./scripts { StatementId, VariableId }
 import ./suspects { suspects }
+import ./trials
 import ./verdicts { Baseline, Symptom }
-
-// `position` is the step's index in its run.
-pub data Write { position: Int, step: Step, entry: Entry }
+import ./writes { Write, writes_by_section }
 
 // Each `expected` is a write of the passing run, and the others are the failing run's.
 pub type Blame =
@@ -20,7 +18,8 @@ pub type Blame =
   | missed(expected: Write)
   | changed(expected: Write, actual: Write)
   | extra(actual: Write)
-  | surviving(actual: Write)  // The restart went back to code that doesn't expect this write yet.
+  // The restart went back to code that doesn't expect this write yet.
+  | surviving(actual: Write)
 
 // `reference_cuts` is how many of the run's cuts the passing run shares with it. There are no
 // blames if lasting memory had no part in the failure.
@@ -38,6 +37,8 @@ pub fn Blame.write(self) -> Write {
   }
 }
 
+fn Blame.variable(self) -> VariableId { @write().entry.cell.variable }
+
 // What's known of a section, besides its writes.
 type Context {
   reference_cuts: Int,
@@ -48,17 +49,75 @@ type Context {
 
 pub fn diagnose(baseline: Baseline, run: Run, symptom: Symptom) -> Diagnosis {
   reference = closest_passing_run(baseline, run)
-  reference_cuts = reference.cuts.size
-  variables = suspects(baseline.script, run, symptom)
-  expected = writes_by_section(reference, variables)
 
   // Only the rest of a section shows whether a write in it was one too many.
   whole = if run.stop?.fault == :broken_assertion {
-    ignoring_assertions(baseline, run)
+    runs.run(baseline.script.without_assertions(), run.cut_positions(), baseline.max_steps)
   } else {
     run
   }
 
+  comparison = Comparison { baseline, reference, run, whole, symptom }
+  Diagnosis { reference_cuts: reference.cuts.size, blames: comparison.blames() }
+}
+
+// A run that fails, and the passing run that it's compared with. `whole` is the failing run, taken
+// on past a broken assertion.
+type Comparison {
+  baseline: read Baseline,
+  reference: read Run,
+  run: read Run,
+  whole: read Run,
+  symptom: read Symptom,
+}
+
+// Returns the first wrong writes to variables that have a bearing on the failure. Finding that out
+// takes further runs, so it's only done for a variable that's about to be blamed.
+fn Comparison.blames(self) -> List<Blame> {
+  var variables = suspects(@baseline.script, @run, @symptom), cleared = Set<VariableId>()
+  loop {
+    blames = @first_wrong_writes(variables)
+    if blames.is_empty() { break }
+
+    var idle = Set.of(blames.map(blame => blame.variable()))
+    for blame in blames {
+      if @is_the_symptom(blame) { idle.swap_remove(blame.variable()) }
+    }
+
+    idle.retain(variable => not @have_bearing(Set.of([variable])))
+    if idle.is_empty() { return blames }
+
+    variables.remove_all(idle)
+    cleared.add_all(idle)
+  }
+
+  // Several may have a bearing together, though none has alone. Then only those that it takes stay.
+  if cleared.size < 2 or not @have_bearing(cleared) { return [] }
+  for variable in cleared.keys() {
+    cleared.swap_remove(variable)
+    if not @have_bearing(cleared) { cleared.add(variable) }
+  }
+
+  @first_wrong_writes(cleared)
+}
+
+fn Comparison.have_bearing(self, variables: Set<VariableId>) -> Bool {
+  trials.have_bearing(@baseline, @reference, @run, @symptom, variables)
+}
+
+// Returns whether the failure is about what was written, whether or not anything reads it.
+fn Comparison.is_the_symptom(self, blame: Blame) -> Bool {
+  match @symptom {
+    :differs(differences) => differences.any(wrong => wrong.cell.variable == blame.variable())
+    :stopped(stop) => blame.write().step.statement == stop.statement
+      and (stop.fault is :out_of_range(_) or (blame is :retried(_) and stop.fault != :out_of_steps))
+  }
+}
+
+fn Comparison.first_wrong_writes(self, variables: Set<VariableId>) -> List<Blame> {
+  Comparison { reference, run, whole, .. } = self
+  reference_cuts = reference.cuts.size
+  expected = writes_by_section(reference, variables)
   actual = writes_by_section(whole, variables)
 
   last_section = if run.stop is none { max(run.section, reference.section) } else { run.section }
@@ -68,22 +127,13 @@ pub fn diagnose(baseline: Baseline, run: Run, symptom: Symptom) -> Diagnosis {
     context = Context { reference_cuts, is_complete, stopped_at }
     blames = compare(expected.get(section) else [], actual.get(section) else [], context)
       .filter(blame => blame is :missed(_) or blame.write().position < run.steps.size)
-    if not blames.is_empty() { return Diagnosis { reference_cuts, blames } }
+    if not blames.is_empty() { return blames }
   }
 
   stop = run.stop else panic("a cell can't end up different unless some section leaves it so")
   made = actual[run.section].filter(write => write.position < run.steps.size)
   blame = half_done(reference, expected.get(run.section) else [], made, stop)
-  Diagnosis { reference_cuts, blames: if blame is some(found) { [found] } else { [] } }
-}
-
-fn ignoring_assertions(baseline: Baseline, run: Run) -> Run {
-  var script = baseline.script
-  for edit statement in script.statements {
-    if statement.action is :assert(_) { statement.action = :assert(:number(1)) }
-  }
-
-  runs.run(script, run.cut_positions(), baseline.max_steps)
+  if blame is some(found) { [found] } else { [] }
 }
 
 // Explains a run that did nothing wrong, but stopped because it saw a section's work half done.
@@ -111,27 +161,6 @@ fn closest_passing_run(baseline: Baseline, run: Run) -> Run {
   }
 
   baseline.normal
-}
-
-// Returns the lasting writes to these variables, apart from those of tasks that a cut abandoned.
-fn writes_by_section(run: Run, variables: Set<VariableId>) -> List<List<Write>> {
-  var sections = List.filled(run.section + 1, List<Write>()), held = List<Write>()
-  for position, step in run.steps {
-    match step.effect {
-      :wrote_lasting(entry) if variables.has(entry.cell.variable) =>
-        sections[step.section].push(Write { position, step, entry })
-      :held(entry) if variables.has(entry.cell.variable) =>
-        held.push(Write { position, step, entry })
-      :began_task => held.clear()
-      :committed => sections[step.section].append(replace(edit held, []))
-      else => {}
-    }
-  }
-
-  // A task that stopped the run has seen its own writes.
-  if run.machine.held is not none { sections[run.section].append(held) }
-
-  sections
 }
 
 // Compares one section's writes. There's at most one blame for each statement, in the script's

@@ -109,6 +109,32 @@ test "no write is blamed if only working memory is wrong" {
   expect blamed(source, [3]) == []
 }
 
+const two_counts = "lasting a; lasting b; working w; a += 1; b += 1; checkpoint; "
+
+test "a doubled count isn't blamed if reading it makes no difference" {
+  ending = each(`assert a > 0 and b == 1`, `w = a; w = b; assert w == 1`, `assert b == 1; b = a`)
+  expect blamed(two_counts + ending, [2]) == ["repeated b = 1 as b = 2"]
+}
+
+test "two writes are blamed if either would do, and if it takes both" {
+  ending = each(`assert a == 1 and b == 1`, `assert a == 1 or b == 1`)
+  expect blamed(two_counts + ending, [2]) == ["repeated a = 1 as a = 2", "repeated b = 1 as b = 2"]
+}
+
+test "a write is blamed though erased working memory would do as well" {
+  source = `lasting n; working w = 1; checkpoint; n += 1; assert n == 1 and w`
+  expect blamed(source, [3]) == ["repeated n = 1 as n = 2"]
+}
+
+test "writes are blamed if they matter together, though none does alone" {
+  source = `
+    lasting a; lasting b; lasting c
+    a += 1; b += 1; c += 1; checkpoint
+    assert a + b + c < 5
+    `
+  expect blamed(source, [3]) == ["repeated b = 1 as b = 2", "repeated c = 1 as c = 2"]
+}
+
 fn Run.has(self, write: Write) -> Bool {
   @steps.get(write.position) == write.step
     and write.step.effect is :wrote_lasting(entry) | :held(entry)

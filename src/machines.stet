@@ -166,7 +166,8 @@ pub fn Machine.load(self, script: Script, cell: Cell) -> Int {
   @lasting.get(cell)
 }
 
-fn Machine.locate(self, script: Script, place: Place) -> Cell {
+// Returns the cell that a place stands for, or fails with a Fault.
+pub fn Machine.locate(self, script: Script, place: Place) -> Cell {
   size = script.variables[place.variable].array_size
     else return Cell { variable: place.variable, index: 0 }
   cell = Cell { variable: place.variable, index: @evaluate(script, place.index) }

@@ -1,11 +1,12 @@
 // Words what the commands found.
 import shlex
-import ./blame { Blame, Diagnosis, Write }
+import ./blame { Blame, Diagnosis }
 import ./runs { Run, StepLimit, Stop }
 import ./scripts { Script, StatementId }
 import ./search
 import ./traces { cell_text, entry_text, shorten, statement_text }
 import ./verdicts { Baseline, BrokenScript, Symptom }
+import ./writes { Write }
 
 pub data Report { text: Text, passed: Bool }
 

@@ -14,6 +14,7 @@ pub data Step {
   cuts_before: Int,
   number: Int,
   section: Int,
+  is_recovering: Bool,
   statement: StatementId,
   effect: Effect,
 }
@@ -38,16 +39,20 @@ pub data Run {
 // the run ends before a cut is due, that cut and the later ones don't happen.
 pub fn run(script: Script, cuts: [Int], max_steps: StepLimit) -> Run {
   var run = Run { machine: Machine(script) }
-  while run.stop is none {
-    if cuts.get(run.cuts.size) == run.steps_since_cut {
-      run.cut_power(script)
-    } else {
-      statement = run.machine.next else break
-      run.step(script, statement, max_steps) catch fault { run.stop = Stop { statement, fault } }
-    }
+  while run.advance(script, cuts, max_steps) {}
+  run
+}
+
+// Makes the cut that's due, or else tries the next step. Returns false if the run has ended.
+pub fn Run.advance(edit self, script: Script, cuts: [Int], max_steps: StepLimit) -> Bool {
+  if cuts.get(@cuts.size) == @steps_since_cut {
+    @cut_power(script)
+  } else {
+    statement = @machine.next else return false
+    @step(script, statement, max_steps) catch fault { @stop = Stop { statement, fault } }
   }
 
-  run
+  @stop is none
 }
 
 pub fn Run.cut_positions(self) -> List<Int> { @cuts.map(cut => cut.after_steps) }
@@ -55,12 +60,14 @@ pub fn Run.cut_positions(self) -> List<Int> { @cuts.map(cut => cut.after_steps) 
 fn Run.step(edit self, script: Script, statement: StatementId, max_steps: StepLimit) {
   if @steps_since_cut == max_steps { fail Fault.out_of_steps }
   restart_point = @machine.restart_point
+  is_recovering = @machine.is_recovering
   effect = @machine.step(script)
   @steps_since_cut += 1
   @steps.push(Step {
     cuts_before: @cuts.size,
     number: @steps_since_cut,
     section: @section,
+    is_recovering,
     statement,
     effect,
   })

@@ -72,3 +72,42 @@ pub table Operator | symbol: Str | precedence: Int {
 pub fn binary(take left: Expression, operator: Operator, take right: Expression) -> Expression {
   :chain(left, [Operation { operator, operand: right }])
 }
+
+// Returns the same script with assertions that always hold.
+pub fn Script.without_assertions(self, except: StatementId? = none) -> Script {
+  var script = self
+  for id: StatementId, edit statement in script.statements {
+    if statement.action is :assert(_) and id != except { statement.action = :assert(:number(1)) }
+  }
+
+  script
+}
+
+// Returns the variables that an action may read.
+pub fn Action.loaded(self) -> Set<VariableId> {
+  var found = Set<VariableId>()
+  match self {
+    :assign(place, value) => {
+      add_loaded(edit found, place.index)
+      add_loaded(edit found, value)
+    }
+    :assert(condition) | :branch(condition) => add_loaded(edit found, condition)
+    :checkpoint | :begin_task | :commit_task => {}
+  }
+
+  found
+}
+
+fn add_loaded(edit found: Set<VariableId>, expression: Expression) {
+  match expression {
+    :number(_) => {}
+    :load(place) => {
+      found.add(place.variable)
+      add_loaded(edit found, place.index)
+    }
+    :chain(first, rest) => {
+      add_loaded(edit found, first)
+      for operation in rest { add_loaded(edit found, operation.operand) }
+    }
+  }
+}

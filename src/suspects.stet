@@ -1,6 +1,6 @@
 // Finds the variables that could have led to a symptom, so that writes to others aren't blamed.
 import ./runs { Run, Stop }
-import ./scripts { Action, Expression, Script, VariableId }
+import ./scripts { Action, Script, VariableId }
 import ./verdicts { Symptom }
 
 // Returns the variables that a symptom is about, and all those that they're computed from.
@@ -38,27 +38,6 @@ fn variables_behind(script: Script, run: Run, stop: Stop) -> Set<VariableId> {
 }
 
 fn add_variables(edit found: Set<VariableId>, action: Action) {
-  match action {
-    :assign(place, value) => {
-      found.add(place.variable)
-      add_loaded(edit found, place.index)
-      add_loaded(edit found, value)
-    }
-    :assert(condition) | :branch(condition) => add_loaded(edit found, condition)
-    :checkpoint | :begin_task | :commit_task => {}
-  }
-}
-
-fn add_loaded(edit found: Set<VariableId>, expression: Expression) {
-  match expression {
-    :number(_) => {}
-    :load(place) => {
-      found.add(place.variable)
-      add_loaded(edit found, place.index)
-    }
-    :chain(first, rest) => {
-      add_loaded(edit found, first)
-      for operation in rest { add_loaded(edit found, operation.operand) }
-    }
-  }
+  if action is :assign(place, _) { found.add(place.variable) }
+  found.add_all(action.loaded())
 }

@@ -1,0 +1,223 @@
+// Tries out whether some variables have a bearing on a failure. A run is made again, but whenever
+// it reads one of them, it gets the value that the other run had at the same place.
+import ./machines { Machine }
+import ./memory { Cell, Memory }
+import ./runs { Run }
+import ./scripts { Action, Expression, Operation, Place, Script, StatementId, VariableId }
+import ./verdicts { Baseline, Symptom }
+import ./writes { Write, writes_by_section }
+
+// Returns whether the failing run ends otherwise with the passing run's values of these variables,
+// or the passing run with the failing one's. It takes both, since a failure may have two causes
+// that are each enough, or two that only work together.
+pub fn have_bearing(
+  baseline: Baseline,
+  passing: Run,
+  failing: Run,
+  symptom: Symptom,
+  variables: Set<VariableId>,
+) -> Bool {
+  // Mixed values may well break other assertions, which says nothing about this failure.
+  script = baseline.script.without_assertions(except: failing.stop?.statement)
+  trial = Trial { baseline, script, symptom, variables, shared_cuts: passing.cuts.size }
+  trial.changes(failing, passing, :end)
+    or trial.changes(passing, failing, :end)
+    or trial.changes(failing, passing, :start)
+}
+
+type Trial {
+  baseline: read Baseline,
+  script: read Script,
+  symptom: read Symptom,
+  variables: read Set<VariableId>,
+  shared_cuts: Int,
+}
+
+// Recovery has no place in the other run, and nor has a statement that it never got to. They get
+// the values from one edge of the section: as if none of its writes had been made, or all.
+type Edge = start | end
+
+// Returns whether `borrower` ends otherwise when it reads the values that `lender` had.
+fn Trial.changes(self, borrower: Run, lender: Run, edge: Edge) -> Bool {
+  loan = Loan(@script, lender, @variables, edge)
+
+  // The runs are alike until the first cut that they don't share.
+  alike = min(@shared_cuts + 1, borrower.cuts.size)
+  var cuts = copy borrower.cut_positions()[..alike], mixed = @run(cuts, alike, loan)
+  for index in alike..borrower.cuts.size {
+    cuts.push(same_place(borrower, mixed, index))
+    mixed = @run(cuts, alike, loan)
+  }
+
+  match @symptom {
+    :stopped(stop) if stop.fault == :out_of_steps => is_endless(mixed) != is_endless(borrower)
+    :stopped(stop) =>
+      (mixed.stop?.statement == stop.statement) != (borrower.stop?.statement == stop.statement)
+    :differs(differences) => differences.any(difference => {
+      mixed.machine.lasting.get(difference.cell) != borrower.machine.lasting.get(difference.cell)
+    })
+  }
+}
+
+fn is_endless(run: Run) -> Bool { run.stop?.fault == :out_of_steps }
+
+// Runs the script, with borrowed values once `alike` of the cuts have been made.
+fn Trial.run(self, cuts: [Int], alike: Int, loan: Loan) -> Run {
+  var script = copy @script, run = Run { machine: Machine(@script) }, turns = Turns()
+  loop {
+    if run.steps_since_cut == 0 { turns.clear() }
+    if run.cuts.size >= alike and run.machine.next is some(id) and loan.is_read_by[Int(id)] {
+      action = @script.statements[id].action
+      script.statements[id].action = if loan.position(run, id, edit turns) is some(position) {
+        Reader { script: @script, machine: run.machine, loan, position }.fill_action(action)
+      } else {
+        action
+      }
+    }
+
+    if not run.advance(script, cuts, @baseline.max_steps) { return run }
+  }
+}
+
+// Other values may take more steps or fewer. So this finds the last step before one of `original`'s
+// cuts that `mixed` takes too, and returns its number there.
+fn same_place(original: Run, mixed: Run, cut: Int) -> Int {
+  numbers = step_numbers(mixed, cut)
+  shared = step_numbers(original, cut).keys().last_where(place => numbers.has(place)) else return 0
+  numbers[shared]
+}
+
+// Returns the number of each step after so many cuts, by its statement and how often that has run.
+fn step_numbers(run: Run, cuts_before: Int) -> Map<(StatementId, Int), Int> {
+  var numbers = Map<(StatementId, Int), Int>(), counts = Map<StatementId, Int>()
+  for step in run.steps {
+    if step.cuts_before != cuts_before { continue }
+    counts.increment(step.statement)
+    numbers[(step.statement, counts[step.statement])] = step.number
+  }
+
+  numbers
+}
+
+// What some variables held at each point of a run. A position is the index of the step that's next.
+type Loan {
+  lender: read Run,
+  variables: read Set<VariableId>,
+  edge: Edge,
+  initial: Memory,
+  writes: Map<Cell, List<Write>>,
+  is_read_by: List<Bool>,
+  // When each statement ran, apart from the times that a restart went back on.
+  visits: Map<StatementId, List<Visit>>,
+  // Where the last recovery in a section ended.
+  recovered_at: Map<Int, Int>,
+}
+
+type Visit { position: Int, section: Int, cuts_before: Int }
+
+fn Loan.new(script: Script, lender: Run, variables: Set<VariableId>, edge: Edge) -> Loan {
+  is_read_by = script.statements.map(statement => statement.action.loaded().has_any(variables))
+  var visits = Map<StatementId, List<Visit>>(), recovered_at = Map<Int, Int>()
+  for position, step in lender.steps {
+    if step.is_recovering {
+      recovered_at[step.section] = position + 1
+    } else if is_read_by[Int(step.statement)] {
+      visit = Visit { position, section: step.section, cuts_before: step.cuts_before }
+      add_visit(edit visits.get_or_insert(step.statement, []), visit)
+    }
+  }
+
+  if lender.stop is some(stop) and not lender.machine.is_recovering {
+    visit = Visit {
+      position: lender.steps.size,
+      section: lender.section,
+      cuts_before: lender.cuts.size,
+    }
+
+    add_visit(edit visits.get_or_insert(stop.statement, []), visit)
+  }
+
+  writes = writes_by_section(lender, variables).join([]).group_by(write => write.entry.cell)
+  initial = Machine(script).lasting
+  Loan { lender, variables, edge, initial, writes, is_read_by, visits, recovered_at }
+}
+
+fn add_visit(edit visits: List<Visit>, visit: Visit) {
+  while visits.last() is some(last)
+      and last.section == visit.section
+      and last.cuts_before < visit.cuts_before {
+    _ = visits.pop()
+  }
+
+  visits.push(visit)
+}
+
+// The index of the visit that each statement last borrowed from, and the section that it was in.
+type Turns = Map<StatementId, (Int, Int)>
+
+// Returns the position that matches the borrower's next step, or none if the lender stopped first.
+fn Loan.position(self, borrower: Run, statement: StatementId, edit turns: Turns) -> Int? {
+  section = borrower.section
+  has_stopped = @lender.stop is not none and @lender.section <= section
+  visits = @visits.get(statement) else {
+    if has_stopped and not borrower.machine.is_recovering { return none }
+    start = @lender.steps.partition_point(step => step.section < section)
+    return match @edge {
+      :start => @recovered_at.get(section) else start
+      :end => @lender.steps.partition_point(step => step.section <= section)
+    }
+  }
+
+  // A loop's turns are matched in order. If the section has too few, the nearest one will do.
+  first = visits.partition_point(visit => visit.section < section)
+  last = max(visits.partition_point(visit => visit.section <= section) - 1, first)
+  previous = turns.get(statement)
+  next = if previous is some((turn, within)) and within == section { turn + 1 } else { first }
+  index = min(min(next, last), visits.size - 1)
+  if has_stopped and previous?.0 == index { return none }
+  turns[statement] = (index, section)
+  visits[index].position
+}
+
+fn Loan.value(self, cell: Cell, position: Int) -> Int {
+  writes = @writes.get(cell) else return @initial.get(cell)
+  made = writes.partition_point(write => write.position < position)
+  if made == 0 { @initial.get(cell) } else { writes[made - 1].entry.value }
+}
+
+// Puts borrowed values into a statement, in place of its reads of those variables.
+type Reader { script: read Script, machine: read Machine, loan: read Loan, position: Int }
+
+fn Reader.fill_action(self, action: Action) -> Action {
+  match action {
+    :assign(place, value) => :assign(@fill_place(place), @fill(value))
+    :assert(condition) => :assert(@fill(condition))
+    :branch(condition) => :branch(@fill(condition))
+    :checkpoint | :begin_task | :commit_task => action
+  }
+}
+
+fn Reader.fill_place(self, place: Place) -> Place {
+  Place { variable: place.variable, index: @fill(place.index) }
+}
+
+fn Reader.fill(self, expression: Expression) -> Expression {
+  match expression {
+    :number(_) => expression
+    :load(unfilled) => {
+      place = @fill_place(unfilled)
+      if not @loan.variables.has(place.variable) { return :load(place) }
+
+      // A read that's at fault is left for the machine, which may never get to it.
+      cell = @machine.locate(@script, place) catch _ { return :load(place) }
+      :number(@loan.value(cell, @position))
+    }
+    :chain(first, rest) => :chain(
+      @fill(first),
+      rest.map(operation => Operation {
+        operator: operation.operator,
+        operand: @fill(operation.operand),
+      }),
+    )
+  }
+}
