@@ -135,6 +135,24 @@ test "writes are blamed if they matter together, though none does alone" {
   expect blamed(source, [3]) == ["repeated b = 1 as b = 2", "repeated c = 1 as c = 2"]
 }
 
+test "an endless run is blamed on what keeps it going, or used up its steps" {
+  source = `lasting a; lasting lock; if a { a = 0 }; while lock { a += 1 }; lock = 1; lock = 0`
+  expect blamed(source, [3]) == ["missed lock = 0"]
+  loops = `working i; while i < 15 * b { i += 1 }; while w < 30 { w += 1 }`
+  expect blamed(two_counts + loops, [2]) == ["repeated b = 1 as b = 2"]
+}
+
+test "a doubled count isn't blamed for a test that it doesn't decide" {
+  ending = each(
+    `if a > 0 { assert b == 1 }`,
+    `if a > 0 and b > 1 { assert false }`,
+    `if a > 1 { w = 1 }; assert b == 1`,
+    `while w < a { w += 1 }; w = 0; while w < b { w += 1 }; assert w == 1`,
+  )
+  expect blamed(two_counts + ending, [2]) == ["repeated b = 1 as b = 2"]
+  expect blamed(`lasting n; working w = 1; checkpoint; n += 1; if n > 0 { assert w }`, [3]) == []
+}
+
 fn Run.has(self, write: Write) -> Bool {
   @steps.get(write.position) == write.step
     and write.step.effect is :wrote_lasting(entry) | :held(entry)

@@ -25,6 +25,7 @@ type Parser {
   script: Script = Script {},
   names: Map<Text, VariableId> = Map(),
   loose_ends: List<LooseEnd> = [:start],
+  guard: StatementId? = none,
   has_recovery: Bool = false,
   is_in_recovery: Bool = false,
   is_in_task: Bool = false,
@@ -166,7 +167,7 @@ fn Parser.initial_values(edit self, edit variable: Variable) {
 // Adds the statement that began with the token at `first`, and links the loose ends to it.
 fn Parser.emit(edit self, first: Int, take action: Action) -> StatementId {
   line = @lines.line_at(@tokens[first].offset)
-  @script.statements.push(Statement { line, text: @text_since(first), action })
+  @script.statements.push(Statement { line, text: @text_since(first), action, guard: @guard })
   id = StatementId.at(@script.statements, @script.statements.size - 1)
   @link_to(id)
   @loose_ends = [:after(id)]
@@ -220,9 +221,11 @@ fn Parser.branch(edit self, keyword: Str) -> StatementId {
 }
 
 fn Parser.if_chain(edit self) {
+  outer_guard = @guard
   var ends_of_blocks = List<LooseEnd>()
   loop {
     test = @branch("if")
+    @guard = test
     @block()
     ends_of_blocks.append(replace(edit @loose_ends, [:otherwise(test)]))
     if not @eat_else() { break }
@@ -232,6 +235,7 @@ fn Parser.if_chain(edit self) {
     }
   }
 
+  @guard = outer_guard
   @loose_ends.append(ends_of_blocks)
 }
 
@@ -245,8 +249,11 @@ fn Parser.eat_else(edit self) -> Bool {
 }
 
 fn Parser.while_loop(edit self) {
+  outer_guard = @guard
   test = @branch("while")
+  @guard = test
   @block()
+  @guard = outer_guard
   @link_to(test)
   @loose_ends = [:otherwise(test)]
 }

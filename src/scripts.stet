@@ -31,6 +31,8 @@ pub data Statement {
   next: StatementId? = none,
   // Where a branch goes when its condition is false.
   otherwise: StatementId? = none,
+  // The nearest test that decides whether this statement runs.
+  guard: StatementId? = none,
 }
 
 pub type Action =

@@ -1,43 +1,57 @@
-// Finds the variables that could have led to a symptom, so that writes to others aren't blamed.
-import ./runs { Run, Stop }
-import ./scripts { Action, Script, VariableId }
+// Finds the variables that could have led to a symptom, going by the script's text. It leaves out
+// none that did, and trials then show which of them really have a bearing.
+import ./runs { Run }
+import ./scripts { Script, StatementId, VariableId }
 import ./verdicts { Symptom }
 
-// Returns the variables that a symptom is about, and all those that they're computed from.
+// Returns the variables that a symptom is about, all those that they're computed from, and all
+// those that decide whether any of that is done.
 pub fn suspects(script: Script, run: Run, symptom: Symptom) -> Set<VariableId> {
-  var found = match symptom {
-    :differs(differences) => Set.of(differences.map(difference => difference.cell.variable))
-    :stopped(stop) => variables_behind(script, run, stop)
+  var found = Suspects { script }
+  match symptom {
+    :differs(differences) =>
+      found.variables.extend(differences.map(difference => difference.cell.variable))
+    // Any test may have kept the run going, or have used up the steps that it needed later.
+    :stopped(stop) if stop.fault is :out_of_steps => {
+      for id: StatementId, statement in script.statements {
+        if statement.action is :branch(_) { found.add(id) }
+      }
+    }
+    :stopped(stop) => found.add(stop.statement)
+  }
+
+  // What one cut did may decide where the next one restarts.
+  if run.cuts.size > 1 {
+    for id: StatementId, statement in script.statements {
+      if statement.action is :checkpoint | :begin_task { found.add(id) }
+    }
   }
 
   loop {
-    known = found.size
-    for statement in script.statements {
-      if statement.action is :assign(place, _) and found.has(place.variable) {
-        add_variables(edit found, statement.action)
+    known = found.variables.size
+    for id: StatementId, statement in script.statements {
+      if statement.action is :assign(place, _) and found.variables.has(place.variable) {
+        found.add(id)
       }
     }
 
-    if found.size == known { return found }
+    if found.variables.size == known { return take found.variables }
   }
 }
 
-fn variables_behind(script: Script, run: Run, stop: Stop) -> Set<VariableId> {
-  var found = Set<VariableId>()
-  if stop.fault is :out_of_steps {
-    // What keeps a run going is the conditions that it's still testing near the end.
-    for step in run.steps.last_items(run.steps_since_cut.ceil_div(2)) {
-      action = script.statements[step.statement].action
-      if action is :branch(_) { add_variables(edit found, action) }
-    }
-  } else {
-    add_variables(edit found, script.statements[stop.statement].action)
-  }
-
-  found
+type Suspects {
+  script: read Script,
+  variables: Set<VariableId> = Set(),
+  statements: Set<StatementId> = Set(),
 }
 
-fn add_variables(edit found: Set<VariableId>, action: Action) {
-  if action is :assign(place, _) { found.add(place.variable) }
-  found.add_all(action.loaded())
+// Adds the variables of a statement, and of the tests that lead to it.
+fn Suspects.add(edit self, id: StatementId) {
+  var next: StatementId? = id
+  while next is some(current) and @statements.add(current) {
+    statement = @script.statements[current]
+    if statement.action is :assign(place, _) { @variables.add(place.variable) }
+    @variables.add_all(statement.action.loaded())
+    next = statement.guard
+  }
 }

@@ -21,7 +21,18 @@ test "a broken assertion's suspects are those that it reads" {
   expect suspect_names("lasting a; lasting b; b += 1; a += 1; assert a == 1", [2]) == "a"
 }
 
-test "an endless run's suspects are those that keep it going" {
-  source = `lasting a; lasting lock; if a { a = 0 }; while lock { a += 1 }; lock = 1; lock = 0`
-  expect suspect_names(source, [3]) == "lock"
+test "the tests that lead to a statement are suspects, and those before and after it aren't" {
+  source = `
+    lasting a; lasting b; lasting c; lasting d; lasting e; lasting f; lasting n
+    n += 1
+    if a {}
+    while not b { if c {} else if not d { assert n == 1 } else if e {}; b = n }
+    while f {}
+    `
+  expect suspect_names(source, [1]) == "b c d n"
+}
+
+test "an endless run's suspects are those that any test reads" {
+  source = `lasting a; lasting b; lasting lock; if a {}; while lock { b += 1 }; lock = 1; lock = 0`
+  expect suspect_names(source, [3]) == "a lock"
 }
