@@ -57,7 +57,8 @@ pub fn diagnose(baseline: Baseline, run: Run, symptom: Symptom) -> Diagnosis {
     run
   }
 
-  comparison = Comparison { baseline, reference, run, whole, symptom }
+  variables = suspects(baseline.script, run, symptom)
+  comparison = Comparison { baseline, reference, run, whole, symptom, suspects: variables }
   Diagnosis { reference_cuts: reference.cuts.size, blames: comparison.blames() }
 }
 
@@ -69,12 +70,13 @@ type Comparison {
   run: read Run,
   whole: read Run,
   symptom: read Symptom,
+  suspects: read Set<VariableId>,
 }
 
 // Returns the first wrong writes to variables that have a bearing on the failure. Finding that out
 // takes further runs, so it's only done for a variable that's about to be blamed.
 fn Comparison.blames(self) -> List<Blame> {
-  var variables = suspects(@baseline.script, @run, @symptom), cleared = Set<VariableId>()
+  var variables = copy @suspects, cleared = Set<VariableId>()
   loop {
     blames = @first_wrong_writes(variables)
     if blames.is_empty() { break }
@@ -102,7 +104,7 @@ fn Comparison.blames(self) -> List<Blame> {
 }
 
 fn Comparison.have_bearing(self, variables: Set<VariableId>) -> Bool {
-  trials.have_bearing(@baseline, @reference, @run, @symptom, variables)
+  trials.have_bearing(@baseline, @reference, @run, @symptom, variables, @suspects)
 }
 
 // Returns whether the failure is about what was written, whether or not anything reads it.

@@ -332,3 +332,18 @@ test "a variable with no bearing on the failure is never blamed" {
 
   expect failures >= 1_000
 }
+
+test "a torn record is blamed on its next field, however it's written and tested" {
+  whole = each(`a == b and b == c`, `c == 2 * a - b and b == a`)
+  check = each(`assert WHOLE`, `if WHOLE { ok = 1 }; assert ok`, `if WHOLE {} else { assert 0 }`)
+  (body, first_step, gap) = each(
+    (`a = 1; b = 1; c = 1`, 1, 1),
+    (`a = 1; checkpoint; b = 1; checkpoint; c = 1`, 2, 2),
+    (`while n < 3 { a += 1; b += 1; c += 1; n += 1 }`, 2, 1),
+    (`while n < 3 { a += 1; n += 1; b += 1; n += 0; c += 1; checkpoint }`, 2, 2),
+  )
+  source = "lasting a; lasting b; lasting c; lasting n; working ok\n"
+    + "recover \{ {check.replace("WHOLE", whole)} }\n{body}"
+  expect blamed(source, [first_step]) == ["missed b = 1"]
+  expect blamed(source, [first_step + gap]) == ["missed c = 1"]
+}

@@ -2,80 +2,109 @@
 // it reads one of them, it gets the value that the other run had at the same place.
 import ./machines { Machine }
 import ./memory { Cell, Memory }
-import ./runs { Run }
+import ./runs { Run, StepLimit }
 import ./scripts { Action, Expression, Operation, Place, Script, StatementId, VariableId }
 import ./verdicts { Baseline, Symptom }
 import ./writes { Write, writes_by_section }
 
-// Returns whether the failing run ends otherwise with the passing run's values of these variables,
-// or the passing run with the failing one's. It takes both, since a failure may have two causes
-// that are each enough, or two that only work together.
+// Returns whether the failing run ends otherwise with the passing run's values of `variables`, or
+// the passing run with the failing one's. It takes both, since a failure may have two causes that
+// are each enough, or two that only work together.
 pub fn have_bearing(
   baseline: Baseline,
   passing: Run,
   failing: Run,
   symptom: Symptom,
   variables: Set<VariableId>,
+  suspects: Set<VariableId>,
 ) -> Bool {
   // Mixed values may well break other assertions, which says nothing about this failure.
   script = baseline.script.without_assertions(except: failing.stop?.statement)
-  trial = Trial { baseline, script, symptom, variables, shared_cuts: passing.cuts.size }
-  trial.changes(failing, passing, :end)
-    or trial.changes(passing, failing, :end)
-    or trial.changes(failing, passing, :start)
+  trial = Trial { script, max_steps: baseline.max_steps, symptom, shared_cuts: passing.cuts.size }
+  mend = Loan(script, passing, variables)
+  if not trial.end_alike(failing, trial.mix(failing, mend, none)) { return true }
+  harm = Loan(script, failing, variables)
+  if not trial.end_alike(passing, trial.mix(passing, harm, none)) { return true }
+  if mend.matches_every_read(failing, passing.cuts.size) { return false }
+
+  // The passing run doesn't recover from this cut, so it's open which of its values recovery should
+  // see. And one field of a torn record may only make a difference once the others are mended.
+  lasting = suspects.filter(variable => script.variables[variable].is_lasting)
+  mend_all = Loan(script, passing, lasting)
+  mend_others = Loan(script, passing, lasting.difference(variables))
+  moments_around_cut(passing, failing, variables).any(moment => {
+    not trial.end_alike(failing, trial.mix(failing, mend, moment))
+      or not trial.end_alike(
+        trial.mix(failing, mend_all, moment),
+        trial.mix(failing, mend_others, moment),
+      )
+  })
 }
 
-type Trial {
-  baseline: read Baseline,
-  script: read Script,
-  symptom: read Symptom,
-  variables: read Set<VariableId>,
-  shared_cuts: Int,
-}
-
-// Recovery has no place in the other run, and nor has a statement that it never got to. They get
-// the values from one edge of the section: as if none of its writes had been made, or all.
-type Edge = start | end
-
-// Returns whether `borrower` ends otherwise when it reads the values that `lender` had.
-fn Trial.changes(self, borrower: Run, lender: Run, edge: Edge) -> Bool {
-  loan = Loan(@script, lender, @variables, edge)
-
-  // The runs are alike until the first cut that they don't share.
-  alike = min(@shared_cuts + 1, borrower.cuts.size)
-  var cuts = copy borrower.cut_positions()[..alike], mixed = @run(cuts, alike, loan)
-  for index in alike..borrower.cuts.size {
-    cuts.push(same_place(borrower, mixed, index))
-    mixed = @run(cuts, alike, loan)
+// Returns the positions in the passing run at which the cut's section starts and ends, those just
+// before the last write and just after the next, and the run's end.
+fn moments_around_cut(passing: Run, failing: Run, variables: Set<VariableId>) -> Set<Int> {
+  section = failing.cuts[passing.cuts.size].section
+  cut = failing.steps.partition_point(step => step.cuts_before <= passing.cuts.size)
+  writes = writes_by_section(passing, variables)[section]
+  var moments = Set.of([end_of(passing, section - 1), end_of(passing, section), passing.steps.size])
+  if writes.last_where(write => write.position < cut) is some(last) { moments.add(last.position) }
+  if writes.first_where(write => write.position >= cut) is some(next) {
+    moments.add(next.position + 1)
   }
 
+  moments
+}
+
+fn end_of(run: Run, section: Int) -> Int {
+  run.steps.partition_point(step => step.section <= section)
+}
+
+type Trial { script: read Script, max_steps: StepLimit, symptom: read Symptom, shared_cuts: Int }
+
+// Returns whether two runs agree on whatever the symptom is about.
+fn Trial.end_alike(self, one: Run, other: Run) -> Bool {
   match @symptom {
-    :stopped(stop) if stop.fault == :out_of_steps => is_endless(mixed) != is_endless(borrower)
+    :stopped(stop) if stop.fault == :out_of_steps =>
+      (one.stop?.fault == :out_of_steps) == (other.stop?.fault == :out_of_steps)
     :stopped(stop) =>
-      (mixed.stop?.statement == stop.statement) != (borrower.stop?.statement == stop.statement)
-    :differs(differences) => differences.any(difference => {
-      mixed.machine.lasting.get(difference.cell) != borrower.machine.lasting.get(difference.cell)
+      (one.stop?.statement == stop.statement) == (other.stop?.statement == stop.statement)
+    :differs(differences) => differences.all(difference => {
+      one.machine.lasting.get(difference.cell) == other.machine.lasting.get(difference.cell)
     })
   }
 }
 
-fn is_endless(run: Run) -> Bool { run.stop?.fault == :out_of_steps }
+// Makes a run again with borrowed values. A statement that has no match in the lender's run gets
+// those at `moment`, or else at the end of its section.
+fn Trial.mix(self, borrower: Run, loan: Loan, moment: Int?) -> Run {
+  // The runs are alike until the first cut that they don't share.
+  alike = min(@shared_cuts + 1, borrower.cuts.size)
+  var cuts = copy borrower.cut_positions()[..alike], mixed = @run(cuts, alike, loan, moment)
+  for index in alike..borrower.cuts.size {
+    cuts.push(same_place(borrower, mixed, index))
+    mixed = @run(cuts, alike, loan, moment)
+  }
+
+  mixed
+}
 
 // Runs the script, with borrowed values once `alike` of the cuts have been made.
-fn Trial.run(self, cuts: [Int], alike: Int, loan: Loan) -> Run {
+fn Trial.run(self, cuts: [Int], alike: Int, loan: Loan, moment: Int?) -> Run {
   var script = copy @script, run = Run { machine: Machine(@script) }, turns = Turns()
   loop {
     if run.steps_since_cut == 0 { turns.clear() }
     if run.cuts.size >= alike and run.machine.next is some(id) and loan.is_read_by[Int(id)] {
       action = @script.statements[id].action
-      script.statements[id].action = if loan.position(run, id, edit turns) is some(position) {
+      script.statements[id].action = if loan.position(run, id, moment, edit turns)
+          is some(position) {
         Reader { script: @script, machine: run.machine, loan, position }.fill_action(action)
       } else {
         action
       }
     }
 
-    if not run.advance(script, cuts, @baseline.max_steps) { return run }
+    if not run.advance(script, cuts, @max_steps) { return run }
   }
 }
 
@@ -103,25 +132,20 @@ fn step_numbers(run: Run, cuts_before: Int) -> Map<(StatementId, Int), Int> {
 type Loan {
   lender: read Run,
   variables: read Set<VariableId>,
-  edge: Edge,
   initial: Memory,
   writes: Map<Cell, List<Write>>,
   is_read_by: List<Bool>,
-  // When each statement ran, apart from the times that a restart went back on.
+  // When each statement outside `recover` ran, apart from the times that a restart went back on.
   visits: Map<StatementId, List<Visit>>,
-  // Where the last recovery in a section ended.
-  recovered_at: Map<Int, Int>,
 }
 
 type Visit { position: Int, section: Int, cuts_before: Int }
 
-fn Loan.new(script: Script, lender: Run, variables: Set<VariableId>, edge: Edge) -> Loan {
+fn Loan.new(script: Script, lender: Run, variables: Set<VariableId>) -> Loan {
   is_read_by = script.statements.map(statement => statement.action.loaded().has_any(variables))
-  var visits = Map<StatementId, List<Visit>>(), recovered_at = Map<Int, Int>()
+  var visits = Map<StatementId, List<Visit>>()
   for position, step in lender.steps {
-    if step.is_recovering {
-      recovered_at[step.section] = position + 1
-    } else if is_read_by[Int(step.statement)] {
+    if is_read_by[Int(step.statement)] and not step.is_recovering {
       visit = Visit { position, section: step.section, cuts_before: step.cuts_before }
       add_visit(edit visits.get_or_insert(step.statement, []), visit)
     }
@@ -139,7 +163,7 @@ fn Loan.new(script: Script, lender: Run, variables: Set<VariableId>, edge: Edge)
 
   writes = writes_by_section(lender, variables).join([]).group_by(write => write.entry.cell)
   initial = Machine(script).lasting
-  Loan { lender, variables, edge, initial, writes, is_read_by, visits, recovered_at }
+  Loan { lender, variables, initial, writes, is_read_by, visits }
 }
 
 fn add_visit(edit visits: List<Visit>, visit: Visit) {
@@ -152,20 +176,32 @@ fn add_visit(edit visits: List<Visit>, visit: Visit) {
   visits.push(visit)
 }
 
+// Returns whether the lender, too, runs each statement that reads the variables after so many cuts.
+fn Loan.matches_every_read(self, borrower: Run, cuts: Int) -> Bool {
+  if borrower.stop is some(stop) and not @matches(stop.statement) { return false }
+  borrower.steps.all(step => step.cuts_before <= cuts or @matches(step.statement))
+}
+
+fn Loan.matches(self, statement: StatementId) -> Bool {
+  not @is_read_by[Int(statement)] or @visits.has(statement)
+}
+
 // The index of the visit that each statement last borrowed from, and the section that it was in.
 type Turns = Map<StatementId, (Int, Int)>
 
 // Returns the position that matches the borrower's next step, or none if the lender stopped first.
-fn Loan.position(self, borrower: Run, statement: StatementId, edit turns: Turns) -> Int? {
+fn Loan.position(
+  self,
+  borrower: Run,
+  statement: StatementId,
+  moment: Int?,
+  edit turns: Turns,
+) -> Int? {
   section = borrower.section
   has_stopped = @lender.stop is not none and @lender.section <= section
   visits = @visits.get(statement) else {
     if has_stopped and not borrower.machine.is_recovering { return none }
-    start = @lender.steps.partition_point(step => step.section < section)
-    return match @edge {
-      :start => @recovered_at.get(section) else start
-      :end => @lender.steps.partition_point(step => step.section <= section)
-    }
+    return moment else end_of(@lender, section)
   }
 
   // A loop's turns are matched in order. If the section has too few, the nearest one will do.
