@@ -153,6 +153,42 @@ test "a doubled count isn't blamed for a test that it doesn't decide" {
   expect blamed(`lasting n; working w = 1; checkpoint; n += 1; if n > 0 { assert w }`, [3]) == []
 }
 
+test "a repeat is blamed though the run passes until a later cut" {
+  source = `
+    lasting n may differ; working w
+    n += 1; checkpoint
+    w = 1; checkpoint
+    if n > 1 { assert w }
+    `
+  expect blamed(source, [1, 4]) == ["repeated n = 1 as n = 2"]
+  expect blamed(source, [1, 2, 2]) == ["repeated n = 1 as n = 2"]
+}
+
+test "a repeat is blamed if it moves the point where a later cut restarts" {
+  source = `
+    lasting n may differ; working w
+    n += 1; checkpoint
+    w = 1; if n > 1 { checkpoint }; assert w
+    `
+  expect blamed(source, [1, 5]) == ["repeated n = 1 as n = 2"]
+}
+
+test "a surviving write is blamed though the run stops after another restart point" {
+  source = `
+    lasting a; lasting b; working torn
+    recover { if a != b { torn = 1 } }
+    a = 1; b = 1; checkpoint
+    assert not torn
+    `
+  expect blamed(source, [1]) == ["surviving a = 1"]
+}
+
+test "a torn record is blamed, and not what recovery writes on the way to finding it" {
+  recovery = each(`if a != b { x = 1 }; assert not x`, `x += 1; if x > 0 { assert a == b }`)
+  source = "lasting a; lasting b; lasting x may differ; recover \{ {recovery} }; a = 1; b = 1"
+  expect blamed(source + "; checkpoint", [1]) == ["missed b = 1"]
+}
+
 fn Run.has(self, write: Write) -> Bool {
   @steps.get(write.position) == write.step
     and write.step.effect is :wrote_lasting(entry) | :held(entry)
