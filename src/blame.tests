@@ -256,8 +256,8 @@ fn short_cut_lists(baseline: Baseline) -> List<List<Int>> {
 test "a write is blamed whenever the failure wouldn't happen without the writes that a cut left" {
   set_time_limit(120s)
   var stopped = 0
-  for seed in 0..1_500 {
-    sample = model.sample(u64(seed))
+  for seed in 0..4_000 {
+    sample = if seed < 1_500 { model.sample(u64(seed)) } else { model.longer_sample(u64(seed)) }
     baseline = Baseline(parser.parse(sample.source()), model.max_steps) catch _ { continue }
     is_safe_if_undone = not sample.undoing_writes().can_fail([], 2)
     for cuts in short_cut_lists(baseline) {

@@ -75,6 +75,22 @@ pub fn sample(seed: u64) -> Sample {
   Sample { recovery, body: random_block(edit rng, :plain, 2, 4) }
 }
 
+// Returns a script that does more after a checkpoint, and ends in an assertion that it takes two
+// variables to break. Few others stop long after a cut, or only after two.
+pub fn longer_sample(seed: u64) -> Sample {
+  var rng = random.new(seed)
+  more = random_block(edit rng, :plain, 1, 2)
+  assertion = Line.assert_below(rng.below(names.size), 2)
+  last: Line = if rng.below(2) == 0 {
+    :if_below(rng.below(names.size), 1, [assertion], [])
+  } else {
+    :if_below(rng.below(names.size), 2, [], [assertion])
+  }
+
+  start = sample(seed +% 1)
+  Sample { ..start, body: start.body + [Line.checkpoint] + more + [last] }
+}
+
 fn block_text(lines: [Line]) -> Text {
   lines
     .map(line => match line {
