@@ -4,7 +4,7 @@
 // never goes back past a restart point, so they're compared a section at a time, and the blame
 // falls in the first section where they disagree. A write that's made again with the same cell and
 // value is harmless, unless it undoes a later one.
-import ./runs { Run, Stop }
+import ./runs { Run }
 import ./scripts { StatementId, VariableId }
 import ./suspects { suspects }
 import ./trials
@@ -48,8 +48,6 @@ type Context {
 }
 
 pub fn diagnose(baseline: Baseline, run: Run, symptom: Symptom) -> Diagnosis {
-  reference = closest_passing_run(baseline, run)
-
   // Only the rest of a section shows whether a write in it was one too many.
   whole = if run.stop?.fault == :broken_assertion {
     runs.run(baseline.script.without_assertions(), run.cut_positions(), baseline.max_steps)
@@ -57,9 +55,27 @@ pub fn diagnose(baseline: Baseline, run: Run, symptom: Symptom) -> Diagnosis {
     run
   }
 
+  // The run's last cuts are left off until it passes. What recovery did right after the earlier
+  // cuts is then in both runs, and is only blamed if nothing that came later is.
   variables = suspects(baseline.script, run, symptom)
-  comparison = Comparison { baseline, reference, run, whole, symptom, suspects: variables }
-  Diagnosis { reference_cuts: reference.cuts.size, blames: comparison.blames() }
+  cuts = run.cut_positions()
+  for count in reverse 1..cuts.size {
+    reference = baseline.run(cuts[..count])
+    if baseline.symptom(reference) is not none { continue }
+    blames = Comparison { baseline, reference, run, whole, symptom, suspects: variables }.blames()
+    if not blames.is_empty() { return Diagnosis { reference_cuts: count, blames } }
+  }
+
+  comparison = Comparison {
+    baseline,
+    reference: baseline.normal,
+    run,
+    whole,
+    symptom,
+    suspects: variables,
+  }
+
+  Diagnosis { reference_cuts: 0, blames: comparison.blames() }
 }
 
 // A run that fails, and the passing run that it's compared with. `whole` is the failing run, taken
@@ -111,8 +127,7 @@ fn Comparison.have_bearing(self, variables: Set<VariableId>) -> Bool {
 fn Comparison.is_the_symptom(self, blame: Blame) -> Bool {
   match @symptom {
     :differs(differences) => differences.any(wrong => wrong.cell.variable == blame.variable())
-    :stopped(stop) => blame.write().step.statement == stop.statement
-      and (stop.fault is :out_of_range(_) or (blame is :retried(_) and stop.fault != :out_of_steps))
+    :stopped(stop) => blame.write().step.statement == stop.statement and stop.fault != :out_of_steps
   }
 }
 
@@ -129,40 +144,50 @@ fn Comparison.first_wrong_writes(self, variables: Set<VariableId>) -> List<Blame
     context = Context { reference_cuts, is_complete, stopped_at }
     blames = compare(expected.get(section) else [], actual.get(section) else [], context)
       .filter(blame => blame is :missed(_) or blame.write().position < run.steps.size)
-    if not blames.is_empty() { return blames }
+    if blames.is_empty() { continue }
+
+    // What recovery wrote on finding a record torn is an effect of the tear.
+    is_reaction = section == run.section
+      and blames.all(blame => blame is not :missed(_) and blame.write().step.is_recovering)
+      and @was_cut_mid_update(actual[section])
+    if is_reaction and @awaited(expected, actual) is some(write) { return [:missed(write)] }
+    return blames
   }
 
-  stop = run.stop else panic("a cell can't end up different unless some section leaves it so")
-  made = actual[run.section].filter(write => write.position < run.steps.size)
-  blame = half_done(reference, expected.get(run.section) else [], made, stop)
-  if blame is some(found) { [found] } else { [] }
+  if run.stop is none {
+    panic("a cell can't end up different unless some section leaves it so")
+  }
+
+  // The run did nothing wrong, but saw a section's work half done.
+  if @awaited(expected, actual) is some(write) { return [:missed(write)] }
+  for index in reference_cuts..run.cuts.size {
+    left = actual[run.cuts[index].section].last_where(write => write.step.cuts_before <= index)
+    if left is some(write) { return [:surviving(write)] }
+  }
+
+  []
 }
 
-// Explains a run that did nothing wrong, but stopped because it saw a section's work half done.
-fn half_done(reference: Run, expected: [Write], made: [Write], stop: Stop) -> Blame? {
-  if unmatched(expected, made).first() is some(next) {
-    // If the passing run gets past the same statement without this write, it isn't the cause.
-    since = expected.last_where(write => write.position < next.position)?.position else 0
-    is_needed = not reference.steps[since..next.position].any(step => {
-      step.section == next.step.section and step.statement == stop.statement
-    })
-
-    if is_needed { return :missed(next) }
-  }
-
-  :surviving(try made.last_where(write => write.step.cuts_before <= reference.cuts.size))
+// Returns whether the script proper had made one of these writes just before the last cut.
+fn Comparison.was_cut_mid_update(self, writes: [Write]) -> Bool {
+  writes.any(write => write.step.cuts_before == @run.cuts.size - 1 and not write.step.is_recovering)
 }
 
-// Leaves off a run's last cuts until it passes. What recovery did right after the earlier cuts is
-// then in both runs, and isn't blamed.
-fn closest_passing_run(baseline: Baseline, run: Run) -> Run {
-  cuts = run.cut_positions()
-  for count in reverse 1..cuts.size {
-    shorter = baseline.run(cuts[..count])
-    if baseline.symptom(shorter) is none { return shorter }
-  }
+// Returns the next write in the section where the run stopped, if it stopped for want of it.
+fn Comparison.awaited(self, expected: [List<Write>], actual: [List<Write>]) -> Write? {
+  stop = try @run.stop
+  wanted = try expected.get(@run.section)
+  made = actual[@run.section].filter(write => write.position < @run.steps.size)
+  lacking = unmatched(wanted, made)
+  next = try lacking.first()
 
-  baseline.normal
+  // If the passing run gets past the same statement without this write, it isn't the cause.
+  since = wanted.last_where(write => write.position < next.position)?.position else 0
+  is_needed = not @reference.steps[since..next.position].any(step => {
+    step.section == next.step.section and step.statement == stop.statement
+  })
+
+  if is_needed { next } else { none }
 }
 
 // Compares one section's writes. There's at most one blame for each statement, in the script's

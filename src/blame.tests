@@ -189,6 +189,15 @@ test "a torn record is blamed, and not what recovery writes on the way to findin
   expect blamed(source + "; checkpoint", [1]) == ["missed b = 1"]
 }
 
+test "a write that the restart makes again in time isn't blamed for erased working memory" {
+  ending = each(`if not w { assert n == 0 }`, `checkpoint; if not w { assert n == 0 }`)
+  expect blamed(`lasting n; working w = 1; checkpoint; n = 1; ` + ending, [3]) == []
+}
+
+test "a write that stops the run is named, though nothing reads it" {
+  expect blamed(`lasting a; working w = 1; checkpoint; a = 5 / w`, [2]) == ["missed a = 5"]
+}
+
 fn Run.has(self, write: Write) -> Bool {
   @steps.get(write.position) == write.step
     and write.step.effect is :wrote_lasting(entry) | :held(entry)
@@ -217,8 +226,7 @@ fn is_true_of(blame: Blame, run: Run, reference: Run) -> Bool {
       reference.has(expected) and run.has(actual) and expected.entry != actual.entry
     :extra(actual) => run.has(actual) and not reference.also_makes(actual)
     :surviving(actual) => run.has(actual)
-      and actual.step.section == run.section
-      and actual.step.cuts_before < run.cuts.size
+      and run.cuts[actual.step.cuts_before..].any(cut => cut.section == actual.step.section)
   }
 }
 

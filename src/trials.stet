@@ -75,8 +75,8 @@ fn Trial.end_alike(self, one: Run, other: Run) -> Bool {
   }
 }
 
-// Makes a run again with borrowed values. A statement that has no match in the lender's run gets
-// those at `moment`, or else at the end of its section.
+// Makes a run again with borrowed values. If there's a `moment`, a statement that the lender never
+// ran reads as if the power had come on with the values of that position.
 fn Trial.mix(self, borrower: Run, loan: Loan, moment: Int?) -> Run {
   // The runs are alike until the first cut that they don't share.
   alike = min(@shared_cuts + 1, borrower.cuts.size)
@@ -91,14 +91,30 @@ fn Trial.mix(self, borrower: Run, loan: Loan, moment: Int?) -> Run {
 
 // Runs the script, with borrowed values once `alike` of the cuts have been made.
 fn Trial.run(self, cuts: [Int], alike: Int, loan: Loan, moment: Int?) -> Run {
-  var script = copy @script, run = Run { machine: Machine(@script) }, turns = Turns()
+  var script = copy @script, run = Run { machine: Machine(@script) }
+  var turns = Turns(), rewritten = Set<Cell>()
   loop {
-    if run.steps_since_cut == 0 { turns.clear() }
+    if run.steps_since_cut == 0 {
+      turns.clear()
+      rewritten.clear()
+    } else if moment is not none
+        and run.steps.last()?.effect is some(:wrote_lasting(entry) | :held(entry)) {
+      rewritten.add(entry.cell)
+    }
+
     if run.cuts.size >= alike and run.machine.next is some(id) and loan.is_read_by[Int(id)] {
       action = @script.statements[id].action
-      script.statements[id].action = if loan.position(run, id, moment, edit turns)
-          is some(position) {
-        Reader { script: @script, machine: run.machine, loan, position }.fill_action(action)
+      reader = Reader { script: @script, machine: run.machine, variables: loan.variables }
+      script.statements[id].action = if moment is some(position) and not loan.matches(id) {
+        reader.fill_action(action, cell => {
+          if rewritten.has(cell) {
+            run.machine.load(@script, cell)
+          } else {
+            loan.value(cell, position)
+          }
+        })
+      } else if loan.position(run, id, edit turns) is some(position) {
+        reader.fill_action(action, cell => loan.value(cell, position))
       } else {
         action
       }
@@ -190,18 +206,13 @@ fn Loan.matches(self, statement: StatementId) -> Bool {
 type Turns = Map<StatementId, (Int, Int)>
 
 // Returns the position that matches the borrower's next step, or none if the lender stopped first.
-fn Loan.position(
-  self,
-  borrower: Run,
-  statement: StatementId,
-  moment: Int?,
-  edit turns: Turns,
-) -> Int? {
+// For a statement that the lender never ran, it's the end of the section.
+fn Loan.position(self, borrower: Run, statement: StatementId, edit turns: Turns) -> Int? {
   section = borrower.section
   has_stopped = @lender.stop is not none and @lender.section <= section
   visits = @visits.get(statement) else {
     if has_stopped and not borrower.machine.is_recovering { return none }
-    return moment else end_of(@lender, section)
+    return end_of(@lender, section)
   }
 
   // A loop's turns are matched in order. If the section has too few, the nearest one will do.
@@ -221,39 +232,40 @@ fn Loan.value(self, cell: Cell, position: Int) -> Int {
   if made == 0 { @initial.get(cell) } else { writes[made - 1].entry.value }
 }
 
-// Puts borrowed values into a statement, in place of its reads of those variables.
-type Reader { script: read Script, machine: read Machine, loan: read Loan, position: Int }
+// Puts values into a statement, in place of its reads of some variables.
+type Reader { script: read Script, machine: read Machine, variables: read Set<VariableId> }
 
-fn Reader.fill_action(self, action: Action) -> Action {
+fn Reader.fill_action(self, action: Action, value_of: fn(Cell) -> Int) -> Action {
   match action {
-    :assign(place, value) => :assign(@fill_place(place), @fill(value))
-    :assert(condition) => :assert(@fill(condition))
-    :branch(condition) => :branch(@fill(condition))
+    :assign(place, value) => :assign(@fill_place(place, value_of), @fill(value, value_of))
+    :assert(condition) => :assert(@fill(condition, value_of))
+    :branch(condition) => :branch(@fill(condition, value_of))
     :checkpoint | :begin_task | :commit_task => action
   }
 }
 
-fn Reader.fill_place(self, place: Place) -> Place {
-  Place { variable: place.variable, index: @fill(place.index) }
+fn Reader.fill_place(self, place: Place, value_of: fn(Cell) -> Int) -> Place {
+  Place { variable: place.variable, index: @fill(place.index, value_of) }
 }
 
-fn Reader.fill(self, expression: Expression) -> Expression {
+fn Reader.fill(self, expression: Expression, value_of: fn(Cell) -> Int) -> Expression {
   match expression {
     :number(_) => expression
     :load(unfilled) => {
-      place = @fill_place(unfilled)
-      if not @loan.variables.has(place.variable) { return :load(place) }
+      place = @fill_place(unfilled, value_of)
+      if not @variables.has(place.variable) { return :load(place) }
 
       // A read that's at fault is left for the machine, which may never get to it.
       cell = @machine.locate(@script, place) catch _ { return :load(place) }
-      :number(@loan.value(cell, @position))
+      :number(value_of(cell))
     }
-    :chain(first, rest) => :chain(
-      @fill(first),
-      rest.map(operation => Operation {
-        operator: operation.operator,
-        operand: @fill(operation.operand),
-      }),
-    )
+    :chain(first, rest) => {
+      operations = rest.map(operation => Operation {
+        ..operation,
+        operand: @fill(operation.operand, value_of),
+      })
+
+      :chain(@fill(first, value_of), operations)
+    }
   }
 }
