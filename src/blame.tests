@@ -198,6 +198,11 @@ test "a write that stops the run is named, though nothing reads it" {
   expect blamed(`lasting a; working w = 1; checkpoint; a = 5 / w`, [2]) == ["missed a = 5"]
 }
 
+test "a write is blamed if the run would pass without it, though the normal run makes it too" {
+  source = `lasting n; working w = 1; checkpoint; if w { n = 1 }; assert w or n == 0`
+  expect blamed(source, [4]) == ["surviving n = 1"]
+}
+
 fn Run.has(self, write: Write) -> Bool {
   @steps.get(write.position) == write.step
     and write.step.effect is :wrote_lasting(entry) | :held(entry)

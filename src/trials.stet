@@ -22,39 +22,43 @@ pub fn have_bearing(
   script = baseline.script.without_assertions(except: failing.stop?.statement)
   trial = Trial { script, max_steps: baseline.max_steps, symptom, shared_cuts: passing.cuts.size }
   mend = Loan(script, passing, variables)
-  if not trial.end_alike(failing, trial.mix(failing, mend, none)) { return true }
+  if not trial.end_alike(failing, trial.mix(failing, mend, :matched)) { return true }
   harm = Loan(script, failing, variables)
-  if not trial.end_alike(passing, trial.mix(passing, harm, none)) { return true }
+  if not trial.end_alike(passing, trial.mix(passing, harm, :matched)) { return true }
+
+  // Perhaps it's enough to take back the section's writes before the cut, or just the last.
+  section = failing.cuts[passing.cuts.size].section
+  cut = failing.steps.partition_point(step => step.cuts_before <= passing.cuts.size)
+  positions = writes_by_section(passing, variables)[section].map(write => write.position)
+  made = positions.filter(position => position < cut)
+  for position in Set.of(made.first_items(1) + made.last_items(1)) {
+    if not trial.end_alike(failing, trial.mix(failing, mend, :back(position))) { return true }
+  }
+
   if mend.matches_every_read(failing, passing.cuts.size) { return false }
 
-  // The passing run doesn't recover from this cut, so it's open which of its values recovery should
-  // see. And one field of a torn record may only make a difference once the others are mended.
+  // The passing run doesn't recover from this cut, so it's open which of its later values recovery
+  // should see. And one field of a torn record may only matter once the others are mended.
+  var later = Set.of([end_of(passing, section), passing.steps.size])
+  if positions.get(made.size) is some(next) { later.add(next + 1) }
   lasting = suspects.filter(variable => script.variables[variable].is_lasting)
   mend_all = Loan(script, passing, lasting)
   mend_others = Loan(script, passing, lasting.difference(variables))
-  moments_around_cut(passing, failing, variables).any(moment => {
-    not trial.end_alike(failing, trial.mix(failing, mend, moment))
+  later.any(position => {
+    timing = Timing.ahead(position)
+    not trial.end_alike(failing, trial.mix(failing, mend, timing))
       or not trial.end_alike(
-        trial.mix(failing, mend_all, moment),
-        trial.mix(failing, mend_others, moment),
+        trial.mix(failing, mend_all, timing),
+        trial.mix(failing, mend_others, timing),
       )
   })
 }
 
-// Returns the positions in the passing run at which the cut's section starts and ends, those just
-// before the last write and just after the next, and the run's end.
-fn moments_around_cut(passing: Run, failing: Run, variables: Set<VariableId>) -> Set<Int> {
-  section = failing.cuts[passing.cuts.size].section
-  cut = failing.steps.partition_point(step => step.cuts_before <= passing.cuts.size)
-  writes = writes_by_section(passing, variables)[section]
-  var moments = Set.of([end_of(passing, section - 1), end_of(passing, section), passing.steps.size])
-  if writes.last_where(write => write.position < cut) is some(last) { moments.add(last.position) }
-  if writes.first_where(write => write.position >= cut) is some(next) {
-    moments.add(next.position + 1)
-  }
-
-  moments
-}
+// Which of the lender's values a statement reads.
+type Timing =
+  | matched     // Those at the same statement.
+  | back(Int)   // Those at this position, until they're written again.
+  | ahead(Int)  // The same, but only for a statement that the lender never ran.
 
 fn end_of(run: Run, section: Int) -> Int {
   run.steps.partition_point(step => step.section <= section)
@@ -75,37 +79,35 @@ fn Trial.end_alike(self, one: Run, other: Run) -> Bool {
   }
 }
 
-// Makes a run again with borrowed values. If there's a `moment`, a statement that the lender never
-// ran reads as if the power had come on with the values of that position.
-fn Trial.mix(self, borrower: Run, loan: Loan, moment: Int?) -> Run {
+// Makes a run again with borrowed values.
+fn Trial.mix(self, borrower: Run, loan: Loan, timing: Timing) -> Run {
   // The runs are alike until the first cut that they don't share.
   alike = min(@shared_cuts + 1, borrower.cuts.size)
-  var cuts = copy borrower.cut_positions()[..alike], mixed = @run(cuts, alike, loan, moment)
+  var cuts = copy borrower.cut_positions()[..alike], mixed = @run(cuts, alike, loan, timing)
   for index in alike..borrower.cuts.size {
     cuts.push(same_place(borrower, mixed, index))
-    mixed = @run(cuts, alike, loan, moment)
+    mixed = @run(cuts, alike, loan, timing)
   }
 
   mixed
 }
 
 // Runs the script, with borrowed values once `alike` of the cuts have been made.
-fn Trial.run(self, cuts: [Int], alike: Int, loan: Loan, moment: Int?) -> Run {
+fn Trial.run(self, cuts: [Int], alike: Int, loan: Loan, timing: Timing) -> Run {
   var script = copy @script, run = Run { machine: Machine(@script) }
   var turns = Turns(), rewritten = Set<Cell>()
   loop {
-    if run.steps_since_cut == 0 {
-      turns.clear()
-      rewritten.clear()
-    } else if moment is not none
-        and run.steps.last()?.effect is some(:wrote_lasting(entry) | :held(entry)) {
-      rewritten.add(entry.cell)
-    }
-
+    if run.steps_since_cut == 0 { turns.clear() }
     if run.cuts.size >= alike and run.machine.next is some(id) and loan.is_read_by[Int(id)] {
       action = @script.statements[id].action
       reader = Reader { script: @script, machine: run.machine, variables: loan.variables }
-      script.statements[id].action = if moment is some(position) and not loan.matches(id) {
+      fixed: Int? = match timing {
+        :back(position) => position
+        :ahead(position) if not loan.matches(id) => position
+        else => none
+      }
+
+      script.statements[id].action = if fixed is some(position) {
         reader.fill_action(action, cell => {
           if rewritten.has(cell) {
             run.machine.load(@script, cell)
@@ -121,6 +123,12 @@ fn Trial.run(self, cuts: [Int], alike: Int, loan: Loan, moment: Int?) -> Run {
     }
 
     if not run.advance(script, cuts, @max_steps) { return run }
+    if timing is not :matched
+        and run.steps.last() is some(step)
+        and step.cuts_before >= alike
+        and step.effect is :wrote_lasting(entry) | :held(entry) {
+      rewritten.add(entry.cell)
+    }
   }
 }
 
