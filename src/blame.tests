@@ -203,6 +203,15 @@ test "a write is blamed if the run would pass without it, though the normal run 
   expect blamed(source, [4]) == ["surviving n = 1"]
 }
 
+test "a restart that skips a task or adds one isn't blamed for the writes after it" {
+  start = "lasting done; lasting a; lasting b; lasting n; "
+  expect blamed(start + `if not done { done = 1; task { a = 1 } }; b = 1; assert a or not b`, [2])
+    == ["missed a = 1"]
+  expect blamed(start + `if n { task { a = 1 } }; b = 1; n += 1; assert not a or not b`, [3])
+    == ["extra a = 1"]
+  expect blamed(start + `if n { checkpoint }; n += 1`, [2]) == ["repeated n = 1 as n = 2"]
+}
+
 fn Run.has(self, write: Write) -> Bool {
   @steps.get(write.position) == write.step
     and write.step.effect is :wrote_lasting(entry) | :held(entry)
