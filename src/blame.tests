@@ -405,3 +405,36 @@ test "a torn record is blamed on its next field, however it's written and tested
   expect blamed(source, [first_step]) == ["missed b = 1"]
   expect blamed(source, [first_step + gap]) == ["missed c = 1"]
 }
+
+// Returns whether a run makes the same write from the same statement, at any time.
+fn Run.ever_makes(self, write: Write) -> Bool {
+  writes_by_section(self, Set.of([write.entry.cell.variable])).any(section => {
+    section.any(
+      other => other.step.statement == write.step.statement and other.entry == write.entry
+    )
+  })
+}
+
+test "without loops, a missed write is never made, and an extra one is never made normally" {
+  set_time_limit(120s)
+  var checked = 0
+  for seed in 0..6_000 {
+    source = model.longer_sample(u64(seed)).source()
+    if source.contains("while") { continue }
+    baseline = Baseline(parser.parse(source), model.max_steps) catch _ { continue }
+    for cuts in search.search(baseline, 0).failing {
+      run = baseline.run(cuts)
+      for blame in diagnose(baseline, run, baseline.symptom(run) else panic("it failed")).blames {
+        match blame {
+          :missed(expected) => expect not run.ever_makes(expected)
+          :extra(actual) => expect not baseline.normal.ever_makes(actual)
+          else => continue
+        }
+
+        checked += 1
+      }
+    }
+  }
+
+  expect checked >= 1_000
+}
