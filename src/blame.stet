@@ -1,11 +1,12 @@
 // Finds the lasting writes that explain a failure, by comparing the run with one that passes.
 //
 // Two runs can't be compared step by step, since a restart does some steps again. But a restart
-// never goes back past a restart point, so they're compared a section at a time, and the blame
-// falls in the first section where they disagree. A write that's made again with the same cell and
-// value is harmless, unless it undoes a later one.
+// never goes back past a restart point, so they're compared a stretch of sections at a time, and
+// the blame falls in the first one where they disagree. A write that's made again with the same
+// cell and value is harmless, unless it undoes a later one.
 import ./runs { Run }
 import ./scripts { StatementId, VariableId }
+import ./stretches { Span, Stretch, stretches }
 import ./suspects { suspects }
 import ./trials
 import ./verdicts { Baseline, Symptom }
@@ -39,10 +40,10 @@ pub fn Blame.write(self) -> Write {
 
 fn Blame.variable(self) -> VariableId { @write().entry.cell.variable }
 
-// What's known of a section, besides its writes.
+// What's known of a stretch, besides its writes.
 type Context {
   reference_cuts: Int,
-  // If the run stopped in this section, a write that's lacking may just not have been reached.
+  // If the run stopped in this stretch, a write that's lacking may just not have been reached.
   is_complete: Bool,
   stopped_at: StatementId?,
 }
@@ -134,63 +135,91 @@ fn Comparison.is_the_symptom(self, blame: Blame) -> Bool {
 fn Comparison.first_wrong_writes(self, variables: Set<VariableId>) -> List<Blame> {
   Comparison { reference, run, whole, .. } = self
   reference_cuts = reference.cuts.size
-  expected = writes_by_section(reference, variables)
-  actual = writes_by_section(whole, variables)
-
-  last_section = if run.stop is none { max(run.section, reference.section) } else { run.section }
-  for section in run.cuts[reference_cuts].section..=last_section {
-    is_complete = whole.stop is none or section < whole.section
-    stopped_at = if section == run.section { run.stop?.statement } else { none }
-    context = Context { reference_cuts, is_complete, stopped_at }
-    blames = compare(expected.get(section) else [], actual.get(section) else [], context)
+  all_expected = writes_by_section(reference, variables)
+  all_actual = writes_by_section(whole, variables)
+  for stretch in stretches(whole, reference, run.cuts[reference_cuts].section) {
+    expected = writes_in(stretch.passing, all_expected)
+    actual = writes_in(stretch.failing, all_actual)
+    is_complete = whole.stop is none or stretch.failing.last < whole.section
+    stopped_at = if run.section <= stretch.failing.last { run.stop?.statement } else { none }
+    blames = compare(expected, actual, Context { reference_cuts, is_complete, stopped_at })
       .filter(blame => blame is :missed(_) or blame.write().position < run.steps.size)
-    if blames.is_empty() { continue }
 
-    // What recovery wrote on finding a record torn is an effect of the tear.
-    is_reaction = section == run.section
-      and blames.all(blame => blame is not :missed(_) and blame.write().step.is_recovering)
-      and @was_cut_mid_update(actual[section])
-    if is_reaction and @awaited(expected, actual) is some(write) { return [:missed(write)] }
-    return blames
+    if stopped_at is some(statement) {
+      // The run may just have seen the work half done. Then what recovery wrote is an effect of
+      // that.
+      may_be_torn = blames.is_empty() or @only_react_to_tear(blames, actual)
+      made = actual.filter(write => write.position < run.steps.size)
+      if may_be_torn
+          and awaited(reference, stretch.passing, expected, made, statement) is some(write) {
+        return [:missed(write)]
+      }
+
+      if blames.is_empty() { return @surviving(all_actual) }
+    }
+
+    if not blames.is_empty() { return earliest(blames, stretch) }
   }
 
-  if run.stop is none {
-    panic("a cell can't end up different unless some section leaves it so")
-  }
+  panic("a cell can't end up different unless some stretch leaves it so")
+}
 
-  // The run did nothing wrong, but saw a section's work half done.
-  if @awaited(expected, actual) is some(write) { return [:missed(write)] }
-  for index in reference_cuts..run.cuts.size {
-    left = actual[run.cuts[index].section].last_where(write => write.step.cuts_before <= index)
+fn writes_in(span: Span, sections: [List<Write>]) -> List<Write> {
+  var writes = List<Write>()
+  for section in span.first..=span.last { writes.extend(sections[section]) }
+  writes
+}
+
+// Returns the blames in the first section of a stretch that has any.
+fn earliest(blames: [Blame], stretch: Stretch) -> List<Blame> {
+  first = blames.map(blame => blame.depth_in(stretch)).min()
+  blames.filter(blame => blame.depth_in(stretch) == first)
+}
+
+fn Blame.depth_in(self, stretch: Stretch) -> Int {
+  span = if self is :missed(_) { stretch.passing } else { stretch.failing }
+  @write().step.section - span.first
+}
+
+// Returns whether recovery made all the blamed writes, after a cut that followed another write.
+fn Comparison.only_react_to_tear(self, blames: [Blame], writes: [Write]) -> Bool {
+  blames.all(blame => blame is not :missed(_) and blame.write().step.is_recovering)
+    and writes.any(
+      write => write.step.cuts_before == @run.cuts.size - 1 and not write.step.is_recovering
+    )
+}
+
+// Returns the next write that's due, if the run stopped at this statement for want of it.
+fn awaited(
+  reference: Run,
+  span: Span,
+  expected: [Write],
+  made: [Write],
+  stopped_at: StatementId,
+) -> Write? {
+  lacking = unmatched(expected, made)
+  next = try lacking.first()
+
+  // If the passing run gets past the same statement without this write, it isn't the cause.
+  since = expected.last_where(write => write.position < next.position)?.position else 0
+  is_needed = not reference.steps[since..next.position].any(step => {
+    step.section >= span.first and step.statement == stopped_at
+  })
+
+  if is_needed { next } else { none }
+}
+
+// Blames the last write that a restart went back on.
+fn Comparison.surviving(self, sections: [List<Write>]) -> List<Blame> {
+  for index in @reference.cuts.size..@run.cuts.size {
+    left = sections[@run.cuts[index].section].last_where(write => write.step.cuts_before <= index)
     if left is some(write) { return [:surviving(write)] }
   }
 
   []
 }
 
-// Returns whether the script proper had made one of these writes just before the last cut.
-fn Comparison.was_cut_mid_update(self, writes: [Write]) -> Bool {
-  writes.any(write => write.step.cuts_before == @run.cuts.size - 1 and not write.step.is_recovering)
-}
-
-// Returns the next write in the section where the run stopped, if it stopped for want of it.
-fn Comparison.awaited(self, expected: [List<Write>], actual: [List<Write>]) -> Write? {
-  stop = try @run.stop
-  wanted = try expected.get(@run.section)
-  made = actual[@run.section].filter(write => write.position < @run.steps.size)
-  lacking = unmatched(wanted, made)
-  next = try lacking.first()
-
-  // If the passing run gets past the same statement without this write, it isn't the cause.
-  since = wanted.last_where(write => write.position < next.position)?.position else 0
-  is_needed = not @reference.steps[since..next.position].any(step => {
-    step.section == next.step.section and step.statement == stop.statement
-  })
-
-  if is_needed { next } else { none }
-}
-
-// Compares one section's writes. There's at most one blame for each statement, in the script's
+// Compares one stretch's writes. There's at most one blame for each statement, in the script's
 // order.
 fn compare(expected: [Write], actual: [Write], context: Context) -> List<Blame> {
   expected_by_statement = expected.group_by(write => write.step.statement)

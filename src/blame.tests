@@ -232,8 +232,9 @@ fn is_true_of(blame: Blame, run: Run, reference: Run) -> Bool {
     :repeated(first, again) => run.has(first)
       and run.has(again)
       and first.step.statement == again.step.statement
-      and first.step.section == again.step.section
-      and first.step.cuts_before < again.step.cuts_before
+      and run.cuts[first.step.cuts_before..again.step.cuts_before].any(
+        cut => cut.section == first.step.section
+      )
     :retried(first) => run.has(first) and run.stop?.statement == first.step.statement
     :missed(expected) => reference.has(expected) and not run.also_makes(expected)
     :changed(expected, actual) =>
