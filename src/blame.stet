@@ -142,8 +142,19 @@ fn Comparison.first_wrong_writes(self, variables: Set<VariableId>) -> List<Blame
     actual = writes_in(stretch.failing, all_actual)
     is_complete = whole.stop is none or stretch.failing.last < whole.section
     stopped_at = if run.section <= stretch.failing.last { run.stop?.statement } else { none }
-    blames = compare(expected, actual, Context { reference_cuts, is_complete, stopped_at })
-      .filter(blame => blame is :missed(_) or blame.write().position < run.steps.size)
+    context = Context { reference_cuts, is_complete, stopped_at }
+
+    // A repeat that skips a turn of a loop writes what the other run does in a later section.
+    if stretch.passing.last > stretch.passing.first {
+      repeats = @compare_until_stop(
+        all_expected[stretch.passing.first],
+        all_actual[stretch.failing.first],
+        context,
+      ).filter(blame => blame is :repeated(_, _))
+      if not repeats.is_empty() { return repeats }
+    }
+
+    blames = @compare_until_stop(expected, actual, context)
 
     if stopped_at is some(statement) {
       // The run may just have seen the work half done. Then what recovery wrote is an effect of
@@ -162,6 +173,17 @@ fn Comparison.first_wrong_writes(self, variables: Set<VariableId>) -> List<Blame
   }
 
   panic("a cell can't end up different unless some stretch leaves it so")
+}
+
+// Leaves out the writes that were only made past a broken assertion.
+fn Comparison.compare_until_stop(
+  self,
+  expected: [Write],
+  actual: [Write],
+  context: Context,
+) -> List<Blame> {
+  compare(expected, actual, context)
+    .filter(blame => blame is :missed(_) or blame.write().position < @run.steps.size)
 }
 
 fn writes_in(span: Span, sections: [List<Write>]) -> List<Write> {

@@ -212,6 +212,12 @@ test "a restart that skips a task or adds one isn't blamed for the writes after 
   expect blamed(start + `if n { checkpoint }; n += 1`, [2]) == ["repeated n = 1 as n = 2"]
 }
 
+test "a repeat that skips a turn of a loop is blamed, whichever turn it is" {
+  source = `lasting i; lasting total; while i < 3 { task { total += 5 }; i += 1 }`
+  expect blamed(source, [5]) == ["repeated i = 1 as i = 2"]
+  expect blamed(source, [10]) == ["repeated i = 2 as i = 3"]
+}
+
 fn Run.has(self, write: Write) -> Bool {
   @steps.get(write.position) == write.step
     and write.step.effect is :wrote_lasting(entry) | :held(entry)
