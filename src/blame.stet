@@ -8,7 +8,7 @@ import ./runs { Run }
 import ./scripts { StatementId, VariableId }
 import ./stretches { Span, Stretch, stretches }
 import ./suspects { suspects }
-import ./trials
+import ./trials { Trials }
 import ./verdicts { Baseline, Symptom }
 import ./writes { Write, writes_by_section }
 
@@ -93,6 +93,7 @@ type Comparison {
 // Returns the first wrong writes to variables that have a bearing on the failure. Finding that out
 // takes further runs, so it's only done for a variable that's about to be blamed.
 fn Comparison.blames(self) -> List<Blame> {
+  trials = Trials(@baseline, @reference, @run, @symptom, @suspects)
   var variables = copy @suspects, cleared = Set<VariableId>()
   loop {
     blames = @first_wrong_writes(variables)
@@ -103,7 +104,12 @@ fn Comparison.blames(self) -> List<Blame> {
       if @is_the_symptom(blame) { idle.swap_remove(blame.variable()) }
     }
 
-    idle.retain(variable => not @have_bearing(Set.of([variable])))
+    idle.retain(variable => {
+      alone = Set.of([variable])
+      is_missed = blames.any(blame => blame is :missed(_) and blame.variable() == variable)
+      not (trials.have_bearing(alone) or (is_missed and trials.are_awaited(alone)))
+    })
+
     if idle.is_empty() { return blames }
 
     variables.remove_all(idle)
@@ -111,17 +117,13 @@ fn Comparison.blames(self) -> List<Blame> {
   }
 
   // Several may have a bearing together, though none has alone. Then only those that it takes stay.
-  if cleared.size < 2 or not @have_bearing(cleared) { return [] }
+  if cleared.size < 2 or not trials.have_bearing(cleared) { return [] }
   for variable in cleared.keys() {
     cleared.swap_remove(variable)
-    if not @have_bearing(cleared) { cleared.add(variable) }
+    if not trials.have_bearing(cleared) { cleared.add(variable) }
   }
 
   @first_wrong_writes(cleared)
-}
-
-fn Comparison.have_bearing(self, variables: Set<VariableId>) -> Bool {
-  trials.have_bearing(@baseline, @reference, @run, @symptom, variables, @suspects)
 }
 
 // Returns whether the failure is about what was written, whether or not anything reads it.

@@ -218,6 +218,20 @@ test "a repeat that skips a turn of a loop is blamed, whichever turn it is" {
   expect blamed(source, [10]) == ["repeated i = 2 as i = 3"]
 }
 
+test "a record that's tested at the top of the script is torn, as if recovery had tested it" {
+  check = each(`assert a == b`, `if a == b {} else { assert false }`)
+  expect blamed("lasting a; lasting b; {check}; a = 1; b = 1; checkpoint", [2]) == ["missed b = 1"]
+}
+
+test "a write that's still to come isn't blamed just because it would have skipped the test" {
+  source = `
+    lasting done; working w = 1; checkpoint
+    if not done { if w {} else { assert false } }
+    done = 1
+    `
+  expect blamed(source, [2]) == []
+}
+
 fn Run.has(self, write: Write) -> Bool {
   @steps.get(write.position) == write.step
     and write.step.effect is :wrote_lasting(entry) | :held(entry)

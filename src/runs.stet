@@ -57,6 +57,11 @@ pub fn Run.advance(edit self, script: Script, cuts: [Int], max_steps: StepLimit)
 
 pub fn Run.cut_positions(self) -> List<Int> { @cuts.map(cut => cut.after_steps) }
 
+// Returns how many steps the run takes until a section is over.
+pub fn Run.section_end(self, section: Int) -> Int {
+  @steps.partition_point(step => step.section <= section)
+}
+
 fn Run.step(edit self, script: Script, statement: StatementId, max_steps: StepLimit) {
   if @steps_since_cut == max_steps { fail Fault.out_of_steps }
   restart_point = @machine.restart_point
