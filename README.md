@@ -46,7 +46,9 @@ interrupted, and a recorder that's safe.
 | `--max-steps N` | For both: a run fails if it needs more than N steps without a cut. The default is 10,000. |
 
 The exit code is 0 for a pass, 1 for a failure, 2 for a bad script or command line, and 3 if the
-output couldn't be written. Time grows with the square of the steps: 10,000 take some 5 seconds.
+output couldn't be written. Time grows with the square of the steps: 10,000 take some 5 seconds,
+or up to 25 if thousands of cuts fail. Each variable that's considered for blame costs a few more runs
+for each failure, so a failure that hundreds of variables feed is slow to explain.
 
 ## The language
 
@@ -84,6 +86,17 @@ then names the first lasting writes that went wrong:
 | extra | a run that passes doesn't make it |
 | surviving | the restart went back to code that doesn't expect it yet |
 
+A write is named whether it leads to the failure through a value, an index, or by deciding an `if` or
+a `while`. But its variable has to have a bearing: the failure is about it, or the run ends otherwise
+when it's tried with that variable's values from a run that passes, or the other way around. So a
+doubled `boots` isn't blamed for what happens inside `if boots > 0`.
+
+Choosing among several wrong writes is a best guess. The report names those in the first stretch
+between restart points that has any. So it may name an effect beside its cause, or leave out a second
+cause that comes later. Bearing is tried for a whole variable, so of two wrong writes to it, the
+harmless one may be named. In a loop that passes restart points, "missed" and "extra" are about one
+turn, and the other run may make that write in another. `powercut run` shows all the steps.
+
 ## What's proved, and what's tested
 
 Proved:
@@ -103,5 +116,6 @@ Only tested:
   cuts misses no failing script. Random scripts are compared with an independent interpreter that
   tries every list of cuts.
 - That a printed replay command prints the same failure again.
-- Which write is blamed. On random scripts, each blame is checked against the runs' steps. Choosing
-  the one that's the cause is a heuristic, and `powercut run` shows all the steps.
+- Which write is blamed. On random scripts, each blame is checked against the runs' steps, a failure
+  has a blame if undoing the writes that its cuts left would prevent it, and a counter that makes no
+  difference is never blamed.

@@ -19,3 +19,15 @@ code=0
 "$PROGRAM" check doubled.power > out || code=$?
 [ "$code" = 1 ]
 grep -q 'FAILED: 2,499 of 9,998 runs with cuts' out
+
+cat > decided.power <<'END'
+lasting n may differ; lasting i may differ; lasting boots may differ; working ok
+while i < 2499 { boots += 1; n += 1; i += 1 }
+if boots > 0 and n == 2499 { ok = 1 }
+assert ok
+END
+code=0
+"$PROGRAM" check decided.power > out || code=$?
+[ "$code" = 1 ]
+grep -q 'The normal run takes 10,000 steps' out
+[ "$(grep ' write' out)" = '  repeated write: line 2, `n += 1`' ]
