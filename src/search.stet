@@ -33,6 +33,11 @@ pub fn search(baseline: Baseline, recovery_cuts: Int) -> Findings {
 }
 
 fn failing_first_cuts(baseline: Baseline) -> List<List<Int>> {
+  claim every cuts in result { baseline.fails_with(cuts) }
+  claim every steps in 0..=baseline.normal.steps.size {
+    if baseline.fails_with([steps]) { result.has([steps]) }
+  }
+
   var failing = List<List<Int>>()
   for steps in 0..baseline.normal.steps.size + 1 {
     if baseline.fails_with([steps]) { failing.push([steps]) }
