@@ -1,25 +1,18 @@
 // Random scripts, and a plain interpreter for them that shares nothing with the real one. It works
 // on a list of the statements that are left to do, and undoes a task where the real one holds it.
 import random
+import ./formulas { Formula, Target, Trouble, random_formula, random_target }
 
-// The cells are a, b, spare, w, log[0] and log[1].
-const names: List<Text> = ["a", "b", "spare", "w"]
-const spare = 2
-const working = 3
-const log_start = 4
-
-const declarations =
-  "lasting a; lasting b = 1; lasting spare may differ; working w; lasting log[2]\n"
+const declarations = "lasting a; lasting b = 1; lasting spare may differ; working w; lasting log[2]; working buffer[2]\n"
 
 pub const max_steps = 30
 
 type Line =
-  | set(cell: Int, value: Int)
-  | add(cell: Int, source: Int, amount: Int)
-  | append(source: Int)
-  | assert_below(cell: Int, bound: Int)
-  | if_below(cell: Int, bound: Int, yes: List<Line>, no: List<Line>)
-  | while_below(cell: Int, bound: Int, body: List<Line>)
+  | set(Target, Formula)
+  | update(Target, symbol: Text, Formula)  // With `+=` or `-=`.
+  | assert(Formula)
+  | choose(Formula, yes: List<Line>, no: List<Line>)
+  | repeat(Formula, body: List<Line>)
   | checkpoint
   | task(body: List<Line>)
   | commit
@@ -33,11 +26,18 @@ pub fn Sample.undoing_writes(self) -> Sample { Sample { ..self, undoes_writes: t
 // Where a block is decides what it may hold.
 type Setting = plain | recovery | task
 
+fn add(cell: Int, source: Int, amount: Int) -> Line {
+  :set(:plain(cell), :binary(:read(:plain(source)), "+", :number(amount)))
+}
+
+fn below(cell: Int, bound: Int) -> Formula { :binary(:read(:plain(cell)), "<", :number(bound)) }
+
+// These blocks only count and compare, so that most of them run to the end.
 fn random_block(edit rng: random.Rng, setting: Setting, depth: Int, most: Int) -> List<Line> {
   var lines = List<Line>()
   for _ in 0..1 + rng.below(most) {
-    cell = rng.below(names.size)
-    other = rng.below(names.size)
+    cell = rng.below(formulas.plain_count)
+    other = rng.below(formulas.plain_count)
     lines.push(match rng.below(13) {
       0 | 1 if setting == :plain => :checkpoint
       2 | 3 | 4 if setting != :task and depth > 0 =>
@@ -45,21 +45,52 @@ fn random_block(edit rng: random.Rng, setting: Setting, depth: Int, most: Int) -
       5 | 6 if depth > 0 => {
         yes = random_block(edit rng, setting, depth - 1, 2)
         no = random_block(edit rng, setting, depth - 1, 1)
-        :if_below(cell, 1 + rng.below(2), yes, no)
+        :choose(below(cell, 1 + rng.below(2)), yes, no)
       }
       7 if depth > 0 => {
         body = random_block(edit rng, setting, depth - 1, 2)
-        :while_below(cell, 2, body + [Line.add(cell, cell, 1)])
+        :repeat(below(cell, 2), body + [add(cell, cell, 1)])
       }
-      8 => :assert_below(cell, 2 + rng.below(2))
-      9 => :append(other)
-      10 => :add(cell, cell, 1)
-      11 => :add(cell, other, rng.below(3) - 1)
-      else => :set(cell, rng.below(3))
+      8 => :assert(below(cell, 2 + rng.below(2)))
+      9 => :set(:log(:read(:plain(0))), :read(:plain(other)))
+      10 => add(cell, cell, 1)
+      11 => add(cell, other, rng.below(3) - 1)
+      else => :set(:plain(cell), :number(rng.below(3)))
     })
   }
 
   lines
+}
+
+// These blocks use every kind of statement, variable and operator.
+fn varied_block(edit rng: random.Rng, setting: Setting, depth: Int, most: Int) -> List<Line> {
+  var lines = List<Line>()
+  for _ in 0..rng.below(most + 1) {
+    formula = random_formula(edit rng, rng.below(3))
+    lines.push(match rng.below(14) {
+      0 | 1 if setting == :plain => :checkpoint
+      2 | 3 if setting != :task and depth > 0 => :task(varied_block(edit rng, :task, depth - 1, 3))
+      4 | 5 if depth > 0 => {
+        yes = varied_block(edit rng, setting, depth - 1, 3)
+        :choose(formula, yes, varied_block(edit rng, setting, depth - 1, 2))
+      }
+      6 if depth > 0 => {
+        cell = rng.below(formulas.plain_count)
+        body = varied_block(edit rng, setting, depth - 1, 3)
+        :repeat(below(cell, 2), body + [Line.update(:plain(cell), "+", :number(1))])
+      }
+      7 => :assert(:binary(formula, "!=", :number(2)))
+      8 | 9 => :update(random_target(edit rng, 1), ["+", "-"][rng.below(2)], formula)
+      else => :set(random_target(edit rng, 1), formula)
+    })
+  }
+
+  lines
+}
+
+// Returns a `recover` block that counts the cuts, and only runs these lines from the given one on.
+fn after_boots(count: Int, take lines: List<Line>) -> List<Line> {
+  [add(formulas.spare, formulas.spare, 1), :choose(below(formulas.spare, count), [], lines)]
 }
 
 pub fn sample(seed: u64) -> Sample {
@@ -69,7 +100,7 @@ pub fn sample(seed: u64) -> Sample {
     0 => []
     1 => repair
     // Few scripts fail only after several cuts, unless they count them.
-    else => [:add(spare, spare, 1), :if_below(spare, 2 + rng.below(2), [], repair)]
+    else => after_boots(2 + rng.below(2), repair)
   }
 
   Sample { recovery, body: random_block(edit rng, :plain, 2, 4) }
@@ -80,27 +111,40 @@ pub fn sample(seed: u64) -> Sample {
 pub fn longer_sample(seed: u64) -> Sample {
   var rng = random.new(seed)
   more = random_block(edit rng, :plain, 1, 2)
-  assertion = Line.assert_below(rng.below(names.size), 2)
+  assertion = Line.assert(below(rng.below(formulas.plain_count), 2))
   last: Line = if rng.below(2) == 0 {
-    :if_below(rng.below(names.size), 1, [assertion], [])
+    :choose(below(rng.below(formulas.plain_count), 1), [assertion], [])
   } else {
-    :if_below(rng.below(names.size), 2, [], [assertion])
+    :choose(below(rng.below(formulas.plain_count), 2), [], [assertion])
   }
 
   start = sample(seed +% 1)
   Sample { ..start, body: start.body + [Line.checkpoint] + more + [last] }
 }
 
+// Returns a script that may use any part of the language.
+pub fn varied_sample(seed: u64) -> Sample {
+  var rng = random.new(seed)
+  recovery: List<Line> = if rng.below(2) == 0 {
+    []
+  } else {
+    varied_block(edit rng, :recovery, 2, 2)
+  }
+
+  Sample { recovery, body: varied_block(edit rng, :plain, 2, 6) }
+}
+
 fn block_text(lines: [Line]) -> Text {
   lines
     .map(line => match line {
-      :set(cell, value) => "{names[cell]} = {value}\n"
-      :add(cell, source, amount) => "{names[cell]} = {names[source]} + {amount}\n"
-      :append(source) => "log[a] = {names[source]}\n"
-      :assert_below(cell, bound) => "assert {names[cell]} < {bound}\n"
-      :if_below(cell, bound, yes, no) =>
-        "if {names[cell]} < {bound} \{\n{block_text(yes)}} else \{\n{block_text(no)}}\n"
-      :while_below(cell, bound, body) => "while {names[cell]} < {bound} \{\n{block_text(body)}}\n"
+      :set(target, value) => "{target.source()} = {value.source()}\n"
+      :update(target, symbol, value) => "{target.source()} {symbol}= {value.source()}\n"
+      :assert(condition) => "assert {condition.source()}\n"
+      :choose(condition, yes, no) => {
+        rest = if no is [:choose(_, _, _)] { block_text(no) } else { "\{\n{block_text(no)}}\n" }
+        "if {condition.source()} \{\n{block_text(yes)}} else {rest}"
+      }
+      :repeat(condition, body) => "while {condition.source()} \{\n{block_text(body)}}\n"
       :checkpoint => "checkpoint\n"
       :task(body) => "task \{\n{block_text(body)}}\n"
       :commit => panic("only the interpreter adds a commit")
@@ -113,9 +157,9 @@ pub fn Sample.source(self) -> Text {
 }
 
 // `steps` counts those since the last cut.
-pub data Outcome { has_finished: Bool, steps: Int, cells: List<Int> }
+pub data Outcome { trouble: Trouble?, steps: Int, cells: List<Int> }
 
-const first_cells: List<Int> = [0, 1, 0, 0, 0, 0]
+const first_cells: List<Int> = [0, 1, 0, 0, 0, 0, 0, 0]
 
 type Device {
   cells: List<Int> = first_cells,
@@ -126,21 +170,24 @@ type Device {
   to_recover: List<Line> = [],
 }
 
-// Takes one step, and returns false if it can't be completed.
-fn Device.step(edit self) -> Bool {
+// Takes one step, or fails with the Trouble that keeps it from being completed.
+fn Device.step(edit self) {
   is_recovering = not @to_recover.is_empty()
   edit to_do = if is_recovering { @to_recover } else { @to_do }
   line = to_do.remove(0)
   match line {
-    :set(cell, value) => @cells[cell] = value
-    :add(cell, source, amount) => @cells[cell] = @cells[source] + amount
-    :append(source) => {
-      if not 0 <= @cells[0] < 2 { return false }
-      @cells[log_start + @cells[0]] = @cells[source]
+    :set(target, value) => {
+      cell = target.cell(@cells)
+      @cells[cell] = value.value(@cells)
     }
-    :assert_below(cell, bound) => return @cells[cell] < bound
-    :if_below(cell, bound, yes, no) => to_do = (if @cells[cell] < bound { yes } else { no }) + to_do
-    :while_below(cell, bound, body) => if @cells[cell] < bound { to_do = body + [line] + to_do }
+    :update(target, symbol, value) => {
+      cell = target.cell(@cells)
+      @cells[cell] = Formula.binary(:read(target), symbol, value).value(@cells)
+    }
+    :assert(condition) => if condition.value(@cells) == 0 { fail Trouble.broken_assertion }
+    :choose(condition, yes, no) =>
+      to_do = (if condition.value(@cells) != 0 { yes } else { no }) + to_do
+    :repeat(condition, body) => if condition.value(@cells) != 0 { to_do = body + [line] + to_do }
     :checkpoint => @saved = to_do
     :task(body) => {
       if not is_recovering { @saved = [line] + to_do }
@@ -154,19 +201,21 @@ fn Device.step(edit self) -> Bool {
   }
 
   if line is :checkpoint | :task(_) | :commit and not is_recovering { @at_restart_point = @cells }
-  true
 }
 
 fn Device.lose_power(edit self) {
   if @before_task.take() is some(cells) { @cells = cells }
-  @cells[working] = 0
+  for cell in formulas.working_cells { @cells[cell] = 0 }
 }
 
 // Every cut has to be one that the run gets to.
 pub fn Sample.run(self, cuts: [Int]) -> Outcome {
   var device = Device { saved: @body, to_do: @body }
   for steps in cuts {
-    for _ in 0..steps { expect device.step() }
+    for _ in 0..steps {
+      device.step() catch _ { panic("the run stops before this cut") }
+    }
+
     if @undoes_writes {
       device.before_task = none
       device.cells = device.at_restart_point
@@ -177,20 +226,26 @@ pub fn Sample.run(self, cuts: [Int]) -> Outcome {
     device.to_recover = @recovery
   }
 
-  var steps = 0, has_finished = true
-  while has_finished and device.to_recover.size + device.to_do.size > 0 {
-    if steps < max_steps and device.step() { steps += 1 } else { has_finished = false }
+  var steps = 0, trouble: Trouble? = none
+  while trouble is none and device.to_recover.size + device.to_do.size > 0 {
+    {
+      if steps == max_steps { fail Trouble.out_of_steps }
+      device.step()
+      steps += 1
+    } catch found {
+      trouble = found
+    }
   }
 
   device.lose_power()
-  Outcome { has_finished, steps, cells: device.cells }
+  Outcome { trouble, steps, cells: device.cells }
 }
 
 pub fn Sample.fails_with(self, cuts: [Int]) -> Bool {
   normal = @run([])
   outcome = @run(cuts)
-  not outcome.has_finished
-    or [0, 1, 2, 3, 4, 5].any(cell => cell != spare and outcome.cells[cell] != normal.cells[cell])
+  outcome.trouble is not none
+    or any cell, value in outcome.cells { cell != formulas.spare and value != normal.cells[cell] }
 }
 
 // Tries every way of adding up to `more` cuts, with no shortcuts.

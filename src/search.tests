@@ -1,3 +1,4 @@
+import ./formulas { Trouble }
 import ./memory { Cell }
 import ./model
 import ./parser
@@ -5,15 +6,24 @@ import ./runs { Run }
 import ./scripts { VariableId }
 
 fn outcome_of(script: Script, run: Run) -> model.Outcome {
-  cells = [(0, 0), (1, 0), (2, 0), (3, 0), (4, 0), (4, 1)].map(((variable, index)) => {
-    run.machine.lasting.get(Cell { variable: VariableId.at(script.variables, variable), index })
+  cells = [(0, 0), (1, 0), (2, 0), (3, 0), (4, 0), (4, 1), (5, 0), (5, 1)].map(
+    ((variable, index)) => {
+      run.machine.lasting.get(Cell { variable: VariableId.at(script.variables, variable), index })
+    }
+  )
+
+  trouble = run.stop.map(stop => match stop.fault {
+    :broken_assertion => Trouble.broken_assertion
+    :out_of_range(_) => :out_of_range
+    :division_by_zero => :division_by_zero
+    :overflow => :overflow
+    :out_of_steps => :out_of_steps
   })
 
-  model.Outcome { has_finished: run.stop is none, steps: run.steps_since_cut, cells }
+  model.Outcome { trouble, steps: run.steps_since_cut, cells }
 }
 
-test "every run with up to two cuts ends as it does in the model" (seed: u64) {
-  sample = model.sample(seed)
+fn expect_runs_as_in_model(sample: model.Sample) {
   script = parser.parse(sample.source())
   normal = sample.run([])
   expect outcome_of(script, runs.run(script, [], model.max_steps)) == normal
@@ -27,12 +37,28 @@ test "every run with up to two cuts ends as it does in the model" (seed: u64) {
   }
 }
 
+test "every run with up to two cuts ends as it does in the model" (seed: u64) {
+  expect_runs_as_in_model(model.sample(seed))
+}
+
+test "so does every such run of a script that uses the whole language" {
+  var troubles = Set<Trouble?>()
+  for seed in 0..1_000 {
+    sample = model.varied_sample(u64(seed))
+    expect_runs_as_in_model(sample)
+    troubles.add(sample.run([]).trouble)
+  }
+
+  // The samples have to end in every way that there is.
+  expect troubles.size == Trouble.all.size + 1
+}
+
 test "the search finds a failure just when trying every list of cuts does" {
   var passed = 0, failed_at_once = 0, failed_in_recovery = 0
   for seed in 0..600 {
     sample = model.sample(u64(seed))
     baseline = Baseline(parser.parse(sample.source()), model.max_steps) catch _ {
-      expect not sample.run([]).has_finished
+      expect sample.run([]).trouble is not none
       continue
     }
 
