@@ -76,7 +76,37 @@ pub fn diagnose(baseline: Baseline, run: Run, symptom: Symptom) -> Diagnosis {
     suspects: variables,
   }
 
-  Diagnosis { reference_cuts: 0, blames: comparison.blames() }
+  var blames = comparison.blames()
+  if blames.is_empty() and left_by_later_cut(baseline, run, symptom, variables) is some(write) {
+    blames.push(:surviving(write))
+  }
+
+  Diagnosis { reference_cuts: 0, blames }
+}
+
+// Someone may replay a failure with more cuts after it. No run that passes gets to those, so the
+// comparisons don't see what they left. This returns the last such write that has a bearing.
+fn left_by_later_cut(
+  baseline: Baseline,
+  run: Run,
+  symptom: Symptom,
+  variables: Set<VariableId>,
+) -> Write? {
+  for count in reverse 1..run.cuts.size {
+    shorter = baseline.run(run.cut_positions()[..count])
+    if baseline.symptom(shorter) is none { continue }
+
+    trials = Trials(baseline, shorter, run, symptom, variables)
+    left = writes_by_section(run, variables)[run.cuts[count].section]
+      .filter(write => write.step.cuts_before <= count)
+    var tried = Set<VariableId>()
+    for write in reverse left {
+      variable = write.entry.cell.variable
+      if tried.add(variable) and trials.were_left_too_soon(Set.of([variable])) { return write }
+    }
+  }
+
+  none
 }
 
 // A run that fails, and the passing run that it's compared with. `whole` is the failing run, taken

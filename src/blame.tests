@@ -232,6 +232,16 @@ test "a write that's still to come isn't blamed just because it would have skipp
   expect blamed(source, [2]) == []
 }
 
+test "a write that a later cut leaves is blamed, though the earlier cuts fail in another way" {
+  source = `
+    lasting n; lasting a; lasting boots may differ
+    recover { boots += 1; assert boots > 0 and a == 0 }
+    n += 1; a = 1; boots += 1
+    `
+  expect blamed(source, [1]) == ["repeated n = 1 as n = 2"]
+  expect blamed(source, [1, 5]) == ["surviving a = 1"]
+}
+
 fn Run.has(self, write: Write) -> Bool {
   @steps.get(write.position) == write.step
     and write.step.effect is :wrote_lasting(entry) | :held(entry)

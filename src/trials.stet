@@ -45,11 +45,20 @@ pub fn Trials.new(
 // that are each enough, or two that only work together.
 pub fn Trials.have_bearing(self, variables: Set<VariableId>) -> Bool {
   mend = Loan(@script, @passing, variables)
-  if @changes(@failing, mend, :matched) { return true }
-  if @changes(@passing, Loan(@script, @failing, variables), :matched) { return true }
+  @changes(@failing, mend, :matched)
+    or @changes(@passing, Loan(@script, @failing, variables), :matched)
+    or @changes_if_taken_back(mend)
+}
 
-  // Perhaps it's enough to take back the section's writes before the cut, or just the last.
-  made = @write_positions(variables).filter(position => position < @cut)
+// Returns whether the failing run ends otherwise without the writes to these variables that the cut
+// left. This only uses the steps that both runs share, so the other run needn't pass.
+pub fn Trials.were_left_too_soon(self, variables: Set<VariableId>) -> Bool {
+  @changes_if_taken_back(Loan(@script, @passing, variables))
+}
+
+// Takes back the section's writes before the cut, and then just the last of them.
+fn Trials.changes_if_taken_back(self, mend: Loan) -> Bool {
+  made = @write_positions(mend.variables).filter(position => position < @cut)
   Set.of(made.first_items(1) + made.last_items(1))
     .any(position => @changes(@failing, mend, :at(position)))
 }
