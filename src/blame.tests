@@ -242,6 +242,14 @@ test "a write that a later cut leaves is blamed, though the earlier cuts fail in
   expect blamed(source, [1, 5]) == ["surviving a = 1"]
 }
 
+test "a count isn't blamed for deciding in which turn of a loop a harmless step comes" {
+  source = `
+    lasting n; lasting ticks may differ; working i; working w
+    while i < 2 and ticks >= 0 { n += 1; ticks += 1; if ticks > 1 { w = 1 }; i += 1 }
+    `
+  expect blamed(source, [3, 5]) == ["repeated n = 1 as n = 2"]
+}
+
 fn Run.has(self, write: Write) -> Bool {
   @steps.get(write.position) == write.step
     and write.step.effect is :wrote_lasting(entry) | :held(entry)

@@ -120,7 +120,7 @@ fn Trials.mix(self, borrower: Run, loan: Loan, timing: Timing) -> Run {
   alike = min(@passing.cuts.size + 1, borrower.cuts.size)
   var cuts = copy borrower.cut_positions()[..alike], mixed = @run(cuts, alike, loan, timing)
   for index in alike..borrower.cuts.size {
-    cuts.push(same_place(borrower, mixed, index))
+    cuts.push(same_place(@script, borrower, mixed, index))
     mixed = @run(cuts, alike, loan, timing)
   }
 
@@ -169,19 +169,34 @@ fn Trials.run(self, cuts: [Int], alike: Int, loan: Loan, timing: Timing) -> Run 
 
 // Other values may take more steps or fewer. So this finds the last step before one of `original`'s
 // cuts that `mixed` takes too, and returns its number there.
-fn same_place(original: Run, mixed: Run, cut: Int) -> Int {
-  numbers = step_numbers(mixed, cut)
-  shared = step_numbers(original, cut).keys().last_where(place => numbers.has(place)) else return 0
+fn same_place(script: Script, original: Run, mixed: Run, cut: Int) -> Int {
+  numbers = step_numbers(script, mixed, cut)
+  shared =
+    step_numbers(script, original, cut).keys().last_where(place => numbers.has(place)) else return 0
   numbers[shared]
 }
 
-// Returns the number of each step after so many cuts, by its statement and how often that has run.
-fn step_numbers(run: Run, cuts_before: Int) -> Map<(StatementId, Int), Int> {
-  var numbers = Map<(StatementId, Int), Int>(), counts = Map<StatementId, Int>()
+// A statement, and which turn it's in of each test that leads to it, outermost first. Counting how
+// often it has run wouldn't do, since an `if` may skip it in some turns of a loop.
+type Occurrence { statement: StatementId, outer_turns: List<Int>, turn: Int }
+
+// Returns the number of each step after so many cuts.
+fn step_numbers(script: Script, run: Run, cuts_before: Int) -> Map<Occurrence, Int> {
+  var numbers = Map<Occurrence, Int>(), latest = Map<StatementId, Occurrence>()
   for step in run.steps {
     if step.cuts_before != cuts_before { continue }
-    counts.increment(step.statement)
-    numbers[(step.statement, counts[step.statement])] = step.number
+
+    var occurrence = Occurrence { statement: step.statement, outer_turns: [], turn: 1 }
+    if script.statements[step.statement].guard is some(guard) and latest.get(guard) is some(outer) {
+      occurrence.outer_turns = outer.outer_turns + [outer.turn]
+    }
+
+    if latest.get(step.statement) is some(last) and last.outer_turns == occurrence.outer_turns {
+      occurrence.turn = last.turn + 1
+    }
+
+    numbers[occurrence] = step.number
+    latest[step.statement] = occurrence
   }
 
   numbers
