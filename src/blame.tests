@@ -284,11 +284,9 @@ fn is_true_of(blame: Blame, run: Run, reference: Run) -> Bool {
 }
 
 test "every blame is true of the runs, and a wrong ending always has one" {
-  for seed in 0..3_000 {
-    baseline = Baseline(parser.parse(model.sample(u64(seed)).source()), model.max_steps) catch _ {
-      continue
-    }
-
+  set_time_limit(120s)
+  for sample in model.draw(3_000, model.sample) + model.draw(3_000, model.varied_sample) {
+    baseline = Baseline(parser.parse(sample.source()), model.max_steps) catch _ { continue }
     for cuts in search.search(baseline, 2).failing {
       // Someone may replay a failure with another cut after it.
       for run in [baseline.run(cuts), baseline.run(cuts + [1])] {
@@ -317,8 +315,10 @@ fn short_cut_lists(baseline: Baseline) -> List<List<Int>> {
 test "a write is blamed whenever the failure wouldn't happen without the writes that a cut left" {
   set_time_limit(120s)
   var stopped = 0
-  for seed in 0..4_000 {
-    sample = if seed < 1_500 { model.sample(u64(seed)) } else { model.longer_sample(u64(seed)) }
+  samples = model.draw(1_500, model.sample)
+    + model.draw(4_000, model.longer_sample)[1_500..]
+    + model.draw(1_000, model.varied_sample)
+  for sample in samples {
     baseline = Baseline(parser.parse(sample.source()), model.max_steps) catch _ { continue }
     is_safe_if_undone = not sample.undoing_writes().can_fail([], 2)
     for cuts in short_cut_lists(baseline) {
@@ -413,8 +413,8 @@ fn with_idle_counter(source: Str, seed: u64) -> Text {
 test "a variable with no bearing on the failure is never blamed" {
   set_time_limit(120s)
   var failures = 0
-  for seed in 0..400 {
-    script = parser.parse(with_idle_counter(model.sample(u64(seed)).source(), u64(seed)))
+  for seed, sample in model.draw(400, model.sample) + model.draw(400, model.varied_sample) {
+    script = parser.parse(with_idle_counter(sample.source(), u64(seed)))
     baseline = Baseline(script, 100) catch _ { continue }
     for cuts in short_cut_lists(baseline) {
       run = baseline.run(cuts)
@@ -457,8 +457,8 @@ fn Run.ever_makes(self, write: Write) -> Bool {
 test "without loops, a missed write is never made, and an extra one is never made normally" {
   set_time_limit(120s)
   var checked = 0
-  for seed in 0..6_000 {
-    source = model.longer_sample(u64(seed)).source()
+  for sample in model.draw(6_000, model.longer_sample) + model.draw(6_000, model.varied_sample) {
+    source = sample.source()
     if source.contains("while") { continue }
     baseline = Baseline(parser.parse(source), model.max_steps) catch _ { continue }
     for cuts in search.search(baseline, 0).failing {

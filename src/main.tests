@@ -218,7 +218,8 @@ test "the search ends when more cuts lead nowhere new" with scenarios {
 }
 
 test "each replay command prints the failure that it came with" (seed: u64) with scenarios {
-  with_script(model.sample(seed).source(), () => {
+  sample = each(model.sample(seed), model.varied_sample(seed))
+  with_script(sample.source(), () => {
     report = run_command("check s --all --recovery-cuts 1 --max-steps 30").stdout
     for paragraph in report.split_text("\n\n") {
       (failure, some(command)) = paragraph.cut_text("  replay: powercut ") else continue

@@ -134,6 +134,11 @@ pub fn varied_sample(seed: u64) -> Sample {
   Sample { recovery, body: varied_block(edit rng, :plain, 2, 6) }
 }
 
+// Returns so many scripts of one kind, the same ones each time.
+pub fn draw(count: Int, kind: fn(u64) -> Sample) -> List<Sample> {
+  List.filled_by(count, seed => kind(u64(seed)))
+}
+
 fn block_text(lines: [Line]) -> Text {
   lines
     .map(line => match line {

@@ -42,9 +42,9 @@ test "every run with up to two cuts ends as it does in the model" (seed: u64) {
 }
 
 test "so does every such run of a script that uses the whole language" {
+  set_time_limit(120s)
   var troubles = Set<Trouble?>()
-  for seed in 0..1_000 {
-    sample = model.varied_sample(u64(seed))
+  for sample in model.draw(1_000, model.varied_sample) {
     expect_runs_as_in_model(sample)
     troubles.add(sample.run([]).trouble)
   }
@@ -54,9 +54,9 @@ test "so does every such run of a script that uses the whole language" {
 }
 
 test "the search finds a failure just when trying every list of cuts does" {
+  set_time_limit(120s)
   var passed = 0, failed_at_once = 0, failed_in_recovery = 0
-  for seed in 0..600 {
-    sample = model.sample(u64(seed))
+  for sample in model.draw(600, model.sample) + model.draw(300, model.varied_sample) {
     baseline = Baseline(parser.parse(sample.source()), model.max_steps) catch _ {
       expect sample.run([]).trouble is not none
       continue
