@@ -134,6 +134,18 @@ pub fn varied_sample(seed: u64) -> Sample {
   Sample { recovery, body: varied_block(edit rng, :plain, 2, 6) }
 }
 
+// Returns a script whose repair only starts after several cuts. Its count of them then stands
+// still, so the script may well survive any number.
+pub fn patient_sample(seed: u64) -> Sample {
+  var rng = random.new(seed)
+  count = add(formulas.spare, formulas.spare, 1)
+  repair = random_block(edit rng, :recovery, 1, 2)
+  Sample {
+    recovery: [:choose(below(formulas.spare, 2 + rng.below(5)), [count], repair)],
+    body: random_block(edit rng, :plain, 2, 3),
+  }
+}
+
 // Returns so many scripts of one kind, the same ones each time.
 pub fn draw(count: Int, kind: fn(u64) -> Sample) -> List<Sample> {
   List.filled_by(count, seed => kind(u64(seed)))
@@ -213,14 +225,11 @@ fn Device.lose_power(edit self) {
   for cell in formulas.working_cells { @cells[cell] = 0 }
 }
 
-// Every cut has to be one that the run gets to.
-pub fn Sample.run(self, cuts: [Int]) -> Outcome {
+// Returns the device as the power comes on after these cuts, which the run has to get to.
+fn Sample.after(self, cuts: [Int]) -> Device {
   var device = Device { saved: @body, to_do: @body }
   for steps in cuts {
-    for _ in 0..steps {
-      device.step() catch _ { panic("the run stops before this cut") }
-    }
-
+    for _ in 0..steps { device.step() catch _ { panic("the run stops before this cut") } }
     if @undoes_writes {
       device.before_task = none
       device.cells = device.at_restart_point
@@ -231,6 +240,11 @@ pub fn Sample.run(self, cuts: [Int]) -> Outcome {
     device.to_recover = @recovery
   }
 
+  device
+}
+
+pub fn Sample.run(self, cuts: [Int]) -> Outcome {
+  var device = @after(cuts)
   var steps = 0, trouble: Trouble? = none
   while trouble is none and device.to_recover.size + device.to_do.size > 0 {
     {
@@ -262,4 +276,26 @@ pub fn Sample.can_fail(self, cuts: [Int], more: Int) -> Bool {
   }
 
   false
+}
+
+pub type Fate = fails_after(cuts: Int) | survives_any_number | unsettled
+
+// Tries a cut at every step, from every state that up to `most` cuts can restart the device in.
+pub fn Sample.fate(self, most: Int) -> Fate {
+  var known = Set<(List<Int>, Text)>(), latest: List<List<Int>> = [[]]
+  for count in 1..=most {
+    for earlier in replace(edit latest, []) {
+      for steps in 0..=@run(earlier).steps {
+        cuts = earlier + [steps]
+        device = @after(cuts)
+        if not known.add((device.cells, block_text(device.saved))) { continue }
+        if @fails_with(cuts) { return :fails_after(count) }
+        latest.push(cuts)
+      }
+    }
+
+    if latest.is_empty() { return :survives_any_number }
+  }
+
+  :unsettled
 }

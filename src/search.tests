@@ -86,3 +86,26 @@ test "the search finds a failure just when trying every list of cuts does" {
   // The samples have to include enough of each kind.
   expect passed >= 100 and failed_at_once >= 100 and failed_in_recovery >= 10
 }
+
+test "the search needs as many cuts as the model to fail a script, or to see that none can" {
+  set_time_limit(120s)
+  var survivors = 0, late_failures = 0
+  for sample in model.draw(600, model.patient_sample) + model.draw(600, model.varied_sample) {
+    baseline = Baseline(parser.parse(sample.source()), model.max_steps) catch _ { continue }
+    findings = search(baseline, 8)
+    fate: model.Fate = if findings.failing.first() is some(cuts) {
+      :fails_after(cuts.size)
+    } else if findings.is_exhaustive {
+      :survives_any_number
+    } else {
+      :unsettled
+    }
+
+    expect fate == sample.fate(9)
+    if fate is :survives_any_number and not search(baseline, 3).is_exhaustive { survivors += 1 }
+    if fate is :fails_after(count) and count > 3 { late_failures += 1 }
+  }
+
+  // Enough of them have to take more than three cuts to settle, either way.
+  expect survivors >= 30 and late_failures >= 30
+}
