@@ -112,6 +112,17 @@ pub fn Machine.step(edit self, script: Script) -> Effect {
     identical(@lasting, old @lasting)
   }
 
+  // A task's start puts the restart point at that start, and a checkpoint or a commit puts it just
+  // after itself. No other step moves it, and nor does any step of `recover`.
+  claim if succeeds and old @next is some(id) {
+    @restart_point == match script.statements[id].action {
+      _ if old @is_recovering => old @restart_point
+      :checkpoint | :commit_task => script.statements[id].next
+      :begin_task => id
+      :assign(_, _) | :assert(_) | :branch(_) => old @restart_point
+    }
+  }
+
   statement = script.statements[@next else panic("a finished script has no next step")]
   effect: Effect = match statement.action {
     :assign(place, expression) => {
@@ -124,11 +135,13 @@ pub fn Machine.step(edit self, script: Script) -> Effect {
     }
     :branch(condition) => :tested(@evaluate(script, condition) != 0)
     :checkpoint => {
+      if @held is not none or @is_recovering { panic("no task or `recover` holds a checkpoint") }
       @restart_point = statement.next
       :checkpointed
     }
     // A task in the `recover` block leaves the restart point where the script will need it.
     :begin_task => {
+      if @held is not none { panic("tasks don't nest") }
       @held = Memory()
       if not @is_recovering { @restart_point = @next }
       :began_task

@@ -229,7 +229,10 @@ fn Device.lose_power(edit self) {
 fn Sample.after(self, cuts: [Int]) -> Device {
   var device = Device { saved: @body, to_do: @body }
   for steps in cuts {
-    for _ in 0..steps { device.step() catch _ { panic("the run stops before this cut") } }
+    for _ in 0..steps {
+      device.step() catch _ { panic("the run stops before this cut") }
+    }
+
     if @undoes_writes {
       device.before_task = none
       device.cells = device.at_restart_point
