@@ -1,6 +1,8 @@
 // The device that a script runs on, one step at a time.
+import ./contents { Contents }
 import ./memory { Cell, Entry, Memory }
 import ./scripts { Expression, Operator, Place, Script, StatementId, VariableId }
+import ./semantics { State }
 
 pub type Machine {
   // These two survive a power cut. A restart point of none is the end of the script.
@@ -13,6 +15,17 @@ pub type Machine {
   pub readonly is_recovering: Bool = false,
   // This is none once the script has finished.
   pub readonly next: StatementId?,
+}
+
+pub spec fn Machine.state(self) -> State {
+  State {
+    lasting: @lasting.contents(),
+    restart_point: @restart_point,
+    working: @working.contents(),
+    draft: if @held is some(held) { held.laid_over(@lasting.contents()) } else { none },
+    is_recovering: @is_recovering,
+    next: @next,
+  }
 }
 
 // What a step did.
@@ -46,8 +59,10 @@ pub fn Machine.cut_power(edit self, script: Script) {
   // No completed lasting write is lost, and the script recovers or goes on from its restart point.
   claim identical(@lasting, old @lasting) and @restart_point == old @restart_point
   claim @next == if script.recovery is none { @restart_point } else { script.recovery }
+  claim @state() == (old self).state().restarted(script)
 
   @working = Memory()
+  proof contents.same_if_read_alike(@working.contents(), Contents.blank())
   @held = none
   @is_recovering = true
   @go_to(script.recovery)
@@ -74,6 +89,8 @@ spec fn Machine.once_committed(self, cell: Cell) -> Int {
 
 // Runs the next statement, or fails with a Fault.
 pub fn Machine.step(edit self, script: Script) -> Effect {
+  // It does what the language's rules say, and fails just when they do.
+  claim (old self).state().stepped(script) == if succeeds { @state() } else { none }
   claim if fails { identical(self, old self) }
 
   // A task is under way from its first step, and commits at its last and no other.
@@ -143,11 +160,13 @@ pub fn Machine.step(edit self, script: Script) -> Effect {
     :begin_task => {
       if @held is not none { panic("tasks don't nest") }
       @held = Memory()
+      proof contents.same_if_read_alike(@state().draft else never, @lasting.contents())
       if not @is_recovering { @restart_point = @next }
       :began_task
     }
     :commit_task => {
       @lasting.set_all(@held.take() else panic("a task's end is only reached from its start"))
+      proof contents.same_if_read_alike(@lasting.contents(), (old self).state().draft else never)
       if not @is_recovering { @restart_point = statement.next }
       :committed
     }
@@ -158,6 +177,16 @@ pub fn Machine.step(edit self, script: Script) -> Effect {
 }
 
 fn Machine.store(edit self, script: Script, entry: Entry) -> Effect {
+  claim @state() == (old self).state().written(script, entry) by {
+    wanted = (old self).state().written(script, entry)
+    contents.same_if_read_alike(@state().lasting, wanted.lasting)
+    contents.same_if_read_alike(@state().working, wanted.working)
+    contents.same_if_read_alike(
+      @state().draft else wanted.lasting,
+      wanted.draft else wanted.lasting,
+    )
+  }
+
   if not script.variables[entry.cell.variable].is_lasting {
     @working.set(entry.cell, entry.value)
     return :wrote_working(entry)
@@ -174,6 +203,8 @@ fn Machine.store(edit self, script: Script, entry: Entry) -> Effect {
 
 // Returns the value that the script would read from a cell.
 pub fn Machine.load(self, script: Script, cell: Cell) -> Int {
+  claim result == @state().read(script, cell)
+
   if not script.variables[cell.variable].is_lasting { return @working.get(cell) }
   if @held is some(held) and held.written.get(cell) is some(value) { return value }
   @lasting.get(cell)
@@ -181,6 +212,9 @@ pub fn Machine.load(self, script: Script, cell: Cell) -> Int {
 
 // Returns the cell that a place stands for, or fails with a Fault.
 pub fn Machine.locate(self, script: Script, place: Place) -> Cell {
+  claim if succeeds { result == @state().cell_of(script, place) }
+  claim if fails fault { @state().cell_of(script, place) fails fault }
+
   size = script.variables[place.variable].array_size
     else return Cell { variable: place.variable, index: 0 }
   cell = Cell { variable: place.variable, index: @evaluate(script, place.index) }
@@ -189,12 +223,21 @@ pub fn Machine.locate(self, script: Script, place: Place) -> Cell {
 }
 
 fn Machine.evaluate(self, script: Script, expression: Expression) -> Int {
+  claim if succeeds { result == @state().value_of(script, expression) }
+  claim if fails fault { @state().value_of(script, expression) fails fault }
+
   match expression {
     :number(number) => number
     :load(place) => @load(script, @locate(script, place))
     :chain(first, rest) => {
       var value = @evaluate(script, first)
-      for operation in rest {
+      for done, operation in rest {
+        spec whole = @state().value_of(script, expression)
+        spec remaining = @state().chained(script, value, rest[done..])
+
+        invariant if remaining succeeds { whole == remaining }
+        invariant if remaining fails fault { whole fails fault }
+
         value = match operation.operator {
           :both if value == 0 => 0
           :either if value != 0 => 1
@@ -208,6 +251,8 @@ fn Machine.evaluate(self, script: Script, expression: Expression) -> Int {
 }
 
 fn apply(left: Int, operator: Operator, right: Int) -> Int {
+  claim same as semantics.combined
+
   match operator {
     :either => truth(left != 0 or right != 0)
     :both => truth(left != 0 and right != 0)

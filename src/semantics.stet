@@ -1,0 +1,142 @@
+// What a script means, for proofs: the rules of README.md, written as plainly as can be. None of it
+// runs. The machine, the runs and the search are each proved against it.
+import ./contents { Contents }
+import ./machines { Fault }
+import ./memory { Cell, Entry }
+import ./scripts { Expression, Operation, Operator, Place, Script, StatementId }
+
+pub spec data State {
+  lasting: Contents,
+  restart_point: StatementId?,
+  working: Contents,
+  // Inside a task, this is the copy of lasting memory that it works on. Otherwise it's none.
+  draft: Contents?,
+  is_recovering: Bool,
+  next: StatementId?,
+}
+
+// The state when the power is back after a cut.
+pub spec fn State.restarted(self, script: Script) -> State {
+  State {
+    lasting: @lasting,
+    restart_point: @restart_point,
+    working: Contents.blank(),
+    draft: none,
+    is_recovering: script.recovery is not none,
+    next: if script.recovery is none { @restart_point } else { script.recovery },
+  }
+}
+
+// The state one step later, or none if the script has finished or the step is at fault.
+pub spec fn State.stepped(self, script: Script) -> State? {
+  opaque
+
+  statement = try script.statements.get(Int(try @next))
+  match statement.action {
+    :assign(place, expression) => {
+      cell = @cell_of(script, place) catch _ { return none }
+      value = @value_of(script, expression) catch _ { return none }
+      @written(script, Entry { cell, value }).moved_to(statement.next)
+    }
+    :assert(condition) => {
+      value = @value_of(script, condition) catch _ { return none }
+      if value == 0 { none } else { @moved_to(statement.next) }
+    }
+    :branch(condition) => {
+      value = @value_of(script, condition) catch _ { return none }
+      @moved_to(if value == 0 { statement.otherwise } else { statement.next })
+    }
+    :checkpoint => @saving(statement.next).moved_to(statement.next)
+    :begin_task => State { ..self, draft: @lasting }.saving(@next).moved_to(statement.next)
+    :commit_task => State { ..self, lasting: try @draft, draft: none }.saving(statement.next)
+      .moved_to(statement.next)
+  }
+}
+
+spec fn State.saving(self, restart_point: StatementId?) -> State {
+  if @is_recovering { self } else { State { ..self, restart_point } }
+}
+
+spec fn State.moved_to(self, next: StatementId?) -> State {
+  if next is none and @is_recovering {
+    State { ..self, is_recovering: false, next: @restart_point }
+  } else {
+    State { ..self, next }
+  }
+}
+
+spec fn is_lasting(script: Script, cell: Cell) -> Bool {
+  script.variables.get(Int(cell.variable)) is some(variable) and variable.is_lasting
+}
+
+pub spec fn State.written(self, script: Script, entry: Entry) -> State {
+  if not is_lasting(script, entry.cell) { return State { ..self, working: @working.set(entry) } }
+  if @draft is some(draft) { return State { ..self, draft: draft.set(entry) } }
+  State { ..self, lasting: @lasting.set(entry) }
+}
+
+pub spec fn State.read(self, script: Script, cell: Cell) -> Int {
+  if is_lasting(script, cell) { (@draft else @lasting).get(cell) } else { @working.get(cell) }
+}
+
+// Expressions
+
+spec fn fits(number: Int) -> Bool { Int.min_value() <= number <= Int.max_value() }
+
+pub spec fn State.cell_of(self, script: Script, place: Place) -> Cell fails Fault {
+  size = script.variables.get(Int(place.variable))?.array_size
+    else return Cell { variable: place.variable, index: 0 }
+  cell = Cell { variable: place.variable, index: @value_of(script, place.index) }
+  if not 0 <= cell.index < size { fail :out_of_range(cell) }
+  cell
+}
+
+pub spec fn State.value_of(self, script: Script, expression: Expression) -> Int fails Fault {
+  claim if succeeds { fits(result) }
+
+  match expression {
+    :number(number) => number
+    :load(place) => @read(script, @cell_of(script, place))
+    :chain(first, rest) => @chained(script, @value_of(script, first), rest)
+  }
+}
+
+pub spec fn State.chained(self, script: Script, left: Int, rest: [Operation]) -> Int fails Fault {
+  claim if succeeds and fits(left) { fits(result) }
+
+  operation = rest.first() else return left
+  value = match operation.operator {
+    :both if left == 0 => 0
+    :either if left != 0 => 1
+    else => combined(left, operation.operator, @value_of(script, operation.operand))
+  }
+
+  @chained(script, value, rest[1..])
+}
+
+// A proof's arithmetic is exact, and its `/` and `%` round toward 0.
+pub spec fn combined(left: Int, operator: Operator, right: Int) -> Int fails Fault {
+  opaque
+
+  claim if succeeds { fits(result) }
+
+  exact = match operator {
+    :either => Int(left != 0 or right != 0)
+    :both => Int(left != 0 and right != 0)
+    :equal => Int(left == right)
+    :unequal => Int(left != right)
+    :less => Int(left < right)
+    :at_most => Int(left <= right)
+    :greater => Int(left > right)
+    :at_least => Int(left >= right)
+    :plus => left + right
+    :minus => left - right
+    :times => left * right
+    :divide | :remainder if right == 0 => fail :division_by_zero
+    :divide => left / right
+    :remainder => left % right
+  }
+
+  if not fits(exact) { fail :overflow }
+  exact
+}
