@@ -2,7 +2,7 @@
 import ./contents { Contents }
 import ./memory { Cell, Entry, Memory }
 import ./scripts { Expression, Operator, Place, Script, StatementId, VariableId }
-import ./semantics { State }
+import ./semantics { State, first_value }
 
 pub type Machine {
   // These two survive a power cut. A restart point of none is the end of the script.
@@ -42,9 +42,31 @@ pub type Effect =
 pub type Fault = broken_assertion | out_of_range(Cell) | division_by_zero | overflow | out_of_steps
 
 pub fn Machine.new(script: Script) -> Machine {
+  claim result.state() == semantics.first_state(script) by {
+    contents.same_if_read_alike(result.state().lasting, semantics.first_state(script).lasting)
+    contents.same_if_read_alike(result.state().working, Contents.blank())
+  }
+
   var lasting = Memory()
   for variable: VariableId, declared in script.variables {
-    for index, value in declared.initial { lasting.set(Cell { variable, index }, value) }
+    invariant every cell: Cell {
+      lasting.get(cell)
+        == if Int(cell.variable) < Int(variable) { first_value(script, cell) } else { 0 }
+    }
+
+    for index, value in declared.initial {
+      invariant every cell: Cell {
+        lasting.get(cell)
+          == if Int(cell.variable) < Int(variable)
+              or (Int(cell.variable) == Int(variable) and cell.index < index) {
+                first_value(script, cell)
+              } else {
+                0
+              }
+      }
+
+      lasting.set(Cell { variable, index }, value)
+    }
   }
 
   Machine { lasting, restart_point: script.start, next: script.start }

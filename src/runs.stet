@@ -2,6 +2,7 @@
 import ./machines { Effect, Fault, Machine }
 import ./memory { Entry }
 import ./scripts { Script, StatementId }
+import ./semantics { state_at }
 
 // The most steps that a script may take each time the power comes on.
 pub type StepLimit = Int where it >= 1
@@ -38,9 +39,51 @@ pub data Run {
 // off. A cut may follow the last step, since nothing has recorded yet that the script is done. If
 // the run ends before a cut is due, that cut and the later ones don't happen.
 pub fn run(script: Script, cuts: [Int], max_steps: StepLimit) -> Run {
+  // Each cut falls after just the number of steps that was asked for, and is only left out if the
+  // run ends before it's due.
+  claim result.has_cut_as_asked(cuts)
+  claim if cuts.get(result.cuts.size) is some(due) { not 0 <= due <= result.steps_since_cut }
+
+  // The steps are those of the script, and leave the machine as the language's rules say.
+  claim result.follows(script, cuts)
+
+  // The run goes on until the script finishes, is at fault or has used up its steps.
+  claim 0 <= result.steps_since_cut <= max_steps
+  claim result.stop?.statement == result.machine.next
+  claim result.steps_since_cut == max_steps or result.machine.state().stepped(script) is none
+
   var run = Run { machine: Machine(script) }
-  while run.advance(script, cuts, max_steps) {}
-  run
+  loop {
+    invariant run.has_cut_as_asked(cuts) and run.follows(script, cuts)
+    invariant if cuts.get(run.cuts.size) is some(due) { not 0 <= due < run.steps_since_cut }
+    invariant 0 <= run.steps_since_cut <= max_steps and run.stop is none
+
+    if not run.advance(script, cuts, max_steps) { return run }
+  }
+}
+
+pub spec fn Run.has_cut_as_asked(self, cuts: [Int]) -> Bool {
+  @cuts.size <= cuts.size
+    and (every index, cut in @cuts { cut.after_steps == cuts[index] })
+    and @steps.size == cuts[..@cuts.size].sum() + @steps_since_cut
+    and every position, step in @steps {
+      0 <= step.cuts_before <= @cuts.size
+        and 1
+          <= step.number
+          <= (if step.cuts_before < @cuts.size { cuts[step.cuts_before] } else { @steps_since_cut })
+        and position + 1 == cuts[..step.cuts_before].sum() + step.number
+    }
+}
+
+pub spec fn Run.follows(self, script: Script, cuts: [Int]) -> Bool {
+  @cuts.size <= cuts.size
+    and state_at(script, cuts[..@cuts.size], @steps_since_cut) == @machine.state()
+    and every step in @steps {
+      0 <= step.cuts_before <= cuts.size
+        and state_at(script, cuts[..step.cuts_before], step.number - 1) is some(before)
+        and before.next == step.statement
+        and before.is_recovering == step.is_recovering
+    }
 }
 
 // Makes the cut that's due, or else tries the next step. Returns false if the run has ended.

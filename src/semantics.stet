@@ -3,7 +3,9 @@
 import ./contents { Contents }
 import ./machines { Fault }
 import ./memory { Cell, Entry }
-import ./scripts { Expression, Operation, Operator, Place, Script, StatementId }
+import ./scripts {
+  Expression, Operation, Operator, Place, Script, StatementId, Variable, VariableId,
+}
 
 pub spec data State {
   lasting: Contents,
@@ -13,6 +15,71 @@ pub spec data State {
   draft: Contents?,
   is_recovering: Bool,
   next: StatementId?,
+}
+
+// The state after these cuts, and then so many more steps. It's none if no run gets there.
+pub spec fn state_at(script: Script, cuts: [Int], steps: Int) -> State? {
+  decreases (cuts.size, max(steps, 0))
+
+  if steps < 0 { return none }
+  if steps > 0 {
+    return (try state_at(script, cuts, steps - 1)).stepped(script)
+  }
+
+  last = cuts.last() else return first_state(script)
+  (try state_at(script, cuts[..cuts.size - 1], last)).restarted(script)
+}
+
+pub spec fn first_state(script: Script) -> State {
+  State {
+    lasting: first_contents(script, script.variables.size),
+    restart_point: script.start,
+    working: Contents.blank(),
+    draft: none,
+    is_recovering: false,
+    next: script.start,
+  }
+}
+
+pub spec fn first_value(script: Script, cell: Cell) -> Int {
+  variable = script.variables.get(Int(cell.variable)) else return 0
+  variable.initial.get(cell.index) else 0
+}
+
+// Holds the first values of so many of the script's variables.
+spec fn first_contents(script: Script, count: Int) -> Contents {
+  opaque
+
+  claim every cell: Cell {
+    result.get(cell) == if Int(cell.variable) < count { first_value(script, cell) } else { 0 }
+  }
+
+  if count <= 0 { return Contents.blank() }
+  earlier = first_contents(script, count - 1)
+  id = u32.of(count - 1) else return earlier
+  declared = script.variables.get(id) else return earlier
+  with_first_cells(earlier, VariableId(id), declared, declared.initial.size)
+}
+
+spec fn with_first_cells(
+  base: Contents,
+  variable: VariableId,
+  declared: Variable,
+  count: Int,
+) -> Contents {
+  require 0 <= count <= declared.initial.size
+  claim every cell: Cell {
+    result.get(cell)
+      == if cell.variable == variable and 0 <= cell.index < count {
+        declared.initial[cell.index]
+      } else {
+        base.get(cell)
+      }
+  }
+
+  if count == 0 { return base }
+  entry = Entry { cell: Cell { variable, index: count - 1 }, value: declared.initial[count - 1] }
+  with_first_cells(base, variable, declared, count - 1).set(entry)
 }
 
 // The state when the power is back after a cut.
