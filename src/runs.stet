@@ -1,6 +1,7 @@
 // Runs a whole script with the given power cuts, and records what each step did.
+import ./histories { is_done_with, is_in_task, is_past, lasting_value, written_in_task }
 import ./machines { Effect, Fault, Machine }
-import ./memory { Entry }
+import ./memory { Cell, Entry }
 import ./scripts { Script, StatementId }
 import ./semantics { state_at }
 
@@ -52,11 +53,21 @@ pub fn run(script: Script, cuts: [Int], max_steps: StepLimit) -> Run {
   claim result.stop?.statement == result.machine.next
   claim result.steps_since_cut == max_steps or result.machine.state().stepped(script) is none
 
+  // Lasting memory has every write that was made outside a task, all those of each task that
+  // committed, and none of any other task's.
+  claim every cell: Cell {
+    result.machine.lasting.get(cell) == lasting_value(script, result.steps, cell)
+  }
+
+  // Once a task has committed, only a loop in the script can lead back to it, and never a restart.
+  claim histories.repeats_no_task(script, result.steps)
+
   var run = Run { machine: Machine(script) }
   loop {
     invariant run.has_cut_as_asked(cuts) and run.follows(script, cuts)
     invariant if cuts.get(run.cuts.size) is some(due) { not 0 <= due < run.steps_since_cut }
     invariant 0 <= run.steps_since_cut <= max_steps and run.stop is none
+    invariant run.keeps_tasks_whole(script) and run.stays_past_tasks(script)
 
     if not run.advance(script, cuts, max_steps) { return run }
   }
@@ -84,6 +95,25 @@ pub spec fn Run.follows(self, script: Script, cuts: [Int]) -> Bool {
         and before.next == step.statement
         and before.is_recovering == step.is_recovering
     }
+}
+
+spec fn Run.keeps_tasks_whole(self, script: Script) -> Bool {
+  (@machine.held is not none) == is_in_task(@steps, @cuts.size)
+    and (every cell: Cell {
+      @machine.lasting.get(cell) == lasting_value(script, @steps, cell)
+    })
+    and if @machine.held is some(held) {
+      every cell: Cell { held.written.get(cell) == written_in_task(@steps, cell) }
+    }
+}
+
+spec fn Run.stays_past_tasks(self, script: Script) -> Bool {
+  histories.repeats_no_task(script, @steps) and every task_end: StatementId {
+    if is_done_with(script, @steps, task_end) {
+      is_past(@machine.restart_point, task_end)
+        and (@machine.is_recovering or is_past(@machine.next, task_end))
+    }
+  }
 }
 
 // Makes the cut that's due, or else tries the next step. Returns false if the run has ended.
