@@ -30,6 +30,41 @@ pub spec fn state_at(script: Script, cuts: [Int], steps: Int) -> State? {
   (try state_at(script, cuts[..cuts.size - 1], last)).restarted(script)
 }
 
+// The state that the script finishes in, or none if it's at fault or needs more steps than this.
+pub spec fn ending(script: Script, state: State, steps_left: Int) -> State? {
+  if state.next is none { return state }
+  if steps_left <= 0 { return none }
+  ending(script, try state.stepped(script), steps_left - 1)
+}
+
+pub proof fn steps_keep_the_ending(script: Script, cuts: [Int], steps: Int, max_steps: Int) {
+  require steps <= max_steps, state_at(script, cuts, steps) is not none
+  claim state_at(script, cuts, 0) is some(start)
+    and state_at(script, cuts, steps) is some(state)
+    and ending(script, start, max_steps) == ending(script, state, max_steps - steps)
+
+  if steps > 0 { steps_keep_the_ending(script, cuts, steps - 1, max_steps) }
+}
+
+pub proof fn no_step_follows_the_last(script: Script, cuts: [Int], last: Int, steps: Int) {
+  require state_at(script, cuts, last) is some(state) and state.next is none
+  claim if state_at(script, cuts, steps) is not none { 0 <= steps <= last }
+
+  if steps > last { no_step_follows_the_last(script, cuts, last, steps - 1) }
+}
+
+pub proof fn each_cut_was_reached(script: Script, cuts: [Int], steps: Int, index: Int) {
+  require state_at(script, cuts, steps) is not none, 0 <= index < cuts.size
+  claim state_at(script, cuts[..index], cuts[index]) is not none
+  decreases (cuts.size, max(steps, 0))
+
+  if steps > 0 {
+    each_cut_was_reached(script, cuts, steps - 1, index)
+  } else if index < cuts.size - 1 {
+    each_cut_was_reached(script, cuts[..cuts.size - 1], cuts[cuts.size - 1], index)
+  }
+}
+
 pub spec fn first_state(script: Script) -> State {
   State {
     lasting: first_contents(script, script.variables.size),

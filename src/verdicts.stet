@@ -2,6 +2,36 @@
 import ./memory { Cell, Memory }
 import ./runs { Run, StepLimit, Stop }
 import ./scripts { Script }
+import ./semantics { State, ending, first_state, state_at }
+
+// Whether a run that goes on from this state finishes, with the normal run's lasting values.
+pub spec fn ends_well(script: Script, max_steps: Int, state: State) -> Bool {
+  ending(script, first_state(script), max_steps) is some(normal)
+    and ending(script, state, max_steps) is some(ended)
+    and every cell: Cell {
+      normal.lasting.get(cell) == ended.lasting.get(cell) or may_differ(script, cell)
+    }
+}
+
+// Whether a run gets to all of these cuts, and then doesn't end well.
+pub spec fn breaks(script: Script, max_steps: Int, cuts: [Int]) -> Bool {
+  state_at(script, cuts, 0) is some(state) and not ends_well(script, max_steps, state)
+}
+
+// Whether the script ends well after any cuts, wherever they fall, up to this many.
+pub spec fn survives(script: Script, max_steps: Int, most: Int) -> Bool {
+  every cuts: List<Int> {
+    if cuts.size <= most { not breaks(script, max_steps, cuts) }
+  }
+}
+
+pub spec fn survives_any_number(script: Script, max_steps: Int) -> Bool {
+  every cuts: List<Int> { not breaks(script, max_steps, cuts) }
+}
+
+spec fn may_differ(script: Script, cell: Cell) -> Bool {
+  Int(cell.variable) < script.variables.size and script.variables[cell.variable].may_differ
+}
 
 // A script whose normal run finishes, and that run, which the others are judged against.
 pub type Baseline {
@@ -9,6 +39,8 @@ pub type Baseline {
   pub readonly max_steps: StepLimit,
   pub readonly normal: Run,
 }
+  claim ending(@script, first_state(@script), @max_steps) == @normal.machine.state()
+  claim state_at(@script, [], @normal.steps.size) is some(state) and state.next is none
 
 // The script fails even without a cut.
 pub data BrokenScript { normal: Run, stop: Stop }
@@ -17,7 +49,13 @@ pub data Difference { cell: Cell, expected: Int, actual: Int }
 pub type Symptom = stopped(Stop) | differs(List<Difference>)
 
 pub fn Baseline.new(script: Script, max_steps: StepLimit) -> Baseline {
+  claim fails == breaks(script, max_steps, [])
+  claim if succeeds {
+    identical(result.script, script) and result.max_steps == max_steps
+  }
+
   normal = runs.run(script, [], max_steps)
+  proof semantics.steps_keep_the_ending(script, [], normal.steps_since_cut, max_steps)
   if normal.stop is some(stop) { fail BrokenScript { normal, stop } }
   Baseline { script, max_steps, normal }
 }
@@ -29,8 +67,7 @@ spec fn agree(script: Script, expected: Memory, actual: Memory) -> Bool {
 }
 
 spec fn agree_on(script: Script, expected: Memory, actual: Memory, cell: Cell) -> Bool {
-  expected.get(cell) == actual.get(cell)
-    or (Int(cell.variable) < script.variables.size and script.variables[cell.variable].may_differ)
+  expected.get(cell) == actual.get(cell) or may_differ(script, cell)
 }
 
 // Returns what's wrong with a run, or none if it passes.
@@ -44,7 +81,26 @@ pub fn Baseline.symptom(self, run: Run) -> Symptom? {
   if wrong.is_empty() { none } else { :differs(wrong) }
 }
 
-pub fn Baseline.fails_with(self, cuts: [Int]) -> Bool { @symptom(@run(cuts)) is not none }
+pub fn Baseline.fails_with(self, cuts: [Int]) -> Bool {
+  claim if breaks(@script, @max_steps, cuts) { result }
+
+  // The cuts that the run doesn't get to are left off.
+  claim if result {
+    any count in 0..=cuts.size { breaks(@script, @max_steps, cuts[..count]) }
+  }
+
+  run = @run(cuts)
+  spec made = cuts[..run.cuts.size]
+  proof semantics.steps_keep_the_ending(@script, made, run.steps_since_cut, @max_steps)
+  proof if run.stop is none and made.size < cuts.size and state_at(@script, cuts, 0) is not none {
+    semantics.each_cut_was_reached(@script, cuts, 0, made.size)
+    semantics.no_step_follows_the_last(@script, made, run.steps_since_cut, cuts[made.size])
+  }
+
+  is_wrong = @symptom(run) is not none
+  prove is_wrong == breaks(@script, @max_steps, made)
+  is_wrong
+}
 
 // Returns the cells that should read the same in both memories and don't, in declaration order.
 fn differences(script: Script, expected: Memory, actual: Memory) -> List<Difference> {
