@@ -1,8 +1,11 @@
 // Looks for the cuts that make a script fail.
+import ./contents { Contents }
+import ./coverage { Coverage, has_restarts }
 import ./machines { Machine }
 import ./memory { Entry }
 import ./scripts { Script, StatementId }
-import ./verdicts { Baseline }
+import ./semantics { State, first_state, state_at }
+import ./verdicts { Baseline, ends_well, is_reached, survives, survives_any_number }
 
 pub data Findings {
   run_count: Int,
@@ -16,7 +19,21 @@ pub data Findings {
 // passes is then followed by up to `recovery_cuts` more, at any step of the restarted run.
 pub fn search(baseline: Baseline, recovery_cuts: Int) -> Findings {
   // Each list of cuts that's reported makes the script fail when it's run from the start.
-  claim every cuts in result.failing { baseline.fails_with(cuts) }
+  claim every cuts in result.failing {
+    if baseline.fails_with(cuts) returns is_failure { is_failure }
+  }
+
+  // It has no more cuts than were asked for, and it's the last of them that makes the script fail.
+  claim are_failures(baseline, result.failing, 1 + max(recovery_cuts, 0))
+
+  // It finds none just if there's none to find, with as many cuts as were asked for.
+  claim result.failing.is_empty()
+    == survives(baseline.script, baseline.max_steps, 1 + max(recovery_cuts, 0))
+
+  // If it says that more cuts would show nothing new, no number of them breaks the script.
+  claim if result.failing.is_empty() and result.is_exhaustive {
+    survives_any_number(baseline.script, baseline.max_steps)
+  }
 
   // No single cut that makes it fail is left out.
   claim every steps in 0..=baseline.normal.steps.size {
@@ -33,14 +50,29 @@ pub fn search(baseline: Baseline, recovery_cuts: Int) -> Findings {
 }
 
 fn failing_first_cuts(baseline: Baseline) -> List<List<Int>> {
-  claim every cuts in result { baseline.fails_with(cuts) }
+  claim are_failures(baseline, result, 1)
+  claim has_first_failures(baseline, result)
   claim every steps in 0..=baseline.normal.steps.size {
     if baseline.fails_with([steps]) { result.has([steps]) }
   }
 
   var failing = List<List<Int>>()
   for steps in 0..baseline.normal.steps.size + 1 {
+    invariant are_failures(baseline, failing, 1)
+    invariant every cuts: List<Int> {
+      if cuts.size == 1 and 0 <= cuts[0] < steps and baseline.is_broken_by(cuts) {
+        failing.has(cuts)
+      }
+    }
+
     if baseline.fails_with([steps]) { failing.push([steps]) }
+  }
+
+  prove every cuts: List<Int> {
+    if cuts.size == 1 and baseline.is_broken_by(cuts) { 0 <= cuts[0] <= baseline.normal.steps.size }
+  } by {
+    prove cuts[..0] == []
+    semantics.no_step_follows_the_last(baseline.script, [], baseline.normal.steps.size, cuts[0])
   }
 
   failing
@@ -51,66 +83,254 @@ fn failing_first_cuts(baseline: Baseline) -> List<List<Int>> {
 type Remains { lasting: List<Entry>, restart_point: StatementId? }
 
 // The rest of a machine, at a point where no task holds any writes.
-type Volatile { working: List<Entry>, next: StatementId?, is_recovering: Bool }
+type Volatile { working: List<Entry>, is_in_task: Bool, next: StatementId?, is_recovering: Bool }
 
-// The states that the search has been in.
-type Seen = Map<Remains, Set<Volatile>>
+spec fn state_of(remains: Remains, volatile: Volatile) -> State {
+  lasting = Contents.blank().set_all(remains.lasting)
+  State {
+    lasting,
+    restart_point: remains.restart_point,
+    working: Contents.blank().set_all(volatile.working),
+    draft: if volatile.is_in_task { lasting } else { none },
+    is_recovering: volatile.is_recovering,
+    next: volatile.next,
+  }
+}
+
+// The states that the search has been in. It only keeps those that follow a change to the remains.
+type Seen {
+  visits: Map<Remains, Set<Volatile>> = Map(),
+  covered: ProofOnly<Coverage> = proof_only(Coverage {}),
+}
+
+spec fn Seen.is_sound(self, script: Script, current: State?) -> Bool {
+  @covered.is_closed(script, current) and every remains, visits in @visits {
+    every visit in visits { @covered.walked.has(state_of(remains, visit)) }
+  }
+}
 
 // Some cuts, and the machine as the power comes on after them.
 type PowerOn { cuts: List<Int>, machine: Machine }
 
+spec fn PowerOn.is_after(self, baseline: Baseline, cut_count: Int) -> Bool {
+  @cuts.size == cut_count
+    and state_at(baseline.script, @cuts, 0) == @machine.state()
+    and @machine.held is none
+    and is_reached(baseline.script, baseline.max_steps, @cuts)
+}
+
 fn search_recovery(baseline: Baseline, recovery_cuts: Int, edit findings: Findings) {
-  var seen = Seen()
+  spec script = baseline.script
+  spec max_steps = baseline.max_steps
+  proved require recovery_cuts > 0,
+    not findings.is_exhaustive,
+    are_failures(baseline, findings.failing, 1)
+  proved require has_first_failures(baseline, findings.failing)
+  claim (old findings).failing.is_prefix_of(findings.failing)
+  claim are_failures(baseline, findings.failing, 1 + recovery_cuts)
+  claim if findings.failing.is_empty() { survives(script, max_steps, 1 + recovery_cuts) }
+  claim if findings.failing.is_empty() and findings.is_exhaustive {
+    survives_any_number(script, max_steps)
+  }
+
+  var seen = Seen {}
   first_failures = Set.of(findings.failing)
   start = PowerOn { cuts: [], machine: Machine(baseline.script) }
-  var passing = new_restarts(baseline.script, start, edit seen)
+  var passing = new_restarts(baseline, start, edit seen)
+  proof coverage.covers_one_more_cut(script, seen.covered, [], 0)
   passing.retain(restart => not first_failures.has(restart.cuts))
 
-  for _ in 0..recovery_cuts {
-    for earlier in replace(edit passing, []) {
-      for restart in take new_restarts(baseline.script, earlier, edit seen) {
-        findings.run_count += 1
-        if baseline.fails_with(restart.cuts) {
-          findings.failing.push(restart.cuts)
-        } else {
-          passing.push(restart)
+  for round in 0..recovery_cuts {
+    invariant (old findings).failing.is_prefix_of(findings.failing) and not findings.is_exhaustive
+    invariant are_failures(baseline, findings.failing, 1 + round)
+    invariant seen.is_sound(script, none) and seen.covered.walked.has(first_state(script))
+    invariant every restart in passing {
+      restart.is_after(baseline, 1 + round) and not baseline.is_broken_by(restart.cuts)
+    }
+
+    invariant if findings.failing.is_empty() {
+      has_restarts(script, seen.covered.restarts, 1 + round)
+        and every state in seen.covered.restarts {
+          ends_well(script, max_steps, state)
+            and (seen.covered.walked.has(state)
+              or passing.any(restart => restart.machine.state() == state))
         }
-      }
+    }
+
+    spec earlier = seen.covered.restarts
+    passing = cut_again(baseline, passing, proof_only(1 + round), edit seen, edit findings)
+    proof if findings.failing.is_empty() {
+      coverage.covers_one_more_cut(script, seen.covered, earlier, 1 + round)
     }
 
     if passing.is_empty() {
+      proof if findings.failing.is_empty() {
+        prove every cuts: List<Int> { not verdicts.breaks(script, max_steps, cuts) } by {
+          coverage.covers_any_number(script, seen.covered, cuts.size)
+        }
+      }
+
       findings.is_exhaustive = true
       return
     }
   }
 }
 
+// Follows each of these runs with one more cut, and returns the new ones that pass too.
+fn cut_again(
+  baseline: Baseline,
+  runs: [PowerOn],
+  cut_count: ProofOnly<Int>,
+  edit seen: Seen,
+  edit findings: Findings,
+) -> List<PowerOn> {
+  spec script = baseline.script
+  proved require seen.is_sound(script, none),
+    every run in runs {
+      run.is_after(baseline, cut_count) and not baseline.is_broken_by(run.cuts)
+    }
+
+  claim seen.is_sound(script, none) and findings.is_exhaustive == (old findings).is_exhaustive
+  claim every state in (old seen).covered.walked { seen.covered.walked.has(state) }
+  claim every run in runs { seen.covered.walked.has(run.machine.state()) }
+  claim every restart in result {
+    restart.is_after(baseline, cut_count + 1) and not baseline.is_broken_by(restart.cuts)
+  }
+
+  claim (old findings).failing.is_prefix_of(findings.failing)
+  claim are_failures(baseline, findings.failing[(old findings).failing.size..], cut_count + 1)
+  claim if findings.failing.is_empty() {
+    seen.covered.restarts
+      == (old seen).covered.restarts + result.map(restart => restart.machine.state())
+  }
+
+  var passing = List<PowerOn>()
+  for done, earlier in runs {
+    invariant seen.is_sound(script, none) and findings.is_exhaustive == (old findings).is_exhaustive
+    invariant every state in (old seen).covered.walked { seen.covered.walked.has(state) }
+    invariant every run in runs[..done] { seen.covered.walked.has(run.machine.state()) }
+    invariant every restart in passing {
+      restart.is_after(baseline, cut_count + 1) and not baseline.is_broken_by(restart.cuts)
+    }
+
+    invariant (old findings).failing.is_prefix_of(findings.failing)
+    invariant are_failures(baseline, findings.failing[(old findings).failing.size..], cut_count + 1)
+    invariant if findings.failing.is_empty() {
+      seen.covered.restarts
+        == (old seen).covered.restarts + passing.map(restart => restart.machine.state())
+    }
+
+    passing.append(
+      keep_passing(baseline, new_restarts(baseline, earlier, edit seen), edit findings)
+    )
+  }
+
+  passing
+}
+
+// Runs each of these to its end. It returns those that pass, and adds the others to the findings.
+fn keep_passing(
+  baseline: Baseline,
+  take restarts: List<PowerOn>,
+  edit findings: Findings,
+) -> List<PowerOn> {
+  proved require every restart in restarts { restart.is_after(baseline, restart.cuts.size) }
+  claim findings.is_exhaustive == (old findings).is_exhaustive
+  claim identical(result, restarts.filter(restart => not baseline.is_broken_by(restart.cuts)))
+  claim findings.failing
+    == (old findings).failing
+      + restarts.filter(restart => baseline.is_broken_by(restart.cuts)).map(restart => restart.cuts)
+
+  var passing = List<PowerOn>()
+  for restart in take restarts {
+    findings.run_count += 1
+    if baseline.fails_with(restart.cuts) {
+      findings.failing.push(restart.cuts)
+    } else {
+      passing.push(restart)
+    }
+  }
+
+  passing
+}
+
+spec fn has_first_failures(baseline: Baseline, lists: [List<Int>]) -> Bool {
+  every cuts: List<Int> {
+    if cuts.size <= 1 and baseline.is_broken_by(cuts) { lists.has(cuts) }
+  }
+}
+
+// Whether each of these lists has up to so many cuts, and makes the script fail.
+spec fn are_failures(baseline: Baseline, lists: [List<Int>], most: Int) -> Bool {
+  every cuts in lists {
+    cuts.size <= most
+      and is_reached(baseline.script, baseline.max_steps, cuts)
+      and baseline.is_broken_by(cuts)
+  }
+}
+
 // Goes through a run that passes, and returns each further cut whose remains haven't been seen.
-fn new_restarts(script: Script, from: PowerOn, edit seen: Seen) -> List<PowerOn> {
+fn new_restarts(baseline: Baseline, from: PowerOn, edit seen: Seen) -> List<PowerOn> {
+  spec script = baseline.script
+  proved require not baseline.is_broken_by(from.cuts)
+  proved require seen.is_sound(script, none), from.is_after(baseline, from.cuts.size)
+  claim seen.is_sound(script, none) and seen.covered.walked.has(from.machine.state())
+  claim every state in (old seen).covered.walked { seen.covered.walked.has(state) }
+  claim seen.covered.restarts
+    == (old seen).covered.restarts + result.map(restart => restart.machine.state())
+  claim every restart in result { restart.is_after(baseline, from.cuts.size + 1) }
+
   var machine = copy from.machine, found = List<PowerOn>(), steps = 0, may_be_new = true
   loop {
+    invariant steps >= 0 and state_at(script, from.cuts, steps) == machine.state()
+    invariant seen.is_sound(script, machine.state())
+    invariant steps == 0 or seen.covered.walked.has(from.machine.state())
+    invariant every state in (old seen).covered.walked { seen.covered.walked.has(state) }
+    invariant seen.covered.restarts
+      == (old seen).covered.restarts + found.map(restart => restart.machine.state())
+    invariant every restart in found { restart.is_after(baseline, from.cuts.size + 1) }
+    invariant if may_be_new {
+      machine.state().draft is none or machine.state().draft == machine.state().lasting
+    } else {
+      seen.covered.restarts.has(machine.state().restarted(script))
+    }
+
     if may_be_new {
       remains = Remains { lasting: machine.lasting.entries(), restart_point: machine.restart_point }
-      edit visits = seen.get_or_insert(remains, Set())
+      edit visits = seen.visits.get_or_insert(remains, Set())
       if visits.is_empty() {
         var restarted = machine
-        restarted.cut_power(script)
+        restarted.cut_power(baseline.script)
+        seen.covered = proof_only(
+          Coverage { ..seen.covered, restarts: seen.covered.restarts + [restarted.state()] }
+        )
         found.push(PowerOn { cuts: from.cuts + [steps], machine: restarted })
+      }
+
+      prove seen.covered.restarts.has(machine.state().restarted(script)) by {
+        if visits.keys().first() is some(visit) {
+          prove seen.covered.walked.has(state_of(remains, visit))
+          prove state_of(remains, visit).restarted(script) == machine.state().restarted(script)
+        }
       }
 
       // From here on, this run is the same as one that has been gone through already.
       visit = Volatile {
         working: machine.working.entries(),
+        is_in_task: machine.held is not none,
         next: machine.next,
         is_recovering: machine.is_recovering,
       }
 
+      prove state_of(remains, visit) == machine.state()
       if not visits.put(visit) { return found }
     }
 
+    seen.covered =
+      proof_only(Coverage { ..seen.covered, walked: seen.covered.walked + [machine.state()] })
     if machine.next is none { return found }
 
-    effect = machine.step(script) catch _ { panic("a run that passes has no faults") }
+    effect = machine.step(baseline.script) catch _ { panic("a run that passes has no faults") }
     steps += 1
     may_be_new = match effect {
       :wrote_lasting(_) | :checkpointed | :began_task | :committed => true

@@ -18,6 +18,12 @@ pub spec fn breaks(script: Script, max_steps: Int, cuts: [Int]) -> Bool {
   state_at(script, cuts, 0) is some(state) and not ends_well(script, max_steps, state)
 }
 
+// Whether a run gets to all of these cuts, and would end well if it made only some of them.
+pub spec fn is_reached(script: Script, max_steps: Int, cuts: [Int]) -> Bool {
+  state_at(script, cuts, 0) is not none
+    and every count in 0..cuts.size { not breaks(script, max_steps, cuts[..count]) }
+}
+
 // Whether the script ends well after any cuts, wherever they fall, up to this many.
 pub spec fn survives(script: Script, max_steps: Int, most: Int) -> Bool {
   every cuts: List<Int> {
@@ -60,6 +66,8 @@ pub fn Baseline.new(script: Script, max_steps: StepLimit) -> Baseline {
   Baseline { script, max_steps, normal }
 }
 
+pub spec fn Baseline.is_broken_by(self, cuts: [Int]) -> Bool { breaks(@script, @max_steps, cuts) }
+
 pub fn Baseline.run(self, cuts: [Int]) -> Run { runs.run(@script, cuts, @max_steps) }
 
 spec fn agree(script: Script, expected: Memory, actual: Memory) -> Bool {
@@ -82,11 +90,11 @@ pub fn Baseline.symptom(self, run: Run) -> Symptom? {
 }
 
 pub fn Baseline.fails_with(self, cuts: [Int]) -> Bool {
-  claim if breaks(@script, @max_steps, cuts) { result }
+  claim if @is_broken_by(cuts) { result }
 
   // The cuts that the run doesn't get to are left off.
   claim if result {
-    any count in 0..=cuts.size { breaks(@script, @max_steps, cuts[..count]) }
+    any count in 0..=cuts.size { @is_broken_by(cuts[..count]) }
   }
 
   run = @run(cuts)
@@ -98,7 +106,7 @@ pub fn Baseline.fails_with(self, cuts: [Int]) -> Bool {
   }
 
   is_wrong = @symptom(run) is not none
-  prove is_wrong == breaks(@script, @max_steps, made)
+  prove is_wrong == @is_broken_by(made)
   is_wrong
 }
 
