@@ -7,6 +7,7 @@ import ./parser
 import ./reports { CheckSettings, Report }
 import ./runs { StepLimit }
 import ./scripts { Script }
+import ./verdicts { survives }
 
 // Runs a script with power cuts between its steps, to find records that get doubled or torn.
 data Options { command: Command }
@@ -60,6 +61,12 @@ fn load(file: cli.File) -> Script {
 }
 
 fn perform(command: Command) -> Report {
+  // `check` passes just if the script that was read survives the cuts that the options ask for.
+  claim if succeeds and command is :check(_, options) {
+    last load returned script
+      and result.passed == survives(script, options.max_steps, 1 + options.recovery_cuts)
+  }
+
   match command {
     :check(file, options) => {
       settings = CheckSettings {
@@ -81,6 +88,14 @@ fn perform(command: Command) -> Report {
 }
 
 fn main() -> u8 {
+  // The exit code is the verdict, unless the report couldn't be written.
+  claim io.with_stdout failed _ or every perform returned report {
+    result == if report.passed { 0 } else { 1 }
+  }
+
+  claim if io.with_stdout failed _ { result == 3 }
+  claim if perform failed _ { result == 2 }
+
   options = cli.read<Options>("powercut") catch e { return cli.report(e) }
   report = perform(options.command) catch refusal {
     return io.report(2, "powercut: {system.unquoted_line(refusal.message)}")

@@ -5,7 +5,9 @@ import ./runs { Run, StepLimit, Stop }
 import ./scripts { Script, StatementId }
 import ./search
 import ./traces { cell_text, entry_text, shorten, statement_text }
-import ./verdicts { Baseline, BrokenScript, Symptom }
+import ./verdicts {
+  Baseline, BrokenScript, Symptom, breaks, is_reached, survives, survives_any_number,
+}
 import ./writes { Write }
 
 pub data Report { text: Text, passed: Bool }
@@ -40,6 +42,16 @@ pub data UnreachedCut { message: Text }
 
 // Runs the script with these cuts, and shows every step.
 pub fn replay(script: Script, cuts: [Int], max_steps: StepLimit) -> Report {
+  // Cuts that the search reports are never refused, and fail here too.
+  claim if is_reached(script, max_steps, cuts) {
+    succeeds and result.passed == not breaks(script, max_steps, cuts)
+  }
+
+  // Nor does it ever pass other cuts that break the script, or a script that's broken without any.
+  claim if succeeds and result.passed {
+    not breaks(script, max_steps, cuts) and not breaks(script, max_steps, [])
+  }
+
   baseline = Baseline(script, max_steps) catch broken {
     text = "{traces.trace(script, broken.normal)}\n{broken_text(script, broken, max_steps)}"
     return Report { text, passed: false }
@@ -66,8 +78,19 @@ pub data CheckSettings { file_name: Str, max_steps: StepLimit, recovery_cuts: In
 // Failures with one cause: the first in full, and the cuts of the others.
 type Group { text: Text, other_cuts: List<Text> = [] }
 
+const any_number_line =
+  "More cuts lead to no new state, so the script survives any number of them.\n"
+
 // Runs the script with every cut, and describes the runs that fail.
 pub fn check(script: Script, settings: CheckSettings) -> Report {
+  // It passes just if the script ends well with no cut, and with any that were asked for.
+  claim result.passed == survives(script, settings.max_steps, 1 + max(settings.recovery_cuts, 0))
+
+  // It only says that the script survives any number of cuts if that's so.
+  claim if result.passed and result.text.ends_with(any_number_line) {
+    survives_any_number(script, settings.max_steps)
+  }
+
   baseline = Baseline(script, settings.max_steps) catch broken {
     text = broken_text(script, broken, settings.max_steps) + replay_line(settings, [])
     return Report { text, passed: false }
@@ -105,10 +128,7 @@ pub fn check(script: Script, settings: CheckSettings) -> Report {
     "\nFAILED: {findings.failing.size.with_commas()} of {run_count} with cuts\n"
   }
 
-  if passed and findings.is_exhaustive {
-    text += "More cuts lead to no new state, so the script survives any number of them.\n"
-  }
-
+  if passed and findings.is_exhaustive { text += any_number_line }
   Report { text, passed }
 }
 

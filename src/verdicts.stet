@@ -68,7 +68,27 @@ pub fn Baseline.new(script: Script, max_steps: StepLimit) -> Baseline {
 
 pub spec fn Baseline.is_broken_by(self, cuts: [Int]) -> Bool { breaks(@script, @max_steps, cuts) }
 
-pub fn Baseline.run(self, cuts: [Int]) -> Run { runs.run(@script, cuts, @max_steps) }
+pub fn Baseline.run(self, cuts: [Int]) -> Run {
+  spec made = cuts[..result.cuts.size]
+  claim result.cuts.size <= cuts.size
+  claim @is_broken_by(made) == not @is_matched_by(result)
+  claim if result.stop is none and state_at(@script, cuts, 0) is not none { made.size == cuts.size }
+  claim if is_reached(@script, @max_steps, cuts) { made.size == cuts.size }
+
+  run = runs.run(@script, cuts, @max_steps)
+  spec count = run.cuts.size
+  proof semantics.steps_keep_the_ending(@script, cuts[..count], run.steps_since_cut, @max_steps)
+  proof if run.stop is none and count < cuts.size and state_at(@script, cuts, 0) is not none {
+    semantics.each_cut_was_reached(@script, cuts, 0, count)
+    semantics.no_step_follows_the_last(@script, cuts[..count], run.steps_since_cut, cuts[count])
+  }
+
+  run
+}
+
+spec fn Baseline.is_matched_by(self, run: Run) -> Bool {
+  run.stop is none and agree(@script, @normal.machine.lasting, run.machine.lasting)
+}
 
 spec fn agree(script: Script, expected: Memory, actual: Memory) -> Bool {
   every cell: Cell { agree_on(script, expected, actual, cell) }
@@ -97,17 +117,7 @@ pub fn Baseline.fails_with(self, cuts: [Int]) -> Bool {
     any count in 0..=cuts.size { @is_broken_by(cuts[..count]) }
   }
 
-  run = @run(cuts)
-  spec made = cuts[..run.cuts.size]
-  proof semantics.steps_keep_the_ending(@script, made, run.steps_since_cut, @max_steps)
-  proof if run.stop is none and made.size < cuts.size and state_at(@script, cuts, 0) is not none {
-    semantics.each_cut_was_reached(@script, cuts, 0, made.size)
-    semantics.no_step_follows_the_last(@script, made, run.steps_since_cut, cuts[made.size])
-  }
-
-  is_wrong = @symptom(run) is not none
-  prove is_wrong == @is_broken_by(made)
-  is_wrong
+  @symptom(@run(cuts)) is not none
 }
 
 // Returns the cells that should read the same in both memories and don't, in declaration order.

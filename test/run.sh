@@ -32,5 +32,11 @@ expect_text out 'FAILED with --cuts 1: ends with count = 2 (normally 1)'
 expect_exit 2 "$PROGRAM" run missing
 expect_text err 'no such file or folder'
 
+# A pass that couldn't be written isn't a pass.
+if [ -w /dev/full ]; then
+  expect_exit 3 sh -c '"$PROGRAM" run count.power > /dev/full'
+  expect_text err 'the output is incomplete'
+fi
+
 expect_exit 0 "$PROGRAM" --help
 expect_text out usage
