@@ -62,12 +62,17 @@ pub fn run(script: Script, cuts: [Int], max_steps: StepLimit) -> Run {
   // Once a task has committed, only a loop in the script can lead back to it, and never a restart.
   claim histories.repeats_no_task(script, result.steps)
 
+  // Blame lines two runs up by these.
+  claim result.counts_sections()
+
   var run = Run { machine: Machine(script) }
   loop {
     invariant run.has_cut_as_asked(cuts) and run.follows(script, cuts)
     invariant if cuts.get(run.cuts.size) is some(due) { not 0 <= due < run.steps_since_cut }
     invariant 0 <= run.steps_since_cut <= max_steps and run.stop is none
-    invariant run.keeps_tasks_whole(script) and run.stays_past_tasks(script)
+    invariant run.keeps_tasks_whole(script)
+      and run.stays_past_tasks(script)
+      and run.counts_sections()
 
     if not run.advance(script, cuts, max_steps) { return run }
   }
@@ -95,6 +100,19 @@ pub spec fn Run.follows(self, script: Script, cuts: [Int]) -> Bool {
         and before.next == step.statement
         and before.is_recovering == step.is_recovering
     }
+}
+
+// The sections count up from 0, and each but the last has a step that ends it.
+pub spec fn Run.counts_sections(self) -> Bool {
+  @section_at(0) == 0
+    and (every step in @steps { 0 <= step.section <= @section })
+    and every position, step in @steps {
+      step.section <= @section_at(position + 1) <= step.section + 1
+    }
+}
+
+pub spec fn Run.section_at(self, position: Int) -> Int {
+  @steps.get(position)?.section else @section
 }
 
 spec fn Run.keeps_tasks_whole(self, script: Script) -> Bool {

@@ -7,8 +7,32 @@ import ./scripts { StatementId }
 pub data Span { first: Int, last: Int }
 pub data Stretch { failing: Span, passing: Span }
 
+spec fn Stretch.follows(self, earlier: Stretch) -> Bool {
+  @failing.first == earlier.failing.last + 1 and @passing.first == earlier.passing.last + 1
+}
+
+spec fn Span.is_within(self, run: Run) -> Bool { 0 <= @first <= @last <= run.section }
+
 // Returns the stretches from a section that both runs are in at once.
 pub fn stretches(failing: Run, passing: Run, from: Int) -> List<Stretch> {
+  // No section of either run is skipped or used twice.
+  claim result.first() is some(first)
+    and first.failing.first == from
+    and first.passing.first == from
+  claim every index in 1..result.size { result[index].follows(result[index - 1]) }
+
+  // They reach the end of the failing run, and if that finished, of the passing one.
+  claim result.last() is some(last)
+    and last.failing.last == failing.section
+    and (failing.stop is not none or last.passing.last == passing.section)
+
+  // Each has a section or more of both runs, as `runs.run` numbers them.
+  claim if failing.counts_sections() and passing.counts_sections() {
+    every stretch in result {
+      stretch.failing.is_within(failing) and stretch.passing.is_within(passing)
+    }
+  }
+
   failing_ends = section_ends(failing)
   passing_ends = section_ends(passing)
   var found = List<Stretch>(), here = from, there = from
@@ -41,8 +65,12 @@ pub fn stretches(failing: Run, passing: Run, from: Int) -> List<Stretch> {
 
 // Returns the statement that ended each section but the last.
 fn section_ends(run: Run) -> List<StatementId> {
+  claim if run.counts_sections() { result.size == run.section }
+
   var ends = List<StatementId>()
   for position, step in run.steps {
+    invariant if run.counts_sections() { ends.size == run.section_at(position) }
+
     next_section = run.steps.get(position + 1)?.section else run.section
     if next_section > step.section { ends.push(step.statement) }
   }
@@ -52,6 +80,10 @@ fn section_ends(run: Run) -> List<StatementId> {
 
 // Returns where both lists have the same statement, as near as can be to their starts.
 fn meeting(one: [StatementId], other: [StatementId]) -> (Int, Int)? {
+  claim if result is some((here, there)) {
+    0 <= here < one.size and 0 <= there < other.size and one[here] == other[there]
+  }
+
   // Nearly all sections go one to one.
   if one.first() is some(statement) and other.first() == statement { return (0, 0) }
 
