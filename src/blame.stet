@@ -26,6 +26,10 @@ pub type Blame =
 // blames if lasting memory had no part in the failure.
 pub data Diagnosis { reference_cuts: Int, blames: List<Blame> }
 
+// The runs end differently, and yet no stretch differs. Only a bug can bring that about, but it
+// isn't a panic, since that would lose every failure that the search has found.
+pub data Unexplained {}
+
 // Returns the write that's at fault.
 pub fn Blame.write(self) -> Write {
   match self {
@@ -204,7 +208,8 @@ fn Comparison.first_wrong_writes(self, variables: Set<VariableId>) -> List<Blame
     if not blames.is_empty() { return earliest(blames, stretch) }
   }
 
-  panic("a cell can't end up different unless some stretch leaves it so")
+  // A cell can't end up different unless some stretch leaves it so.
+  fail Unexplained {}
 }
 
 // Leaves out the writes that were only made past a broken assertion.

@@ -221,6 +221,7 @@ test "each replay command prints the failure that it came with" (seed: u64) with
   sample = each(model.sample(seed), model.varied_sample(seed))
   with_script(sample.source(), () => {
     report = run_command("check s --all --recovery-cuts 1 --max-steps 30").stdout
+    expect not report.contains("a bug in powercut")
     for paragraph in report.split_text("\n\n") {
       (failure, some(command)) = paragraph.cut_text("  replay: powercut ") else continue
       replay = run_command(command.trim())

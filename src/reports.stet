@@ -12,15 +12,16 @@ import ./writes { Write }
 
 pub data Report { text: Text, passed: Bool }
 
-type Failure { run: Run, symptom: Symptom, diagnosis: Diagnosis }
+// There's no diagnosis if working it out ran into a bug.
+type Failure { run: Run, symptom: Symptom, diagnosis: Diagnosis? }
 
 // Two failures have the same cause if they end in the same way, and blame the same lines for the
 // same things.
-type Cause { ending: Ending, blamed: List<(Text, StatementId)> }
+type Cause { ending: Ending, blamed: List<(Text, StatementId)>? }
 type Ending = finished | endless | stopped_at(StatementId)
 
 fn Failure.new(baseline: Baseline, take run: Run, take symptom: Symptom) -> Failure {
-  diagnosis = blame.diagnose(baseline, run, symptom)
+  diagnosis: Diagnosis? = blame.diagnose(baseline, run, symptom) catch blame.Unexplained(_) { none }
   Failure { run, symptom, diagnosis }
 }
 
@@ -31,9 +32,10 @@ fn Failure.cause(self) -> Cause {
     :stopped(stop) => :stopped_at(stop.statement)
   }
 
+  diagnosis = @diagnosis else return Cause { ending, blamed: none }
   Cause {
     ending,
-    blamed: @diagnosis.blames.map(culprit => (blame_kind(culprit), culprit.write().step.statement)),
+    blamed: diagnosis.blames.map(culprit => (blame_kind(culprit), culprit.write().step.statement)),
   }
 }
 
@@ -149,11 +151,13 @@ fn broken_text(script: Script, broken: BrokenScript, max_steps: StepLimit) -> Te
 }
 
 fn failure_text(baseline: Baseline, failure: Failure) -> Text {
-  Failure { run, symptom, diagnosis } = failure
+  Failure { run, symptom, .. } = failure
   cuts = cuts_text(run.cut_positions())
   var text = "FAILED with --cuts {cuts}: {symptom_text(baseline, symptom)}\n"
   for index in 0..run.cuts.size { text += "  {traces.cut_text(baseline.script, run, index)}\n" }
 
+  diagnosis = failure.diagnosis
+    else return text + "  a bug in powercut kept it from finding the write to blame\n"
   reference = match diagnosis.reference_cuts {
     0 => "the normal run"
     else => "the run with --cuts {cuts_text(run.cut_positions()[..diagnosis.reference_cuts])}"

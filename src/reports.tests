@@ -1,5 +1,8 @@
 // Checks that each script in examples/ shows what its comment says.
+import ./memory { Cell }
 import ./parser
+import ./scripts { VariableId }
+import ./verdicts { Difference }
 
 const examples = embed "../examples/"
 
@@ -47,4 +50,19 @@ test "no damage to an example makes the checker panic" (which: u8, edits: List<(
   })
 
   expect report.passed != report.text.contains("FAILED")
+  expect not report.text.contains("a bug in powercut")
+}
+
+test "a failure is still described if no write can be found that explains it" {
+  baseline = Baseline(parser.parse("lasting n; n = 1"), 9)
+
+  // No script is known to get there, so this makes up a difference.
+  made_up = Difference { cell: Cell { variable: VariableId(0), index: 0 }, expected: 1, actual: 2 }
+  failure = Failure(baseline, baseline.run([1]), :differs([made_up]))
+  expect failure_text(baseline, failure) == """
+    FAILED with --cuts 1: ends with n = 2 (normally 1)
+      power cut after step 1 (line 1); restart at line 1
+      a bug in powercut kept it from finding the write to blame
+
+    """
 }
