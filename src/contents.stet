@@ -96,8 +96,5 @@ proof fn same_entries(one: [Entry], other: [Entry]) {
 
   if one.size > 0 { prove value_in(other, one[0].cell) == one[0].value }
   if other.size > 0 { prove value_in(one, other[0].cell) == other[0].value }
-  if one.size > 0 and other.size > 0 {
-    prove one[0] == other[0]
-    same_entries(one[1..], other[1..])
-  }
+  if one.size > 0 and other.size > 0 { same_entries(one[1..], other[1..]) }
 }

@@ -49,11 +49,6 @@ pub fn Machine.new(script: Script) -> Machine {
 
   var lasting = Memory()
   for variable: VariableId, declared in script.variables {
-    invariant every cell: Cell {
-      lasting.get(cell)
-        == if Int(cell.variable) < Int(variable) { first_value(script, cell) } else { 0 }
-    }
-
     for index, value in declared.initial {
       invariant every cell: Cell {
         lasting.get(cell)
@@ -84,7 +79,6 @@ pub fn Machine.cut_power(edit self, script: Script) {
   claim @state() == (old self).state().restarted(script)
 
   @working = Memory()
-  proof contents.same_if_read_alike(@working.contents(), Contents.blank())
   @held = none
   @is_recovering = true
   @go_to(script.recovery)

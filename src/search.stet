@@ -58,7 +58,6 @@ fn failing_first_cuts(baseline: Baseline) -> List<List<Int>> {
 
   var failing = List<List<Int>>()
   for steps in 0..baseline.normal.steps.size + 1 {
-    invariant are_failures(baseline, failing, 1)
     invariant every cuts: List<Int> {
       if cuts.size == 1 and 0 <= cuts[0] < steps and baseline.is_broken_by(cuts) {
         failing.has(cuts)
@@ -71,7 +70,6 @@ fn failing_first_cuts(baseline: Baseline) -> List<List<Int>> {
   prove every cuts: List<Int> {
     if cuts.size == 1 and baseline.is_broken_by(cuts) { 0 <= cuts[0] <= baseline.normal.steps.size }
   } by {
-    prove cuts[..0] == []
     semantics.no_step_follows_the_last(baseline.script, [], baseline.normal.steps.size, cuts[0])
   }
 
@@ -141,12 +139,8 @@ fn search_recovery(baseline: Baseline, recovery_cuts: Int, edit findings: Findin
   passing.retain(restart => not first_failures.has(restart.cuts))
 
   for round in 0..recovery_cuts {
-    invariant (old findings).failing.is_prefix_of(findings.failing) and not findings.is_exhaustive
     invariant are_failures(baseline, findings.failing, 1 + round)
     invariant seen.is_sound(script, none) and seen.covered.walked.has(first_state(script))
-    invariant every restart in passing {
-      restart.is_after(baseline, 1 + round) and not baseline.is_broken_by(restart.cuts)
-    }
 
     invariant if findings.failing.is_empty() {
       has_restarts(script, seen.covered.restarts, 1 + round)

@@ -69,8 +69,6 @@ fn section_ends(run: Run) -> List<StatementId> {
 
   var ends = List<StatementId>()
   for position, step in run.steps {
-    invariant if run.counts_sections() { ends.size == run.section_at(position) }
-
     next_section = run.steps.get(position + 1)?.section else run.section
     if next_section > step.section { ends.push(step.statement) }
   }
