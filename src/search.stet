@@ -1,10 +1,8 @@
 // Looks for the cuts that make a script fail.
-import ./contents { Contents }
-import ./coverage { Coverage, has_restarts }
+import ./coverage { has_restarts }
 import ./machines { Machine }
-import ./memory { Entry }
-import ./scripts { Script, StatementId }
-import ./semantics { State, first_state, state_at }
+import ./restarts { PowerOn, Seen, new_restarts }
+import ./semantics { first_state }
 import ./verdicts { Baseline, ends_well, is_reached, survives, survives_any_number }
 
 pub data Findings {
@@ -67,6 +65,7 @@ fn failing_first_cuts(baseline: Baseline) -> List<List<Int>> {
     if baseline.fails_with([steps]) { failing.push([steps]) }
   }
 
+  // A cut that's due at any other step never happens.
   prove every cuts: List<Int> {
     if cuts.size == 1 and baseline.is_broken_by(cuts) { 0 <= cuts[0] <= baseline.normal.steps.size }
   } by {
@@ -74,47 +73,6 @@ fn failing_first_cuts(baseline: Baseline) -> List<List<Int>> {
   }
 
   failing
-}
-
-// All that survives a cut. The rest of a run depends on nothing else, so each is only tried once.
-// The search goes breadth first, so that's with the fewest cuts, and the most left to follow.
-type Remains { lasting: List<Entry>, restart_point: StatementId? }
-
-// The rest of a machine, at a point where no task holds any writes.
-type Volatile { working: List<Entry>, is_in_task: Bool, next: StatementId?, is_recovering: Bool }
-
-spec fn state_of(remains: Remains, volatile: Volatile) -> State {
-  lasting = Contents.blank().set_all(remains.lasting)
-  State {
-    lasting,
-    restart_point: remains.restart_point,
-    working: Contents.blank().set_all(volatile.working),
-    draft: if volatile.is_in_task { lasting } else { none },
-    is_recovering: volatile.is_recovering,
-    next: volatile.next,
-  }
-}
-
-// The states that the search has been in. It only keeps those that follow a change to the remains.
-type Seen {
-  visits: Map<Remains, Set<Volatile>> = Map(),
-  covered: ProofOnly<Coverage> = proof_only(Coverage {}),
-}
-
-spec fn Seen.is_sound(self, script: Script, current: State?) -> Bool {
-  @covered.is_closed(script, current) and every remains, visits in @visits {
-    every visit in visits { @covered.walked.has(state_of(remains, visit)) }
-  }
-}
-
-// Some cuts, and the machine as the power comes on after them.
-type PowerOn { cuts: List<Int>, machine: Machine }
-
-spec fn PowerOn.is_after(self, baseline: Baseline, cut_count: Int) -> Bool {
-  @cuts.size == cut_count
-    and state_at(baseline.script, @cuts, 0) == @machine.state()
-    and @machine.held is none
-    and is_reached(baseline.script, baseline.max_steps, @cuts)
 }
 
 fn search_recovery(baseline: Baseline, recovery_cuts: Int, edit findings: Findings) {
@@ -131,7 +89,7 @@ fn search_recovery(baseline: Baseline, recovery_cuts: Int, edit findings: Findin
     survives_any_number(script, max_steps)
   }
 
-  var seen = Seen {}
+  var seen = Seen()
   first_failures = Set.of(findings.failing)
   start = PowerOn { cuts: [], machine: Machine(baseline.script) }
   var passing = new_restarts(baseline, start, edit seen)
@@ -142,6 +100,7 @@ fn search_recovery(baseline: Baseline, recovery_cuts: Int, edit findings: Findin
     invariant are_failures(baseline, findings.failing, 1 + round)
     invariant seen.is_sound(script, none) and seen.covered.walked.has(first_state(script))
 
+    // Until something fails, every restart so far has passed, and is walked from or waits its turn.
     invariant if findings.failing.is_empty() {
       has_restarts(script, seen.covered.restarts, 1 + round)
         and every state in seen.covered.restarts {
@@ -254,81 +213,11 @@ spec fn has_first_failures(baseline: Baseline, lists: [List<Int>]) -> Bool {
   }
 }
 
-// Whether each of these lists has up to so many cuts, and makes the script fail.
+// Whether each of these lists has up to so many cuts, and its last one makes the script fail.
 spec fn are_failures(baseline: Baseline, lists: [List<Int>], most: Int) -> Bool {
   every cuts in lists {
     cuts.size <= most
       and is_reached(baseline.script, baseline.max_steps, cuts)
       and baseline.is_broken_by(cuts)
-  }
-}
-
-// Goes through a run that passes, and returns each further cut whose remains haven't been seen.
-fn new_restarts(baseline: Baseline, from: PowerOn, edit seen: Seen) -> List<PowerOn> {
-  spec script = baseline.script
-  proved require not baseline.is_broken_by(from.cuts)
-  proved require seen.is_sound(script, none), from.is_after(baseline, from.cuts.size)
-  claim seen.is_sound(script, none) and seen.covered.walked.has(from.machine.state())
-  claim every state in (old seen).covered.walked { seen.covered.walked.has(state) }
-  claim seen.covered.restarts
-    == (old seen).covered.restarts + result.map(restart => restart.machine.state())
-  claim every restart in result { restart.is_after(baseline, from.cuts.size + 1) }
-
-  var machine = copy from.machine, found = List<PowerOn>(), steps = 0, may_be_new = true
-  loop {
-    invariant steps >= 0 and state_at(script, from.cuts, steps) == machine.state()
-    invariant seen.is_sound(script, machine.state())
-    invariant steps == 0 or seen.covered.walked.has(from.machine.state())
-    invariant every state in (old seen).covered.walked { seen.covered.walked.has(state) }
-    invariant seen.covered.restarts
-      == (old seen).covered.restarts + found.map(restart => restart.machine.state())
-    invariant every restart in found { restart.is_after(baseline, from.cuts.size + 1) }
-    invariant if may_be_new {
-      machine.state().draft is none or machine.state().draft == machine.state().lasting
-    } else {
-      seen.covered.restarts.has(machine.state().restarted(script))
-    }
-
-    if may_be_new {
-      remains = Remains { lasting: machine.lasting.entries(), restart_point: machine.restart_point }
-      edit visits = seen.visits.get_or_insert(remains, Set())
-      if visits.is_empty() {
-        var restarted = machine
-        restarted.cut_power(baseline.script)
-        seen.covered = proof_only(
-          Coverage { ..seen.covered, restarts: seen.covered.restarts + [restarted.state()] }
-        )
-        found.push(PowerOn { cuts: from.cuts + [steps], machine: restarted })
-      }
-
-      prove seen.covered.restarts.has(machine.state().restarted(script)) by {
-        if visits.keys().first() is some(visit) {
-          prove seen.covered.walked.has(state_of(remains, visit))
-          prove state_of(remains, visit).restarted(script) == machine.state().restarted(script)
-        }
-      }
-
-      // From here on, this run is the same as one that has been gone through already.
-      visit = Volatile {
-        working: machine.working.entries(),
-        is_in_task: machine.held is not none,
-        next: machine.next,
-        is_recovering: machine.is_recovering,
-      }
-
-      prove state_of(remains, visit) == machine.state()
-      if not visits.put(visit) { return found }
-    }
-
-    seen.covered =
-      proof_only(Coverage { ..seen.covered, walked: seen.covered.walked + [machine.state()] })
-    if machine.next is none { return found }
-
-    effect = machine.step(baseline.script) catch _ { panic("a run that passes has no faults") }
-    steps += 1
-    may_be_new = match effect {
-      :wrote_lasting(_) | :checkpointed | :began_task | :committed => true
-      :wrote_working(_) | :held(_) | :tested(_) => false
-    }
   }
 }

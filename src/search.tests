@@ -3,7 +3,7 @@ import ./memory { Cell }
 import ./model
 import ./parser
 import ./runs { Run }
-import ./scripts { VariableId }
+import ./scripts { Script, VariableId }
 
 fn outcome_of(script: Script, run: Run) -> model.Outcome {
   cells = [(0, 0), (1, 0), (2, 0), (3, 0), (4, 0), (4, 1), (5, 0), (5, 1)].map(

@@ -18,7 +18,7 @@ pub spec fn breaks(script: Script, max_steps: Int, cuts: [Int]) -> Bool {
   state_at(script, cuts, 0) is some(state) and not ends_well(script, max_steps, state)
 }
 
-// Whether a run gets to all of these cuts, and would end well if it made only some of them.
+// Whether a run gets to all of these cuts, and would end well with any shorter start of them.
 pub spec fn is_reached(script: Script, max_steps: Int, cuts: [Int]) -> Bool {
   state_at(script, cuts, 0) is not none
     and every count in 0..cuts.size { not breaks(script, max_steps, cuts[..count]) }
