@@ -8,7 +8,8 @@ None.
 2. A power cut never loses or changes a completed lasting write.
 3. A task leaves all of its changes or none, and once it has committed, no restart repeats it.
 4. Every failure that's reported comes with cuts that reproduce it exactly.
-5. No step is skipped: if a script is reported to pass, none of the cuts asked for breaks it.
+5. No step is skipped: if a script is reported to pass, none of the cuts asked for breaks it. If
+   it's said to survive any number of cuts, no list of cuts does.
 6. A write that's blamed for a failure really went wrong in the way that the report says, and a
    variable with no bearing on the failure isn't blamed.
 7. A report never says that no lasting write is to blame when a repeated or missed write brought the
@@ -26,7 +27,9 @@ None.
 - Cuts that already fail aren't followed by more. A recovery cut that leaves the same lasting memory
   and restart point as an earlier cut isn't run or counted again.
 - A failure with several cuts is blamed by comparing it with the longest start of those cuts that
-  passes. If that blames nothing, shorter ones are tried, down to the normal run.
+  passes. If that blames nothing, shorter ones are tried, down to the normal run. If none of those
+  blames anything, and `--cuts` goes on after cuts that already fail, a write that one of the later
+  cuts left is named as surviving, if it has a bearing.
 - If the restart sees a torn record but completes it before the run fails, no write is missed, so
   the one before the cut is named as surviving.
 - In a report, a list shows six items and counts the rest. `run` lists every lasting cell that isn't

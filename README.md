@@ -95,27 +95,57 @@ Choosing among several wrong writes is a best guess. The report names those in t
 between restart points that has any. So it may name an effect beside its cause, or leave out a second
 cause that comes later. Bearing is tried for a whole variable, so of two wrong writes to it, the
 harmless one may be named. In a loop that passes restart points, "missed" and "extra" are about one
-turn, and the other run may make that write in another. `powercut run` shows all the steps.
+turn, and the other run may make that write in another. A cut within a few steps of `--max-steps`
+can give a bearing to a variable that only decides how many steps are taken. `powercut run` shows all
+the steps.
 
 ## What's proved, and what's tested
 
-Proved:
+The proofs start from the parsed script, and are about commands that finish. src/semantics.stet
+states the language's rules for them, so read that to see what they take a script to mean.
+
+Proved of each step:
+- It does what those rules say, with exact arithmetic, and is at fault just when they say so.
 - A cut erases all working memory and an unfinished task's writes, and leaves lasting memory and the
   restart point as they were.
 - From a task's first step, lasting memory doesn't change until its commit. The commit makes all the
   writes that the task holds, and outside `recover`, moves the restart point on in the same step.
+- A task's start puts the restart point at that start, and a checkpoint or a commit puts it just
+  after itself. No other step moves it, and nor does a task in `recover`.
 - A lasting write changes only its own cell, and only writes and commits change lasting memory.
-- A run passes just when it finishes with the normal run's lasting values, apart from those that may
+
+Proved of a whole run, with any cuts:
+- It follows the script, and each cut falls after just the number of steps that was asked for.
+- Lasting memory ends with every write that was made outside a task, all the writes of each task that
+  committed, and none of any other task's.
+- Once a task outside `recover` has committed, only a loop in the script can lead back to it. A
+  restart never does.
+- It passes just when it finishes with the normal run's lasting values, apart from those that may
   differ.
-- Every list of cuts that the search returns fails when it's run from the start, and the search
-  returns every single cut that fails.
+
+Proved of the commands:
+- `check` passes just when the script passes with no cut, and with every list of up to 1 +
+  `--recovery-cuts` cuts. That includes the lists that the search skips.
+- If it passes and says that the script survives any number of cuts, no list of any length fails.
+- Every list of cuts that the search returns fails when it's run from the start, and `run` accepts
+  that list and fails too. The search returns every single cut that fails.
+- The exit code is 0 for a report that passes and 1 for one that fails, unless it couldn't be
+  written, and then it's 3.
+- Blame lines up two runs with no stretch between restart points skipped or used twice.
+
+Checked as a script runs, with a panic if not:
+- No task holds a task or a checkpoint, `recover` holds no checkpoint, and a task's end is only
+  reached from its start. The parser refuses other scripts, which is only tested.
 
 Only tested:
-- Parsing and arithmetic, by examples.
-- That a run follows the script and cuts at the steps asked for, and that the search among recovery
-  cuts misses no failing script. Random scripts are compared with an independent interpreter that
-  tries every list of cuts.
-- That a printed replay command prints the same failure again.
+- Parsing, and that src/semantics.stet says what this page does. Random scripts with every kind of
+  statement, variable and operator are compared with an independent interpreter: each run with up to
+  two cuts, and the search with up to nine.
+- Reading the command line, and the words of a report: that it lists the failures that were found,
+  names the right fault, and has a replay command that prints the same failure again.
 - Which write is blamed. On random scripts, each blame is checked against the runs' steps, a failure
   has a blame if undoing the writes that its cuts left would prevent it, and a counter that makes no
   difference is never blamed.
+- That some write always explains a wrong ending. If none did, the report would say that it's a bug
+  in powercut, and still give the failure and its cuts.
+- That nothing panics, which would lose the report.
