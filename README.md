@@ -131,7 +131,8 @@ Proved of the commands:
   that list and fails too. The search returns every single cut that fails.
 - The exit code is 0 for a report that passes and 1 for one that fails, unless it couldn't be
   written, and then it's 3.
-- Blame lines up two runs with no stretch between restart points skipped or used twice.
+- When blame lines up two runs, it skips no part of the failing run from where it starts, and uses no
+  part of either twice. Choosing where to start, and comparing the parts, are only tested.
 
 Checked as a script runs, with a panic if not:
 - No task holds a task or a checkpoint, `recover` holds no checkpoint, and a task's end is only
