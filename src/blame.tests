@@ -250,6 +250,26 @@ test "a count isn't blamed for deciding in which turn of a loop a harmless step 
   expect blamed(source, [3, 5]) == ["repeated n = 1 as n = 2"]
 }
 
+test "a write that a loop makes in every turn is changed, and not repeated, if it goes wrong" {
+  start = "lasting a; lasting k; working w = 2; checkpoint; "
+  expect blamed(start + `while k < 3 { a = w; k += 1 }`, [5]) == ["changed a = 2 to a = 0"]
+  expect blamed(start + `while k < 3 { a = 10 / w; k += 1 }`, [5]) == ["missed a = 5"]
+}
+
+test "a write is missed in one turn of a loop, though an earlier turn made the same one" {
+  start = "lasting busy; lasting k; "
+  expect blamed(start + `while k < 2 { k += 1; busy = 1; busy = 0 }`, [7]) == ["missed busy = 0"]
+  watched = `recover { assert not busy }; while k < 2 { busy = 1; busy = 0; k += 1 }`
+  expect blamed(start + watched, [6]) == ["missed busy = 0"]
+}
+
+test "a value that goes back and forth is blamed for a turn too many or too few" {
+  start = "lasting side; lasting slot[2]; lasting k; "
+  expect blamed(start + `while k < 4 { k += 1; side = 1 - side }`, [5]) == ["missed side = 0"]
+  expect blamed(start + `while k < 4 { side = 1 - side; slot[side] = k; k += 1 }`, [2])
+    == ["repeated side = 1 as side = 0"]
+}
+
 fn Run.has(self, write: Write) -> Bool {
   @steps.get(write.position) == write.step
     and write.step.effect is :wrote_lasting(entry) | :held(entry)
