@@ -1,4 +1,5 @@
 import random
+import ./memory { Cell, Entry }
 import ./model
 import ./parser
 import ./search
@@ -496,4 +497,54 @@ test "without loops, a missed write is never made, and an extra one is never mad
   }
 
   expect checked >= 1_000
+}
+
+// Returns the writes that a run makes from the same statement as this one.
+fn Run.writes_like(self, write: Write) -> List<Entry> {
+  @steps.filter_map(step => {
+    if step.statement == write.step.statement and step.effect is :wrote_lasting(entry) {
+      entry
+    } else {
+      none
+    }
+  })
+}
+
+// Returns whether a blame agrees with how often each of two finished runs made the write.
+fn is_borne_out(blame: Blame, run: Run, normal: Run) -> Bool {
+  write = blame.write()
+  made = run.writes_like(write)
+  due = normal.writes_like(write)
+  match blame {
+    :repeated(_, _) | :retried(_) | :extra(_) => made.size > due.size
+    :missed(_) => made.size < due.size
+      or made.count(entry => entry == write.entry) < due.count(entry => entry == write.entry)
+    // Until the cut, the run is the normal one.
+    :changed(_, _) => write.step.cuts_before > 0
+    :surviving(_) => false
+  }
+}
+
+test "in a loop whose values recur, a repeat is one write too many, and a miss one too few" {
+  set_time_limit(120s)
+  var endings = 0, tears = 0
+  for sample in model.draw(1_000, model.cycling_sample) {
+    baseline = Baseline(parser.parse(sample.source()), 100)
+    normal = baseline.normal
+    for cuts in search.search(baseline, 0).failing {
+      run = baseline.run(cuts)
+      blames = diagnose(baseline, run, baseline.symptom(run) else panic("it failed")).blames
+      expect not blames.is_empty()
+      if run.stop is none {
+        expect blames.all(blame => is_borne_out(blame, run, normal))
+        endings += 1
+      } else if normal.machine.lasting.get(Cell { variable: VariableId(0), index: 0 }) != 1 {
+        // Recovery objects to a value that the normal run goes on to replace.
+        expect blames.all(blame => blame is :missed(write) and write.position >= cuts[0])
+        tears += 1
+      }
+    }
+  }
+
+  expect endings >= 1_000 and tears >= 300
 }

@@ -146,6 +146,28 @@ pub fn patient_sample(seed: u64) -> Sample {
   }
 }
 
+// Returns a loop of several turns in which `a` keeps coming back to the same values. There's no
+// restart point in it, and `recover` may insist that `a` isn't 1.
+pub fn cycling_sample(seed: u64) -> Sample {
+  var rng = random.new(seed), turn = List<Line>()
+  a = Formula.read(:plain(0))
+  for _ in 0..1 + rng.below(3) {
+    turn.push(match rng.below(6) {
+      0 | 1 => :set(:plain(0), :binary(:binary(a, "+", :number(1)), "%", :number(2 + rng.below(2))))
+      2 => :set(:plain(0), :number(rng.below(3)))
+      3 => add(0, 3, 0)
+      4 => :set(:log(:binary(a, "%", :number(2))), :read(:plain(rng.below(2))))
+      else => :choose(below(0, 1), [:set(:plain(0), :number(1))], [:set(:plain(0), :number(0))])
+    })
+  }
+
+  turn.insert(rng.below(turn.size + 1), add(1, 1, 1))
+  Sample {
+    recovery: if rng.below(3) == 0 { [:assert(:binary(a, "!=", :number(1)))] } else { [] },
+    body: [:set(:plain(3), :number(2)), :checkpoint, :repeat(below(1, 3 + rng.below(4)), turn)],
+  }
+}
+
 // Returns so many scripts of one kind, the same ones each time.
 pub fn draw(count: Int, kind: fn(u64) -> Sample) -> List<Sample> {
   List.filled_by(count, seed => kind(u64(seed)))
