@@ -32,6 +32,8 @@ None.
   cuts left is named as surviving, if it has a bearing.
 - If the restart sees a torn record but completes it before the run fails, no write is missed, so
   the one before the cut is named as surviving.
+- If a loop makes the same write in several turns, each turn counts. The write is missed if it's
+  made too few times, and only repeated if its statement runs too often.
 - In a report, a list shows six items and counts the rest. `run` lists every lasting cell that isn't
   0.
 - `/` rounds toward 0, and `%` has the sign of its left side. `and` and `or` skip a right side that

@@ -3,7 +3,9 @@
 // Two runs can't be compared step by step, since a restart does some steps again. But a restart
 // never goes back past a restart point, so they're compared a stretch of sections at a time, and
 // the blame falls in the first one where they disagree. A write that's made again with the same
-// cell and value is harmless, unless it undoes a later one.
+// cell and value is harmless, unless it undoes a later one. But a loop may make the same write in
+// many turns, so it also matters how often each run makes it.
+import ./memory { Entry }
 import ./runs { Run }
 import ./scripts { StatementId, VariableId }
 import ./stretches { Span, Stretch, stretches }
@@ -51,6 +53,9 @@ type Context {
   is_complete: Bool,
   stopped_at: StatementId?,
 }
+
+// Returns whether a write came before the first cut that the passing run doesn't have.
+fn Context.is_shared(self, write: Write) -> Bool { write.step.cuts_before <= @reference_cuts }
 
 pub fn diagnose(baseline: Baseline, run: Run, symptom: Symptom) -> Diagnosis {
   // Only the rest of a section shows whether a write in it was one too many.
@@ -256,8 +261,12 @@ fn awaited(
   made: [Write],
   stopped_at: StatementId,
 ) -> Write? {
-  lacking = unmatched(expected, made)
-  next = try lacking.first()
+  // A write that only stores what the cut left there can't be what another statement waits for.
+  shared = made.filter(write => write.step.cuts_before <= reference.cuts.size)
+  left = Map.of(shared, write => (write.entry.cell, write.entry))
+  next = try outstanding(expected, made).first_where(write => {
+    write.step.statement == stopped_at or left.get(write.entry.cell) != write.entry
+  })
 
   // If the passing run gets past the same statement without this write, it isn't the cause.
   since = expected.last_where(write => write.position < next.position)?.position else 0
@@ -294,9 +303,7 @@ fn compare(expected: [Write], actual: [Write], context: Context) -> List<Blame> 
     )
   })
 
-  if blames.is_empty() and context.is_complete and overwritten(expected, actual) is some(blame) {
-    return [blame]
-  }
+  if blames.is_empty() and overwritten(expected, actual, context) is some(blame) { return [blame] }
 
   // A value that changes after a write too many is likely to be that write's doing.
   blames.filter(blame => {
@@ -313,20 +320,36 @@ fn unmatched(writes: [Write], others: [Write]) -> List<Write> {
   writes.filter(write => not entries.has(write.entry))
 }
 
+// Returns the writes that are still due, if each one that was made stands for just one of them.
+fn outstanding(expected: [Write], made: [Write]) -> List<Write> {
+  var unused = Map<Entry, Int>(), due = List<Write>()
+  for write in made { unused.increment(write.entry) }
+  for write in expected {
+    if edit unused.get(write.entry) is some(count) and count > 0 {
+      count -= 1
+    } else {
+      due.push(write)
+    }
+  }
+
+  due
+}
+
 fn compare_statement(expected: [Write], actual: [Write], context: Context) -> Blame? {
   surplus = unmatched(actual, expected)
   lacking = unmatched(expected, actual)
   if surplus.size < lacking.size and context.is_complete { return :missed(lacking[0]) }
 
   // A write that stopped the run counts as one more.
-  before_cut = actual.filter(write => write.step.cuts_before <= context.reference_cuts)
-  was_retried = before_cut.any(write => write.step.statement == context.stopped_at)
-  is_one_too_many = surplus.size > lacking.size or (was_retried and surplus.size == lacking.size)
+  before_cut = actual.filter(write => context.is_shared(write))
+  retries = Int(before_cut.any(write => write.step.statement == context.stopped_at))
+  is_one_too_many = surplus.size + retries > lacking.size and actual.size + retries > expected.size
   wrong = surplus.first() else {
-    return if is_one_too_many { :retried(before_cut[before_cut.size - 1]) } else { none }
+    if is_one_too_many { return :retried(before_cut[before_cut.size - 1]) }
+    return overwritten(expected, actual, context)
   }
 
-  if not is_one_too_many { return :changed(lacking[0], wrong) }
+  if not is_one_too_many { return :changed(outstanding(expected, actual)[0], wrong) }
 
   first = before_cut.last() else return :extra(wrong)
 
@@ -336,21 +359,38 @@ fn compare_statement(expected: [Write], actual: [Write], context: Context) -> Bl
   :repeated(first, if before_cut.any(write => write.entry == next.entry) { wrong } else { next })
 }
 
-// Finds a cell that two runs leave different, though they made the same writes.
-fn overwritten(expected: [Write], actual: [Write]) -> Blame? {
+// Finds a cell that two runs leave different, though they made the same writes, if not as often or
+// in the same order.
+fn overwritten(expected: [Write], actual: [Write], context: Context) -> Blame? {
+  if not context.is_complete { return none }
+
   last_expected = Map.of(expected, write => (write.entry.cell, write))
   for cell, last in Map.of(actual, write => (write.entry.cell, write)) {
     wanted = last_expected[cell]
     if wanted.entry == last.entry { continue }
 
-    first = actual.first_where(write => {
-      write.step.statement == last.step.statement
-        and write.entry == last.entry
-        and write.step.cuts_before < last.step.cuts_before
-    })
+    statement = last.step.statement
+    if context.is_shared(last) or excess(wanted.step.statement, expected, actual) < 0 {
+      return :missed(wanted)
+    }
 
-    return if first is some(earlier) { :repeated(earlier, last) } else { :changed(wanted, last) }
+    made = actual.filter(write => write.step.statement == statement)
+    shared = made.filter(write => context.is_shared(write))
+    if excess(statement, expected, actual) > 0
+        and shared.last_where(write => write.entry.cell == cell) is some(first) {
+      // Either the repeat put all the later turns out of step, or the last one undid another write.
+      again = if wanted.step.statement == statement { made[shared.size] } else { last }
+      return :repeated(first, again)
+    }
+
+    return :changed(wanted, last)
   }
 
   none
+}
+
+// Returns how many more writes a statement made than it should have.
+fn excess(statement: StatementId, expected: [Write], actual: [Write]) -> Int {
+  actual.count(write => write.step.statement == statement)
+    - expected.count(write => write.step.statement == statement)
 }

@@ -264,6 +264,11 @@ test "a write is missed in one turn of a loop, though an earlier turn made the s
   expect blamed(start + watched, [6]) == ["missed busy = 0"]
 }
 
+test "a write that would only store the same value again isn't the one that's missed" {
+  source = `lasting a; lasting k; recover { assert a != 1 }; while k < 2 { a = 1; k += 1 }; a = 2`
+  expect blamed(source, [2]) == ["missed a = 2"]
+}
+
 test "a value that goes back and forth is blamed for a turn too many or too few" {
   start = "lasting side; lasting slot[2]; lasting k; "
   expect blamed(start + `while k < 4 { k += 1; side = 1 - side }`, [5]) == ["missed side = 0"]
@@ -277,9 +282,9 @@ fn Run.has(self, write: Write) -> Bool {
     and entry == write.entry
 }
 
-// Returns whether this run makes the same write from the same statement, in the same section.
-fn Run.also_makes(self, write: Write) -> Bool {
-  @steps.any(step => {
+// Returns how often this run makes the same write from the same statement, in the same section.
+fn Run.times_made(self, write: Write) -> Int {
+  @steps.count(step => {
     step.section == write.step.section
       and step.statement == write.step.statement
       and step.effect == :wrote_lasting(write.entry)
@@ -295,10 +300,11 @@ fn is_true_of(blame: Blame, run: Run, reference: Run) -> Bool {
         cut => cut.section == first.step.section
       )
     :retried(first) => run.has(first) and run.stop?.statement == first.step.statement
-    :missed(expected) => reference.has(expected) and not run.also_makes(expected)
+    :missed(expected) =>
+      reference.has(expected) and run.times_made(expected) < max(reference.times_made(expected), 1)
     :changed(expected, actual) =>
       reference.has(expected) and run.has(actual) and expected.entry != actual.entry
-    :extra(actual) => run.has(actual) and not reference.also_makes(actual)
+    :extra(actual) => run.has(actual) and reference.times_made(actual) == 0
     :surviving(actual) => run.has(actual)
       and run.cuts[actual.step.cuts_before..].any(cut => cut.section == actual.step.section)
   }
