@@ -175,6 +175,21 @@ test "failures with one cause are described once, unless --all is given" with sc
   })
 }
 
+test "a broken assertion isn't hidden behind another fault on its line" with scenarios {
+  source = `
+    lasting log = [5, 7]; working count = 2
+    checkpoint
+    working last = count - 1
+    checkpoint
+    assert log[last] == 7
+    `
+  with_script(source, () => {
+    report = run_command("check s").stdout
+    expect report.contains("log[-1] is out of range at line 5")
+    expect report.contains("broken assertion at line 5")
+  })
+}
+
 test "a repair that can't be interrupted fails only with recovery cuts" with scenarios {
   source = `
     lasting n; lasting owed
