@@ -53,6 +53,27 @@ test "no damage to an example makes the checker panic" (which: u8, edits: List<(
   expect not report.text.contains("a bug in powercut")
 }
 
+// Each way that working out an assertion can go wrong.
+table Trap     | source: Str               | heading: Str {
+  broken       | "0"                       | "broken assertion"
+  division     | "1 / 0"                   | "division by zero"
+  overflow     | "9223372036854775807 + 1" | "a number doesn't fit"
+  first_array  | "a[1 + w]"                | ": a["
+  second_array | "b[1 + w]"                | ": b["
+}
+
+test "failures on one line are described together just if they're the same fault" {
+  (early, late) = (each(Trap.all), each(Trap.all))
+
+  // An early cut leaves w at 1, and a late one at 0.
+  source = "lasting a[1]; lasting b[1]; working w = 1; checkpoint; w += 1; checkpoint\n"
+    + "assert (w != 1 or {early.source}) and (w != 0 or {late.source})"
+  settings = CheckSettings { file_name: "s", max_steps: 9, recovery_cuts: 0, lists_all: false }
+  report = check(parser.parse(source), settings).text
+  expect report.contains(early.heading) and report.contains(late.heading)
+  expect report.count("FAILED with") == if early == late { 1 } else { 2 }
+}
+
 test "a failure is still described if no write can be found that explains it" {
   baseline = Baseline(parser.parse("lasting n; n = 1"), 9)
 
