@@ -34,6 +34,9 @@ None.
   the one before the cut is named as surviving.
 - If a loop makes the same write in several turns, each turn counts. The write is missed if it's
   made too few times, and only repeated if its statement runs too often.
+- Failures have one cause if they blame the same statements in the same way, and either all end
+  wrongly, all run out of steps, or all stop at one statement with one kind of fault. An index
+  that's out of range is the same fault whatever its value, if it's in the same array.
 - In a report, a list shows six items and counts the rest. `run` lists every lasting cell that isn't
   0.
 - `/` rounds toward 0, and `%` has the sign of its left side. `and` and `or` skip a right side that

@@ -2,7 +2,7 @@
 import shlex
 import ./blame { Blame, Diagnosis }
 import ./runs { Run, StepLimit, Stop }
-import ./scripts { Script, StatementId }
+import ./scripts { Script, StatementId, VariableId }
 import ./search
 import ./traces { cell_text, entry_text, shorten, statement_text }
 import ./verdicts {
@@ -18,7 +18,7 @@ type Failure { run: Run, symptom: Symptom, diagnosis: Diagnosis? }
 // Two failures have the same cause if they end in the same way, and blame the same lines for the
 // same things.
 type Cause { ending: Ending, blamed: List<(Text, StatementId)>? }
-type Ending = finished | endless | stopped_at(StatementId)
+type Ending = finished | endless | out_of_range(StatementId, VariableId) | stopped(Stop)
 
 fn Failure.new(baseline: Baseline, take run: Run, take symptom: Symptom) -> Failure {
   diagnosis: Diagnosis? = blame.diagnose(baseline, run, symptom) catch blame.Unexplained(_) { none }
@@ -28,8 +28,11 @@ fn Failure.new(baseline: Baseline, take run: Run, take symptom: Symptom) -> Fail
 fn Failure.cause(self) -> Cause {
   ending: Ending = match @symptom {
     :differs(_) => :finished
-    :stopped(stop) if stop.fault == :out_of_steps => :endless
-    :stopped(stop) => :stopped_at(stop.statement)
+    :stopped(stop) => match stop.fault {
+      :out_of_steps => :endless
+      :out_of_range(cell) => :out_of_range(stop.statement, cell.variable)
+      :broken_assertion | :division_by_zero | :overflow => :stopped(stop)
+    }
   }
 
   diagnosis = @diagnosis else return Cause { ending, blamed: none }
