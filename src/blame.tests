@@ -6,8 +6,8 @@ import ./search
 import ./traces { entry_text }
 
 // Returns each blame for a run's failure, with the cells and values that it's about.
-fn blamed(source: Str, cuts: [Int]) -> List<Text> {
-  baseline = Baseline(parser.parse(source), 100)
+fn blamed(source: Str, cuts: [Int], max_steps: runs.StepLimit = 100) -> List<Text> {
+  baseline = Baseline(parser.parse(source), max_steps)
   script = baseline.script
   run = baseline.run(cuts)
   expect run.cuts.size == cuts.size
@@ -274,6 +274,17 @@ test "a value that goes back and forth is blamed for a turn too many or too few"
   expect blamed(start + `while k < 4 { k += 1; side = 1 - side }`, [5]) == ["missed side = 0"]
   expect blamed(start + `while k < 4 { side = 1 - side; slot[side] = k; k += 1 }`, [2])
     == ["repeated side = 1 as side = 0"]
+}
+
+test "a count isn't blamed for the steps that it costs, in a run that doesn't run out" {
+  source = `
+    lasting boots may differ; lasting n; working w
+    boots += 1; n += 1; checkpoint
+    if boots == 1 { w = 1; w = 2 }
+    if n > 1 { w = 3; w = 4 }
+    assert boots > 0 and n == 1
+    `
+  expect blamed(source, [2], max_steps: each(8, 100)) == ["repeated n = 1 as n = 2"]
 }
 
 fn Run.has(self, write: Write) -> Bool {
