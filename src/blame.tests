@@ -468,6 +468,38 @@ test "a variable with no bearing on the failure is never blamed" {
   expect failures >= 1_000
 }
 
+// Returns the lowest limit that leaves the runs with these cuts, or a start of them, as they are.
+fn tightest_limit(baseline: Baseline, cuts: [Int]) -> runs.StepLimit {
+  var limit = 1
+  for count in 0..=cuts.size {
+    run = baseline.run(cuts[..count])
+    limit = max(limit, run.steps_since_cut + Int(run.stop is not none))
+  }
+
+  limit
+}
+
+test "the limit on steps doesn't change which variables are blamed, unless a run reaches it" {
+  set_time_limit(120s)
+  var failures = 0
+  for seed, sample in model.draw(1_000, model.longer_sample) {
+    script = parser.parse(with_idle_counter(sample.source(), u64(seed)))
+    roomy = Baseline(script, 200) catch _ { continue }
+    for cuts in search.search(roomy, 1).failing {
+      run = roomy.run(cuts)
+      if run.stop?.fault == :out_of_steps { continue }
+
+      symptom = roomy.symptom(run) else panic("it failed")
+      tight = Baseline(script, tightest_limit(roomy, cuts))
+      expect diagnose(tight, run, symptom).blames.map(blame => blame.variable())
+        == diagnose(roomy, run, symptom).blames.map(blame => blame.variable())
+      failures += 1
+    }
+  }
+
+  expect failures >= 1_000
+}
+
 test "a torn record is blamed on its next field, however it's written and tested" {
   whole = each(`a == b and b == c`, `c == 2 * a - b and b == a`)
   check = each(`assert WHOLE`, `if WHOLE { ok = 1 }; assert ok`, `if WHOLE {} else { assert 0 }`)
