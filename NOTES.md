@@ -34,6 +34,8 @@ None.
   the one before the cut is named as surviving.
 - If a loop makes the same write in several turns, each turn counts. The write is missed if it's
   made too few times, and only repeated if its statement runs too often.
+- The runs that try out a variable's bearing get twice `--max-steps`, unless the failure is that the
+  steps ran out. A variable that makes one of them need more than that has a bearing.
 - Failures have one cause if they blame the same statements in the same way, and either all end
   wrongly, all run out of steps, or all stop at one statement with one kind of fault. An index
   that's out of range is the same fault whatever its value, if it's in the same array.

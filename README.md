@@ -95,9 +95,7 @@ Choosing among several wrong writes is a best guess. The report names those in t
 between restart points that has any. So it may name an effect beside its cause, or leave out a second
 cause that comes later. Bearing is tried for a whole variable, so of two wrong writes to it, the
 harmless one may be named. In a loop that passes restart points, "missed" and "extra" are about one
-turn, and the other run may make that write in another. A cut within a few steps of `--max-steps`
-can give a bearing to a variable that only decides how many steps are taken. `powercut run` shows all
-the steps.
+turn, and the other run may make that write in another. `powercut run` shows all the steps.
 
 ## What's proved, and what's tested
 

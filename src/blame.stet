@@ -10,7 +10,7 @@ import ./runs { Run }
 import ./scripts { StatementId, VariableId }
 import ./stretches { Span, Stretch, stretches }
 import ./suspects { suspects }
-import ./trials { Trials }
+import ./trials { Trials, step_limit }
 import ./verdicts { Baseline, Symptom }
 import ./writes { Write, writes_by_section }
 
@@ -60,7 +60,11 @@ fn Context.is_shared(self, write: Write) -> Bool { write.step.cuts_before <= @re
 pub fn diagnose(baseline: Baseline, run: Run, symptom: Symptom) -> Diagnosis {
   // Only the rest of a section shows whether a write in it was one too many.
   whole = if run.stop?.fault == :broken_assertion {
-    runs.run(baseline.script.without_assertions(), run.cut_positions(), baseline.max_steps)
+    runs.run(
+      baseline.script.without_assertions(),
+      run.cut_positions(),
+      step_limit(baseline, symptom),
+    )
   } else {
     run
   }

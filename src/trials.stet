@@ -20,6 +20,14 @@ pub type Trials {
   cut: Int,
 }
 
+// Returns the limit for a run that's only made to explain a failure. Such a run may take one run's
+// long way at one test and the other's at the next, so it has room for the steps of both. But if
+// the failure is that the steps ran out, the limit is what's being tried.
+pub fn step_limit(baseline: Baseline, symptom: Symptom) -> StepLimit {
+  if symptom is :stopped(stop) and stop.fault == :out_of_steps { return baseline.max_steps }
+  baseline.max_steps.saturating_mul(2)
+}
+
 pub fn Trials.new(
   baseline: Baseline,
   passing: Run,
@@ -30,7 +38,7 @@ pub fn Trials.new(
   Trials {
     // Mixed values may well break other assertions, which says nothing about this failure.
     script: baseline.script.without_assertions(except: failing.stop?.statement),
-    max_steps: baseline.max_steps,
+    max_steps: step_limit(baseline, symptom),
     passing,
     failing,
     symptom,
