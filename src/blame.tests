@@ -287,6 +287,15 @@ test "a count isn't blamed for the steps that it costs, in a run that doesn't ru
   expect blamed(source, [2], max_steps: each(8, 100)) == ["repeated n = 1 as n = 2"]
 }
 
+test "a count isn't blamed for coming between two writes of a task that the cut abandoned" {
+  source = `
+    lasting on; lasting ticks may differ
+    recover { assert ticks >= 0 and on }
+    task { ticks += 1; on = 1; ticks += 1; on = 0 }
+    `
+  expect not blamed(source, [each(1..=5)]).any(blame => blame.contains("ticks"))
+}
+
 fn Run.has(self, write: Write) -> Bool {
   @steps.get(write.position) == write.step
     and write.step.effect is :wrote_lasting(entry) | :held(entry)
