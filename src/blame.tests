@@ -606,3 +606,23 @@ test "in a loop whose values recur, a repeat is one write too many, and a miss o
 
   expect endings >= 1_000 and tears >= 300
 }
+
+test "a cut anywhere inside a task is blamed like one at its start" {
+  set_time_limit(120s)
+  var compared = 0
+  for sample in model.draw(500, model.cycling_sample) {
+    // The whole loop is one task, and recovery objects to a value that it starts with.
+    source = sample.source().replace("a != 1", "a != 0").replace("while", "task \{ while") + "}"
+    baseline = Baseline(parser.parse(source), 100)
+    begun = 3
+    if not baseline.fails_with([begun]) { continue }
+
+    at_start = blamed(source, [begun])
+    for steps in begun + 1..baseline.normal.steps.size {
+      expect blamed(source, [steps]) == at_start
+      compared += 1
+    }
+  }
+
+  expect compared >= 1_000
+}
