@@ -15,7 +15,8 @@ pub type Trials {
   failing: read Run,
   symptom: read Symptom,
   lasting_suspects: Set<VariableId>,
-  // The first cut that the runs don't share: its section, and its position in both of them.
+  // The first cut that the runs don't share: its section, and its position in both of them. A cut
+  // inside a task leaves none of its writes, so it counts as coming before the task.
   section: Int,
   cut: Int,
 }
@@ -44,8 +45,21 @@ pub fn Trials.new(
     symptom,
     lasting_suspects: suspects.filter(variable => baseline.script.variables[variable].is_lasting),
     section: failing.cuts[passing.cuts.size].section,
-    cut: failing.steps.partition_point(step => step.cuts_before <= passing.cuts.size),
+    cut: kept_steps(failing, passing.cuts.size),
   }
+}
+
+// Returns how many of a run's steps come before a cut, apart from those of a task that it abandons.
+fn kept_steps(run: Run, cut: Int) -> Int {
+  var kept = 0, is_in_task = false
+  for position, step in run.steps {
+    if step.cuts_before > cut { break }
+    if step.number == 1 or step.effect is :committed { is_in_task = false }
+    if step.effect is :began_task { is_in_task = true }
+    if not is_in_task { kept = position + 1 }
+  }
+
+  kept
 }
 
 // Returns whether the failing run ends otherwise with the passing run's values of these variables,
