@@ -153,6 +153,12 @@ test "check passes a safe script, and an empty one" with scenarios {
   with_script(source, () => { expect run_command("check s") == CommandResult { stdout } })
 }
 
+test "a script whose lines end in a bare CR doesn't pass as one long comment" with scenarios {
+  with_script("# Counts.\rlasting n\rn += 1\r", () => {
+    expect run_command("check s").exit_code == 2
+  })
+}
+
 test "check tries no cuts on a script that fails without them" with scenarios {
   stdout = "FAILED with no cuts: broken assertion at line 1, `assert 0`\n  replay: powercut run s\n"
   with_script("assert 0", () => {
