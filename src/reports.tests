@@ -29,6 +29,17 @@ test "each example has its finding" {
 
 test "the repair example survives any one cut" { expect check_example(:repair, 0).passed }
 
+test "whatever ends an example's lines, it's refused or has all its statements" {
+  (_, bytes) = examples[each(0..examples.size)]
+  source = bytes.utf8_lossy()
+  script = parser.parse(source.replace("\n", each("\r\n", "\r", "\r\r\n", "\n\r"))) catch _ {
+    return
+  }
+
+  expect script.statements.map(statement => statement.text)
+    == parser.parse(source).statements.map(statement => statement.text)
+}
+
 // A damaged script is either refused, with a place inside it, or checked like any other.
 test "no damage to an example makes the checker panic" (which: u8, edits: List<(u16, u16)>) {
   (_, bytes) = examples[Int(which) % examples.size]
