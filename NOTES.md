@@ -44,6 +44,7 @@ None.
 - `/` rounds toward 0, and `%` has the sign of its left side. `and` and `or` skip a right side that
   can't matter. Comparisons don't chain.
 - A line goes on while a round or square bracket is open, and `else` may begin a new line.
+- A line ends with LF or CR LF. A bare CR is a blank, but it ends a comment.
 - A task can't hold a task or a checkpoint, and `recover` can't hold a checkpoint. A script has at
   most one `recover` block, outside all other blocks.
 - Blocks and expressions nest at most 200 deep, so that no script can overflow the stack.

@@ -51,7 +51,12 @@ pub fn split(source: Str) -> List<Token> {
   _ = input.eat("\u{feff}")
   loop {
     input.skip_while(blanks)
-    if input.eat("#") { _ = input.eat_until('\n') }
+
+    // An editor shows a bare CR as a line break, so what follows one isn't part of a comment.
+    if input.eat("#") {
+      _ = input.eat_chars_while(c => c is not '\r' | '\n')
+      continue
+    }
 
     offset = input.offset()
     kind = eat_token(edit input)
