@@ -7,7 +7,7 @@ import ./parser
 import ./reports { CheckSettings, Report }
 import ./runs { StepLimit }
 import ./scripts { Script }
-import ./verdicts { survives }
+import ./verdicts { breaks, is_reached, survives }
 
 // Runs a script with power cuts between its steps, to find records that get doubled or torn.
 data Options { command: Command }
@@ -65,6 +65,14 @@ fn perform(command: Command) -> Report {
   claim if succeeds and command is :check(_, options) {
     last load returned script
       and result.passed == survives(script, options.max_steps, 1 + options.recovery_cuts)
+  }
+
+  // `run` gives the verdict on the cuts that were asked for, if the search could have listed them.
+  claim if succeeds and command is :run(_, options) {
+    last load returned script
+      and if is_reached(script, options.max_steps, options.cuts?.steps else []) {
+        result.passed == not breaks(script, options.max_steps, options.cuts?.steps else [])
+      }
   }
 
   match command {
