@@ -1,7 +1,18 @@
 # Notes
 
 ## Open questions
-None.
+SPEC.md doesn't settle these. None of them changes a verdict or its cuts.
+1. Should bearing be tried for each write? It's tried for a whole variable, so with `w` erased,
+   `log[0] = w; log[0] = 5; checkpoint; log[1] = w` is blamed on its first write, which is harmless,
+   and not on its last. Trying each write would take more runs for each failure.
+2. Should "missed" and "extra" name the turn, in a loop that passes restart points? A report can say
+   "wrote n = 1 …, where the normal run doesn't", though the normal run does so in another turn.
+3. Should a failure list only its first few wrong writes? It lists all those of one stretch, so 400
+   counters with no checkpoint between them take 14 seconds and give 160,000 lines.
+4. Should a script be refused if its replay command can't name it? That's so for a pipe, and for a
+   file whose name isn't UTF-8. It's checked as usual, and the user has to supply the name.
+5. Is it worth some 11% of the slowest case's time to keep the report if blame should ever panic? No
+   script is known to make it panic, and today that would lose the report.
 
 ## Rules that must always hold
 1. A power cut erases all working memory.

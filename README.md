@@ -49,6 +49,8 @@ The exit code is 0 for a pass, 1 for a failure, 2 for a bad script or command li
 output couldn't be written. Time grows with the square of the steps: 10,000 take some 5 seconds,
 or up to 25 if thousands of cuts fail. Each variable that's considered for blame costs a few more runs
 for each failure, so a failure that hundreds of variables feed is slow to explain.
+A run keeps every step in memory, so an endless loop takes some 55 MB for each million steps that
+`--max-steps` allows.
 
 ## The language
 
@@ -141,10 +143,12 @@ Only tested:
   statement, variable and operator are compared with an independent interpreter: each run with up to
   two cuts, and the search with up to nine.
 - Reading the command line, and the words of a report: that it lists the failures that were found,
-  names the right fault, and has a replay command that prints the same failure again.
+  names the right fault, keeps different faults apart, and has a replay command that prints the same
+  failure again.
 - Which write is blamed. On random scripts, each blame is checked against the runs' steps, a failure
   has a blame if undoing the writes that its cuts left would prevent it, and a counter that makes no
-  difference is never blamed.
+  difference is never blamed. In random loops, a repeat is a write too many and a miss one too few.
+  A tight `--max-steps` changes no blame, and nor does where a cut falls inside a task.
 - That some write always explains a wrong ending. If none did, the report would say that it's a bug
   in powercut, and still give the failure and its cuts.
 - That nothing panics, which would lose the report.
