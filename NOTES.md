@@ -1,18 +1,11 @@
 # Notes
 
 ## Open questions
-SPEC.md doesn't settle these. None of them changes a verdict or its cuts.
-1. Should bearing be tried for each write? It's tried for a whole variable, so with `w` erased,
-   `log[0] = w; log[0] = 5; checkpoint; log[1] = w` is blamed on its first write, which is harmless,
-   and not on its last. Trying each write would take more runs for each failure.
-2. Should "missed" and "extra" name the turn, in a loop that passes restart points? A report can say
-   "wrote n = 1 …, where the normal run doesn't", though the normal run does so in another turn.
-3. Should a failure list only its first few wrong writes? It lists all those of one stretch, so 400
-   counters with no checkpoint between them take 14 seconds and give 160,000 lines.
-4. Should a script be refused if its replay command can't name it? That's so for a pipe, and for a
-   file whose name isn't UTF-8. It's checked as usual, and the user has to supply the name.
-5. Is it worth some 11% of the slowest case's time to keep the report if blame should ever panic? No
-   script is known to make it panic, and today that would lose the report.
+The ticket on bytes doesn't settle these. Neither changes a verdict or its cuts.
+1. Has a torn value a bearing if the old value would fail in the same way, and only the new one
+   wouldn't? It's taken to have one, so a torn flag is named beside the write that it let repeat.
+2. Is a write made if it's cut short while storing the value that its cell already had? The cell then
+   holds both the old value and the new. It's taken as made.
 
 ## Rules that must always hold
 1. A power cut erases all working memory.
@@ -25,6 +18,12 @@ SPEC.md doesn't settle these. None of them changes a verdict or its cuts.
    variable with no bearing on the failure isn't blamed.
 7. A report never says that no lasting write is to blame when a repeated or missed write brought the
    failure about, even if it did so only by deciding an `if` or a `while`.
+8. A cut inside a write leaves just the bytes written so far over the old value's other bytes, and
+   changes no other lasting cell. Rules 3 to 5 hold with typed variables too.
+9. A write that's called torn really left that value, and a failure that a tear brought about is
+   never left unblamed.
+10. A torn value that's overwritten before anything reads it is never blamed. A write that's called
+    torn, or the restart's making of it again, isn't also called missed, repeated or changed.
 
 ## Other rules
 - A checkpoint saves only the place in the script. What a script needs later has to be lasting.
@@ -49,7 +48,17 @@ SPEC.md doesn't settle these. None of them changes a verdict or its cuts.
   steps ran out. A variable that makes one of them need more than that has a bearing.
 - Failures have one cause if they blame the same statements in the same way, and either all end
   wrongly, all run out of steps, or all stop at one statement with one kind of fault. An index
-  that's out of range is the same fault whatever its value, if it's in the same array.
+  that's out of range is the same fault whatever its value, if it's in the same array. A value
+  that doesn't fit its type is the same fault whatever the value or index.
+- A failure lists all the wrong writes of one stretch, however many there are.
+- A script is checked even if its replay command can't name it, as with a pipe or a file name that
+  isn't UTF-8. The user has to supply the name.
+- For blame, a write to a typed cell is one write, made at the last of its steps that ran. One that a
+  cut falls inside is made if its cell holds the new value, and not made if it holds the old. A torn
+  write that has no bearing counts as not made, and so does one that `--max-steps` stops.
+- A torn write that has a bearing is always named, whichever cut tore it. Its statement then gets no
+  other blame, and a later write isn't called changed, since that's likely to be the tear's doing.
+- A write's index is checked first, then its value is worked out, and then that has to fit its type.
 - In a report, a list shows six items and counts the rest. `run` lists every lasting cell that isn't
   0.
 - `/` rounds toward 0, and `%` has the sign of its left side. `and` and `or` skip a right side that
