@@ -39,7 +39,13 @@ pub type Effect =
   | committed
 
 // Why a statement couldn't be completed.
-pub type Fault = broken_assertion | out_of_range(Cell) | division_by_zero | overflow | out_of_steps
+pub type Fault =
+  | broken_assertion
+  | out_of_range(Cell)
+  | division_by_zero
+  | overflow
+  | does_not_fit(Entry)  // The cell's type can't hold the value.
+  | out_of_steps
 
 pub fn Machine.new(script: Script) -> Machine {
   claim result.state() == semantics.first_state(script) by {
@@ -160,6 +166,11 @@ pub fn Machine.step(edit self, script: Script) -> Effect {
   effect: Effect = match statement.action {
     :assign(place, expression) => {
       entry = Entry { cell: @locate(script, place), value: @evaluate(script, expression) }
+      if script.variables[place.variable].format is some(format)
+          and not format.can_hold(entry.value) {
+        fail Fault.does_not_fit(entry)
+      }
+
       @store(script, entry)
     }
     :assert(condition) => {

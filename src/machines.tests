@@ -48,6 +48,31 @@ test "nothing wraps around or goes out of range silently" {
   expect last_written("assert 1 > 2") fails Fault.broken_assertion
 }
 
+test "a type holds just the numbers in its range, inside a task too" {
+  (name, lowest, highest) = each(
+    ("u8", 0, 255),
+    ("u16", 0, 65_535),
+    ("u32", 0, 4_294_967_295),
+    ("i8", -128, 127),
+    ("i16", -32_768, 32_767),
+    ("i32", -2_147_483_648, 2_147_483_647),
+  )
+  source = "lasting a: {name}; working w; {each(`a = VALUE`, `task { a = VALUE }`)}; w = a"
+  for value in [lowest, highest] {
+    expect last_written(source.replace("VALUE", "{value}")) == value
+  }
+
+  for value in [lowest - 1, highest + 1] {
+    expect last_written(source.replace("VALUE", "{value}")) fails Fault.does_not_fit(_)
+  }
+}
+
+test "arithmetic on a typed cell keeps its 64 bits" {
+  expect last_written("lasting a: u8 = 200; a = a * a / 1000") == 40
+  extreme = each(Int.min_value(), Int.max_value())
+  expect last_written("lasting a: i64; a = {extreme}") == extreme
+}
+
 test "one arm of an `if` runs, and then what follows it" {
   start = each(0..4)
   source = """

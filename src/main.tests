@@ -421,3 +421,30 @@ test "no write is blamed if the `if` around an assertion goes as it should" with
     `
   expect_report(source, "", report)
 }
+
+test "a count that outgrows its type is blamed on the repeat" with scenarios {
+  source = `
+    lasting n: u8 = 254
+    n += 1
+    checkpoint
+    `
+  report = `
+    The normal run takes 2 steps.
+
+    FAILED with --cuts 1: n = 256 doesn't fit in u8 at line 2, `n += 1`
+      power cut after step 1 (line 2); restart at line 2
+      repeated write: line 2, `n += 1`
+        wrote n = 255 at step 1, and stopped on writing it again
+      replay: powercut run s --cuts 1
+
+    FAILED: 1 of 3 runs with cuts
+    `
+  expect_report(source, "", report)
+}
+
+test "a first value that doesn't fit its type is refused" with scenarios {
+  with_script("lasting level: i8 = [127, 128]\ncheckpoint\n", () => {
+    expect run_command("check s")
+      == CommandResult { exit_code: 2, stderr: "powercut: s:1:27: 128 doesn't fit in i8\n" }
+  })
+}

@@ -1,5 +1,6 @@
 // Turns a script's text into a Script, in one pass.
 import scan
+import ./formats { Format, NumberType }
 import ./scripts {
   Action, Expression, Operation, Operator, Place, Script, Statement, StatementId, Variable,
   VariableId, binary,
@@ -132,7 +133,14 @@ fn Parser.declaration(edit self) {
 
     variable.array_size = @number()
     @expect_token("]")
-  } else if @eat("=") {
+  }
+
+  if @peek().text == ":" {
+    if not is_lasting { fail @mistake("only a lasting variable can have a type") }
+    variable.format = @format()
+  }
+
+  if variable.array_size is none and @eat("=") {
     if is_lasting { @initial_values(edit variable) } else { assigned = @expression() }
   }
 
@@ -152,14 +160,34 @@ fn Parser.declaration(edit self) {
   }
 }
 
+fn Parser.format(edit self) -> Format {
+  @expect_token(":")
+  number_type = NumberType.from_name(@peek().text)
+    else fail @expected("a type ({NumberType.all.map(known => "{known.name}").join(", ")})")
+  @at += 1
+  is_high_first = @eat("high")
+  if is_high_first { @expect_token("first") }
+  Format { number_type, is_high_first }
+}
+
 fn Parser.initial_values(edit self, edit variable: Variable) {
   is_array = @eat("[")
-  variable.initial.push(@number())
+  @initial_value(edit variable)
   if not is_array { return }
 
-  while @eat(",") and @peek().text != "]" { variable.initial.push(@number()) }
+  while @eat(",") and @peek().text != "]" { @initial_value(edit variable) }
   @expect_token("]")
   variable.array_size = variable.initial.size
+}
+
+fn Parser.initial_value(edit self, edit variable: Variable) {
+  offset = @peek().offset
+  value = @number()
+  if variable.format is some(format) and not format.can_hold(value) {
+    fail Mistake { offset, message: "{value} doesn't fit in {format.number_type.name}" }
+  }
+
+  variable.initial.push(value)
 }
 
 // Statements

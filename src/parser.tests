@@ -17,6 +17,39 @@ test "declarations say where a variable lives, and what it starts with" {
   expect script.start is none
 }
 
+test "a lasting number or array may have a type, and an order for its bytes" {
+  source = `
+    lasting count: u16 = 255
+    lasting log[8]: i32 high first
+    lasting slot: u32 = [1, 2]
+    lasting boots: u16 high first = 1 may differ
+    `
+  expect parse(source).variables.map(variable => (variable.format, variable.array_size)) == [
+    (Format { number_type: :u16 }, none),
+    (Format { number_type: :i32, is_high_first: true }, 8),
+    (Format { number_type: :u32 }, 2),
+    (Format { number_type: :u16, is_high_first: true }, none),
+  ]
+}
+
+test "the words of a type still serve as names" {
+  name = each("u8", "i64", "high", "first")
+  expect mistake_in("lasting {name}: u8 high first; {name} = {name} + 1") == "none"
+}
+
+test "mistakes in types" {
+  expect mistake_in("lasting a: u64")
+    == "11: expected a type (u8, u16, u32, i8, i16, i32, i64), but found `u64`"
+  expect mistake_in("lasting a:").ends_with("but found the end of the script")
+  expect mistake_in("lasting a: u16 high = 1") == "20: expected `first`, but found `=`"
+  expect mistake_in("working a: u8") == "9: only a lasting variable can have a type"
+  expect mistake_in("working a[2]: u8") == "12: only a lasting variable can have a type"
+  expect mistake_in("lasting a: u8 = -1") == "16: -1 doesn't fit in u8"
+  expect mistake_in("lasting a: i8 = [127, 128]") == "22: 128 doesn't fit in i8"
+  expect mistake_in("lasting a[1]: u8 = [1]")
+    == "17: expected the end of the statement, but found `=`"
+}
+
 test "a statement keeps its line and its text" {
   script = parse("working n = 1\n\n  n  += (2 + # why\n  3)\nassert n == 6, \"six\"")
   expect script.statements.map(statement => "{statement.line} {statement.text}")

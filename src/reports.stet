@@ -18,7 +18,13 @@ type Failure { run: Run, symptom: Symptom, diagnosis: Diagnosis? }
 // Two failures have the same cause if they end in the same way, and blame the same lines for the
 // same things.
 type Cause { ending: Ending, blamed: List<(Text, StatementId)>? }
-type Ending = finished | endless | out_of_range(StatementId, VariableId) | stopped(Stop)
+
+type Ending =
+  | finished
+  | endless
+  | out_of_range(StatementId, VariableId)
+  | does_not_fit(StatementId)
+  | stopped(Stop)
 
 fn Failure.new(baseline: Baseline, take run: Run, take symptom: Symptom) -> Failure {
   diagnosis: Diagnosis? = blame.diagnose(baseline, run, symptom) catch blame.Unexplained(_) { none }
@@ -31,6 +37,7 @@ fn Failure.cause(self) -> Cause {
     :stopped(stop) => match stop.fault {
       :out_of_steps => :endless
       :out_of_range(cell) => :out_of_range(stop.statement, cell.variable)
+      :does_not_fit(_) => :does_not_fit(stop.statement)
       :broken_assertion | :division_by_zero | :overflow => :stopped(stop)
     }
   }
@@ -224,6 +231,11 @@ fn stop_text(script: Script, stop: Stop, max_steps: StepLimit) -> Text {
     :out_of_range(cell) => "{cell_text(script, cell)} is out of range at {place}"
     :division_by_zero => "division by zero at {place}"
     :overflow => "a number doesn't fit in 64 bits at {place}"
+    :does_not_fit(entry) => {
+      format = script.variables[entry.cell.variable].format
+        else panic("any number fits if there's no type")
+      "{entry_text(script, entry)} doesn't fit in {format.number_type.name} at {place}"
+    }
     :out_of_steps => "still running after {max_steps.with_noun("step")} (--max-steps), at {place}"
   }
 }

@@ -85,6 +85,19 @@ test "failures on one line are described together just if they're the same fault
   expect report.count("FAILED with") == if early == late { 1 } else { 2 }
 }
 
+test "a write that doesn't fit is one fault, whatever the value or index" {
+  source = `
+    lasting a[2]: u8; working w = 1; checkpoint; w += 1; checkpoint
+    task { a[w % 2] = 257 - w }
+    `
+  settings = CheckSettings { file_name: "s", max_steps: 9, recovery_cuts: 0, lists_all: true }
+  listed = check(parser.parse(source), settings).text
+  expect listed.contains("a[1] = 256 doesn't fit in u8 at line 2, `a[w % 2] = 257 - w`")
+  expect listed.contains("a[0] = 257 doesn't fit in u8")
+  grouped = check(parser.parse(source), CheckSettings { ..settings, lists_all: false }).text
+  expect grouped.count("FAILED with") == 1
+}
+
 test "a failure is still described if no write can be found that explains it" {
   baseline = Baseline(parser.parse("lasting n; n = 1"), 9)
 

@@ -1,4 +1,5 @@
 // A script that has been parsed: its variables, and its statements with the links between them.
+import ./formats { Format }
 
 pub type VariableId = index of Script.variables
 pub type StatementId = index of Script.statements
@@ -15,6 +16,8 @@ pub data Variable {
   name: Text,
   is_lasting: Bool,
   array_size: Int? = none,
+  // With no type, a cell has 64 bits, and a cut never splits a write to it.
+  format: Format? = none,
   // What the first cells hold before the first run. The rest hold 0.
   initial: List<Int> = [],
   // Whether a run with cuts may leave other values here than the normal run does.

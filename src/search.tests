@@ -17,6 +17,7 @@ fn outcome_of(script: Script, run: Run) -> model.Outcome {
     :out_of_range(_) => :out_of_range
     :division_by_zero => :division_by_zero
     :overflow => :overflow
+    :does_not_fit(_) => panic("no sample has a type")
     :out_of_steps => :out_of_steps
   })
 

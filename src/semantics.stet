@@ -1,6 +1,7 @@
 // What a script means, for proofs: the rules of README.md, written as plainly as can be. None of it
 // runs. The machine, the runs and the search are each proved against it.
 import ./contents { Contents }
+import ./formats { Format }
 import ./machines { Fault }
 import ./memory { Cell, Entry }
 import ./scripts {
@@ -138,6 +139,7 @@ pub spec fn State.stepped(self, script: Script) -> State? {
     :assign(place, expression) => {
       cell = @cell_of(script, place) catch _ { return none }
       value = @value_of(script, expression) catch _ { return none }
+      if format_of(script, cell) is some(format) and not format.can_hold(value) { return none }
       @written(script, Entry { cell, value }).moved_to(statement.next)
     }
     :assert(condition) => {
@@ -169,6 +171,10 @@ spec fn State.moved_to(self, next: StatementId?) -> State {
 
 spec fn is_lasting(script: Script, cell: Cell) -> Bool {
   script.variables.get(Int(cell.variable)) is some(variable) and variable.is_lasting
+}
+
+spec fn format_of(script: Script, cell: Cell) -> Format? {
+  (try script.variables.get(Int(cell.variable))).format
 }
 
 pub spec fn State.written(self, script: Script, entry: Entry) -> State {

@@ -42,6 +42,7 @@ const symbols: List<Text> = [
   "}",
   ",",
   ";",
+  ":",
 ]
 
 // Returns the tokens, of which the last is always :end_of_script. Comments are left out, and so are
