@@ -56,10 +56,11 @@ pub spec fn is_done_with(script: Script, steps: [Step], task_end: StatementId) -
 
 spec fn loops_back(script: Script, step: Step, task_end: StatementId) -> Bool {
   statement = script.statements.get(Int(step.statement)) else return false
-  not is_past(
-    if step.effect is :tested(false) { statement.otherwise } else { statement.next },
-    task_end,
-  )
+  step.ends_statement
+    and not is_past(
+      if step.effect is :tested(false) { statement.otherwise } else { statement.next },
+      task_end,
+    )
 }
 
 pub spec fn is_past(place: StatementId?, task_end: StatementId) -> Bool {

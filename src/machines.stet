@@ -1,5 +1,6 @@
 // The device that a script runs on, one step at a time.
 import ./contents { Contents }
+import ./formats { Format }
 import ./memory { Cell, Entry, Memory }
 import ./scripts { Expression, Operator, Place, Script, StatementId, VariableId }
 import ./semantics { State, first_value }
@@ -12,9 +13,18 @@ pub type Machine {
   pub readonly working: Memory = Memory(),
   // Inside a task, this holds its lasting writes until it commits. Otherwise it's none.
   pub readonly held: Memory? = none,
+  // Between the bytes of a write, this is that write, and its statement is still the next one.
+  pub readonly writing: PartialWrite? = none,
   pub readonly is_recovering: Bool = false,
   // This is none once the script has finished.
   pub readonly next: StatementId?,
+}
+
+// A write that takes a cell from the value `before` to `after`, a byte at a time.
+pub data PartialWrite { cell: Cell, format: Format, before: Int, after: Int, bytes_done: Int = 0 }
+
+pub fn PartialWrite.value_so_far(self) -> Int {
+  @format.partly_written(@before, @after, @bytes_done)
 }
 
 pub spec fn Machine.state(self) -> State {
@@ -23,12 +33,13 @@ pub spec fn Machine.state(self) -> State {
     restart_point: @restart_point,
     working: @working.contents(),
     draft: if @held is some(held) { held.laid_over(@lasting.contents()) } else { none },
+    writing: @writing,
     is_recovering: @is_recovering,
     next: @next,
   }
 }
 
-// What a step did.
+// What a step did. For a byte of a write, the entry is what the cell holds after that byte.
 pub type Effect =
   | wrote_lasting(Entry)
   | wrote_working(Entry)
@@ -77,7 +88,7 @@ pub fn Machine.new(script: Script) -> Machine {
 pub fn Machine.cut_power(edit self, script: Script) {
   // All working memory is erased, along with the writes of a task that hasn't committed.
   claim every cell: Cell { @working.get(cell) == 0 }
-  claim @held is none
+  claim @held is none and @writing is none
 
   // No completed lasting write is lost, and the script recovers or goes on from its restart point.
   claim identical(@lasting, old @lasting) and @restart_point == old @restart_point
@@ -86,6 +97,7 @@ pub fn Machine.cut_power(edit self, script: Script) {
 
   @working = Memory()
   @held = none
+  @writing = none
   @is_recovering = true
   @go_to(script.recovery)
 }
@@ -109,7 +121,7 @@ spec fn Machine.once_committed(self, cell: Cell) -> Int {
   }
 }
 
-// Runs the next statement, or fails with a Fault.
+// Runs the next statement, or writes the next byte of it, or fails with a Fault.
 pub fn Machine.step(edit self, script: Script) -> Effect {
   // It does what the language's rules say, and fails just when they do.
   claim (old self).state().stepped(script) == if succeeds { @state() } else { none }
@@ -165,13 +177,9 @@ pub fn Machine.step(edit self, script: Script) -> Effect {
   statement = script.statements[@next else panic("a finished script has no next step")]
   effect: Effect = match statement.action {
     :assign(place, expression) => {
-      entry = Entry { cell: @locate(script, place), value: @evaluate(script, expression) }
-      if script.variables[place.variable].format is some(format)
-          and not format.can_hold(entry.value) {
-        fail Fault.does_not_fit(entry)
-      }
-
-      @store(script, entry)
+      stored = @assign(script, place, expression)
+      if @writing is not none { return stored }
+      stored
     }
     :assert(condition) => {
       if @evaluate(script, condition) == 0 { fail Fault.broken_assertion }
@@ -201,6 +209,25 @@ pub fn Machine.step(edit self, script: Script) -> Effect {
 
   @go_to(if effect is :tested(false) { statement.otherwise } else { statement.next })
   effect
+}
+
+// Takes one step of a write. Its cell and value are only worked out in the first.
+fn Machine.assign(edit self, script: Script, place: Place, expression: Expression) -> Effect {
+  if @writing is some(write) { return @write_byte(script, write) }
+
+  entry = Entry { cell: @locate(script, place), value: @evaluate(script, expression) }
+  format = script.variables[place.variable].format else return @store(script, entry)
+  if not format.can_hold(entry.value) { fail Fault.does_not_fit(entry) }
+  if @held is not none { return @store(script, entry) }
+
+  before = @load(script, entry.cell)
+  @write_byte(script, PartialWrite { cell: entry.cell, format, before, after: entry.value })
+}
+
+fn Machine.write_byte(edit self, script: Script, earlier: PartialWrite) -> Effect {
+  write = PartialWrite { ..earlier, bytes_done: earlier.bytes_done + 1 }
+  @writing = if write.bytes_done < write.format.number_type.size { write } else { none }
+  @store(script, Entry { cell: write.cell, value: write.value_so_far() })
 }
 
 fn Machine.store(edit self, script: Script, entry: Entry) -> Effect {

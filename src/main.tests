@@ -448,3 +448,56 @@ test "a first value that doesn't fit its type is refused" with scenarios {
       == CommandResult { exit_code: 2, stderr: "powercut: s:1:27: 128 doesn't fit in i8\n" }
   })
 }
+
+test "run shows each byte of a typed write, but not in a task" with scenarios {
+  source = `
+    lasting alt: i16 = 1
+    lasting a: u16 = [0, 7]
+    lasting n: u32 = 255
+    lasting first: u8
+    alt = -2
+    a[a[0]] = 257
+    first = 9
+    task { n += 1 }
+    `
+  expected = `
+    step  line  statement      effect
+       1     5  alt = -2       alt = 254 (lasting, byte 1 of 2)
+    ----  power cut after step 1 (line 5); restart at line 5
+       1     5  alt = -2       alt = 254 (lasting, byte 1 of 2)
+       2     5  alt = -2       alt = -2 (lasting, byte 2 of 2)
+       3     6  a[a[0]] = 257  a[0] = 1 (lasting, byte 1 of 2)
+       4     6  a[a[0]] = 257  a[0] = 257 (lasting, byte 2 of 2)
+       5     7  first = 9      first = 9 (lasting)
+       6     8  task           begun
+       7     8  n += 1         n = 256 (held until the commit)
+       8     8  end of task    committed
+
+    Lasting memory: alt = -2, a[0] = 257, a[1] = 7, n = 256, first = 9
+
+    PASSED
+    `
+  with_script(source, () => {
+    expect run_command("run s --cuts 1") == CommandResult { stdout: expected + "\n" }
+  })
+}
+
+test "a value that's written beside the live one survives any cut" with scenarios {
+  source = `
+    lasting slot: u32 = [65535, 1000]
+    lasting live: u8
+    lasting total: u16 = 255
+    recover { assert slot[live] == 65535 or slot[live] == 65536 }
+    slot[1] = slot[0] + 1
+    live = 1
+    task { total += 1 }
+    `
+  expected = `
+    The normal run takes 8 steps.
+    PASSED: no failure in 9 runs with cuts
+    More cuts lead to no new state, so the script survives any number of them.
+    `
+  with_script(source, () => {
+    expect run_command("check s --recovery-cuts 1") == CommandResult { stdout: expected + "\n" }
+  })
+}

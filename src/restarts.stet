@@ -1,7 +1,7 @@
 // Finds the states that one more cut can restart a script in, and remembers those that it has seen.
 import ./contents { Contents }
 import ./coverage { Coverage }
-import ./machines { Machine }
+import ./machines { Machine, PartialWrite }
 import ./memory { Entry }
 import ./scripts { Script, StatementId }
 import ./semantics { State, state_at }
@@ -12,7 +12,13 @@ import ./verdicts { Baseline, is_reached }
 type Remains { lasting: List<Entry>, restart_point: StatementId? }
 
 // The rest of a machine, at a point where no task holds any writes.
-type Volatile { working: List<Entry>, is_in_task: Bool, next: StatementId?, is_recovering: Bool }
+type Volatile {
+  working: List<Entry>,
+  is_in_task: Bool,
+  writing: PartialWrite?,
+  next: StatementId?,
+  is_recovering: Bool,
+}
 
 spec fn state_of(remains: Remains, volatile: Volatile) -> State {
   lasting = Contents.blank().set_all(remains.lasting)
@@ -21,6 +27,7 @@ spec fn state_of(remains: Remains, volatile: Volatile) -> State {
     restart_point: remains.restart_point,
     working: Contents.blank().set_all(volatile.working),
     draft: if volatile.is_in_task { lasting } else { none },
+    writing: volatile.writing,
     is_recovering: volatile.is_recovering,
     next: volatile.next,
   }
@@ -102,6 +109,7 @@ pub fn new_restarts(baseline: Baseline, from: PowerOn, edit seen: Seen) -> List<
       visit = Volatile {
         working: machine.working.entries(),
         is_in_task: machine.held is not none,
+        writing: machine.writing,
         next: machine.next,
         is_recovering: machine.is_recovering,
       }

@@ -19,6 +19,10 @@ pub data Step {
   is_recovering: Bool,
   statement: StatementId,
   effect: Effect,
+  // A write to a typed cell may take several steps. This counts them from 1, and is 1 for any
+  // other.
+  byte: u8,
+  ends_statement: Bool,
 }
 
 pub data Cut { after_steps: Int, section: Int, erased: List<Entry>, restart_point: StatementId? }
@@ -157,6 +161,7 @@ fn Run.step(edit self, script: Script, statement: StatementId, max_steps: StepLi
   if @steps_since_cut == max_steps { fail Fault.out_of_steps }
   restart_point = @machine.restart_point
   is_recovering = @machine.is_recovering
+  byte = u8((@machine.writing?.bytes_done else 0) + 1)
   effect = @machine.step(script)
   @steps_since_cut += 1
   @steps.push(Step {
@@ -166,6 +171,8 @@ fn Run.step(edit self, script: Script, statement: StatementId, max_steps: StepLi
     is_recovering,
     statement,
     effect,
+    byte,
+    ends_statement: @machine.writing is none,
   })
 
   // A checkpoint in a loop saves the same place again. A task that's restarted saves nothing new.

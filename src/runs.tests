@@ -60,3 +60,24 @@ test "a task in recover is all or nothing, and doesn't move the restart point" {
   source = `lasting a; lasting b; lasting c; recover { task { a += 1; b += 1 } }; c += 1`
   expect ending(source, [1, 3]) == "a=1 b=1 c=2" and ending(source, [1, 4]) == "a=2 b=2 c=2"
 }
+
+test "a cut between bytes leaves those written, and the restart reads what they make" {
+  source = `lasting n: u32 = 65535; lasting seen; recover { seen = n + 1 }; n = 65536`
+  (cut, left) = each((0, 65_535), (1, 65_280), (2, 0), (3, 65_536), (4, 65_536))
+  expect ending(source, [cut]) == "n=65536 seen={left + 1}"
+}
+
+test "a write in recover is split too, unless it's in a task" {
+  expect ending(`lasting n: u16 = 255; recover { n += 1 }`, [0, 1]) == "n=1"
+  expect ending(`lasting n: u16 = 255; recover { task { n += 1 } }`, [0, each(1, 2)]) == "n=256"
+}
+
+test "each byte counts toward the step limit, even one that doesn't change" {
+  script = parser.parse("lasting n: i64; n = 0")
+  expect run(script, [], 8).stop is none and run(script, [], 7).stop?.fault == :out_of_steps
+}
+
+test "a value that doesn't fit writes no byte" {
+  stopped = run(parser.parse("lasting n: u16 = 7; n = 65537"), [], 9)
+  expect stopped.steps.is_empty() and stopped.machine.lasting.entries()[0].value == 7
+}

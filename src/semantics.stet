@@ -2,7 +2,7 @@
 // runs. The machine, the runs and the search are each proved against it.
 import ./contents { Contents }
 import ./formats { Format }
-import ./machines { Fault }
+import ./machines { Fault, PartialWrite }
 import ./memory { Cell, Entry }
 import ./scripts {
   Expression, Operation, Operator, Place, Script, StatementId, Variable, VariableId,
@@ -14,6 +14,8 @@ pub spec data State {
   working: Contents,
   // Inside a task, this is the copy of lasting memory that it works on. Otherwise it's none.
   draft: Contents?,
+  // The write that's under way, if some of its bytes have been written and some haven't.
+  writing: PartialWrite?,
   is_recovering: Bool,
   next: StatementId?,
 }
@@ -72,6 +74,7 @@ pub spec fn first_state(script: Script) -> State {
     restart_point: script.start,
     working: Contents.blank(),
     draft: none,
+    writing: none,
     is_recovering: false,
     next: script.start,
   }
@@ -125,6 +128,7 @@ pub spec fn State.restarted(self, script: Script) -> State {
     restart_point: @restart_point,
     working: Contents.blank(),
     draft: none,
+    writing: none,
     is_recovering: script.recovery is not none,
     next: if script.recovery is none { @restart_point } else { script.recovery },
   }
@@ -137,9 +141,16 @@ pub spec fn State.stepped(self, script: Script) -> State? {
   statement = try script.statements.get(Int(try @next))
   match statement.action {
     :assign(place, expression) => {
+      if @writing is some(write) { return @with_next_byte(script, write, statement.next) }
+
       cell = @cell_of(script, place) catch _ { return none }
       value = @value_of(script, expression) catch _ { return none }
-      if format_of(script, cell) is some(format) and not format.can_hold(value) { return none }
+      if format_of(script, cell) is some(format) {
+        if not format.can_hold(value) { return none }
+        write = PartialWrite { cell, format, before: @read(script, cell), after: value }
+        if @draft is none { return @with_next_byte(script, write, statement.next) }
+      }
+
       @written(script, Entry { cell, value }).moved_to(statement.next)
     }
     :assert(condition) => {
@@ -155,6 +166,25 @@ pub spec fn State.stepped(self, script: Script) -> State? {
     :commit_task => State { ..self, lasting: try @draft, draft: none }.saving(statement.next)
       .moved_to(statement.next)
   }
+}
+
+// The script only goes on to the next statement with the write's last byte.
+spec fn State.with_next_byte(
+  self,
+  script: Script,
+  write: PartialWrite,
+  next: StatementId?,
+) -> State {
+  if write.bytes_done + 1 >= write.format.number_type.size {
+    entry = Entry { cell: write.cell, value: write.after }
+    return State { ..self, writing: none }.written(script, entry).moved_to(next)
+  }
+
+  writing = PartialWrite { ..write, bytes_done: write.bytes_done + 1 }
+  State { ..self, writing }.written(script, Entry {
+    cell: write.cell,
+    value: writing.value_so_far(),
+  })
 }
 
 spec fn State.saving(self, restart_point: StatementId?) -> State {

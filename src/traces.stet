@@ -1,7 +1,6 @@
 // Shows a run as text, one step on each line.
-import ./machines { Effect }
 import ./memory { Cell, Entry }
-import ./runs { Run }
+import ./runs { Run, Step }
 import ./scripts { Script, StatementId }
 
 pub fn cell_text(script: Script, cell: Cell) -> Text {
@@ -48,8 +47,11 @@ pub fn cut_text(script: Script, run: Run, index: Int) -> Text {
   text + "restart at line {script.statements[restart_point].line}"
 }
 
-fn effect_text(script: Script, effect: Effect) -> Text {
-  match effect {
+fn effect_text(script: Script, step: Step) -> Text {
+  match step.effect {
+    :wrote_lasting(entry)
+      if script.variables[entry.cell.variable].format?.number_type.size is some(size)
+        and size > 1 => "{entry_text(script, entry)} (lasting, byte {step.byte} of {size})"
     :wrote_lasting(entry) => "{entry_text(script, entry)} (lasting)"
     :wrote_working(entry) => entry_text(script, entry)
     :tested(holds) => "{holds}"
@@ -77,7 +79,7 @@ pub fn trace(script: Script, run: Run) -> Text {
   for cuts_before in 0..=run.cuts.size {
     while steps.first() is some(step) and step.cuts_before == cuts_before {
       statement = script.statements[step.statement]
-      effect = effect_text(script, step.effect)
+      effect = effect_text(script, step)
       text += row("{step.number}", "{statement.line}", statement.text, effect, aligned)
       steps = steps[1..]
     }
