@@ -1,3 +1,5 @@
+import ./layouts { Layout }
+
 // Returns what a cell holds before the first byte of a write, and after each.
 fn stages(
   number_type: NumberType,
@@ -22,4 +24,23 @@ test "the sign changes with the highest byte" {
   expect stages(:i64, Int.max_value(), Int.min_value())[7] == 0x7f00_0000_0000_0000
   expect stages(:i64, Int.max_value(), Int.min_value(), is_high_first: true)[1]
     == -0x7f00_0000_0000_0001
+}
+
+test "a partly written number has the new bytes so far, and the old ones after them" (
+  format: Format,
+  one: u64,
+  other: u64,
+) {
+  size = format.number_type.size
+  layout = Layout {
+    size,
+    is_signed: format.number_type.name.starts_with("i"),
+    is_high_first: format.is_high_first,
+  }
+
+  (before, after) = (one.le_bytes()[..size], other.le_bytes()[..size])
+  for count in 0..=size {
+    expect format.partly_written(layout.number(before), layout.number(after), count)
+      == layout.number(after[..count] + before[count..])
+  }
 }

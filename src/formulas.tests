@@ -6,7 +6,7 @@ import random
 const plain_names: List<Text> = ["a", "b", "spare", "w"]
 pub const plain_count = 4
 pub const spare = 2
-const log_start = 4
+pub const log_start = 4
 const buffer_start = 6
 pub const working_cells: List<Int> = [3, 6, 7]
 
@@ -20,7 +20,13 @@ pub type Formula =
   | opposite(Formula)
   | binary(left: Formula, symbol: Text, right: Formula)
 
-pub type Trouble = broken_assertion | out_of_range | division_by_zero | overflow | out_of_steps
+pub type Trouble =
+  | broken_assertion
+  | out_of_range
+  | division_by_zero
+  | overflow
+  | does_not_fit
+  | out_of_steps
 
 const symbols: List<Text> = ["or", "and", "==", "!=", "<", "<=", ">", ">=", "+", "-", "*", "/", "%"]
 
@@ -91,6 +97,19 @@ pub fn Formula.source(self, at_least: Int = 0) -> Text {
   }
 
   if own < at_least { "({text})" } else { text }
+}
+
+// Returns the same formula for a script that counts in steps of `unit`.
+pub fn Formula.scaled(self, unit: Int) -> Formula {
+  match self {
+    :number(number) => :number(number * unit)
+    :binary(left, symbol, right) => :binary(left.scaled(unit), symbol, right.scaled(unit))
+    else => self
+  }
+}
+
+pub fn Target.scaled(self, unit: Int) -> Target {
+  if self is :log(index) { :log(:binary(index, "/", :number(unit))) } else { self }
 }
 
 pub fn Target.cell(self, cells: [Int]) -> Int {

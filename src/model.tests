@@ -2,8 +2,7 @@
 // on a list of the statements that are left to do, and undoes a task where the real one holds it.
 import random
 import ./formulas { Formula, Target, Trouble, random_formula, random_target }
-
-const declarations = "lasting a; lasting b = 1; lasting spare may differ; working w; lasting log[2]; working buffer[2]\n"
+import ./layouts { Layout, random_layout }
 
 pub const max_steps = 30
 
@@ -16,8 +15,29 @@ type Line =
   | checkpoint
   | task(body: List<Line>)
   | commit
+  | store_byte(cell: Int, place: Int, byte: u8)
 
-pub type Sample { recovery: List<Line>, body: List<Line>, undoes_writes: Bool = false }
+pub type Sample {
+  recovery: List<Line>,
+  body: List<Line>,
+  undoes_writes: Bool = false,
+  // The type of each cell that has one.
+  layouts: Map<Int, Layout> = Map(),
+}
+
+// Returns the same script with types for most of its lasting variables.
+pub fn Sample.with_types(self, seed: u64) -> Sample {
+  var rng = random.new(~seed), sample = self
+  for cell in [0, 1, formulas.spare, formulas.log_start] {
+    if rng.below(6) > 0 { sample.layouts[cell] = random_layout(edit rng) }
+  }
+
+  if sample.layouts.get(formulas.log_start) is some(layout) {
+    sample.layouts[formulas.log_start + 1] = layout
+  }
+
+  sample
+}
 
 // Returns the same script on a device whose cuts undo every write since the restart point, so that
 // none can be repeated and no record can be torn.
@@ -168,6 +188,35 @@ pub fn cycling_sample(seed: u64) -> Sample {
   }
 }
 
+// Returns a script with types, that may use any part of the language.
+pub fn typed_sample(seed: u64) -> Sample { varied_sample(seed).with_types(seed) }
+
+// Returns a script with types that counts in large steps, so that most of its writes can be torn.
+pub fn tearing_sample(seed: u64) -> Sample {
+  var rng = random.new(seed +% 2)
+  unit = [128, 200, 255, 257, 300][rng.below(5)]
+  start = if rng.below(2) == 0 { sample(seed) } else { longer_sample(seed) }
+  var recovery = scaled(start.recovery, unit)
+  if rng.below(3) == 0 {
+    rest = Formula.binary(:read(:plain(rng.below(3))), "%", :number(unit))
+    recovery.push(:assert(:binary(rest, "<=", :number(1))))
+  }
+
+  Sample { recovery, body: scaled(start.body, unit) }.with_types(seed)
+}
+
+fn scaled(lines: [Line], unit: Int) -> List<Line> {
+  lines.map(line => match line {
+    :set(target, value) => :set(target.scaled(unit), value.scaled(unit))
+    :assert(condition) => :assert(condition.scaled(unit))
+    :choose(condition, yes, no) =>
+      :choose(condition.scaled(unit), scaled(yes, unit), scaled(no, unit))
+    :repeat(condition, body) => :repeat(condition.scaled(unit), scaled(body, unit))
+    :task(body) => :task(scaled(body, unit))
+    else => line
+  })
+}
+
 // Returns so many scripts of one kind, the same ones each time.
 pub fn draw(count: Int, kind: fn(u64) -> Sample) -> List<Sample> {
   List.filled_by(count, seed => kind(u64(seed)))
@@ -186,14 +235,18 @@ fn block_text(lines: [Line]) -> Text {
       :repeat(condition, body) => "while {condition.source()} \{\n{block_text(body)}}\n"
       :checkpoint => "checkpoint\n"
       :task(body) => "task \{\n{block_text(body)}}\n"
-      :commit => panic("only the interpreter adds a commit")
+      :commit | :store_byte(_, _, _) => panic("only the interpreter adds these")
     })
     .join("")
 }
 
 pub fn Sample.source(self) -> Text {
-  "{declarations}recover \{\n{block_text(@recovery)}}\n{block_text(@body)}"
+  "lasting a{@type_of(0)}; lasting b{@type_of(1)} = 1; lasting spare{@type_of(formulas.spare)} may differ; "
+    + "working w; lasting log[2]{@type_of(formulas.log_start)}; working buffer[2]\n"
+    + "recover \{\n{block_text(@recovery)}}\n{block_text(@body)}"
 }
+
+fn Sample.type_of(self, cell: Int) -> Text { @layouts.get(cell)?.source() else "" }
 
 // `steps` counts those since the last cut.
 pub data Outcome { trouble: Trouble?, steps: Int, cells: List<Int> }
@@ -201,6 +254,7 @@ pub data Outcome { trouble: Trouble?, steps: Int, cells: List<Int> }
 const first_cells: List<Int> = [0, 1, 0, 0, 0, 0, 0, 0]
 
 type Device {
+  layouts: Map<Int, Layout>,
   cells: List<Int> = first_cells,
   at_restart_point: List<Int> = first_cells,
   before_task: List<Int>? = none,
@@ -213,15 +267,33 @@ type Device {
 fn Device.step(edit self) {
   is_recovering = not @to_recover.is_empty()
   edit to_do = if is_recovering { @to_recover } else { @to_do }
+  if to_do[0] is :update(target, symbol, value) {
+    to_do[0] = :set(target, :binary(:read(target), symbol, value))
+  }
+
+  // Outside a task, a write to a typed cell is replaced by one for each of its bytes.
+  if to_do[0] is :set(target, formula) and @layouts.get(target.cell(@cells)) is some(layout) {
+    cell = target.cell(@cells)
+    value = formula.value(@cells)
+    if not layout.holds(value) { fail Trouble.does_not_fit }
+    if @before_task is none {
+      bytes = layout.bytes(value)
+      to_do =
+        List.filled_by(bytes.size, place => Line.store_byte(cell, place, bytes[place])) + to_do[1..]
+    }
+  }
+
   line = to_do.remove(0)
   match line {
     :set(target, value) => {
       cell = target.cell(@cells)
       @cells[cell] = value.value(@cells)
     }
-    :update(target, symbol, value) => {
-      cell = target.cell(@cells)
-      @cells[cell] = Formula.binary(:read(target), symbol, value).value(@cells)
+    :update(_, _, _) => panic("it was turned into a plain write")
+    :store_byte(cell, place, byte) => {
+      var bytes = @layouts[cell].bytes(@cells[cell])
+      bytes[place] = byte
+      @cells[cell] = @layouts[cell].number(bytes)
     }
     :assert(condition) => if condition.value(@cells) == 0 { fail Trouble.broken_assertion }
     :choose(condition, yes, no) =>
@@ -249,7 +321,7 @@ fn Device.lose_power(edit self) {
 
 // Returns the device as the power comes on after these cuts, which the run has to get to.
 fn Sample.after(self, cuts: [Int]) -> Device {
-  var device = Device { saved: @body, to_do: @body }
+  var device = Device { layouts: @layouts, saved: @body, to_do: @body }
   for steps in cuts {
     for _ in 0..steps {
       device.step() catch _ { panic("the run stops before this cut") }

@@ -17,7 +17,7 @@ fn outcome_of(script: Script, run: Run) -> model.Outcome {
     :out_of_range(_) => :out_of_range
     :division_by_zero => :division_by_zero
     :overflow => :overflow
-    :does_not_fit(_) => panic("no sample has a type")
+    :does_not_fit(_) => :does_not_fit
     :out_of_steps => :out_of_steps
   })
 
@@ -42,10 +42,14 @@ test "every run with up to two cuts ends as it does in the model" (seed: u64) {
   expect_runs_as_in_model(model.sample(seed))
 }
 
+test "so does every such run of a script whose writes can be torn" (seed: u64) {
+  expect_runs_as_in_model(model.tearing_sample(seed))
+}
+
 test "so does every such run of a script that uses the whole language" {
   set_time_limit(120s)
   var troubles = Set<Trouble?>()
-  for sample in model.draw(1_000, model.varied_sample) {
+  for sample in model.draw(1_000, model.varied_sample) + model.draw(500, model.typed_sample) {
     expect_runs_as_in_model(sample)
     troubles.add(sample.run([]).trouble)
   }
@@ -57,7 +61,10 @@ test "so does every such run of a script that uses the whole language" {
 test "the search finds a failure just when trying every list of cuts does" {
   set_time_limit(120s)
   var passed = 0, failed_at_once = 0, failed_in_recovery = 0
-  for sample in model.draw(600, model.sample) + model.draw(300, model.varied_sample) {
+  samples = model.draw(600, model.sample)
+    + model.draw(300, model.varied_sample)
+    + model.draw(150, model.tearing_sample)
+  for sample in samples {
     baseline = Baseline(parser.parse(sample.source()), model.max_steps) catch _ {
       expect sample.run([]).trouble is not none
       continue
@@ -91,7 +98,10 @@ test "the search finds a failure just when trying every list of cuts does" {
 test "the search needs as many cuts as the model to fail a script, or to see that none can" {
   set_time_limit(120s)
   var survivors = 0, late_failures = 0
-  for sample in model.draw(600, model.patient_sample) + model.draw(600, model.varied_sample) {
+  samples = model.draw(600, model.patient_sample)
+    + model.draw(600, model.varied_sample)
+    + model.draw(300, model.typed_sample)
+  for sample in samples {
     baseline = Baseline(parser.parse(sample.source()), model.max_steps) catch _ { continue }
     findings = search(baseline, 8)
     fate: model.Fate = if findings.failing.first() is some(cuts) {
