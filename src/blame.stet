@@ -12,7 +12,7 @@ import ./stretches { Span, Stretch, stretches }
 import ./suspects { suspects }
 import ./trials { Trials, step_limit }
 import ./verdicts { Baseline, Symptom }
-import ./writes { Write, writes_by_section }
+import ./writes { Write, progress_at, writes_by_section }
 
 // Each `expected` is a write of the passing run, and the others are the failing run's.
 pub type Blame =
@@ -275,7 +275,9 @@ fn awaited(
   // If the passing run gets past the same statement without this write, it isn't the cause.
   since = expected.last_where(write => write.position < next.position)?.position else 0
   is_needed = not reference.steps[since..next.position].any(step => {
-    step.section >= span.first and step.statement == stopped_at
+    step.section >= span.first
+      and step.statement == stopped_at
+      and progress_at(reference, step) == :made
   })
 
   if is_needed { next } else { none }

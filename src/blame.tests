@@ -296,6 +296,12 @@ test "a count isn't blamed for coming between two writes of a task that the cut 
   expect not blamed(source, [each(1..=5)]).any(blame => blame.contains("ticks"))
 }
 
+test "a write that's cut short is made if its cell holds the new value, and not if it holds the old" {
+  expect blamed(`lasting n: u32; n += 1`, [each(1..=4)]) == ["repeated n = 1 as n = 2"]
+  source = `lasting done; lasting a: u32 high first; if not done { done = 1; a = 5 }`
+  expect blamed(source, [each(2..=5)]) == ["missed a = 5"]
+}
+
 fn Run.has(self, write: Write) -> Bool {
   @steps.get(write.position) == write.step
     and write.step.effect is :wrote_lasting(entry) | :held(entry)
@@ -620,6 +626,50 @@ test "a cut anywhere inside a task is blamed like one at its start" {
     at_start = blamed(source, [begun])
     for steps in begun + 1..baseline.normal.steps.size {
       expect blamed(source, [steps]) == at_start
+      compared += 1
+    }
+  }
+
+  expect compared >= 1_000
+}
+
+// Returns the cuts that leave the same memory in a script with no types, or none if a write is
+// torn.
+fn whole_cuts(run: Run) -> List<Int>? {
+  var cuts = List<Int>()
+  for index, cut in run.cuts {
+    steps = run.steps.filter(step => step.cuts_before == index)
+    var count = steps.count(step => step.ends_statement)
+    if cut.interrupted is some(write) {
+      :wrote_lasting(left) = steps[steps.size - 1].effect else panic("a byte was written")
+      if left.value != write.before and left.value != write.after { return none }
+      count += Int(left.value == write.after)
+    }
+
+    cuts.push(count)
+  }
+
+  cuts
+}
+
+test "if no write is torn, types change no blame" {
+  set_time_limit(120s)
+  var compared = 0
+  samples = model.draw(300, model.longer_sample) + model.draw(30, model.cycling_sample)
+  for sample in samples {
+    plain = sample.source()
+    typed = plain
+      .replace("lasting a", "lasting a: i16")
+      .replace("lasting b", "lasting b: i16 high first")
+      .replace("lasting spare", "lasting spare: i32")
+      .replace("lasting log[2]", "lasting log[2]: i16")
+    baseline = Baseline(parser.parse(typed), 100) catch _ { continue }
+    for cuts in short_cut_lists(baseline) {
+      run = baseline.run(cuts)
+      if baseline.symptom(run) is none or run.stop?.fault == :out_of_steps { continue }
+      if not run.cuts.any(cut => cut.interrupted is not none) { continue }
+
+      expect blamed(typed, cuts) == blamed(plain, whole_cuts(run) else continue)
       compared += 1
     }
   }

@@ -4,7 +4,7 @@ import ./machines { Machine }
 import ./memory { Cell, Memory }
 import ./runs { Run }
 import ./scripts { Script, StatementId, VariableId }
-import ./writes { Write, writes_by_section }
+import ./writes { Write, progress_at, writes_by_section }
 
 pub type Loan {
   lender: read Run,
@@ -23,7 +23,9 @@ pub fn Loan.new(script: Script, lender: Run, variables: Set<VariableId>) -> Loan
   is_read_by = script.statements.map(statement => statement.action.loaded().has_any(variables))
   var visits = Map<StatementId, List<Visit>>()
   for position, step in lender.steps {
-    if is_read_by[Int(step.statement)] and not step.is_recovering {
+    if is_read_by[Int(step.statement)]
+        and not step.is_recovering
+        and progress_at(lender, step) == :made {
       visit = Visit { position, section: step.section, cuts_before: step.cuts_before }
       add_visit(edit visits.get_or_insert(step.statement, []), visit)
     }

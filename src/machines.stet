@@ -27,6 +27,8 @@ pub fn PartialWrite.value_so_far(self) -> Int {
   @format.partly_written(@before, @after, @bytes_done)
 }
 
+pub fn PartialWrite.bytes_left(self) -> Int { @format.number_type.size - @bytes_done }
+
 pub spec fn Machine.state(self) -> State {
   State {
     lasting: @lasting.contents(),

@@ -501,3 +501,26 @@ test "a value that's written beside the live one survives any cut" with scenario
     expect run_command("check s --recovery-cuts 1") == CommandResult { stdout: expected + "\n" }
   })
 }
+
+test "a cut inside a harmless write is blamed like those around it" with scenarios {
+  source = `
+    lasting stamp: u16
+    lasting count
+    count += 1
+    stamp = 300
+    checkpoint
+    `
+  report = `
+    The normal run takes 4 steps.
+
+    FAILED with --cuts 1: ends with count = 2 (normally 1)
+      power cut after step 1 (line 3); restart at line 3
+      repeated write: line 3, `count += 1`
+        wrote count = 1 at step 1, and then count = 2 at step 1 after cut 1
+      replay: powercut run s --cuts 1
+      fails in the same way with --cuts 2 / 3
+
+    FAILED: 3 of 5 runs with cuts
+    `
+  expect_report(source, "", report)
+}

@@ -1,6 +1,6 @@
 // Runs a whole script with the given power cuts, and records what each step did.
 import ./histories { is_done_with, is_in_task, is_past, lasting_value, written_in_task }
-import ./machines { Effect, Fault, Machine }
+import ./machines { Effect, Fault, Machine, PartialWrite }
 import ./memory { Cell, Entry }
 import ./scripts { Script, StatementId }
 import ./semantics { state_at }
@@ -25,7 +25,14 @@ pub data Step {
   ends_statement: Bool,
 }
 
-pub data Cut { after_steps: Int, section: Int, erased: List<Entry>, restart_point: StatementId? }
+pub data Cut {
+  after_steps: Int,
+  section: Int,
+  erased: List<Entry>,
+  restart_point: StatementId?,
+  // The write that this cut fell inside, if any.
+  interrupted: PartialWrite?,
+}
 
 // The statement that a run couldn't get past.
 pub data Stop { statement: StatementId, fault: Fault }
@@ -185,6 +192,7 @@ fn Run.cut_power(edit self, script: Script) {
     section: @section,
     erased: @machine.working.entries(),
     restart_point: @machine.restart_point,
+    interrupted: @machine.writing,
   })
 
   @machine.cut_power(script)

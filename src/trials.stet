@@ -3,10 +3,10 @@
 import ./loans { Loan, Turns }
 import ./machines { Machine }
 import ./memory { Cell }
-import ./runs { Run, StepLimit }
+import ./runs { Cut, Run, StepLimit }
 import ./scripts { Action, Expression, Operation, Place, Script, StatementId, VariableId }
 import ./verdicts { Baseline, Symptom }
-import ./writes { writes_by_section }
+import ./writes { progress_at, progress_of, writes_by_section }
 
 pub type Trials {
   script: Script,
@@ -16,7 +16,8 @@ pub type Trials {
   symptom: read Symptom,
   lasting_suspects: Set<VariableId>,
   // The first cut that the runs don't share: its section, and its position in both of them. A cut
-  // inside a task leaves none of its writes, so it counts as coming before the task.
+  // inside a task leaves none of its writes, so it counts as coming before the task. One
+  // inside a write that's already made counts as coming after the write.
   section: Int,
   cut: Int,
 }
@@ -45,7 +46,7 @@ pub fn Trials.new(
     symptom,
     lasting_suspects: suspects.filter(variable => baseline.script.variables[variable].is_lasting),
     section: failing.cuts[passing.cuts.size].section,
-    cut: kept_steps(failing, passing.cuts.size),
+    cut: kept_steps(failing, passing.cuts.size) + idle_bytes(failing.cuts[passing.cuts.size]),
   }
 }
 
@@ -60,6 +61,15 @@ fn kept_steps(run: Run, cut: Int) -> Int {
   }
 
   kept
+}
+
+// Returns how many bytes a write still had to go at a cut, if none of them would change its cell.
+fn idle_bytes(cut: Cut) -> Int {
+  if cut.interrupted is some(write) and progress_of(write) == :made {
+    write.bytes_left()
+  } else {
+    0
+  }
 }
 
 // Returns whether the failing run ends otherwise with the passing run's values of these variables,
@@ -155,7 +165,10 @@ fn Trials.run(self, cuts: [Int], alike: Int, loan: Loan, timing: Timing) -> Run 
   var turns = Turns(), rewritten = Set<Cell>()
   loop {
     if run.steps_since_cut == 0 { turns.clear() }
-    if run.cuts.size >= alike and run.machine.next is some(id) and loan.is_read_by[Int(id)] {
+    if run.cuts.size >= alike
+        and run.machine.next is some(id)
+        and loan.is_read_by[Int(id)]
+        and run.machine.writing is none {
       action = @script.statements[id].action
       reader = Reader { script: @script, machine: run.machine, variables: loan.variables }
       fixed: Int? = match timing {
@@ -190,23 +203,31 @@ fn Trials.run(self, cuts: [Int], alike: Int, loan: Loan, timing: Timing) -> Run 
 }
 
 // Other values may take more steps or fewer. So this finds the last step before one of `original`'s
-// cuts that `mixed` takes too, and returns its number there.
+// cuts that `mixed` takes too, and returns its number there. A cut that tears a write stays at the
+// same byte of it.
 fn same_place(script: Script, original: Run, mixed: Run, cut: Int) -> Int {
   numbers = step_numbers(script, mixed, cut)
-  shared =
-    step_numbers(script, original, cut).keys().last_where(place => numbers.has(place)) else return 0
-  numbers[shared]
+  places = step_numbers(script, original, cut).keys()
+  shared = places.find_last_where(place => numbers.has(place)) else return 0
+  number = numbers[places[shared]]
+  if shared == places.size - 1
+      and original.cuts[cut].interrupted is some(write)
+      and progress_of(write) == :torn {
+    return number - write.bytes_left()
+  }
+
+  number
 }
 
 // A statement, and which turn it's in of each test that leads to it, outermost first. Counting how
 // often it has run wouldn't do, since an `if` may skip it in some turns of a loop.
 type Occurrence { statement: StatementId, outer_turns: List<Int>, turn: Int }
 
-// Returns the number of each step after so many cuts.
+// Returns the number of each statement's last step, after so many cuts.
 fn step_numbers(script: Script, run: Run, cuts_before: Int) -> Map<Occurrence, Int> {
   var numbers = Map<Occurrence, Int>(), latest = Map<StatementId, Occurrence>()
   for step in run.steps {
-    if step.cuts_before != cuts_before { continue }
+    if step.cuts_before != cuts_before or progress_at(run, step) == :not_made { continue }
 
     var occurrence = Occurrence { statement: step.statement, outer_turns: [], turn: 1 }
     if script.statements[step.statement].guard is some(guard) and latest.get(guard) is some(outer) {
