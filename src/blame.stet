@@ -10,9 +10,10 @@ import ./runs { Run }
 import ./scripts { StatementId, VariableId }
 import ./stretches { Span, Stretch, stretches }
 import ./suspects { suspects }
+import ./tears
 import ./trials { Trials, step_limit }
 import ./verdicts { Baseline, Symptom }
-import ./writes { Write, progress_at, writes_by_section }
+import ./writes { Tear, Write, progress_at, writes_by_section }
 
 // Each `expected` is a write of the passing run, and the others are the failing run's.
 pub type Blame =
@@ -23,6 +24,7 @@ pub type Blame =
   | extra(actual: Write)
   // The restart went back to code that doesn't expect this write yet.
   | surviving(actual: Write)
+  | torn(Tear)
 
 // `reference_cuts` is how many of the run's cuts the passing run shares with it. There are no
 // blames if lasting memory had no part in the failure.
@@ -41,6 +43,7 @@ pub fn Blame.write(self) -> Write {
       | :changed(_, write)
       | :extra(write)
       | :surviving(write) => write
+    :torn(tear) => tear.write
   }
 }
 
@@ -58,6 +61,34 @@ type Context {
 fn Context.is_shared(self, write: Write) -> Bool { write.step.cuts_before <= @reference_cuts }
 
 pub fn diagnose(baseline: Baseline, run: Run, symptom: Symptom) -> Diagnosis {
+  variables = suspects(baseline.script, run, symptom)
+  torn = tears.with_bearing(baseline, run, symptom, tears.fates_in(baseline, run, variables))
+  diagnosis = compare_with_passing(baseline, run, symptom, variables, torn)
+  Diagnosis { ..diagnosis, blames: with_tears(diagnosis.blames, torn) }
+}
+
+// Names each of these tears, in place of any other blame for its statement, in the script's order.
+fn with_tears(blames: [Blame], torn: [Tear]) -> List<Blame> {
+  (apart_from_tears(blames, torn) + torn.map(tear => Blame.torn(tear))).sorted_by(
+    blame => Int(blame.write().step.statement)
+  )
+}
+
+// A value that changes after a tear is likely to be the tear's doing, so that's left out too.
+fn apart_from_tears(blames: [Blame], torn: [Tear]) -> List<Blame> {
+  blames.filter(blame => not torn.any(tear => {
+    blame.write().step.statement == tear.write.step.statement
+      or (blame is :changed(_, effect) and tear.write.position < effect.position)
+  }))
+}
+
+fn compare_with_passing(
+  baseline: Baseline,
+  run: Run,
+  symptom: Symptom,
+  variables: Set<VariableId>,
+  torn: [Tear],
+) -> Diagnosis {
   // Only the rest of a section shows whether a write in it was one too many.
   whole = if run.stop?.fault == :broken_assertion {
     runs.run(
@@ -71,12 +102,12 @@ pub fn diagnose(baseline: Baseline, run: Run, symptom: Symptom) -> Diagnosis {
 
   // The run's last cuts are left off until it passes. What recovery did right after the earlier
   // cuts is then in both runs, and is only blamed if nothing that came later is.
-  variables = suspects(baseline.script, run, symptom)
   cuts = run.cut_positions()
   for count in reverse 1..cuts.size {
     reference = baseline.run(cuts[..count])
     if baseline.symptom(reference) is not none { continue }
-    blames = Comparison { baseline, reference, run, whole, symptom, suspects: variables }.blames()
+    blames =
+      Comparison { baseline, reference, run, whole, symptom, suspects: variables, torn }.blames()
     if not blames.is_empty() { return Diagnosis { reference_cuts: count, blames } }
   }
 
@@ -87,6 +118,7 @@ pub fn diagnose(baseline: Baseline, run: Run, symptom: Symptom) -> Diagnosis {
     whole,
     symptom,
     suspects: variables,
+    torn,
   }
 
   var blames = comparison.blames()
@@ -123,7 +155,7 @@ fn left_by_later_cut(
 }
 
 // A run that fails, and the passing run that it's compared with. `whole` is the failing run, taken
-// on past a broken assertion.
+// on past a broken assertion, and `torn` has its tears that have a bearing.
 type Comparison {
   baseline: read Baseline,
   reference: read Run,
@@ -131,6 +163,7 @@ type Comparison {
   whole: read Run,
   symptom: read Symptom,
   suspects: read Set<VariableId>,
+  torn: [Tear],
 }
 
 // Returns the first wrong writes to variables that have a bearing on the failure. Finding that out
@@ -142,7 +175,7 @@ fn Comparison.blames(self) -> List<Blame> {
     blames = @first_wrong_writes(variables)
     if blames.is_empty() { break }
 
-    var idle = Set.of(blames.map(blame => blame.variable()))
+    var idle = Set.of(blames.filter(blame => blame is not :torn(_)).map(blame => blame.variable()))
     for blame in blames {
       if @is_the_symptom(blame) { idle.swap_remove(blame.variable()) }
     }
@@ -200,6 +233,15 @@ fn Comparison.first_wrong_writes(self, variables: Set<VariableId>) -> List<Blame
     }
 
     blames = @compare_until_stop(expected, actual, context)
+    torn = @torn.filter(
+      tear => tear.cut >= reference_cuts and tear.write.step.section <= stretch.failing.last
+    )
+    if not torn.is_empty() {
+      others = apart_from_tears(blames, torn)
+      are_effects =
+        stopped_at is not none and @only_react_to_tear(others, torn.map(tear => tear.write))
+      return earliest(with_tears(if are_effects { [] } else { others }, torn), stretch)
+    }
 
     if stopped_at is some(statement) {
       // The run may just have seen the work half done. Then what recovery wrote is an effect of

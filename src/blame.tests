@@ -21,6 +21,7 @@ fn blamed(source: Str, cuts: [Int], max_steps: runs.StepLimit = 100) -> List<Tex
     :changed(expected, actual) =>
       "changed {entry_text(script, expected.entry)} to {entry_text(script, actual.entry)}"
     :extra(actual) => "extra {entry_text(script, actual.entry)}"
+    :torn(tear) => "torn {entry_text(script, tear.write.entry)}"
   })
 }
 
@@ -302,6 +303,60 @@ test "a write that's cut short is made if its cell holds the new value, and not 
   expect blamed(source, [each(2..=5)]) == ["missed a = 5"]
 }
 
+const full_count = "lasting n: u16 = 255; lasting a; working w; "
+
+test "a tear is blamed whichever way its value leads to the failure" {
+  ending = each(
+    `n += 1`,
+    `n = 256; recover { a = n - 255; assert a >= 0; a = 0 }`,
+    `n = 256; recover { if n < 255 { w = 1 } }; checkpoint; if w { a = 1 }`,
+    `n = 256; recover { while n < 255 {} }`,
+    `n = 256; recover { w = 1 / n }`,
+    `n += 1; a = n`,
+  )
+  expect blamed(full_count + ending, [1]) == ["torn n = 0"]
+}
+
+test "a torn value that's still there at the end is blamed, and not called missed" {
+  expect blamed(full_count + `if not a { a = 1; n = 256 }`, [3]) == ["torn n = 0"]
+  source = `lasting n: u16 = 255; lasting a may differ; recover { if not a { a = 1; n = 256 } }`
+  expect blamed(source, [0, 3]) == ["extra a = 1", "torn n = 0"]
+}
+
+test "another wrong write is named beside a tear" {
+  expect blamed(full_count + `a += 1; n += 1`, [2]) == ["repeated a = 1 as a = 2", "torn n = 0"]
+  expect blamed(full_count + `if n == 255 { n = 256; a = 5 }`, [2])
+    == ["torn n = 0", "missed a = 5"]
+}
+
+test "a torn value isn't blamed if it's overwritten unread, or reading it makes no difference" {
+  recovery = each("", `recover { assert n >= 0 }; `, `recover { assert not a or n >= 255 }; `)
+  expect blamed(full_count + recovery + `w = 256; checkpoint; n = w`, [3])
+    == ["changed n = 256 to n = 0"]
+}
+
+test "a tear that's harmless at first is blamed when a later cut makes it count" {
+  source = `
+    lasting n: u16 = 255 may differ; working w
+    n += 1; checkpoint
+    w = 1; checkpoint
+    if n < 255 { assert w }
+    `
+  expect blamed(source, [1, 5]) == ["torn n = 0"]
+}
+
+test "of two tears in one cell, only the one that's read is blamed" {
+  source = `
+    lasting n: u32 = 16777215; lasting boots may differ
+    recover { boots += 1; if boots == 2 { assert n >= 16777215 } }
+    n = 16777216
+    `
+  expect blamed(source, [1, 4]) == ["torn n = 16711680"]
+
+  // Here the second cut leaves the first one's value as it was.
+  expect blamed(source, [2, 3]) == ["repeated boots = 1 as boots = 2", "torn n = 16711680"]
+}
+
 fn Run.has(self, write: Write) -> Bool {
   @steps.get(write.position) == write.step
     and write.step.effect is :wrote_lasting(entry) | :held(entry)
@@ -333,6 +388,9 @@ fn is_true_of(blame: Blame, run: Run, reference: Run) -> Bool {
     :extra(actual) => run.has(actual) and reference.times_made(actual) == 0
     :surviving(actual) => run.has(actual)
       and run.cuts[actual.step.cuts_before..].any(cut => cut.section == actual.step.section)
+    :torn(tear) => run.has(tear.write)
+      and tear.write.entry.value != tear.before
+      and tear.write.entry.value != tear.after
   }
 }
 
@@ -585,7 +643,7 @@ fn is_borne_out(blame: Blame, run: Run, normal: Run) -> Bool {
       or made.count(entry => entry == write.entry) < due.count(entry => entry == write.entry)
     // Until the cut, the run is the normal one.
     :changed(_, _) => write.step.cuts_before > 0
-    :surviving(_) => false
+    :surviving(_) | :torn(_) => false
   }
 }
 

@@ -4,7 +4,7 @@ import ./machines { Machine }
 import ./memory { Cell, Memory }
 import ./runs { Run }
 import ./scripts { Script, StatementId, VariableId }
-import ./writes { Write, progress_at, writes_by_section }
+import ./writes { Write, cell_changes, progress_at }
 
 pub type Loan {
   lender: read Run,
@@ -41,7 +41,7 @@ pub fn Loan.new(script: Script, lender: Run, variables: Set<VariableId>) -> Loan
     add_visit(edit visits.get_or_insert(stop.statement, []), visit)
   }
 
-  writes = writes_by_section(lender, variables).join([]).group_by(write => write.entry.cell)
+  writes = cell_changes(lender, variables)
   initial = Machine(script).lasting
   Loan { lender, variables, initial, writes, is_read_by, visits }
 }

@@ -278,7 +278,8 @@ pub fn Machine.locate(self, script: Script, place: Place) -> Cell {
   cell
 }
 
-fn Machine.evaluate(self, script: Script, expression: Expression) -> Int {
+// Returns an expression's value, or fails with a Fault.
+pub fn Machine.evaluate(self, script: Script, expression: Expression) -> Int {
   claim if succeeds { result == @state().value_of(script, expression) }
   claim if fails fault { @state().value_of(script, expression) fails fault }
 

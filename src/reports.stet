@@ -185,6 +185,7 @@ fn blame_kind(culprit: Blame) -> Text {
     :changed(_, _) => "changed"
     :extra(_) => "extra"
     :surviving(_) => "surviving"
+    :torn(_) => "torn"
   }
 }
 
@@ -198,6 +199,7 @@ fn blame_text(script: Script, culprit: Blame, reference: Str) -> Text {
       "wrote {write}, where {reference} writes {entry_text(script, expected.entry)}"
     :extra(_) => "wrote {write}, where {reference} doesn't"
     :surviving(_) => "wrote {write}, and the restart went back to before it"
+    :torn(tear) => "left {write}, on the way from {tear.before} to {tear.after}"
   }
 
   place = statement_text(script, culprit.write().step.statement)

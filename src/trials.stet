@@ -6,7 +6,7 @@ import ./memory { Cell }
 import ./runs { Cut, Run, StepLimit }
 import ./scripts { Action, Expression, Operation, Place, Script, StatementId, VariableId }
 import ./verdicts { Baseline, Symptom }
-import ./writes { progress_at, progress_of, writes_by_section }
+import ./writes { Progress, Tear, progress_at, progress_of, writes_by_section }
 
 pub type Trials {
   script: Script,
@@ -30,6 +30,11 @@ pub fn step_limit(baseline: Baseline, symptom: Symptom) -> StepLimit {
   baseline.max_steps.saturating_mul(2)
 }
 
+// Mixed values may well break other assertions, which says nothing about this failure.
+fn trial_script(baseline: Baseline, failing: Run) -> Script {
+  baseline.script.without_assertions(except: failing.stop?.statement)
+}
+
 pub fn Trials.new(
   baseline: Baseline,
   passing: Run,
@@ -38,8 +43,7 @@ pub fn Trials.new(
   suspects: Set<VariableId>,
 ) -> Trials {
   Trials {
-    // Mixed values may well break other assertions, which says nothing about this failure.
-    script: baseline.script.without_assertions(except: failing.stop?.statement),
+    script: trial_script(baseline, failing),
     max_steps: step_limit(baseline, symptom),
     passing,
     failing,
@@ -114,7 +118,11 @@ pub fn Trials.are_awaited(self, variables: Set<VariableId>) -> Bool {
   later.any(position => {
     timing: Timing = if is_torn { :at(position) } else { :unmatched_at(position) }
     @changes(@failing, mend, timing)
-      or not @end_alike(@mix(@failing, mend_all, timing), @mix(@failing, mend_others, timing))
+      or not end_alike(
+        @symptom,
+        @mix(@failing, mend_all, timing),
+        @mix(@failing, mend_others, timing),
+      )
   })
 }
 
@@ -124,7 +132,7 @@ fn Trials.write_positions(self, variables: Set<VariableId>) -> List<Int> {
 }
 
 fn Trials.changes(self, borrower: Run, loan: Loan, timing: Timing) -> Bool {
-  not @end_alike(borrower, @mix(borrower, loan, timing))
+  not end_alike(@symptom, borrower, @mix(borrower, loan, timing))
 }
 
 // Which of the lender's values a statement reads.
@@ -134,8 +142,8 @@ type Timing =
   | unmatched_at(Int)  // The same, but only for a statement that the lender never ran.
 
 // Returns whether two runs agree on whatever the symptom is about.
-fn Trials.end_alike(self, one: Run, other: Run) -> Bool {
-  match @symptom {
+pub fn end_alike(symptom: Symptom, one: Run, other: Run) -> Bool {
+  match symptom {
     :stopped(stop) if stop.fault == :out_of_steps =>
       (one.stop?.fault == :out_of_steps) == (other.stop?.fault == :out_of_steps)
     :stopped(stop) =>
@@ -202,21 +210,48 @@ fn Trials.run(self, cuts: [Int], alike: Int, loan: Loan, timing: Timing) -> Run 
   }
 }
 
+// Makes a failing run again, with these tears' cuts moved so that their writes get this far.
+pub fn without_tears(
+  baseline: Baseline,
+  failing: Run,
+  symptom: Symptom,
+  tears: [Tear],
+  progress: Progress,
+) -> Run {
+  script = trial_script(baseline, failing)
+  max_steps = step_limit(baseline, symptom)
+  var cuts = copy failing.cut_positions()[..tears[0].cut], run = runs.run(script, cuts, max_steps)
+  for index in tears[0].cut..failing.cuts.size {
+    is_moved = tears.any(tear => tear.cut == index)
+    cuts.push(same_place(script, failing, run, index, if is_moved { progress } else { :torn }))
+    run = runs.run(script, cuts, max_steps)
+  }
+
+  run
+}
+
 // Other values may take more steps or fewer. So this finds the last step before one of `original`'s
-// cuts that `mixed` takes too, and returns its number there. A cut that tears a write stays at the
-// same byte of it.
-fn same_place(script: Script, original: Run, mixed: Run, cut: Int) -> Int {
+// cuts that `mixed` takes too, and returns its number there. If the cut tore a write, `progress`
+// says whether to go back to its start, stay at the same byte or go on to its end.
+fn same_place(
+  script: Script,
+  original: Run,
+  mixed: Run,
+  cut: Int,
+  progress: Progress = :torn,
+) -> Int {
   numbers = step_numbers(script, mixed, cut)
   places = step_numbers(script, original, cut).keys()
   shared = places.find_last_where(place => numbers.has(place)) else return 0
   number = numbers[places[shared]]
-  if shared == places.size - 1
-      and original.cuts[cut].interrupted is some(write)
-      and progress_of(write) == :torn {
-    return number - write.bytes_left()
-  }
+  write = original.cuts[cut].interrupted else return number
+  if shared < places.size - 1 or progress_of(write) != :torn { return number }
 
-  number
+  match progress {
+    :not_made => number - write.format.number_type.size
+    :torn => number - write.bytes_left()
+    :made => number
+  }
 }
 
 // A statement, and which turn it's in of each test that leads to it, outermost first. Counting how

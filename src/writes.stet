@@ -1,6 +1,6 @@
 // The lasting writes that a run made.
 import ./machines { PartialWrite }
-import ./memory { Entry }
+import ./memory { Cell, Entry }
 import ./runs { Run, Step }
 import ./scripts { VariableId }
 
@@ -47,4 +47,33 @@ pub fn writes_by_section(run: Run, variables: Set<VariableId>) -> List<List<Writ
   if run.machine.held is not none { sections[run.section].append(held) }
 
   sections
+}
+
+// A write that a cut left with neither the value `before` nor `after`. `cut` is that cut's index,
+// and the write's entry has the value that it left.
+pub data Tear { cut: Int, write: Write, before: Int, after: Int }
+
+pub fn tears_in(run: Run, variables: Set<VariableId>) -> List<Tear> {
+  var tears = List<Tear>(), position = -1
+  for index, cut in run.cuts {
+    position += cut.after_steps
+    partial = cut.interrupted else continue
+    if progress_of(partial) != :torn or not variables.has(partial.cell.variable) { continue }
+
+    entry = Entry { cell: partial.cell, value: partial.value_so_far() }
+    write = Write { position, step: run.steps[position], entry }
+    tears.push(Tear { cut: index, write, before: partial.before, after: partial.after })
+  }
+
+  tears
+}
+
+// Returns the writes that gave each cell of these variables a value, in order, with the torn ones.
+pub fn cell_changes(run: Run, variables: Set<VariableId>) -> Map<Cell, List<Write>> {
+  var writes = writes_by_section(run, variables).join([])
+  for tear in tears_in(run, variables) {
+    writes.insert(writes.partition_point(write => write.position < tear.write.position), tear.write)
+  }
+
+  writes.group_by(write => write.entry.cell)
 }

@@ -1,0 +1,95 @@
+// Decides which of a run's torn writes have a bearing on its failure. The run is made again with
+// the cut moved to just before the write, and to just after it.
+import ./machines { Machine }
+import ./memory { Cell }
+import ./runs { Run }
+import ./scripts { Action, Expression, Script, StatementId, VariableId }
+import ./trials { end_alike, without_tears }
+import ./verdicts { Baseline, Symptom }
+import ./writes { Tear, Write, cell_changes, tears_in }
+
+// What became of a torn value: the statements that read it, and the write that replaced it.
+pub data Fate { tear: Tear, readers: Set<StatementId>, replaced_by: Write? }
+
+pub fn Fate.is_overwritten_unread(self) -> Bool { @replaced_by is not none and @readers.is_empty() }
+
+// Returns the fate of each value that a cut left in one of these variables.
+pub fn fates_in(baseline: Baseline, run: Run, variables: Set<VariableId>) -> List<Fate> {
+  tears_in(run, variables).map(tear => fate_of(baseline, run, tear))
+}
+
+fn fate_of(baseline: Baseline, run: Run, tear: Tear) -> Fate {
+  script = baseline.script
+  torn = tear.write.entry
+  replaced_by = cell_changes(run, Set.of([torn.cell.variable]))[torn.cell]
+    .first_where(write => write.position > tear.write.position)
+
+  cuts = run.cut_positions()
+  var replay = Run { machine: Machine(script) }, readers = Set<StatementId>()
+  while replay.steps.size <= (replaced_by?.position else run.steps.size) {
+    is_cut_due = cuts.get(replay.cuts.size) == replay.steps_since_cut
+    if replay.cuts.size > tear.cut
+        and not is_cut_due
+        and replay.machine.writing is none
+        and replay.machine.next is some(id)
+        and replay.machine.load(script, torn.cell) == torn.value
+        and is_read_by(script.statements[id].action, script, replay.machine, torn.cell) {
+      readers.add(id)
+    }
+
+    if not replay.advance(script, cuts, baseline.max_steps) { break }
+  }
+
+  Fate { tear, readers, replaced_by }
+}
+
+// Returns whether the machine would read a cell if it did this action next.
+fn is_read_by(action: Action, script: Script, machine: Machine, cell: Cell) -> Bool {
+  {
+    match action {
+      :assign(place, value) =>
+        is_read_in(place.index, script, machine, cell) or is_read_in(value, script, machine, cell)
+      :assert(condition) | :branch(condition) => is_read_in(condition, script, machine, cell)
+      :checkpoint | :begin_task | :commit_task => false
+    }
+  } catch _ {
+    // A fault comes first.
+    false
+  }
+}
+
+fn is_read_in(expression: Expression, script: Script, machine: Machine, cell: Cell) -> Bool {
+  match expression {
+    :number(_) => false
+    :load(place) =>
+      is_read_in(place.index, script, machine, cell) or machine.locate(script, place) == cell
+    :chain(first, rest) => {
+      if is_read_in(first, script, machine, cell) { return true }
+
+      // A chain that has an `and` or an `or` has no other operator, so one operand can decide it.
+      for index, operation in rest {
+        previous = if index == 0 { first } else { rest[index - 1].operand }
+        if operation.operator == :both and machine.evaluate(script, previous) == 0 { break }
+        if operation.operator == :either and machine.evaluate(script, previous) != 0 { break }
+        if is_read_in(operation.operand, script, machine, cell) { return true }
+      }
+
+      false
+    }
+  }
+}
+
+// Returns the tears without which the run would end otherwise.
+pub fn with_bearing(baseline: Baseline, run: Run, symptom: Symptom, fates: [Fate]) -> List<Tear> {
+  fates
+    .filter(
+      fate => not fate.is_overwritten_unread() and matter(baseline, run, symptom, [fate.tear])
+    )
+    .map(fate => fate.tear)
+}
+
+// Returns whether the run ends otherwise if these cuts leave the old values, or the new ones.
+fn matter(baseline: Baseline, run: Run, symptom: Symptom, tears: [Tear]) -> Bool {
+  not end_alike(symptom, run, without_tears(baseline, run, symptom, tears, :not_made))
+    or not end_alike(symptom, run, without_tears(baseline, run, symptom, tears, :made))
+}
