@@ -396,7 +396,10 @@ fn is_true_of(blame: Blame, run: Run, reference: Run) -> Bool {
 
 test "every blame is true of the runs, and a wrong ending always has one" {
   set_time_limit(120s)
-  for sample in model.draw(3_000, model.sample) + model.draw(3_000, model.varied_sample) {
+  samples = model.draw(3_000, model.sample)
+    + model.draw(3_000, model.varied_sample)
+    + model.draw(500, model.tearing_sample)
+  for sample in samples {
     baseline = Baseline(parser.parse(sample.source()), model.max_steps) catch _ { continue }
     for cuts in search.search(baseline, 2).failing {
       // Someone may replay a failure with another cut after it.
@@ -429,6 +432,7 @@ test "a write is blamed whenever the failure wouldn't happen without the writes 
   samples = model.draw(1_500, model.sample)
     + model.draw(4_000, model.longer_sample)[1_500..]
     + model.draw(1_000, model.varied_sample)
+    + model.draw(500, model.tearing_sample)
   for sample in samples {
     baseline = Baseline(parser.parse(sample.source()), model.max_steps) catch _ { continue }
     is_safe_if_undone = not sample.undoing_writes().can_fail([], 2)

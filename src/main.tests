@@ -239,7 +239,7 @@ test "the search ends when more cuts lead nowhere new" with scenarios {
 }
 
 test "each replay command prints the failure that it came with" (seed: u64) with scenarios {
-  sample = each(model.sample(seed), model.varied_sample(seed))
+  sample = each(model.sample(seed), model.varied_sample(seed), model.tearing_sample(seed))
   with_script(sample.source(), () => {
     report = run_command("check s --all --recovery-cuts 1 --max-steps 30").stdout
     expect not report.contains("a bug in powercut")

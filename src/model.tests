@@ -340,6 +340,8 @@ fn Sample.after(self, cuts: [Int]) -> Device {
   device
 }
 
+pub fn Sample.cells_after(self, cuts: [Int]) -> List<Int> { @after(cuts).cells }
+
 pub fn Sample.run(self, cuts: [Int]) -> Outcome {
   var device = @after(cuts)
   var steps = 0, trouble: Trouble? = none
