@@ -10,8 +10,8 @@ import ./runs { Run }
 import ./scripts { StatementId, VariableId }
 import ./stretches { Span, Stretch, stretches }
 import ./suspects { suspects }
-import ./tears
-import ./trials { Trials, step_limit }
+import ./tears { Fate }
+import ./trials { Trials, step_limit, without_tears }
 import ./verdicts { Baseline, Symptom }
 import ./writes { Tear, Write, progress_at, writes_by_section }
 
@@ -62,9 +62,24 @@ fn Context.is_shared(self, write: Write) -> Bool { write.step.cuts_before <= @re
 
 pub fn diagnose(baseline: Baseline, run: Run, symptom: Symptom) -> Diagnosis {
   variables = suspects(baseline.script, run, symptom)
-  torn = tears.with_bearing(baseline, run, symptom, tears.fates_in(baseline, run, variables))
-  diagnosis = compare_with_passing(baseline, run, symptom, variables, torn)
+  fates = tears.fates_in(baseline, run, variables)
+  var torn = tears.with_bearing(baseline, run, symptom, variables, fates)
+  diagnosis = compare_with_passing(baseline, run, symptom, variables, fates, torn)
+  for fate in fates {
+    if diagnosis.blames.any(blame => is_due_to(blame, fate, run)) { torn.push_unique(fate.tear) }
+  }
+
   Diagnosis { ..diagnosis, blames: with_tears(diagnosis.blames, torn) }
+}
+
+// A failure may have another cause that's enough, so that undoing a tear doesn't help. But if the
+// torn write is blamed anyway, and it or the statement that stopped the run read the torn value,
+// then the tear is what's wrong with it.
+fn is_due_to(blame: Blame, fate: Fate, run: Run) -> Bool {
+  torn = fate.tear.write
+  blame.write().step.statement == torn.step.statement
+    and blame.write().entry.cell == torn.entry.cell
+    and fate.readers.any(reader => reader == torn.step.statement or reader == run.stop?.statement)
 }
 
 // Names each of these tears, in place of any other blame for its statement, in the script's order.
@@ -87,6 +102,7 @@ fn compare_with_passing(
   run: Run,
   symptom: Symptom,
   variables: Set<VariableId>,
+  fates: [Fate],
   torn: [Tear],
 ) -> Diagnosis {
   // Only the rest of a section shows whether a write in it was one too many.
@@ -106,8 +122,17 @@ fn compare_with_passing(
   for count in reverse 1..cuts.size {
     reference = baseline.run(cuts[..count])
     if baseline.symptom(reference) is not none { continue }
-    blames =
-      Comparison { baseline, reference, run, whole, symptom, suspects: variables, torn }.blames()
+    blames = Comparison {
+      baseline,
+      reference,
+      run,
+      whole,
+      symptom,
+      suspects: variables,
+      fates,
+      torn,
+    }.blames()
+
     if not blames.is_empty() { return Diagnosis { reference_cuts: count, blames } }
   }
 
@@ -118,6 +143,7 @@ fn compare_with_passing(
     whole,
     symptom,
     suspects: variables,
+    fates,
     torn,
   }
 
@@ -163,13 +189,30 @@ type Comparison {
   whole: read Run,
   symptom: read Symptom,
   suspects: read Set<VariableId>,
+  fates: [Fate],
   torn: [Tear],
 }
 
 // Returns the first wrong writes to variables that have a bearing on the failure. Finding that out
 // takes further runs, so it's only done for a variable that's about to be blamed.
 fn Comparison.blames(self) -> List<Blame> {
-  trials = Trials(@baseline, @reference, @run, @symptom, @suspects)
+  // A trial may take another path, and mustn't find a torn value there that the run never read.
+  unread = @fates
+    .filter(
+      fate => fate.is_overwritten_unread()
+        and not @fates.any(later => later.tear.write == fate.replaced_by)
+    )
+    .map(fate => fate.tear)
+    .filter(tear => tear.cut >= @reference.cuts.size)
+  if unread.is_empty() {
+    return @blames_by(Trials(@baseline, @reference, @run, @symptom, @suspects))
+  }
+
+  untorn = without_tears(@baseline, @run, @symptom, unread, :not_made)
+  @blames_by(Trials(@baseline, @reference, untorn, @symptom, @suspects))
+}
+
+fn Comparison.blames_by(self, trials: Trials) -> List<Blame> {
   var variables = copy @suspects, cleared = Set<VariableId>()
   loop {
     blames = @first_wrong_writes(variables)

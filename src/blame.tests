@@ -357,6 +357,58 @@ test "of two tears in one cell, only the one that's read is blamed" {
   expect blamed(source, [2, 3]) == ["repeated boots = 1 as boots = 2", "torn n = 16711680"]
 }
 
+test "a tear is named though another cause would do as well" {
+  (rest, cut, others) = each(
+    (`a += 1; n += 1; checkpoint; assert a == 1 and n == 256`, 2, "repeated a = 1 as a = 2, "),
+    (`w = 1; checkpoint; n += 1; assert n == 256 and w`, 3, ""),
+    (`recover { assert a == 0 and n >= 255 }; a = 1; n = 256`, 2, ""),
+  )
+  expect blamed(full_count + rest, [cut]).join(", ") == others + "torn n = 0"
+}
+
+test "a tear in the middle of a record is named, though the record isn't whole either way" {
+  (check, ending) = each(
+    (`assert a == b and b == c`, ""),
+    (`if a == b and b == c { ok = 1 }; assert ok`, ""),
+    (`if a != b or b != c { ok = 1 }`, `checkpoint; assert not ok`),
+  )
+  start = "lasting a: u16; lasting b: u16; lasting c: u16; working ok; recover \{ {check} }\n"
+  expect blamed("{start}a = 300; b = 300; c = 300; {ending}", [3]) == ["torn b = 44"]
+}
+
+test "so is one in a later turn of a loop" {
+  source = `
+    lasting a; lasting b: u16; lasting c
+    recover { assert a == b and b == c }
+    while c < 600 { a += 300; b += 300; c += 300 }
+    `
+  expect blamed(source, [8]) == ["torn b = 344"]
+}
+
+test "a torn value that's never read doesn't hide another write's bearing" {
+  source = full_count
+    + `recover { if a == 0 and n >= 255 {} else { w = 1 } }; a = 1; n = 256; checkpoint; assert not w`
+  expect blamed(source, [each(1, 2)]) == ["surviving a = 1"]
+}
+
+test "two tears are both named if either would do" {
+  source = `
+    lasting a: u16 = 255 may differ; lasting b: u16 = 255 may differ; working w
+    a += 1; checkpoint; b += 1; checkpoint; w = 1; checkpoint
+    assert w or (a > 255 and b > 255)
+    `
+  expect blamed(source, [1, 4, 5]) == ["torn a = 0", "torn b = 0"]
+}
+
+test "a tear whose bytes are left by a later one is blamed through that one" {
+  source = `
+    lasting n: u32 = 16777215 may differ; lasting boots may differ; working w = 16777216
+    recover { boots += 1; if boots == 2 { assert n >= 16711680 } else { w = 257 } }
+    checkpoint; n = w
+    `
+  expect blamed(source, [5, 4]) == ["torn n = 1"]
+}
+
 fn Run.has(self, write: Write) -> Bool {
   @steps.get(write.position) == write.step
     and write.step.effect is :wrote_lasting(entry) | :held(entry)

@@ -4,7 +4,7 @@ import ./machines { Machine }
 import ./memory { Cell }
 import ./runs { Run }
 import ./scripts { Action, Expression, Script, StatementId, VariableId }
-import ./trials { end_alike, without_tears }
+import ./trials { Trials, end_alike, without_tears }
 import ./verdicts { Baseline, Symptom }
 import ./writes { Tear, Write, cell_changes, tears_in }
 
@@ -79,13 +79,39 @@ fn is_read_in(expression: Expression, script: Script, machine: Machine, cell: Ce
   }
 }
 
-// Returns the tears without which the run would end otherwise.
-pub fn with_bearing(baseline: Baseline, run: Run, symptom: Symptom, fates: [Fate]) -> List<Tear> {
-  fates
-    .filter(
-      fate => not fate.is_overwritten_unread() and matter(baseline, run, symptom, [fate.tear])
-    )
-    .map(fate => fate.tear)
+// Returns the tears that have a bearing on a run's failure.
+pub fn with_bearing(
+  baseline: Baseline,
+  run: Run,
+  symptom: Symptom,
+  suspects: Set<VariableId>,
+  fates: [Fate],
+) -> List<Tear> {
+  exposed = fates.filter(fate => not fate.is_overwritten_unread()).map(fate => fate.tear)
+  named = exposed.filter(tear => {
+    matter(baseline, run, symptom, [tear])
+      or Trials(baseline, baseline.run(run.cut_positions()[..tear.cut]), run, symptom, suspects)
+        .is_enough(tear, without_tears(baseline, run, symptom, [tear], :not_made))
+  })
+
+  if not named.is_empty() or fates.size < 2 { return named }
+
+  // Several may have a bearing together, though none has alone. Then only those that it takes stay.
+  var needed = fates.map(fate => fate.tear)
+  if not matter(baseline, run, symptom, needed) { return [] }
+  for fate in fates {
+    others = needed.filter(tear => tear != fate.tear)
+    if not others.is_empty() and matter(baseline, run, symptom, others) { needed = others }
+  }
+
+  // A torn value that's torn again before it's read is blamed through the one that replaces it.
+  for fate in fates {
+    if needed.has(fate.tear) and fate.is_overwritten_unread() {
+      needed.extend(fates.map(later => later.tear).filter(tear => tear.write == fate.replaced_by))
+    }
+  }
+
+  exposed.filter(tear => needed.has(tear))
 }
 
 // Returns whether the run ends otherwise if these cuts leave the old values, or the new ones.

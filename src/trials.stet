@@ -126,6 +126,17 @@ pub fn Trials.are_awaited(self, variables: Set<VariableId>) -> Bool {
   })
 }
 
+// Returns whether a tear at the cut makes a difference once the section's writes to other variables
+// are taken back, as it does in the middle of a record. `untorn` is the failing run without it.
+pub fn Trials.is_enough(self, tear: Tear, untorn: Run) -> Bool {
+  others = @lasting_suspects.difference(Set.of([tear.write.entry.cell.variable]))
+  if others.is_empty() { return false }
+
+  mend = Loan(@script, @passing, others)
+  timing = Timing.at(@passing.section_end(@section - 1))
+  not end_alike(@symptom, @mix(@failing, mend, timing), @mix(untorn, mend, timing))
+}
+
 // Returns where the passing run writes these variables in the cut's section.
 fn Trials.write_positions(self, variables: Set<VariableId>) -> List<Int> {
   writes_by_section(@passing, variables)[@section].map(write => write.position)
