@@ -131,7 +131,11 @@ fn compare_with_passing(
       suspects: variables,
       fates,
       torn,
-    }.blames()
+    }.blames() catch Unexplained(_) {
+      // That run may only pass thanks to a torn value, which isn't among the writes that are
+      // compared.
+      continue
+    }
 
     if not blames.is_empty() { return Diagnosis { reference_cuts: count, blames } }
   }

@@ -409,6 +409,17 @@ test "a tear whose bytes are left by a later one is blamed through that one" {
   expect blamed(source, [5, 4]) == ["torn n = 1"]
 }
 
+test "a failure is explained though its earlier cuts only pass thanks to a tear" {
+  source = `
+    lasting n: u16; lasting done may differ; lasting stage may differ
+    recover {
+      if not done or stage == 1 { n = 255; if not done { done = 1; n = 256 } }
+      stage = 1; stage = 2
+    }
+    `
+  expect blamed(source, [0, 6, 2]) == ["extra n = 255", "extra done = 1"]
+}
+
 fn Run.has(self, write: Write) -> Bool {
   @steps.get(write.position) == write.step
     and write.step.effect is :wrote_lasting(entry) | :held(entry)
@@ -595,6 +606,28 @@ test "a variable with no bearing on the failure is never blamed" {
   }
 
   expect failures >= 1_000
+}
+
+test "nor is one whose writes are torn" {
+  set_time_limit(120s)
+  var failures = 0
+  for seed, sample in model.draw(150, model.sample) {
+    source = with_idle_counter(sample.source(), u64(seed))
+      .replace("lasting idle", "lasting idle: u16{[" = 255", " high first = 255"][seed % 2]}")
+    baseline = Baseline(parser.parse(source), 100) catch _ { continue }
+    for cuts in short_cut_lists(baseline) {
+      run = baseline.run(cuts)
+      symptom = baseline.symptom(run) else continue
+      if writes.tears_in(run, Set.of([VariableId(1)])).is_empty() { continue }
+
+      failures += 1
+      for blame in diagnose(baseline, run, symptom).blames {
+        expect baseline.script.variables[blame.variable()].name is not "idle" | "echo"
+      }
+    }
+  }
+
+  expect failures >= 300
 }
 
 // Returns the lowest limit that leaves the runs with these cuts, or a start of them, as they are.
