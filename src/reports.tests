@@ -11,6 +11,8 @@ table Example | recovery_cuts: Int | finding: Str {
   torn        | 0                  | "missed write: line 12, `checksum = altitude + speed`"
   erased      | 0                  | "erased reading = 1200; restart at line 6\n  changed write: line 7"
   repair      | 1                  | "repeated write: line 7, `miles += pending`"
+  split       | 0                  | "torn write: line 9, `count = 256`\n    left count = 0 at step 1"
+  slots       | 1                  | "survives any number of them"
   safe        | 1                  | "survives any number of them"
 }
 
@@ -24,7 +26,7 @@ fn check_example(example: Example, recovery_cuts: Int) -> Report {
 test "each example has its finding" {
   example = each(Example.all)
   report = check_example(example, example.recovery_cuts)
-  expect report.passed == (example == :safe) and report.text.contains(example.finding)
+  expect report.passed == (example is :safe | :slots) and report.text.contains(example.finding)
 }
 
 test "the repair example survives any one cut" { expect check_example(:repair, 0).passed }

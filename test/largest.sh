@@ -31,3 +31,16 @@ code=0
 [ "$code" = 1 ]
 grep -q 'The normal run takes 10,000 steps' out
 [ "$(grep ' write' out)" = '  repeated write: line 2, `n += 1`' ]
+
+# A cut after the total's first byte tears it, and one a little later repeats it.
+cat > split.power <<'END'
+lasting total: u32; lasting i: u16
+while i < 1428 { total += 257; i += 1 }
+assert total == 1428 * 257; assert 1; assert 1
+END
+code=0
+"$PROGRAM" check split.power > out || code=$?
+[ "$code" = 1 ]
+grep -q 'The normal run takes 10,000 steps' out
+grep -q 'torn write: line 2, `total += 257`' out
+grep -q 'left total = 1 at step 2, on the way from 0 to 257' out
