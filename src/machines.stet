@@ -123,6 +123,12 @@ spec fn Machine.once_committed(self, cell: Cell) -> Int {
   }
 }
 
+// Whether the next statement is a write, if one is under way.
+pub spec fn Machine.is_at_its_write(self, script: Script) -> Bool {
+  @writing is none
+    or (@next is some(id) and script.statements.get(Int(id))?.action is some(:assign(_, _)))
+}
+
 // Runs the next statement, or writes the next byte of it, or fails with a Fault.
 pub fn Machine.step(edit self, script: Script) -> Effect {
   // It does what the language's rules say, and fails just when they do.
@@ -133,6 +139,11 @@ pub fn Machine.step(edit self, script: Script) -> Effect {
   claim if succeeds and old @next is some(id) {
     (result is :committed) == (script.statements[id].action is :commit_task)
       and if script.statements[id].action is :begin_task { @held is not none }
+  }
+
+  // The script stays at a write until its last byte.
+  claim if (old self).is_at_its_write(script) and @writing is not none {
+    @is_at_its_write(script) and @next == old @next and @is_recovering == old @is_recovering
   }
 
   // Inside a task, lasting memory doesn't change until the commit.

@@ -81,6 +81,7 @@ pub fn run(script: Script, cuts: [Int], max_steps: StepLimit) -> Run {
     invariant run.has_cut_as_asked(cuts) and run.follows(script, cuts)
     invariant if cuts.get(run.cuts.size) is some(due) { not 0 <= due < run.steps_since_cut }
     invariant 0 <= run.steps_since_cut <= max_steps and run.stop is none
+    invariant run.machine.is_at_its_write(script)
     invariant run.keeps_tasks_whole(script)
       and run.stays_past_tasks(script)
       and run.counts_sections()

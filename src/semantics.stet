@@ -68,6 +68,67 @@ pub proof fn each_cut_was_reached(script: Script, cuts: [Int], steps: Int, index
   }
 }
 
+// A cut that falls so many bytes into a write leaves those bytes over the old value's others, and
+// every other lasting cell as it was before the write.
+pub proof fn cut_leaves_the_bytes_so_far(
+  script: Script,
+  cuts: [Int],
+  steps: Int,
+  write: PartialWrite,
+  count: Int,
+) {
+  require state_at(script, cuts, steps) is some(start) and start.begins(script, write)
+  require 1 <= count <= write.format.number_type.size
+  claim state_at(script, cuts, steps) is some(start)
+    and state_at(script, cuts + [steps + count], 0) is some(restart)
+    and write.format.has_bytes_of(restart.lasting.get(write.cell), write.before, write.after, count)
+    and (not write.format.can_hold(write.before)
+      or write.format.can_hold(restart.lasting.get(write.cell)))
+    and every cell: Cell {
+      cell == write.cell or restart.lasting.get(cell) == start.lasting.get(cell)
+    }
+
+  each_byte_is_a_step(script, cuts, steps, write, count)
+}
+
+// Whether the next step is the first of this write to a typed lasting cell, outside a task.
+spec fn State.begins(self, script: Script, write: PartialWrite) -> Bool {
+  id = @next else return false
+  statement = script.statements.get(Int(id)) else return false
+  :assign(place, expression) = statement.action else return false
+  cell = @cell_of(script, place) catch _ { return false }
+  value = @value_of(script, expression) catch _ { return false }
+  @writing is none
+    and @draft is none
+    and is_lasting(script, cell)
+    and format_of(script, cell) is some(format)
+    and format.can_hold(value)
+    and write == PartialWrite { cell, format, before: @lasting.get(cell), after: value }
+}
+
+proof fn each_byte_is_a_step(
+  script: Script,
+  cuts: [Int],
+  steps: Int,
+  write: PartialWrite,
+  count: Int,
+) {
+  require state_at(script, cuts, steps) is some(start) and start.begins(script, write)
+  require 1 <= count <= write.format.number_type.size
+
+  spec so_far = PartialWrite { ..write, bytes_done: count }
+  claim state_at(script, cuts, steps) is some(start)
+    and state_at(script, cuts, steps + count) is some(state)
+    and (count == write.format.number_type.size
+      or (state.writing == so_far and state.next == start.next and state.draft is none))
+    and every cell: Cell {
+      state.lasting.get(cell)
+        == if cell == write.cell { so_far.value_so_far() } else { start.lasting.get(cell) }
+    }
+
+  if count > 1 { each_byte_is_a_step(script, cuts, steps, write, count - 1) }
+}
+
 pub spec fn first_state(script: Script) -> State {
   State {
     lasting: first_contents(script, script.variables.size),
