@@ -42,7 +42,7 @@ pub fn Format.partly_written(self, before: Int, after: Int, count: Int) -> Int {
   }
 
   unit = 1 << (8 * low_bytes)
-  prove unit == place_value(low_bytes) by { cases low_bytes }
+  prove unit == place_value(low_bytes)
   proof joins_by_remainders(low, high, low_bytes)
   high - high.floor_mod(unit) + low.floor_mod(unit)
 }
@@ -82,9 +82,7 @@ proof fn joins_by_remainders(low: Int, high: Int, low_bytes: Int) {
   require 0 <= low_bytes <= 7
 
   spec unit = place_value(low_bytes)
-  claim joined(low, high, low_bytes) == high - high.floor_mod(unit) + low.floor_mod(unit) by {
-    cases low_bytes
-  }
+  claim joined(low, high, low_bytes) == high - high.floor_mod(unit) + low.floor_mod(unit)
 
   if low_bytes > 0 {
     joins_by_remainders(low.floor_div(256), high.floor_div(256), low_bytes - 1)
