@@ -201,13 +201,7 @@ type Comparison {
 // takes further runs, so it's only done for a variable that's about to be blamed.
 fn Comparison.blames(self) -> List<Blame> {
   // A trial may take another path, and mustn't find a torn value there that the run never read.
-  unread = @fates
-    .filter(
-      fate => fate.is_overwritten_unread()
-        and not @fates.any(later => later.tear.write == fate.replaced_by)
-    )
-    .map(fate => fate.tear)
-    .filter(tear => tear.cut >= @reference.cuts.size)
+  unread = tears.erased_unread(@fates).filter(tear => tear.cut >= @reference.cuts.size)
   if unread.is_empty() {
     return @blames_by(Trials(@baseline, @reference, @run, @symptom, @suspects))
   }

@@ -11,11 +11,19 @@ import ./writes { Tear, Write, cell_changes, tears_in }
 // What became of a torn value: the statements that read it, and the write that replaced it.
 pub data Fate { tear: Tear, readers: Set<StatementId>, replaced_by: Write? }
 
-pub fn Fate.is_overwritten_unread(self) -> Bool { @replaced_by is not none and @readers.is_empty() }
+fn Fate.is_overwritten_unread(self) -> Bool { @replaced_by is not none and @readers.is_empty() }
 
 // Returns the fate of each value that a cut left in one of these variables.
 pub fn fates_in(baseline: Baseline, run: Run, variables: Set<VariableId>) -> List<Fate> {
   tears_in(run, variables).map(tear => fate_of(baseline, run, tear))
+}
+
+// Returns the tears that are overwritten before they're read, and not by a write that's torn too.
+pub fn erased_unread(fates: [Fate]) -> List<Tear> {
+  fates
+    .filter(fate => fate.is_overwritten_unread())
+    .filter(fate => not fates.any(later => later.tear.write == fate.replaced_by))
+    .map(fate => fate.tear)
 }
 
 fn fate_of(baseline: Baseline, run: Run, tear: Tear) -> Fate {
