@@ -58,6 +58,8 @@ The ticket on bytes doesn't settle these. Neither changes a verdict or its cuts.
   write that has no bearing counts as not made, and so does one that `--max-steps` stops.
 - A torn write that has a bearing is always named, whichever cut tore it. Its statement then gets no
   other blame, and a later write isn't called changed, since that's likely to be the tear's doing.
+- Tears that only have a bearing together are named if no tear has one alone. If a torn value is torn
+  again before it's read, only the later write is named.
 - A write's index is checked first, then its value is worked out, and then that has to fit its type.
 - In a report, a list shows six items and counts the rest. `run` lists every lasting cell that isn't
   0.

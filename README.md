@@ -32,7 +32,8 @@ Checking it finds the cut that doubles the record:
     FAILED: 1 of 5 runs with cuts
 
 The other scripts in examples/ show a torn record, a reading that's erased, a repair that can't be
-interrupted, and a recorder that's safe.
+interrupted, and a recorder that's safe. split.power has a count that's torn between its bytes, and
+slots.power keeps one that survives.
 
 ## Commands
 
@@ -59,9 +60,10 @@ A run keeps every step in memory, so an endless loop takes some 55 MB for each m
 | `lasting n`, `lasting n = 5` | A number that survives cuts. It has its first value, or 0, before the first run. |
 | `lasting log[8]`, `lasting a = [1, 2]` | A lasting array, indexed from 0. |
 | `lasting boots may differ` | A lasting variable that needn't end as it does in the normal run. |
+| `lasting n: u16 = 255`, `lasting log[8]: i32 high first` | A lasting number or array with a type, which is stored a byte at a time. |
 | `working w`, `working buffer[4]` | Working memory. It starts as 0, and a cut sets it to 0. |
 | `working w = n + 1` | A declaration and an ordinary assignment. |
-| `n = e`, `n += e`, `log[i] -= e` | A write. A cut never splits one. |
+| `n = e`, `n += e`, `log[i] -= e` | A write. A cut can only split one to a typed cell, outside a task. |
 | `if e { … } else if e { … } else { … }`, `while e { … }` | Any number but 0 is true. |
 | `assert e`, `assert e, "message"` | The run fails here if `e` is 0. |
 | `checkpoint` | Saves the restart point. It saves no working memory. |
@@ -76,9 +78,18 @@ A **step** is a write, an assertion, a test of a condition, a checkpoint, or a t
 The first restart point is the top of the script. A cut can follow the very last step, so end with a
 checkpoint or a task if the last writes mustn't be repeated.
 
+The **types** are `u8`, `u16` and `u32`, which are unsigned, and `i8`, `i16`, `i32` and `i64`, in
+two's complement. Bytes are written lowest first, unless `high first` follows the type. Outside a
+task, in `recover` too, a write to a typed cell takes a step for each byte, even one that doesn't
+change. Its index and value are worked out once, before the first. A cut leaves the bytes already
+written and the rest as they were, and the restart reads whatever number they make. A single byte is
+never split, so a `u8` or an `i8` can't be torn. Inside a task, a write is one step. Arithmetic keeps
+its 64 bits, but a first value that doesn't fit makes a bad script, and storing one fails the run
+before any byte is written.
+
 A run **fails** if an assertion breaks, an index is out of range, arithmetic overflows or divides
-by zero, it runs out of steps, or it ends with other lasting values than the normal run. The report
-then names the first lasting writes that went wrong:
+by zero, a value doesn't fit its type, it runs out of steps, or it ends with other lasting values
+than the normal run. The report then names the first lasting writes that went wrong:
 
 | A write that's | Means that |
 |-|-|
@@ -87,11 +98,18 @@ then names the first lasting writes that went wrong:
 | changed | it was made with another value or index, as when working memory was erased |
 | extra | a run that passes doesn't make it |
 | surviving | the restart went back to code that doesn't expect it yet |
+| torn | a cut between its bytes left neither the old value nor the new |
 
 A write is named whether it leads to the failure through a value, an index, or by deciding an `if` or
 a `while`. But its variable has to have a bearing: the failure is about it, or the run ends otherwise
 when it's tried with that variable's values from a run that passes, or the other way around. So a
 doubled `boots` isn't blamed for what happens inside `if boots > 0`.
+
+A tear alone isn't a failure. It's named if the run would end otherwise with the old value or the new
+in its place, or if it's one of several causes, like a torn field of a record that's half written.
+A torn value that's overwritten before anything reads it is never blamed. For the other kinds of
+blame, a write is one write however many bytes it has. If a cut falls inside it, it's made if its
+cell already holds the new value, and not made if it still holds the old.
 
 Choosing among several wrong writes is a best guess. The report names those in the first stretch
 between restart points that has any. So it may name an effect beside its cause, or leave out a second
@@ -113,11 +131,15 @@ Proved of each step:
 - A task's start puts the restart point at that start, and a checkpoint or a commit puts it just
   after itself. No other step moves it, and nor does a task in `recover`.
 - A lasting write changes only its own cell, and only writes and commits change lasting memory.
+- A type holds just the numbers that its bytes can make.
 
 Proved of a whole run, with any cuts:
 - It follows the script, and each cut falls after just the number of steps that was asked for.
-- Lasting memory ends with every write that was made outside a task, all the writes of each task that
-  committed, and none of any other task's.
+- Lasting memory ends with every write or byte that was written outside a task, all the writes of
+  each task that committed, and none of any other task's.
+- A cut inside a write leaves just the bytes written so far over the old value's other bytes, and
+  changes no other lasting cell. The number that's left fits the type, if the old one did. That first
+  values fit is only tested.
 - Once a task outside `recover` has committed, only a loop in the script can lead back to it. A
   restart never does.
 - It passes just when it finishes with the normal run's lasting values, apart from those that may
@@ -140,7 +162,7 @@ Checked as a script runs, with a panic if not:
 
 Only tested:
 - Parsing, and that src/semantics.stet says what this page does. Random scripts with every kind of
-  statement, variable and operator are compared with an independent interpreter: each run with up to
+  statement, variable, type and operator are compared with an independent interpreter: each run with up to
   two cuts, and the search with up to nine.
 - Reading the command line, and the words of a report: that it lists the failures that were found,
   names the right fault, keeps different faults apart, and has a replay command that prints the same
@@ -149,6 +171,11 @@ Only tested:
   has a blame if undoing the writes that its cuts left would prevent it, and a counter that makes no
   difference is never blamed. In random loops, a repeat is a write too many and a miss one too few.
   A tight `--max-steps` changes no blame, and nor does where a cut falls inside a task.
+- Which tears are blamed. On random scripts, a write that's called torn left that value and is called
+  nothing else, and the last cut's tear is named if the run would pass with the old value or the new.
+  A harmless counter isn't blamed for being torn, and where nothing is torn, types change no blame.
+  That an unread tear isn't blamed, and tears that share a failure with other causes, are tested on
+  chosen scripts.
 - That some write always explains a wrong ending. If none did, the report would say that it's a bug
   in powercut, and still give the failure and its cuts.
 - That nothing panics, which would lose the report.
