@@ -1,17 +1,14 @@
 # Notes
 
 ## Open questions
-The ticket on bytes doesn't settle these. Neither changes a verdict or its cuts.
-1. Has a torn value a bearing if the old value would fail in the same way, and only the new one
-   wouldn't? It's taken to have one, so a torn flag is named beside the write that it let repeat.
-2. Is a write made if it's cut short while storing the value that its cell already had? The cell then
-   holds both the old value and the new. It's taken as made.
+None.
 
 ## Rules that must always hold
 1. A power cut erases all working memory.
 2. A power cut never loses or changes a completed lasting write.
 3. A task leaves all of its changes or none, and once it has committed, no restart repeats it.
-4. Every failure that's reported comes with cuts that reproduce it exactly.
+4. Every failure that's reported comes with cuts that reproduce it exactly, and its replay command
+   has the settings that it was found with.
 5. No step is skipped: if a script is reported to pass, none of the cuts asked for breaks it. If
    it's said to survive any number of cuts, no list of cuts does.
 6. A write that's blamed for a failure really went wrong in the way that the report says, and a
@@ -24,6 +21,9 @@ The ticket on bytes doesn't settle these. Neither changes a verdict or its cuts.
    never left unblamed.
 10. A torn value that's overwritten before anything reads it is never blamed. A write that's called
     torn, or the restart's making of it again, isn't also called missed, repeated or changed.
+11. A setting (`--set`) changes the first value of its own cell and nothing else in the script. A
+    restart never applies it again.
+12. No run begins with a value that doesn't fit its cell's type.
 
 ## Other rules
 - A checkpoint saves only the place in the script. What a script needs later has to be lasting.
@@ -53,9 +53,15 @@ The ticket on bytes doesn't settle these. Neither changes a verdict or its cuts.
 - A failure lists all the wrong writes of one stretch, however many there are.
 - A script is checked even if its replay command can't name it, as with a pipe or a file name that
   isn't UTF-8. The user has to supply the name.
+- A replay command repeats all the settings as they were given, in order, before `--cuts`.
+- A setting's numbers may have leading zeros, as a script's may, but no `+`.
+- A mistake in the script is reported before any in the settings, and of those only the first is.
 - For blame, a write to a typed cell is one write, made at the last of its steps that ran. One that a
-  cut falls inside is made if its cell holds the new value, and not made if it holds the old. A torn
-  write that has no bearing counts as not made, and so does one that `--max-steps` stops.
+  cut falls inside is made if its cell holds the new value, and even if that's also the old one, and
+  otherwise not made if it holds the old. A torn write that has no bearing counts as not made, and so
+  does one that `--max-steps` stops.
+- A torn value has a bearing even if the old value would fail in the same way, and only the new one
+  wouldn't. So a torn flag is named beside the write that it let repeat.
 - A torn write that has a bearing is always named, whichever cut tore it. Its statement then gets no
   other blame, and a later write isn't called changed, since that's likely to be the tear's doing.
 - Tears that only have a bearing together are named if no tear has one alone. If a torn value is torn
