@@ -72,7 +72,7 @@ pub fn Machine.new(script: Script) -> Machine {
       invariant every cell: Cell {
         lasting.get(cell)
           == if Int(cell.variable) < Int(variable)
-              or (Int(cell.variable) == Int(variable) and cell.index < index) {
+              or (Int(cell.variable) == Int(variable) and not _rest.has(cell.index)) {
                 first_value(script, cell)
               } else {
                 0

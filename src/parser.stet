@@ -187,7 +187,7 @@ fn Parser.initial_value(edit self, edit variable: Variable) {
     fail Mistake { offset, message: "{value} doesn't fit in {format.number_type.name}" }
   }
 
-  variable.initial.push(value)
+  variable.initial[variable.initial.size] = value
 }
 
 // Statements

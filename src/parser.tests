@@ -9,9 +9,14 @@ test "declarations say where a variable lives, and what it starts with" {
     parse("lasting a; lasting b = -3 may differ\nlasting c[4]\nlasting d = [1,\n2,]\nworking e[2]")
   expect script.variables == [
     Variable { name: "a", is_lasting: true },
-    Variable { name: "b", is_lasting: true, initial: [-3], may_differ: true },
+    Variable { name: "b", is_lasting: true, initial: Map.of_pairs([(0, -3)]), may_differ: true },
     Variable { name: "c", is_lasting: true, array_size: 4 },
-    Variable { name: "d", is_lasting: true, array_size: 2, initial: [1, 2] },
+    Variable {
+      name: "d",
+      is_lasting: true,
+      array_size: 2,
+      initial: Map.of_pairs([(0, 1), (1, 2)]),
+    },
     Variable { name: "e", is_lasting: false, array_size: 2 },
   ]
   expect script.start is none

@@ -18,8 +18,8 @@ pub data Variable {
   array_size: Int? = none,
   // With no type, a cell has 64 bits, and a cut never splits a write to it.
   format: Format? = none,
-  // What the first cells hold before the first run. The rest hold 0.
-  initial: List<Int> = [],
+  // What some cells hold before the first run, by index. The rest hold 0, and take up no room.
+  initial: Map<Int, Int> = Map(),
   // Whether a run with cuts may leave other values here than the normal run does.
   may_differ: Bool = false,
 }

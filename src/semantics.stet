@@ -158,28 +158,22 @@ spec fn first_contents(script: Script, count: Int) -> Contents {
   earlier = first_contents(script, count - 1)
   id = u32.of(count - 1) else return earlier
   declared = script.variables.get(id) else return earlier
-  with_first_cells(earlier, VariableId(id), declared, declared.initial.size)
+  with_first_cells(earlier, VariableId(id), declared)
 }
 
-spec fn with_first_cells(
-  base: Contents,
-  variable: VariableId,
-  declared: Variable,
-  count: Int,
-) -> Contents {
-  require 0 <= count <= declared.initial.size
+spec fn with_first_cells(base: Contents, variable: VariableId, declared: Variable) -> Contents {
   claim every cell: Cell {
     result.get(cell)
-      == if cell.variable == variable and 0 <= cell.index < count {
+      == if cell.variable == variable and declared.initial.has(cell.index) {
         declared.initial[cell.index]
       } else {
         base.get(cell)
       }
   }
 
-  if count == 0 { return base }
-  entry = Entry { cell: Cell { variable, index: count - 1 }, value: declared.initial[count - 1] }
-  with_first_cells(base, variable, declared, count - 1).set(entry)
+  base.set_all(declared.initial.entry_list().map(item => {
+    Entry { cell: Cell { variable, index: item.key }, value: item.value }
+  }))
 }
 
 // The state when the power is back after a cut.
