@@ -66,6 +66,11 @@ pub fn Machine.new(script: Script) -> Machine {
     contents.same_if_read_alike(result.state().working, Contents.blank())
   }
 
+  // No run begins with a value that doesn't fit its cell's type.
+  claim every cell: Cell {
+    scripts.fits(script.variables.get(Int(cell.variable))?.format, result.lasting.get(cell))
+  }
+
   var lasting = Memory()
   for variable: VariableId, declared in script.variables {
     for index, value in declared.initial {

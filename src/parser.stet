@@ -124,23 +124,24 @@ fn Parser.declaration(edit self) {
   @at += 1
   if @names.has(@peek().text) { fail @mistake("`{@peek().text}` is already declared") }
 
-  var variable = Variable { name: @name("a name"), is_lasting }
-  var assigned: Expression? = none
+  name = @name("a name")
+  var array_size: Int? = none, format: Format? = none, assigned: Expression? = none
   if @eat("[") {
     if @peek().text.to_int() is some(size) and size < 1 or @peek().text == "-" {
       fail @mistake("an array needs at least one cell")
     }
 
-    variable.array_size = @number()
+    array_size = @number()
     @expect_token("]")
   }
 
   if @peek().text == ":" {
     if not is_lasting { fail @mistake("only a lasting variable can have a type") }
-    variable.format = @format()
+    format = @format()
   }
 
-  if variable.array_size is none and @eat("=") {
+  var variable = Variable(name, is_lasting, array_size, format)
+  if array_size is none and @eat("=") {
     if is_lasting { @initial_values(edit variable) } else { assigned = @expression() }
   }
 
@@ -149,7 +150,6 @@ fn Parser.declaration(edit self) {
     variable.may_differ = true
   }
 
-  name = variable.name
   @script.variables.push(variable)
   id = VariableId.at(@script.variables, @script.variables.size - 1)
   @names[name] = id
@@ -183,11 +183,9 @@ fn Parser.initial_values(edit self, edit variable: Variable) {
 fn Parser.initial_value(edit self, edit variable: Variable) {
   offset = @peek().offset
   value = @number()
-  if variable.format is some(format) and not format.can_hold(value) {
-    fail Mistake { offset, message: "{value} doesn't fit in {format.number_type.name}" }
+  variable.set_first_value(variable.initial.size, value) catch misfit {
+    fail Mistake { offset, message: misfit.message }
   }
-
-  variable.initial[variable.initial.size] = value
 }
 
 // Statements

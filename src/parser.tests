@@ -7,18 +7,20 @@ fn mistake_in(source: Str) -> Text {
 test "declarations say where a variable lives, and what it starts with" {
   script =
     parse("lasting a; lasting b = -3 may differ\nlasting c[4]\nlasting d = [1,\n2,]\nworking e[2]")
-  expect script.variables == [
-    Variable { name: "a", is_lasting: true },
-    Variable { name: "b", is_lasting: true, initial: Map.of_pairs([(0, -3)]), may_differ: true },
-    Variable { name: "c", is_lasting: true, array_size: 4 },
-    Variable {
-      name: "d",
-      is_lasting: true,
-      array_size: 2,
-      initial: Map.of_pairs([(0, 1), (1, 2)]),
-    },
-    Variable { name: "e", is_lasting: false, array_size: 2 },
+  declared = script.variables.map(variable => {
+    (variable.name, variable.is_lasting, variable.array_size, variable.may_differ)
+  })
+
+  expect declared == [
+    ("a", true, none, false),
+    ("b", true, none, true),
+    ("c", true, 4, false),
+    ("d", true, 2, false),
+    ("e", false, 2, false),
   ]
+  expect script.variables.map(variable => variable.initial)
+    == [Map(), Map.of_pairs([(0, -3)]), Map(), Map.of_pairs([(0, 1), (1, 2)]), Map()]
+  expect script.variables.all(variable => variable.format is none)
   expect script.start is none
 }
 

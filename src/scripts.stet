@@ -12,16 +12,36 @@ pub data Script {
   recovery: StatementId? = none,
 }
 
-pub data Variable {
-  name: Text,
-  is_lasting: Bool,
-  array_size: Int? = none,
+pub type Variable {
+  pub name: Text,
+  pub is_lasting: Bool,
+  pub array_size: Int?,
   // With no type, a cell has 64 bits, and a cut never splits a write to it.
-  format: Format? = none,
+  pub readonly format: Format?,
   // What some cells hold before the first run, by index. The rest hold 0, and take up no room.
-  initial: Map<Int, Int> = Map(),
+  pub readonly initial: Map<Int, Int> = Map(),
   // Whether a run with cuts may leave other values here than the normal run does.
-  may_differ: Bool = false,
+  pub may_differ: Bool = false,
+}
+  claim every _, value in @initial { fits(@format, value) }
+
+pub fn Variable.new(name: Str, is_lasting: Bool, array_size: Int?, format: Format?) -> Variable {
+  Variable { name, is_lasting, array_size, format }
+}
+
+pub spec fn fits(format: Format?, value: Int) -> Bool {
+  if format is some(typed) { typed.can_hold(value) } else { true }
+}
+
+// A first value is outside the range of its variable's type.
+pub data Misfit { message: Text }
+
+pub fn Variable.set_first_value(edit self, index: Int, value: Int) {
+  if @format is some(format) and not format.can_hold(value) {
+    fail Misfit { message: "{value} doesn't fit in {format.number_type.name}" }
+  }
+
+  @initial[index] = value
 }
 
 // Running a statement is one step. A link is none where the script or its `recover` block ends.
