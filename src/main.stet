@@ -3,6 +3,7 @@ import cli
 import io
 import scan
 import system
+import ./first_values
 import ./parser
 import ./reports { CheckSettings, Report }
 import ./runs { StepLimit }
@@ -20,18 +21,21 @@ type Command =
 type CutCount = Int where it >= 0
 
 data CheckOptions {
+  set: List<cli.AnyText>,  // make N the first value of a lasting number, or of a cell NAME[I]
   recovery_cuts: CutCount = 0,  // follow each cut with up to N more, while the script recovers
   all: Bool,  // describe every failure, and not just the first of each kind
   max_steps: StepLimit = runs.default_step_limit,  // give up after N steps without a cut
 }
 
 data RunOptions {
+  set: List<cli.AnyText>,  // make N the first value of a lasting number, or of a cell NAME[I]
   cuts: CutList?,  // cut the power after A steps, again B steps later, and so on
   max_steps: StepLimit = runs.default_step_limit,  // give up after N steps without a cut
 }
 
 Options is cli.Cli { command as "COMMAND" }
-RunOptions is cli.Cli { cuts as "--cuts A,B,..." }
+CheckOptions is cli.Cli { set as "--set NAME=N" }
+RunOptions is cli.Cli { set as "--set NAME=N", cuts as "--cuts A,B,..." }
 
 type CutList { steps: List<Int> }
 
@@ -52,13 +56,22 @@ CutList is FromText {
 // The command can't do what it was asked to.
 type Refusal { message: Text }
 
-fn load(file: cli.File) -> Script {
+// Returns the script in a file, with the first values that the settings give it.
+fn load(file: cli.File, set: [cli.AnyText]) -> Script {
   source = io.read_text(file.path()) catch e { fail Refusal { message: "{e.unquoted()}" } }
-  parser.parse(source) catch mistake {
+  var script = parser.parse(source) catch mistake {
     at = scan.position(source, mistake.offset)
     fail Refusal { message: "{file.text()}:{at.line}:{at.column}: {mistake.message}" }
   }
+
+  first_values.apply_all(edit script, texts(set)) catch bad {
+    fail Refusal { message: "--set `{bad.text}`: {bad.reason}" }
+  }
+
+  script
 }
+
+fn texts(set: [cli.AnyText]) -> List<Text> { set.map(setting => setting.text()) }
 
 fn perform(command: Command) -> Report {
   // `check` passes just if the script that was read survives the cuts that the options ask for.
@@ -79,15 +92,16 @@ fn perform(command: Command) -> Report {
     :check(file, options) => {
       settings = CheckSettings {
         file_name: file.text(),
+        set: texts(options.set),
         max_steps: options.max_steps,
         recovery_cuts: options.recovery_cuts,
         lists_all: options.all,
       }
 
-      reports.check(load(file), settings)
+      reports.check(load(file, options.set), settings)
     }
     :run(file, options) => {
-      script = load(file)
+      script = load(file, options.set)
       reports.replay(script, options.cuts?.steps else [], options.max_steps) catch unreached {
         fail Refusal { message: unreached.message }
       }

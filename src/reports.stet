@@ -85,7 +85,14 @@ pub fn replay(script: Script, cuts: [Int], max_steps: StepLimit) -> Report {
   }
 }
 
-pub data CheckSettings { file_name: Str, max_steps: StepLimit, recovery_cuts: Int, lists_all: Bool }
+pub data CheckSettings {
+  file_name: Str,
+  // What `--set` gave. The script already has these first values, but a replay needs them again.
+  set: List<Text> = [],
+  max_steps: StepLimit,
+  recovery_cuts: Int,
+  lists_all: Bool,
+}
 
 // Failures with one cause: the first in full, and the cuts of the others.
 type Group { text: Text, other_cuts: List<Text> = [] }
@@ -151,6 +158,11 @@ fn replay_line(settings: CheckSettings, cuts: [Int]) -> Text {
   // A name that begins with a dash would be taken for an option.
   folder = if settings.file_name.starts_with("-") { "./" } else { "" }
   var line = "  replay: powercut run {shlex.quote("{folder}{settings.file_name}")}"
+  for setting in settings.set {
+    // Brackets are all that a shell would misread in a valid setting.
+    line += " --set {if setting.has('[') { shlex.quote(setting) } else { setting }}"
+  }
+
   if not cuts.is_empty() { line += " --cuts {cuts_text(cuts)}" }
   if settings.max_steps != runs.default_step_limit { line += " --max-steps {settings.max_steps}" }
   line + "\n"

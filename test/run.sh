@@ -29,6 +29,16 @@ expect_exit 1 "$PROGRAM" check -- "-it's a \$name"
 expect_exit 1 eval "$(sed -n 's/^  replay: //p' out)"
 expect_text out 'FAILED with --cuts 1: ends with count = 2 (normally 1)'
 
+# The same goes for its settings, even beside a file that one of them would match as a pattern.
+echo 'lasting step[2]; lasting count; count += step[1]' > step.power
+touch step1=-40
+expect_exit 1 "$PROGRAM" check step.power --set 'step[1]=-40' --set count=2
+expect_exit 1 eval "$(sed -n 's/^  replay: //p' out)"
+expect_text out 'FAILED with --cuts 1: ends with count = -78 (normally -38)'
+
+expect_exit 2 "$PROGRAM" check step.power --set 'count = 2'
+expect_text err '`count = 2`'
+
 expect_exit 2 "$PROGRAM" run missing
 expect_text err 'no such file or folder'
 
