@@ -238,17 +238,26 @@ test "the search ends when more cuts lead nowhere new" with scenarios {
   })
 }
 
-test "each replay command prints the failure that it came with" (seed: u64) with scenarios {
-  sample = each(model.sample(seed), model.varied_sample(seed), model.tearing_sample(seed))
+fn expect_replays(sample: model.Sample) {
+  set = sample.setting_texts().map(setting => " --set {setting}").join("")
   with_script(sample.source(), () => {
-    report = run_command("check s --all --recovery-cuts 1 --max-steps 30").stdout
-    expect not report.contains("a bug in powercut")
-    for paragraph in report.split_text("\n\n") {
+    outcome = run_command("check s --all --recovery-cuts 1 --max-steps 30{set}")
+    expect outcome.exit_code == if sample.can_fail([], 2) { 1 } else { 0 }
+    expect not outcome.stdout.contains("a bug in powercut")
+    for paragraph in outcome.stdout.split_text("\n\n") {
       (failure, some(command)) = paragraph.cut_text("  replay: powercut ") else continue
       replay = run_command(command.trim())
       expect replay.exit_code == 1 and replay.stdout.ends_with("\n\n{failure}")
     }
   })
+}
+
+test "each replay command prints the failure that it came with" (seed: u64) with scenarios {
+  expect_replays(each(model.sample(seed), model.varied_sample(seed), model.tearing_sample(seed)))
+}
+
+test "so does each one that's found with settings" (seed: u64) with scenarios {
+  expect_replays(each(model.sample(seed), model.tearing_sample(seed)).with_settings(seed))
 }
 
 // Expects `check` to print this report, and `run` to describe its first failure in the same way.

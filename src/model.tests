@@ -23,6 +23,8 @@ pub type Sample {
   undoes_writes: Bool = false,
   // The type of each cell that has one.
   layouts: Map<Int, Layout> = Map(),
+  // Each cell that's given to `--set`, with its value, in order.
+  settings: List<(Int, Int)> = [],
 }
 
 // Returns the same script with types for most of its lasting variables.
@@ -37,6 +39,23 @@ pub fn Sample.with_types(self, seed: u64) -> Sample {
   }
 
   sample
+}
+
+// Returns the same script with a few settings that fit, of which some may be for one cell.
+pub fn Sample.with_settings(self, seed: u64) -> Sample {
+  var rng = random.new(seed +% 3), sample = self
+  for _ in 0..1 + rng.below(4) {
+    cell = [0, 1, formulas.spare, formulas.log_start, formulas.log_start + 1][rng.below(5)]
+    values = [0, 1, 2, -1, 127, -128, 255, 256, 65_535]
+    fitting = values.filter(value => @layouts.get(cell)?.holds(value) else true)
+    sample.settings.push((cell, fitting[rng.below(fitting.size)]))
+  }
+
+  sample
+}
+
+pub fn Sample.setting_texts(self) -> List<Text> {
+  @settings.map(((cell, value)) => "{["a", "b", "spare", "w", "log[0]", "log[1]"][cell]}={value}")
 }
 
 // Returns the same script on a device whose cuts undo every write since the restart point, so that
@@ -255,8 +274,8 @@ const first_cells: List<Int> = [0, 1, 0, 0, 0, 0, 0, 0]
 
 type Device {
   layouts: Map<Int, Layout>,
-  cells: List<Int> = first_cells,
-  at_restart_point: List<Int> = first_cells,
+  cells: List<Int>,
+  at_restart_point: List<Int>,
   before_task: List<Int>? = none,
   saved: List<Line>,
   to_do: List<Line>,
@@ -321,7 +340,17 @@ fn Device.lose_power(edit self) {
 
 // Returns the device as the power comes on after these cuts, which the run has to get to.
 fn Sample.after(self, cuts: [Int]) -> Device {
-  var device = Device { layouts: @layouts, saved: @body, to_do: @body }
+  var cells = first_cells
+  for (cell, value) in @settings { cells[cell] = value }
+
+  var device = Device {
+    layouts: @layouts,
+    cells,
+    at_restart_point: cells,
+    saved: @body,
+    to_do: @body,
+  }
+
   for steps in cuts {
     for _ in 0..steps {
       device.step() catch _ { panic("the run stops before this cut") }

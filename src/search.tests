@@ -1,3 +1,4 @@
+import ./first_values
 import ./formulas { Trouble }
 import ./memory { Cell }
 import ./model
@@ -25,7 +26,8 @@ fn outcome_of(script: Script, run: Run) -> model.Outcome {
 }
 
 fn expect_runs_as_in_model(sample: model.Sample) {
-  script = parser.parse(sample.source())
+  var script = parser.parse(sample.source())
+  first_values.apply_all(edit script, sample.setting_texts())
   normal = sample.run([])
   expect outcome_of(script, runs.run(script, [], model.max_steps)) == normal
   for first in 0..=normal.steps {
@@ -44,6 +46,11 @@ test "every run with up to two cuts ends as it does in the model" (seed: u64) {
 
 test "so does every such run of a script whose writes can be torn" (seed: u64) {
   expect_runs_as_in_model(model.tearing_sample(seed))
+}
+
+test "so does every such run from first values that are set" (seed: u64) {
+  sample = each(model.sample(seed), model.typed_sample(seed), model.tearing_sample(seed))
+  expect_runs_as_in_model(sample.with_settings(seed))
 }
 
 test "so does every such run of a script that uses the whole language" {
