@@ -1,5 +1,7 @@
 // Gives lasting cells other first values than a script declares, as `--set` asks.
-import ./scripts { Script }
+import ./memory { Cell }
+import ./scripts { Script, Variable }
+import ./semantics { first_value }
 
 // `NAME=N`, or `NAME[I]=N`.
 data Setting { name: Text, index: Int?, value: Int }
@@ -10,6 +12,10 @@ type Problem { reason: Text }
 
 // Applies the settings in order, so the last one for a cell wins.
 pub fn apply_all(edit script: Script, texts: [Text]) {
+  // Only first values change, and with no settings, nothing does.
+  claim is_alike_but_for_first_values(script, old script)
+  claim if texts.is_empty() { succeeds and identical(script, old script) }
+
   for text in texts {
     apply(edit script, parse(text)) catch Problem { reason } { fail BadSetting { text, reason } }
   }
@@ -42,6 +48,22 @@ fn whole_number(text: Str) -> Int {
 }
 
 fn apply(edit script: Script, setting: Setting) {
+  spec id = (old script).variables.find_where(declared => declared.name == setting.name)
+
+  // It's refused just if it doesn't name one lasting cell, or its value doesn't fit there.
+  claim succeeds == (id is some(at) and setting.suits((old script).variables[at]))
+
+  // It changes the first value of its own cell, and nothing else in the script.
+  claim is_alike_but_for_first_values(script, old script)
+  claim every cell: Cell {
+    first_value(script, cell)
+      == if succeeds and id == Int(cell.variable) and cell.index == (setting.index else 0) {
+        setting.value
+      } else {
+        first_value(old script, cell)
+      }
+  }
+
   Setting { name, index, value } = setting
   edit variable = script.variables.first_where(declared => declared.name == name)
     else fail Problem { reason: "the script doesn't declare `{name}`" }
@@ -59,4 +81,20 @@ fn apply(edit script: Script, setting: Setting) {
   variable.set_first_value(index else 0, value) catch misfit {
     fail Problem { reason: misfit.message }
   }
+}
+
+spec fn Setting.suits(self, variable: Variable) -> Bool {
+  is_one_cell = if variable.array_size is some(size) {
+    @index is some(index) and 0 <= index < size
+  } else {
+    @index is none
+  }
+
+  variable.is_lasting and is_one_cell and scripts.fits(variable.format, @value)
+}
+
+spec fn is_alike_but_for_first_values(one: Script, other: Script) -> Bool {
+  identical(one, Script { ..other, variables: one.variables })
+    and one.variables.size == other.variables.size
+    and every id, variable in one.variables { variable.is_declared_like(other.variables[id]) }
 }

@@ -88,6 +88,14 @@ fn perform(command: Command) -> Report {
       }
   }
 
+  // Both commands load the script with the settings that they were given.
+  claim before load(_, set) {
+    set == match command {
+      :check(_, options) => options.set
+      :run(_, options) => options.set
+    }
+  }
+
   match command {
     :check(file, options) => {
       settings = CheckSettings {

@@ -29,6 +29,15 @@ pub fn Variable.new(name: Str, is_lasting: Bool, array_size: Int?, format: Forma
   Variable { name, is_lasting, array_size, format }
 }
 
+// Whether two variables are the same, apart from their first values.
+pub spec fn Variable.is_declared_like(self, other: Variable) -> Bool {
+  @name == other.name
+    and @is_lasting == other.is_lasting
+    and @array_size == other.array_size
+    and @format == other.format
+    and @may_differ == other.may_differ
+}
+
 pub spec fn fits(format: Format?, value: Int) -> Bool {
   if format is some(typed) { typed.can_hold(value) } else { true }
 }
