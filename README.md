@@ -45,6 +45,20 @@ slots.power keeps one that survives.
 | `powercut run FILE` | Runs the script once, and shows every step. |
 | `… --cuts 3,1` | Cuts the power after 3 steps, and again 1 step into the restart. |
 | `--max-steps N` | For both: a run fails if it needs more than N steps without a cut. The default is 10,000. |
+| `--set NAME=N`, `--set 'NAME[I]=N'` | For both: gives a lasting number, or one cell of a lasting array, the first value N. |
+
+Whether a write tears depends on the value that it starts from, so use `--set` to try others without
+editing the script:
+
+    powercut check log.power --set count=255
+    powercut run log.power --set count=255 --set 'log[2]=-40' --cuts 3
+
+`I` and `N` are whole decimal numbers, `N` may be negative, and there are no spaces. The value takes
+the declared one's place in the normal run and in every run with cuts, and the variable keeps its type
+and any `may differ`. A setting isn't a write, so it takes no step and is never blamed, and a restart
+doesn't apply it again. If a cell is set twice, the last setting wins, but each has to be valid: it
+has to name one lasting cell, and fit its type, or 64 bits if it has none. A bad script is still bad,
+whatever is set. A failure's replay command includes the settings.
 
 The exit code is 0 for a pass, 1 for a failure, 2 for a bad script or command line, and 3 if the
 output couldn't be written. Time grows with the square of the steps: 10,000 take some 5 seconds,
@@ -133,13 +147,17 @@ Proved of each step:
 - A lasting write changes only its own cell, and only writes and commits change lasting memory.
 - A type holds just the numbers that its bytes can make.
 
+Proved of a setting, once its text has been read as a name, an index and a value:
+- It's refused just if it doesn't name one lasting cell, or its value doesn't fit that cell's type.
+- It changes the first value of its own cell, and nothing else in the script.
+
 Proved of a whole run, with any cuts:
+- It begins with each cell's first value, declared or set, and that value fits the cell's type.
 - It follows the script, and each cut falls after just the number of steps that was asked for.
 - Lasting memory ends with every write or byte that was written outside a task, all the writes of
   each task that committed, and none of any other task's.
 - A cut inside a write leaves just the bytes written so far over the old value's other bytes, and
-  changes no other lasting cell. The number that's left fits the type, if the old one did. That first
-  values fit is only tested.
+  changes no other lasting cell. The number that's left fits the type, if the old one did.
 - Once a task outside `recover` has committed, only a loop in the script can lead back to it. A
   restart never does.
 - It passes just when it finishes with the normal run's lasting values, apart from those that may
@@ -164,6 +182,8 @@ Only tested:
 - Parsing, and that src/semantics.stet says what this page does. Random scripts with every kind of
   statement, variable, type and operator are compared with an independent interpreter: each run with up to
   two cuts, and the search with up to nine.
+- Reading a setting's text, and that all the settings are applied, in order, so that the last wins.
+  Random scripts with settings are compared with the interpreter too, and their failures replayed.
 - Reading the command line, and the words of a report: that it lists the failures that were found,
   names the right fault, keeps different faults apart, and has a replay command that prints the same
   failure again.
