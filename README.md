@@ -133,11 +133,12 @@ turn, and the other run may make that write in another. `powercut run` shows all
 
 ## What's proved, and what's tested
 
-The proofs start from the parsed script, and are about commands that finish. src/semantics.stet
-states the language's rules for them, so read that to see what they take a script to mean.
+The proofs cover how a script runs and whether it passes, in any command that finishes. They take
+the language's rules from src/semantics.stet. Reading the script and the command line, choosing the
+write to blame, and nearly all that's printed are only tested.
 
 Proved of each step:
-- It does what those rules say, with exact arithmetic, and is at fault just when they say so.
+- It does what the language's rules say, with exact arithmetic, and fails just when they say so.
 - A cut erases all working memory and an unfinished task's writes, and leaves lasting memory and the
   restart point as they were.
 - From a task's first step, lasting memory doesn't change until its commit. The commit makes all the
@@ -154,39 +155,42 @@ Proved of a setting, once its text has been read as a name, an index and a value
 Proved of a whole run, with any cuts:
 - It begins with each cell's first value, declared or set, and that value fits the cell's type.
 - It follows the script, and each cut falls after just the number of steps that was asked for.
-- Lasting memory ends with every write or byte that was written outside a task, all the writes of
-  each task that committed, and none of any other task's.
+- No write or byte that's made outside a task is lost. A task that committed leaves all of its
+  writes, and any other task leaves none.
 - A cut inside a write leaves just the bytes written so far over the old value's other bytes, and
   changes no other lasting cell. The number that's left fits the type, if the old one did.
 - Once a task outside `recover` has committed, only a loop in the script can lead back to it. A
   restart never does.
-- It passes just when it finishes with the normal run's lasting values, apart from those that may
-  differ.
+- It passes just when it finishes within `--max-steps`, with the normal run's lasting values, apart
+  from those that may differ.
 
 Proved of the commands:
 - `check` passes just when the script passes with no cut, and with every list of up to 1 +
-  `--recovery-cuts` cuts. That includes the lists that the search skips.
+  `--recovery-cuts` cuts. That includes the lists that it skips because it has tried one like them.
 - If it passes and says that the script survives any number of cuts, no list of any length fails.
-- Every list of cuts that the search returns fails when it's run from the start, and `run` accepts
-  that list and fails too. The search returns every single cut that fails.
+- Each failure that `check` finds is real: `run` accepts the same cuts, and fails too.
+- `check` finds all the failures that take just one cut. Of those that take more, it may skip some,
+  but then it fails anyway.
 - The exit code is 0 for a report that passes and 1 for one that fails, unless it couldn't be
   written, and then it's 3.
-- When blame lines up two runs, it skips no part of the failing run from where it starts, and uses no
-  part of either twice. Choosing where to start, and comparing the parts, are only tested.
+- To find the write to blame, a failing run is lined up with one that passes. From where that begins,
+  no part of the failing run is left out, and no part of either is used twice.
 
 Checked as a script runs, with a panic if not:
 - No task holds a task or a checkpoint, `recover` holds no checkpoint, and a task's end is only
   reached from its start. The parser refuses other scripts, which is only tested.
 
 Only tested:
-- Parsing, and that src/semantics.stet says what this page does. Random scripts with every kind of
-  statement, variable, type and operator are compared with an independent interpreter: each run with up to
-  two cuts, and the search with up to nine.
-- Reading a setting's text, and that all the settings are applied, in order, so that the last wins.
-  Random scripts with settings are compared with the interpreter too, and their failures replayed.
-- Reading the command line, and the words of a report: that it lists the failures that were found,
-  names the right fault, keeps different faults apart, and has a replay command that prints the same
-  failure again.
+- Reading a script, which includes how tightly operators bind and where each `if`, `while` and block
+  leads. Also, that src/semantics.stet says what this page does. Random scripts with every kind of
+  statement, variable, type and operator are compared with an independent interpreter: each run with
+  up to two cuts, and the search with up to nine.
+- Reading a setting's text, that all the settings are applied, in order, so that the last wins, and
+  that a refused one stops the command. Random scripts with settings are compared with the
+  interpreter too, and their failures replayed.
+- Reading the command line, the steps and values that `run` shows, and the words of a report: that it
+  says PASSED or FAILED as the exit code does, lists the failures that were found, names the right
+  fault, keeps different faults apart, and has a replay command that prints the same failure again.
 - Which write is blamed. On random scripts, each blame is checked against the runs' steps, a failure
   has a blame if undoing the writes that its cuts left would prevent it, and a counter that makes no
   difference is never blamed. In random loops, a repeat is a write too many and a miss one too few.
