@@ -1,5 +1,95 @@
 # Reviews
 
+## 2027-01-09, second review (b547c40)
+
+Two bugs were found, one in blame and one in time. No wrong verdict or panic was seen.
+
+### Bug 1: a lost record is blamed on a repeat that didn't lose it, and the cause isn't named
+
+    lasting seq may differ; lasting busy; lasting aborted may differ; lasting log[4]
+    recover { if busy { aborted = 1 } }
+    seq += 1
+    busy = 1
+    if not aborted { task { log[seq] = 300 } }
+    busy = 0
+    checkpoint
+
+- **Input:** `powercut run abort.power --cuts 2`, or `powercut check abort.power`.
+- **Right answer:** name the extra write `aborted = 1`. It makes the restart skip the task, and that
+  alone loses the record. It's the restart's first write, so it comes before the repeat of `seq += 1`,
+  with no restart point between them. README.md says that a write is named if it decides an `if`, and
+  only warns of leaving out a cause "that comes later". NOTES.md says that a failure "lists all the
+  wrong writes of one stretch".
+- **What it did:** reported `ends with log[1] = 0 (normally 300)`, and blamed only the repeated
+  `seq += 1`, though that run never uses `seq` as an index. `check` lists cuts 2 and 3 as failing "in
+  the same way" as cut 1, which stores the record in the wrong cell. `aborted` is nowhere in its report.
+- **For comparison:** with the blamed line mended to `seq = 1`, cuts 2 and 3 lose the record just as
+  before, and then `aborted = 1` is named. It's also named if `log[seq] = 300` isn't in a task.
+
+### Bug 2: one recovery cut takes minutes and gigabytes, on a loop that fills an array
+
+    lasting log[2400]: u16; working i
+    while i < 2400 { log[i] = 300 + i; i += 1 }
+    checkpoint
+
+- **Input:** `powercut check fill.power --recovery-cuts 1`. The normal run takes 9,602 steps.
+- **Right answer:** PASSED, in seconds. README.md says that time grows with the square of the steps,
+  and that 10,000 take some 5 seconds. It gives no warning for `--recovery-cuts`. Here no cut fails,
+  and no second cut leads to a new state.
+- **What it did:** passed after 137 s, in 2.7 GB, and counted 9,603 runs. Without the option, it
+  counts the same 9,603 runs, in 5 s and 13 MB.
+- **Other sizes:** 1,500 `u32` cells took 91 s and 2.7 GB. With no type, 800, 1,600 and 3,300 cells
+  took 2, 11 and 79 s, on a busy machine, which is nearer the cube of the steps than the square.
+
+### For the owner to decide
+
+1. **Should `check` hide a lost record behind a doubled count?** With `--cuts 3`, this never saves its
+   record. But `check` only shows `count = 2`, and says that cut 3 "fails in the same way". `saved`
+   isn't mentioned without `--all`, and even then its write isn't named. README.md does warn that a
+   later cause may be left out. Without the task, the missed write gets a report of its own.
+
+       lasting count; lasting done; lasting saved
+       count += 1
+       if not done { done = 1; task { saved = 300 } }
+       checkpoint
+
+2. **Should a torn value that's never read be the only blame?** With `--cuts 3`, this names only the
+   torn `log[0]`. The assertion breaks on `log[1]`, because `n += 1` survived, which isn't named. It
+   breaks with the old value or the new too. The tear would matter if `n` were mended, so it may count
+   as "one of several causes", but a user who makes that write whole still has the failure.
+
+       lasting log: u16 = [0, 7]; lasting n
+       assert log[n] == 0, "the slot is free"
+       n += 1
+       log[n - 1] = 300
+       checkpoint
+
+3. **Should the search have a limit on memory, or a warning?** README.md only ties memory to
+   `--max-steps`. This 18-step script has four times as many states with each cut. `--recovery-cuts 6`
+   took 0.1 GB and 8 took 1.9 GB. With 10 it filled 23 GB and was killed, having printed nothing, so
+   don't try that. And `--recovery-cuts 1` took 6.3 GB on a 9,996-step loop of tasks that only reads a
+   table of 20,000 first values.
+
+       lasting log[64] may differ; lasting n may differ; working i
+       while i < 4 { log[n] = 300 + i; n += 1; i += 1 }
+       checkpoint
+
+### What was tried
+
+- Some 25 designs with a known flaw, whose reports were read by hand: an undo log, a ring buffer, a
+  sort in place, a queue, two slots, a first-boot flag, and tasks that a restart skips.
+- Half a million random typed scripts, with one recovery cut, against a new interpreter. It agreed that
+  all 2.4 million failures were real, that each write called torn left that value, and that none of
+  those was overwritten unread. 44 scripts had a first cut's tear go unnamed though the run passes with
+  the old value or the new. Those that were read have their second cut inside a write as well, so that
+  it's unclear what the same cut would be, and they aren't counted as bugs.
+- 440,000 more scripts, for "no lasting write is to blame" where working memory is never set. It was
+  only said of scripts with a `recover` block, and was right in the 14 that were read. And 600,000
+  failures, for blames that name only variables which the restart never reads. That found bug 1.
+- Time and memory with up to 300 recovery cuts, boot counters, large tables, nested loops and 4,000
+  statements in a row.
+- Odd comments, line breaks, numbers, messages, options and file names, and empty scripts.
+
 ## 2027-01-09, after `--set` (bac76f0)
 
 One bug was found, and it's about time. No wrong verdict, panic or lost failure was seen.
