@@ -220,6 +220,12 @@ test "a repeat that skips a turn of a loop is blamed, whichever turn it is" {
   expect blamed(source, [10]) == ["repeated i = 2 as i = 3"]
 }
 
+test "an extra write is named beside a repeat that stops the run, past another restart point" {
+  source =
+    `lasting busy; lasting k; lasting log[2]; if busy { task { k = 5 } }; busy = 1; log[k] = 7`
+  expect blamed(source, [3]) == ["extra k = 5", "retried log[0] = 7"]
+}
+
 test "a record that's tested at the top of the script is torn, as if recovery had tested it" {
   check = each(`assert a == b`, `if a == b {} else { assert false }`)
   expect blamed("lasting a; lasting b; {check}; a = 1; b = 1; checkpoint", [2]) == ["missed b = 1"]

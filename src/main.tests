@@ -747,3 +747,65 @@ test "the help of both commands describes --set" with scenarios {
     expect run_command("{each("check", "run")} --help").stdout.contains("--set NAME=N")
   })
 }
+
+const aborting = `
+  lasting seq may differ; lasting busy; lasting aborted may differ; lasting log[4]
+  recover { if busy { aborted = 1 } }
+  seq += 1
+  busy = 1
+  if not aborted { task { log[seq] = 300 } }
+  busy = 0
+  checkpoint
+  `
+
+test "a write that makes the restart skip a task is named beside a repeat" with scenarios {
+  expected = `
+    step  line  statement       effect
+       1     3  seq += 1        seq = 1 (lasting)
+       2     4  busy = 1        busy = 1 (lasting)
+    ----  power cut after step 2 (line 4); recover, then restart at line 3
+       1     2  if busy         true
+       2     2  aborted = 1     aborted = 1 (lasting)
+       3     3  seq += 1        seq = 2 (lasting)
+       4     4  busy = 1        busy = 1 (lasting)
+       5     5  if not aborted  false
+       6     6  busy = 0        busy = 0 (lasting)
+       7     7  checkpoint      restart point saved
+
+    Lasting memory: seq = 2, aborted = 1
+
+    FAILED with --cuts 2: ends with log[1] = 0 (normally 300)
+      power cut after step 2 (line 4); recover, then restart at line 3
+      extra write: line 2, `aborted = 1`
+        wrote aborted = 1 at step 2 after cut 1, where the normal run doesn't
+      repeated write: line 3, `seq += 1`
+        wrote seq = 1 at step 1, and then seq = 2 at step 3 after cut 1
+    `
+  with_script(aborting, () => {
+    expect run_command("run s --cuts 2") == CommandResult { exit_code: 1, stdout: expected + "\n" }
+  })
+}
+
+test "a record that's lost isn't listed with one that's only in the wrong cell" with scenarios {
+  report = `
+    The normal run takes 8 steps.
+
+    FAILED with --cuts 1: ends with log[1] = 0 (normally 300), log[2] = 300 (normally 0)
+      power cut after step 1 (line 3); recover, then restart at line 3
+      repeated write: line 3, `seq += 1`
+        wrote seq = 1 at step 1, and then seq = 2 at step 2 after cut 1
+      replay: powercut run s --cuts 1
+
+    FAILED with --cuts 2: ends with log[1] = 0 (normally 300)
+      power cut after step 2 (line 4); recover, then restart at line 3
+      extra write: line 2, `aborted = 1`
+        wrote aborted = 1 at step 2 after cut 1, where the normal run doesn't
+      repeated write: line 3, `seq += 1`
+        wrote seq = 1 at step 1, and then seq = 2 at step 3 after cut 1
+      replay: powercut run s --cuts 2
+      fails in the same way with --cuts 3
+
+    FAILED: 3 of 9 runs with cuts
+    `
+  expect_report(aborting, "", report)
+}
