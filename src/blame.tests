@@ -829,3 +829,83 @@ test "if no write is torn, types change no blame" {
 
   expect compared >= 1_000
 }
+
+// Some of these write `mode` only after a cut, and others let `mode` and the repeated `seq` decide
+// whether a restart point is passed, or whether the run stops.
+const flag_lines: List<Text> = [
+  `if busy { mode = 1 }`,
+  `if busy { task { mode = 2 } }`,
+  `if busy { checkpoint; mode += 1 }`,
+  `seq += 1`,
+  `seq += 1`,
+  `if not mode { task { log[seq] = 300 } }`,
+  `if not mode { checkpoint }`,
+  `if mode { task { log[0] = seq } }`,
+  `if not done { done = 1; task { log[1] = 5 } }`,
+  `log[mode * 9] = seq`,
+  `assert seq + mode < 4`,
+]
+
+// Returns a script in which `busy` is set around some of its work, which may be in a loop.
+fn flagged_script(seed: u64) -> Text {
+  var rng = random.new(seed)
+  var lines = List.filled_by(2 + rng.below(4), _ => flag_lines[rng.below(flag_lines.size)])
+  lines.insert(rng.below(lines.size), "busy = 1")
+  lines.push("busy = 0")
+  body = lines.join("\n")
+  "lasting seq may differ; lasting mode may differ; lasting busy; lasting done; lasting k\n"
+    + "lasting log[8]\n"
+    + ["", "recover \{ if busy \{ mode = 1 } }\n"][rng.below(2)]
+    + if rng.below(3) == 0 { "while k < 2 \{\n{body}\nk += 1 }" } else { "{body}\ncheckpoint" }
+}
+
+// Returns the writes that the restart made before this repeat, by statements that the passing run
+// never gets to.
+fn unexpected_before(
+  repeat: Blame,
+  run: Run,
+  reference: Run,
+  variables: Set<VariableId>,
+) -> List<Write> {
+  (position, restart) = match repeat {
+    :repeated(_, again) => (again.position, again.step.cuts_before)
+    :retried(_) => (run.steps.size, run.cuts.size)
+    else => return []
+  }
+
+  writes_by_section(run, variables).join([]).filter(write => {
+    write.position < position
+      and write.step.cuts_before == restart
+      and reference.steps.all(step => step.statement != write.step.statement)
+  })
+}
+
+test "a repeat hides no earlier extra write that has a bearing, and makes none up" {
+  set_time_limit(120s)
+  var named = 0
+  sources = List.filled_by(1_000, seed => flagged_script(u64(seed)))
+    + model.draw(1_000, model.longer_sample).map(sample => sample.source())
+  for source in sources {
+    baseline = Baseline(parser.parse(source), 100) catch _ { continue }
+    for cuts in search.search(baseline, 1).failing {
+      run = baseline.run(cuts)
+      symptom = baseline.symptom(run) else panic("it failed")
+      Diagnosis { reference_cuts, blames } = diagnose(baseline, run, symptom)
+      reference = baseline.run(cuts[..reference_cuts])
+      variables = suspects(baseline.script, run, symptom)
+      bearing = Trials(baseline, reference, run, symptom, variables)
+      for write in blames.flat_map(blame => unexpected_before(blame, run, reference, variables)) {
+        if bearing.have_bearing(Set.of([write.entry.cell.variable])) {
+          expect blames.any(blame => blame.write().step.statement == write.step.statement)
+          named += 1
+        }
+      }
+
+      if reference_cuts == 0 and not source.contains("while") {
+        expect not blames.any(blame => blame is :extra(write) and reference.ever_makes(write))
+      }
+    }
+  }
+
+  expect named >= 300
+}
