@@ -24,6 +24,8 @@ None.
 11. A setting (`--set`) changes the first value of its own cell and nothing else in the script. A
     restart never applies it again.
 12. No run begins with a value that doesn't fit its cell's type.
+13. Blaming a repeat never hides an extra write that the same restart made before it, and that has a
+    bearing on the failure.
 
 ## Other rules
 - A checkpoint saves only the place in the script. What a script needs later has to be lasting.
@@ -50,7 +52,9 @@ None.
   wrongly, all run out of steps, or all stop at one statement with one kind of fault. An index
   that's out of range is the same fault whatever its value, if it's in the same array. A value
   that doesn't fit its type is the same fault whatever the value or index.
-- A failure lists all the wrong writes of one stretch, however many there are.
+- A failure lists all the wrong writes of one stretch, however many there are. But if the restart
+  repeats a write and then skips a restart point, it only lists the repeats, and the extra writes
+  that came before one. A write that's merely made early, and no more often, isn't extra.
 - A script is checked even if its replay command can't name it, as with a pipe or a file name that
   isn't UTF-8. The user has to supply the name.
 - A replay command repeats all the settings as they were given, in order, before `--cuts`.

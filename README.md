@@ -127,9 +127,10 @@ cell already holds the new value, and not made if it still holds the old.
 
 Choosing among several wrong writes is a best guess. The report names those in the first stretch
 between restart points that has any. So it may name an effect beside its cause, or leave out a second
-cause that comes later. Bearing is tried for a whole variable, so of two wrong writes to it, the
-harmless one may be named. In a loop that passes restart points, "missed" and "extra" are about one
-turn, and the other run may make that write in another. `powercut run` shows all the steps.
+cause that comes later. But a repeat is never named without an extra write that the restart made
+before it, if that has a bearing. Bearing is tried for a whole variable, so of two wrong writes to it,
+the harmless one may be named. In a loop that passes restart points, "missed" and "extra" are about
+one turn, and the other run may make that write in another. `powercut run` shows all the steps.
 
 ## What's proved, and what's tested
 
@@ -194,7 +195,8 @@ Only tested:
 - Which write is blamed. On random scripts, each blame is checked against the runs' steps, a failure
   has a blame if undoing the writes that its cuts left would prevent it, and a counter that makes no
   difference is never blamed. In random loops, a repeat is a write too many and a miss one too few.
-  A tight `--max-steps` changes no blame, and nor does where a cut falls inside a task.
+  A repeat hides no earlier extra write. A tight `--max-steps` changes no blame, and nor does where a
+  cut falls inside a task.
 - Which tears are blamed. On random scripts, a write that's called torn left that value and is called
   nothing else, and the last cut's tear is named if the run would pass with the old value or the new.
   A harmless counter isn't blamed for being torn, and where nothing is torn, types change no blame.

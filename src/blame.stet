@@ -265,12 +265,20 @@ fn Comparison.first_wrong_writes(self, variables: Set<VariableId>) -> List<Blame
 
     // A repeat that skips a turn of a loop writes what the other run does in a later section.
     if stretch.passing.last > stretch.passing.first {
-      repeats = @compare_until_stop(
+      early = @compare_until_stop(
         all_expected[stretch.passing.first],
         all_actual[stretch.failing.first],
         context,
-      ).filter(blame => blame is :repeated(_, _))
-      if not repeats.is_empty() { return repeats }
+      )
+
+      repeats = early.filter(blame => blame is :repeated(_, _))
+      if not repeats.is_empty() {
+        return early.filter(blame => {
+          blame is :repeated(_, _)
+            or (blame.is_extra_before(repeats)
+              and not is_just_early(blame.write(), expected, actual))
+        })
+      }
     }
 
     blames = @compare_until_stop(expected, actual, context)
@@ -321,10 +329,29 @@ fn writes_in(span: Span, sections: [List<Write>]) -> List<Write> {
   writes
 }
 
-// Returns the blames in the first section of a stretch that has any.
+// Returns whether this is an extra write that came before one of the others' repeats. It may be
+// what the failure is really due to, so a repeat is never blamed without it.
+fn Blame.is_extra_before(self, others: [Blame]) -> Bool {
+  :extra(write) = self else return false
+  others.any(
+    other => other is :retried(_)
+      or (other is :repeated(_, again) and write.position < again.position)
+  )
+}
+
+// Returns whether the passing run makes this write too, and its statement writes as often there.
+fn is_just_early(write: Write, expected: [Write], actual: [Write]) -> Bool {
+  statement = write.step.statement
+  expected.any(other => other.step.statement == statement and other.entry == write.entry)
+    and excess(statement, expected, actual) <= 0
+}
+
+// Returns the blames in the first section of a stretch that has any, and the extra writes that came
+// before a repeat among them.
 fn earliest(blames: [Blame], stretch: Stretch) -> List<Blame> {
   first = blames.map(blame => blame.depth_in(stretch)).min()
-  blames.filter(blame => blame.depth_in(stretch) == first)
+  chosen = blames.filter(blame => blame.depth_in(stretch) == first)
+  blames.filter(blame => blame.depth_in(stretch) == first or blame.is_extra_before(chosen))
 }
 
 fn Blame.depth_in(self, stretch: Stretch) -> Int {

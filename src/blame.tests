@@ -226,6 +226,24 @@ test "an extra write is named beside a repeat that stops the run, past another r
   expect blamed(source, [3]) == ["extra k = 5", "retried log[0] = 7"]
 }
 
+test "in a loop, a write before a repeat is extra if it's one too many, and not if it's only early" {
+  start =
+    "lasting seq may differ; lasting off may differ; lasting busy; lasting k; lasting log[4]\n"
+  too_many = `
+    while k < 2 {
+      if busy or k { off = 1 }
+      seq += 1; busy = 1; if not off { task { log[seq] = 7 } }; busy = 0; k += 1
+    }
+    `
+  expect blamed(start + too_many, [4]) == ["extra off = 1", "repeated seq = 1 as seq = 2"]
+
+  // The restart skips the task, so its first section has all the turns.
+  early = `
+    while k < 2 { seq = k; if not busy { busy = 1; task { log[seq] = 7 } }; log[3] = 1; k += 1 }
+    `
+  expect not blamed(start + early, [4]).any(blame => blame.starts_with("extra"))
+}
+
 test "a record that's tested at the top of the script is torn, as if recovery had tested it" {
   check = each(`assert a == b`, `if a == b {} else { assert false }`)
   expect blamed("lasting a; lasting b; {check}; a = 1; b = 1; checkpoint", [2]) == ["missed b = 1"]
