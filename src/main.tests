@@ -809,3 +809,31 @@ test "a record that's lost isn't listed with one that's only in the wrong cell" 
     `
   expect_report(aborting, "", report)
 }
+
+test "a lost record isn't said to fail in the same way as a doubled count" with scenarios {
+  source = `
+    lasting count; lasting done; lasting saved
+    count += 1
+    if not done { done = 1; task { saved = 300 } }
+    checkpoint
+    `
+  report = `
+    The normal run takes 7 steps.
+
+    FAILED with --cuts 1: ends with count = 2 (normally 1)
+      power cut after step 1 (line 2); restart at line 2
+      repeated write: line 2, `count += 1`
+        wrote count = 1 at step 1, and then count = 2 at step 1 after cut 1
+      replay: powercut run s --cuts 1
+      fails in the same way with --cuts 2
+
+    FAILED with --cuts 3: ends with count = 2 (normally 1), saved = 0 (normally 300)
+      power cut after step 3 (line 3); restart at line 2
+      repeated write: line 2, `count += 1`
+        wrote count = 1 at step 1, and then count = 2 at step 1 after cut 1
+      replay: powercut run s --cuts 3
+
+    FAILED: 3 of 8 runs with cuts
+    `
+  expect_report(source, "", report)
+}
