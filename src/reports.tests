@@ -1,5 +1,7 @@
 // Checks that each script in examples/ shows what its comment says.
+import ./formulas
 import ./memory { Cell }
+import ./model
 import ./parser
 import ./scripts { VariableId }
 import ./verdicts { Difference }
@@ -112,4 +114,48 @@ test "a failure is still described if no write can be found that explains it" {
       a bug in powercut kept it from finding the write to blame
 
     """
+}
+
+// Returns the variables that the model leaves wrong after these cuts, or none if it doesn't finish.
+fn wrong_variables(sample: model.Sample, cuts_text: Str) -> Set<Int>? {
+  outcome = sample.run(cuts_text.split(',').map(steps => steps.to_int() else panic("not a number")))
+  if outcome.trouble is not none { return none }
+
+  normal = sample.run([])
+  var wrong = Set<Int>()
+  for cell, value in outcome.cells {
+    if cell != formulas.spare and value != normal.cells[cell] {
+      wrong.add(min(cell, formulas.log_start))
+    }
+  }
+
+  wrong
+}
+
+test "runs that are said to fail in the same way end wrongly in the same variables" {
+  set_time_limit(120s)
+  var compared = 0
+  samples = model.draw(1_000, model.sample)
+    + model.draw(1_000, model.varied_sample)
+    + model.draw(200, model.tearing_sample)
+  settings = CheckSettings {
+    file_name: "s",
+    max_steps: model.max_steps,
+    recovery_cuts: 1,
+    lists_all: false,
+  }
+
+  for sample in samples {
+    for paragraph in check(parser.parse(sample.source()), settings).text.split_text("\n\n") {
+      (failure, some(others)) =
+        paragraph.cut_text("  fails in the same way with --cuts ") else continue
+      described = failure.trim_prefix("FAILED with --cuts ").cut(':').0
+      for cuts in others.trim().cut_text(" and ").0.split_text(" / ") {
+        expect wrong_variables(sample, cuts) == wrong_variables(sample, described)
+        compared += 1
+      }
+    }
+  }
+
+  expect compared >= 1_000
 }
