@@ -26,6 +26,7 @@ None.
 12. No run begins with a value that doesn't fit its cell's type.
 13. Blaming a repeat never hides an extra write that the same restart made before it, and that has a
     bearing on the failure.
+14. Runs that end wrongly in different variables are never said to fail in the same way.
 
 ## Other rules
 - A checkpoint saves only the place in the script. What a script needs later has to be lasting.
@@ -49,9 +50,10 @@ None.
 - The runs that try out a variable's bearing get twice `--max-steps`, unless the failure is that the
   steps ran out. A variable that makes one of them need more than that has a bearing.
 - Failures have one cause if they blame the same statements in the same way, and either all end
-  wrongly, all run out of steps, or all stop at one statement with one kind of fault. An index
-  that's out of range is the same fault whatever its value, if it's in the same array. A value
-  that doesn't fit its type is the same fault whatever the value or index.
+  wrongly in the same variables, all run out of steps, or all stop at one statement with one kind of
+  fault. An array is one variable, and the wrong values don't matter. An index that's out of range
+  is the same fault whatever its value, if it's in the same array. A value that doesn't fit its
+  type is the same fault whatever the value or index.
 - A failure lists all the wrong writes of one stretch, however many there are. But if the restart
   repeats a write and then skips a restart point, it only lists the repeats, and the extra writes
   that came before one. A write that's merely made early, and no more often, isn't extra.

@@ -191,7 +191,8 @@ Only tested:
   interpreter too, and their failures replayed.
 - Reading the command line, the steps and values that `run` shows, and the words of a report: that it
   says PASSED or FAILED as the exit code does, lists the failures that were found, names the right
-  fault, keeps different faults apart, and has a replay command that prints the same failure again.
+  fault, keeps apart different faults and endings that are wrong in different variables, and has a
+  replay command that prints the same failure again.
 - Which write is blamed. On random scripts, each blame is checked against the runs' steps, a failure
   has a blame if undoing the writes that its cuts left would prevent it, and a counter that makes no
   difference is never blamed. In random loops, a repeat is a write too many and a miss one too few.

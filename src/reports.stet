@@ -20,7 +20,7 @@ type Failure { run: Run, symptom: Symptom, diagnosis: Diagnosis? }
 type Cause { ending: Ending, blamed: List<(Text, StatementId)>? }
 
 type Ending =
-  | finished
+  | wrong_in(List<VariableId>)
   | endless
   | out_of_range(StatementId, VariableId)
   | does_not_fit(StatementId)
@@ -33,7 +33,7 @@ fn Failure.new(baseline: Baseline, take run: Run, take symptom: Symptom) -> Fail
 
 fn Failure.cause(self) -> Cause {
   ending: Ending = match @symptom {
-    :differs(_) => :finished
+    :differs(differences) => :wrong_in(Set.of(differences.map(wrong => wrong.cell.variable)).keys())
     :stopped(stop) => match stop.fault {
       :out_of_steps => :endless
       :out_of_range(cell) => :out_of_range(stop.statement, cell.variable)

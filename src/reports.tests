@@ -102,6 +102,13 @@ test "a write that doesn't fit is one fault, whatever the value or index" {
   expect grouped.count("FAILED with") == 1
 }
 
+test "an array ends wrongly in one way, whichever cells are wrong, and however many" {
+  source = `lasting log[4]; lasting i; while i < 4 { i += 1; log[i - 1] = log[0] + i }`
+  settings = CheckSettings { file_name: "s", max_steps: 99, recovery_cuts: 0, lists_all: false }
+  report = check(parser.parse(source), settings).text
+  expect report.count("FAILED with") == 1 and report.contains("same way with --cuts 5 / 8 / 11\n")
+}
+
 test "a failure is still described if no write can be found that explains it" {
   baseline = Baseline(parser.parse("lasting n; n = 1"), 9)
 
