@@ -837,3 +837,65 @@ test "a lost record isn't said to fail in the same way as a doubled count" with 
     `
   expect_report(source, "", report)
 }
+
+const growing = `
+  lasting log[64] may differ; lasting n may differ; working i
+  while i < 4 { log[n] = 300 + i; n += 1; i += 1 }
+  checkpoint
+  `
+
+test "a search that needs just --max-runs is reported as if there were no limit" with scenarios {
+  stdout = "The normal run takes 18 steps.\nPASSED: no failure in 3,079 runs with cuts\n"
+  with_script(growing, () => {
+    expect run_command("check s --recovery-cuts 4 --max-runs 3079") == CommandResult { stdout }
+  })
+}
+
+test "a search that stops with no failure says how far it got, and doesn't pass" with scenarios {
+  (limit, finished) = each((3078, 3), (1, 0))
+  stderr = "powercut: stopped at --max-runs {limit} with no failure so far; "
+    + "the largest --recovery-cuts that it finished is {finished}\n"
+  with_script(growing, () => {
+    expect run_command("check s --recovery-cuts 4 --max-runs {limit}")
+      == CommandResult { exit_code: 2, stderr }
+    expect run_command("check s --recovery-cuts {finished} --max-runs {limit}").exit_code == 0
+  })
+}
+
+test "a search that stops still tries every single cut, and reports its failures" with scenarios {
+  source = `
+    lasting boots may differ; lasting count
+    boots += 1
+    count += 1
+    checkpoint
+    `
+  report = `
+    The normal run takes 3 steps.
+
+    FAILED with --cuts 2: ends with count = 2 (normally 1)
+      power cut after step 2 (line 3); restart at line 2
+      repeated write: line 3, `count += 1`
+        wrote count = 1 at step 2, and then count = 2 at step 2 after cut 1
+      replay: powercut run s --cuts 2
+
+    FAILED: 1 of 4 runs with cuts
+    Stopped at --max-runs, so some recovery cuts weren't tried.
+    `
+  expect_report(source, "--recovery-cuts 1 --max-runs 1", report)
+}
+
+test "a search that needs no run beyond the single cuts passes with any --max-runs" with scenarios {
+  with_script(`lasting n; task { n += 1 }`, () => {
+    unlimited = run_command("check s --recovery-cuts 5")
+    expect unlimited.stdout.ends_with("survives any number of them.\n")
+    expect run_command("check s --recovery-cuts 5 --max-runs 1") == unlimited
+  })
+}
+
+test "--max-runs is in the help of check, and has to be at least 1" with scenarios {
+  with_script("", () => {
+    expect run_command("check --help").stdout.contains("--max-runs N")
+    outcome = run_command("check s --max-runs {each(0, -1)}")
+    expect outcome.exit_code == 2 and outcome.stderr.contains("--max-runs")
+  })
+}
