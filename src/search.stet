@@ -5,6 +5,11 @@ import ./restarts { PowerOn, Seen, new_restarts }
 import ./semantics { first_state }
 import ./verdicts { Baseline, ends_well, is_reached, survives, survives_any_number }
 
+// The most runs with cuts that a search may count, unless the single cuts alone are more.
+pub type RunLimit = Int where it >= 1
+
+pub const default_run_limit = 1_000_000
+
 pub data Findings {
   run_count: Int,
   // The cuts of each run that failed, with the shortest lists first.
@@ -15,7 +20,16 @@ pub data Findings {
 
 // Tries a cut before each step of the normal run, and one after the last. Each of those that
 // passes is then followed by up to `recovery_cuts` more, at any step of the restarted run.
-pub fn search(baseline: Baseline, recovery_cuts: Int) -> Findings {
+pub fn search(
+  baseline: Baseline,
+  recovery_cuts: Int,
+  max_runs: RunLimit = default_run_limit,
+) -> Findings {
+  // It counts every single cut, and no run with recovery cuts takes the count past the limit.
+  claim baseline.normal.steps.size
+    < result.run_count
+    <= max(max_runs, baseline.normal.steps.size + 1)
+
   // Each list of cuts that's reported makes the script fail when it's run from the start.
   claim every cuts in result.failing {
     if baseline.fails_with(cuts) returns is_failure { is_failure }
