@@ -27,6 +27,7 @@ None.
 13. Blaming a repeat never hides an extra write that the same restart made before it, and that has a
     bearing on the failure.
 14. Runs that end wrongly in different variables are never said to fail in the same way.
+15. A search that stops early never passes. `--max-runs` changes nothing in any other search.
 
 ## Other rules
 - A checkpoint saves only the place in the script. What a script needs later has to be lasting.

@@ -41,6 +41,7 @@ slots.power keeps one that survives.
 |-|-|
 | `powercut check FILE` | Tries one cut before each step, and one after the last. |
 | `… --recovery-cuts N` | Follows each cut that passes with up to N more, at any step of the restarted run. If more cuts lead to no new state, it says that the script survives any number. |
+| `… --max-runs N` | Makes a run with recovery cuts only if the count of runs with cuts stays within N. Every single cut is tried, even past N. N is at least 1, and the default is 1,000,000. |
 | `… --all` | Describes every failure. Otherwise those with one cause are described once. |
 | `powercut run FILE` | Runs the script once, and shows every step. |
 | `… --cuts 3,1` | Cuts the power after 3 steps, and again 1 step into the restart. |
@@ -60,8 +61,14 @@ doesn't apply it again. If a cell is set twice, the last setting wins, but each 
 has to name one lasting cell, and fit its type, or 64 bits if it has none. A bad script is still bad,
 whatever is set. A failure's replay command includes the settings.
 
-The exit code is 0 for a pass, 1 for a failure, 2 for a bad script or command line, and 3 if the
-output couldn't be written. Time grows with the square of the steps: 10,000 take some 5 seconds,
+A search that stops at `--max-runs` never passes. If it has found failures, it reports them, and its
+last line says that it stopped. If it hasn't, it prints no report, and its message gives the largest
+`--recovery-cuts` that it finished.
+
+The exit code is 0 for a pass, 1 for a failure, 2 for a bad script or command line or a search that
+stopped with no failure, and 3 if the output couldn't be written.
+
+Time grows with the square of the steps: 10,000 take some 5 seconds,
 or up to 25 if thousands of cuts fail. Each variable that's considered for blame costs a few more runs
 for each failure, so a failure that hundreds of variables feed is slow to explain.
 A run keeps every step in memory, so an endless loop takes some 55 MB for each million steps that
@@ -166,12 +173,16 @@ Proved of a whole run, with any cuts:
   from those that may differ.
 
 Proved of the commands:
-- `check` passes just when the script passes with no cut, and with every list of up to 1 +
-  `--recovery-cuts` cuts. That includes the lists that it skips because it has tried one like them.
+- If `check` gives a verdict, it passes just when the script passes with no cut, and with every list
+  of up to 1 + `--recovery-cuts` cuts. That includes the lists that it skips because it has tried one
+  like them.
+- Its search counts every single cut, and no run with recovery cuts takes the count past the limit.
+  It only stops early once the count has reached that. If it then has no verdict, the script passes
+  with as many recovery cuts as it finished.
 - If it passes and says that the script survives any number of cuts, no list of any length fails.
 - Each failure that `check` finds is real: `run` accepts the same cuts, and fails too.
 - `check` finds all the failures that take just one cut. Of those that take more, it may skip some,
-  but then it fails anyway.
+  but then it doesn't pass.
 - The exit code is 0 for a report that passes and 1 for one that fails, unless it couldn't be
   written, and then it's 3.
 - To find the write to blame, a failing run is lined up with one that passes. From where that begins,
@@ -193,6 +204,8 @@ Only tested:
   says PASSED or FAILED as the exit code does, lists the failures that were found, names the right
   fault, keeps apart different faults and endings that are wrong in different variables, and has a
   replay command that prints the same failure again.
+- That `--max-runs` reaches the search, that a search which fits it exactly isn't stopped, and that
+  one which is stopped has found the same failures so far as it would without the limit.
 - Which write is blamed. On random scripts, each blame is checked against the runs' steps, a failure
   has a blame if undoing the writes that its cuts left would prevent it, and a counter that makes no
   difference is never blamed. In random loops, a repeat is a write too many and a miss one too few.

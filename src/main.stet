@@ -8,6 +8,7 @@ import ./parser
 import ./reports { CheckSettings, Report }
 import ./runs { StepLimit }
 import ./scripts { Script }
+import ./search { RunLimit }
 import ./verdicts { breaks, is_reached, survives }
 
 // Runs a script with power cuts between its steps, to find records that get doubled or torn.
@@ -21,8 +22,10 @@ type Command =
 type CutCount = Int where it >= 0
 
 data CheckOptions {
-  set: List<cli.AnyText>,  // make N the first value of a lasting number, or of a cell NAME[I]
+  set: List<cli.AnyText>,       // make N the first value of a lasting number, or of a cell NAME[I]
   recovery_cuts: CutCount = 0,  // follow each cut with up to N more, while the script recovers
+  // stop trying recovery cuts after N runs with cuts; every single cut is always tried
+  max_runs: RunLimit = search.default_run_limit,
   all: Bool,  // describe every failure, and not just the first of each kind
   max_steps: StepLimit = runs.default_step_limit,  // give up after N steps without a cut
 }
@@ -103,10 +106,17 @@ fn perform(command: Command) -> Report {
         set: texts(options.set),
         max_steps: options.max_steps,
         recovery_cuts: options.recovery_cuts,
+        max_runs: options.max_runs,
         lists_all: options.all,
       }
 
-      reports.check(load(file, options.set), settings)
+      script = load(file, options.set)
+      reports.check(script, settings) catch unfinished {
+        fail Refusal {
+          message: "stopped at --max-runs {options.max_runs} with no failure so far; "
+            + "the largest --recovery-cuts that it finished is {unfinished.recovery_cuts}",
+        }
+      }
     }
     :run(file, options) => {
       script = load(file, options.set)

@@ -3,7 +3,7 @@ import shlex
 import ./blame { Blame, Diagnosis }
 import ./runs { Run, StepLimit, Stop }
 import ./scripts { Script, StatementId, VariableId }
-import ./search
+import ./search { RunLimit }
 import ./traces { cell_text, entry_text, shorten, statement_text }
 import ./verdicts {
   Baseline, BrokenScript, Symptom, breaks, is_reached, survives, survives_any_number,
@@ -91,8 +91,13 @@ pub data CheckSettings {
   set: List<Text> = [],
   max_steps: StepLimit,
   recovery_cuts: Int,
+  max_runs: RunLimit = search.default_run_limit,
   lists_all: Bool,
 }
+
+// The search stopped at its limit with no failure, so there's no verdict. It had finished this many
+// recovery cuts.
+pub data Unfinished { recovery_cuts: Int }
 
 // Failures with one cause: the first in full, and the cuts of the others.
 type Group { text: Text, other_cuts: List<Text> = [] }
@@ -103,10 +108,18 @@ const any_number_line =
 // Runs the script with every cut, and describes the runs that fail.
 pub fn check(script: Script, settings: CheckSettings) -> Report {
   // It passes just if the script ends well with no cut, and with any that were asked for.
-  claim result.passed == survives(script, settings.max_steps, 1 + max(settings.recovery_cuts, 0))
+  claim if succeeds {
+    result.passed == survives(script, settings.max_steps, 1 + max(settings.recovery_cuts, 0))
+  }
+
+  // If it has no verdict, the script survives the recovery cuts that it says it finished.
+  claim if fails unfinished {
+    0 <= unfinished.recovery_cuts < settings.recovery_cuts
+      and survives(script, settings.max_steps, 1 + unfinished.recovery_cuts)
+  }
 
   // It only says that the script survives any number of cuts if that's so.
-  claim if result.passed and result.text.ends_with(any_number_line) {
+  claim if succeeds and result.passed and result.text.ends_with(any_number_line) {
     survives_any_number(script, settings.max_steps)
   }
 
@@ -115,7 +128,10 @@ pub fn check(script: Script, settings: CheckSettings) -> Report {
     return Report { text, passed: false }
   }
 
-  findings = search.search(baseline, settings.recovery_cuts)
+  findings = search.search(baseline, settings.recovery_cuts, settings.max_runs)
+  passed = findings.failing.is_empty()
+  if passed and findings.stopped_after is some(recovery_cuts) { fail Unfinished { recovery_cuts } }
+
   var text = "The normal run takes {baseline.normal.steps.size.with_noun("step")}.\n"
   var groups = Map<Cause, Group>()
   for cuts in findings.failing {
@@ -139,7 +155,6 @@ pub fn check(script: Script, settings: CheckSettings) -> Report {
     }
   }
 
-  passed = findings.failing.is_empty()
   run_count = findings.run_count.with_noun("run")
   text += if passed {
     "PASSED: no failure in {run_count} with cuts\n"
@@ -148,6 +163,10 @@ pub fn check(script: Script, settings: CheckSettings) -> Report {
   }
 
   if passed and findings.is_exhaustive { text += any_number_line }
+  if findings.stopped_after is not none {
+    text += "Stopped at --max-runs, so some recovery cuts weren't tried.\n"
+  }
+
   Report { text, passed }
 }
 

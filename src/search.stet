@@ -16,6 +16,8 @@ pub data Findings {
   failing: List<List<Int>>,
   // Whether more cuts would only lead to runs that end like those that were tried.
   is_exhaustive: Bool = false,
+  // If the limit on runs stopped the search, this is the most recovery cuts that it finished.
+  stopped_after: Int? = none,
 }
 
 // Tries a cut before each step of the normal run, and one after the last. Each of those that
@@ -38,9 +40,25 @@ pub fn search(
   // It has no more cuts than were asked for, and it's the last of them that makes the script fail.
   claim are_failures(baseline, result.failing, 1 + max(recovery_cuts, 0))
 
-  // It finds none just if there's none to find, with as many cuts as were asked for.
-  claim result.failing.is_empty()
-    == survives(baseline.script, baseline.max_steps, 1 + max(recovery_cuts, 0))
+  // It only stops early if it has used up its runs, and has recovery cuts left to try.
+  claim if result.stopped_after is some(finished) {
+    result.run_count >= max_runs and 0 <= finished < recovery_cuts
+  }
+
+  // If it finds none, there's none to find, with as many cuts as it finished.
+  claim if result.failing.is_empty() {
+    survives(
+      baseline.script,
+      baseline.max_steps,
+      1 + (result.stopped_after else max(recovery_cuts, 0)),
+    )
+  }
+
+  // Unless it stops early, it finds none just if there's none with as many as were asked for.
+  claim if result.stopped_after is none {
+    result.failing.is_empty()
+      == survives(baseline.script, baseline.max_steps, 1 + max(recovery_cuts, 0))
+  }
 
   // If it says that more cuts would show nothing new, no number of them breaks the script.
   claim if result.failing.is_empty() and result.is_exhaustive {
@@ -57,7 +75,10 @@ pub fn search(
     failing: failing_first_cuts(baseline),
   }
 
-  if recovery_cuts > 0 { search_recovery(baseline, recovery_cuts, edit findings) }
+  if recovery_cuts > 0 {
+    search_recovery(baseline, recovery_cuts, max_runs, edit findings)
+  }
+
   findings
 }
 
@@ -89,16 +110,30 @@ fn failing_first_cuts(baseline: Baseline) -> List<List<Int>> {
   failing
 }
 
-fn search_recovery(baseline: Baseline, recovery_cuts: Int, edit findings: Findings) {
+fn search_recovery(
+  baseline: Baseline,
+  recovery_cuts: Int,
+  max_runs: RunLimit,
+  edit findings: Findings,
+) {
   spec script = baseline.script
   spec max_steps = baseline.max_steps
   proved require recovery_cuts > 0,
     not findings.is_exhaustive,
+    findings.stopped_after is none,
     are_failures(baseline, findings.failing, 1)
   proved require has_first_failures(baseline, findings.failing)
   claim (old findings).failing.is_prefix_of(findings.failing)
   claim are_failures(baseline, findings.failing, 1 + recovery_cuts)
-  claim if findings.failing.is_empty() { survives(script, max_steps, 1 + recovery_cuts) }
+  claim findings.counts_on_from(old findings, max_runs)
+  claim if findings.stopped_after is some(finished) {
+    findings.run_count >= max_runs and 0 <= finished < recovery_cuts
+  }
+
+  claim if findings.failing.is_empty() {
+    survives(script, max_steps, 1 + (findings.stopped_after else recovery_cuts))
+  }
+
   claim if findings.failing.is_empty() and findings.is_exhaustive {
     survives_any_number(script, max_steps)
   }
@@ -112,6 +147,7 @@ fn search_recovery(baseline: Baseline, recovery_cuts: Int, edit findings: Findin
 
   for round in 0..recovery_cuts {
     invariant are_failures(baseline, findings.failing, 1 + round)
+    invariant findings.counts_on_from(old findings, max_runs) and findings.stopped_after is none
     invariant seen.is_sound(script, none) and seen.covered.walked.has(first_state(script))
 
     // Until something fails, every restart so far has passed, and is walked from or waits its turn.
@@ -125,7 +161,18 @@ fn search_recovery(baseline: Baseline, recovery_cuts: Int, edit findings: Findin
     }
 
     spec earlier = seen.covered.restarts
-    passing = cut_again(baseline, passing, proof_only(1 + round), edit seen, edit findings)
+    passing = cut_again(
+      baseline,
+      passing,
+      proof_only(1 + round),
+      max_runs,
+      edit seen,
+      edit findings,
+    ) else {
+      findings.stopped_after = round
+      return
+    }
+
     proof if findings.failing.is_empty() {
       coverage.covers_one_more_cut(script, seen.covered, earlier, 1 + round)
     }
@@ -143,37 +190,44 @@ fn search_recovery(baseline: Baseline, recovery_cuts: Int, edit findings: Findin
   }
 }
 
-// Follows each of these runs with one more cut, and returns the new ones that pass too.
+// Follows each of these runs with one more cut, and returns the new ones that pass too. It returns
+// none if that takes more runs than the limit leaves.
 fn cut_again(
   baseline: Baseline,
   runs: [PowerOn],
   cut_count: ProofOnly<Int>,
+  max_runs: RunLimit,
   edit seen: Seen,
   edit findings: Findings,
-) -> List<PowerOn> {
+) -> List<PowerOn>? {
   spec script = baseline.script
   proved require seen.is_sound(script, none),
     every run in runs {
       run.is_after(baseline, cut_count) and not baseline.is_broken_by(run.cuts)
     }
 
-  claim seen.is_sound(script, none) and findings.is_exhaustive == (old findings).is_exhaustive
+  claim seen.is_sound(script, none) and findings.is_settled_like(old findings)
+  claim findings.counts_on_from(old findings, max_runs)
+  claim if result is none { findings.run_count >= max_runs }
   claim every state in (old seen).covered.walked { seen.covered.walked.has(state) }
-  claim every run in runs { seen.covered.walked.has(run.machine.state()) }
-  claim every restart in result {
-    restart.is_after(baseline, cut_count + 1) and not baseline.is_broken_by(restart.cuts)
+  claim if result is some(passing) {
+    (every run in runs { seen.covered.walked.has(run.machine.state()) })
+      and every restart in passing {
+        restart.is_after(baseline, cut_count + 1) and not baseline.is_broken_by(restart.cuts)
+      }
   }
 
   claim (old findings).failing.is_prefix_of(findings.failing)
   claim are_failures(baseline, findings.failing[(old findings).failing.size..], cut_count + 1)
-  claim if findings.failing.is_empty() {
+  claim if findings.failing.is_empty() and result is some(passing) {
     seen.covered.restarts
-      == (old seen).covered.restarts + result.map(restart => restart.machine.state())
+      == (old seen).covered.restarts + passing.map(restart => restart.machine.state())
   }
 
   var passing = List<PowerOn>()
   for done, earlier in runs {
-    invariant seen.is_sound(script, none) and findings.is_exhaustive == (old findings).is_exhaustive
+    invariant seen.is_sound(script, none) and findings.is_settled_like(old findings)
+    invariant findings.counts_on_from(old findings, max_runs)
     invariant every state in (old seen).covered.walked { seen.covered.walked.has(state) }
     invariant every run in runs[..done] { seen.covered.walked.has(run.machine.state()) }
     invariant every restart in passing {
@@ -187,9 +241,12 @@ fn cut_again(
         == (old seen).covered.restarts + passing.map(restart => restart.machine.state())
     }
 
-    passing.append(
-      keep_passing(baseline, new_restarts(baseline, earlier, edit seen), edit findings)
-    )
+    var restarts = new_restarts(baseline, earlier, edit seen)
+    runs_left = max(max_runs - findings.run_count, 0)
+    is_over_limit = restarts.size > runs_left
+    restarts.truncate(runs_left)
+    passing.append(keep_passing(baseline, restarts, edit findings))
+    if is_over_limit { return none }
   }
 
   passing
@@ -202,7 +259,8 @@ fn keep_passing(
   edit findings: Findings,
 ) -> List<PowerOn> {
   proved require every restart in restarts { restart.is_after(baseline, restart.cuts.size) }
-  claim findings.is_exhaustive == (old findings).is_exhaustive
+  claim findings.is_settled_like(old findings)
+  claim findings.run_count == (old findings).run_count + restarts.size
   claim identical(result, restarts.filter(restart => not baseline.is_broken_by(restart.cuts)))
   claim findings.failing
     == (old findings).failing
@@ -219,6 +277,15 @@ fn keep_passing(
   }
 
   passing
+}
+
+spec fn Findings.is_settled_like(self, other: Findings) -> Bool {
+  @is_exhaustive == other.is_exhaustive and @stopped_after == other.stopped_after
+}
+
+// Whether the count of runs has only gone up, and only within the limit.
+spec fn Findings.counts_on_from(self, earlier: Findings, max_runs: Int) -> Bool {
+  earlier.run_count <= @run_count <= max(earlier.run_count, max_runs)
 }
 
 spec fn has_first_failures(baseline: Baseline, lists: [List<Int>]) -> Bool {

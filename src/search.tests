@@ -127,3 +127,29 @@ test "the search needs as many cuts as the model to fail a script, or to see tha
   // Enough of them have to take more than three cuts to settle, either way.
   expect survivors >= 30 and late_failures >= 30
 }
+
+test "a limit on runs stops the search just where it would pass the limit, and changes nothing else" {
+  set_time_limit(120s)
+  var stopped = 0
+  for sample in model.draw(150, model.sample) + model.draw(150, model.patient_sample) {
+    baseline = Baseline(parser.parse(sample.source()), model.max_steps) catch _ { continue }
+    by_cuts = [0, 1, 2].map(recovery_cuts => search(baseline, recovery_cuts))
+    whole = by_cuts[2]
+    for max_runs in by_cuts.flat_map(found => [max(found.run_count - 1, 1), found.run_count]) {
+      limited = search(baseline, 2, max_runs)
+      allowed = max(max_runs, by_cuts[0].run_count)
+      if whole.run_count <= allowed {
+        expect limited == whole
+        continue
+      }
+
+      finished = by_cuts.count(found => found.run_count <= allowed) - 1
+      expect limited.stopped_after == finished and limited.run_count == allowed
+      expect limited.failing == whole.failing.first_items(limited.failing.size)
+      expect limited.failing.size >= by_cuts[finished].failing.size
+      stopped += 1
+    }
+  }
+
+  expect stopped >= 300
+}
