@@ -120,7 +120,7 @@ fn Machine.go_to(edit self, link: StatementId?) {
 }
 
 // What a lasting cell would hold if the task that's under way, if any, were to commit.
-spec fn Machine.once_committed(self, cell: Cell) -> Int {
+pub spec fn Machine.once_committed(self, cell: Cell) -> Int {
   if @held is some(held) and held.written.has(cell) {
     held.written[cell]
   } else {

@@ -1,6 +1,5 @@
 // Looks for the cuts that make a script fail.
 import ./coverage { has_restarts }
-import ./machines { Machine }
 import ./restarts { PowerOn, Seen, new_restarts }
 import ./semantics { first_state }
 import ./verdicts { Baseline, ends_well, is_reached, survives, survives_any_number }
@@ -140,7 +139,7 @@ fn search_recovery(
 
   var seen = Seen()
   first_failures = Set.of(findings.failing)
-  start = PowerOn { cuts: [], machine: Machine(baseline.script) }
+  start = PowerOn { cuts: [], state: proof_only(first_state(script)) }
   var passing = new_restarts(baseline, start, edit seen)
   proof coverage.covers_one_more_cut(script, seen.covered, [], 0)
   passing.retain(restart => not first_failures.has(restart.cuts))
@@ -155,8 +154,7 @@ fn search_recovery(
       has_restarts(script, seen.covered.restarts, 1 + round)
         and every state in seen.covered.restarts {
           ends_well(script, max_steps, state)
-            and (seen.covered.walked.has(state)
-              or passing.any(restart => restart.machine.state() == state))
+            and (seen.covered.walked.has(state) or passing.any(restart => restart.state == state))
         }
     }
 
@@ -211,17 +209,15 @@ fn cut_again(
   claim if result is none { findings.run_count >= max_runs }
   claim every state in (old seen).covered.walked { seen.covered.walked.has(state) }
   claim if result is some(passing) {
-    (every run in runs { seen.covered.walked.has(run.machine.state()) })
-      and every restart in passing {
-        restart.is_after(baseline, cut_count + 1) and not baseline.is_broken_by(restart.cuts)
-      }
+    (every run in runs { seen.covered.walked.has(run.state) }) and every restart in passing {
+      restart.is_after(baseline, cut_count + 1) and not baseline.is_broken_by(restart.cuts)
+    }
   }
 
   claim (old findings).failing.is_prefix_of(findings.failing)
   claim are_failures(baseline, findings.failing[(old findings).failing.size..], cut_count + 1)
   claim if findings.failing.is_empty() and result is some(passing) {
-    seen.covered.restarts
-      == (old seen).covered.restarts + passing.map(restart => restart.machine.state())
+    seen.covered.restarts == (old seen).covered.restarts + passing.map(restart => restart.state)
   }
 
   var passing = List<PowerOn>()
@@ -229,7 +225,7 @@ fn cut_again(
     invariant seen.is_sound(script, none) and findings.is_settled_like(old findings)
     invariant findings.counts_on_from(old findings, max_runs)
     invariant every state in (old seen).covered.walked { seen.covered.walked.has(state) }
-    invariant every run in runs[..done] { seen.covered.walked.has(run.machine.state()) }
+    invariant every run in runs[..done] { seen.covered.walked.has(run.state) }
     invariant every restart in passing {
       restart.is_after(baseline, cut_count + 1) and not baseline.is_broken_by(restart.cuts)
     }
@@ -237,8 +233,7 @@ fn cut_again(
     invariant (old findings).failing.is_prefix_of(findings.failing)
     invariant are_failures(baseline, findings.failing[(old findings).failing.size..], cut_count + 1)
     invariant if findings.failing.is_empty() {
-      seen.covered.restarts
-        == (old seen).covered.restarts + passing.map(restart => restart.machine.state())
+      seen.covered.restarts == (old seen).covered.restarts + passing.map(restart => restart.state)
     }
 
     var restarts = new_restarts(baseline, earlier, edit seen)
