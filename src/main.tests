@@ -899,3 +899,33 @@ test "--max-runs is in the help of check, and has to be at least 1" with scenari
     expect outcome.exit_code == 2 and outcome.stderr.contains("--max-runs")
   })
 }
+
+test "a stale lock is blamed on the missed release, and not on the work that it guards"
+    with scenarios {
+  source = `
+    lasting busy; lasting log[100]; lasting n; lasting low = 9999; lasting high
+    while busy {}
+    busy = 1
+    while n < 100 {
+      log[n] = 300 + n
+      if log[n] < low { low = log[n] }
+      if log[n] > high { high = log[n] }
+      n += 1
+    }
+    busy = 0
+    checkpoint
+    `
+  report = `
+    The normal run takes 606 steps.
+
+    FAILED with --cuts 2: still running after 10,000 steps (--max-steps), at line 2, `while busy`
+      power cut after step 2 (line 3); restart at line 2
+      missed write: line 10, `busy = 0`
+        the normal run writes busy = 0 at step 605
+      replay: powercut run s --cuts 2
+      fails in the same way with --cuts 3 / 4 / 5 / 6 / 7 / 8 and 596 more
+
+    FAILED: 603 of 607 runs with cuts
+    `
+  expect_report(source, "", report)
+}
