@@ -33,3 +33,6 @@ compare() {
 }
 
 compare 'while busy {}' 'assert not busy'
+compare 'while busy { i += 1 }' 'assert not busy'
+compare 'recover { while busy {} }' 'recover { assert not busy }'
+compare 'if busy { while true {} }' 'if busy { assert false }'
