@@ -200,27 +200,35 @@ type Comparison {
 // Returns the first wrong writes to variables that have a bearing on the failure. Finding that out
 // takes further runs, so it's only done for a variable that's about to be blamed.
 fn Comparison.blames(self) -> List<Blame> {
+  first = @first_wrong_writes(@suspects)
+  if @in_doubt(first).is_empty() { return first }
+
   // A trial may take another path, and mustn't find a torn value there that the run never read.
   unread = tears.erased_unread(@fates).filter(tear => tear.cut >= @reference.cuts.size)
   if unread.is_empty() {
-    return @blames_by(Trials(@baseline, @reference, @run, @symptom, @suspects))
+    return @narrowed(first, Trials(@baseline, @reference, @run, @symptom, @suspects))
   }
 
   untorn = without_tears(@baseline, @run, @symptom, unread, :not_made)
-  @blames_by(Trials(@baseline, @reference, untorn, @symptom, @suspects))
+  @narrowed(first, Trials(@baseline, @reference, untorn, @symptom, @suspects))
 }
 
-fn Comparison.blames_by(self, trials: Trials) -> List<Blame> {
-  var variables = copy @suspects, cleared = Set<VariableId>()
-  loop {
-    blames = @first_wrong_writes(variables)
-    if blames.is_empty() { break }
+// Returns the blamed variables whose bearing only a trial can show.
+fn Comparison.in_doubt(self, blames: [Blame]) -> Set<VariableId> {
+  var variables =
+    Set.of(blames.filter(blame => blame is not :torn(_)).map(blame => blame.variable()))
+  for blame in blames {
+    if @is_the_symptom(blame) { variables.swap_remove(blame.variable()) }
+  }
 
-    var idle = Set.of(blames.filter(blame => blame is not :torn(_)).map(blame => blame.variable()))
-    for blame in blames {
-      if @is_the_symptom(blame) { idle.swap_remove(blame.variable()) }
-    }
+  variables
+}
 
+// Clears the blamed variables that have no bearing, and looks again without them.
+fn Comparison.narrowed(self, take first: List<Blame>, take trials: Trials) -> List<Blame> {
+  var blames = first, variables = copy @suspects, cleared = Set<VariableId>()
+  while not blames.is_empty() {
+    var idle = @in_doubt(blames)
     idle.retain(variable => {
       alone = Set.of([variable])
       is_missed = blames.any(blame => blame is :missed(_) and blame.variable() == variable)
@@ -231,6 +239,7 @@ fn Comparison.blames_by(self, trials: Trials) -> List<Blame> {
 
     variables.remove_all(idle)
     cleared.add_all(idle)
+    blames = @first_wrong_writes(variables)
   }
 
   // Several may have a bearing together, though none has alone. Then only those that it takes stay.

@@ -8,11 +8,8 @@ import ./writes { Write, cell_changes, progress_at }
 
 pub type Loan {
   lender: read Run,
-  pub readonly variables: Set<VariableId>,
   initial: Memory,
   writes: Map<Cell, List<Write>>,
-  // Whether each statement of the script reads any of them.
-  pub readonly is_read_by: List<Bool>,
   // When each statement outside `recover` ran, apart from the times that a restart went back on.
   visits: Map<StatementId, List<Visit>>,
 }
@@ -20,6 +17,8 @@ pub type Loan {
 type Visit { position: Int, section: Int, cuts_before: Int }
 
 pub fn Loan.new(script: Script, lender: Run, variables: Set<VariableId>) -> Loan {
+  from lender
+
   is_read_by = script.statements.map(statement => statement.action.loaded().has_any(variables))
   var visits = Map<StatementId, List<Visit>>()
   for position, step in lender.steps {
@@ -43,7 +42,7 @@ pub fn Loan.new(script: Script, lender: Run, variables: Set<VariableId>) -> Loan
 
   writes = cell_changes(lender, variables)
   initial = Machine(script).lasting
-  Loan { lender, variables, initial, writes, is_read_by, visits }
+  Loan { lender, initial, writes, visits }
 }
 
 fn add_visit(edit visits: List<Visit>, visit: Visit) {

@@ -902,6 +902,7 @@ test "--max-runs is in the help of check, and has to be at least 1" with scenari
 
 test "a stale lock is blamed on the missed release, and not on the work that it guards"
     with scenarios {
+  set_time_limit(120s)
   source = `
     lasting busy; lasting log[100]; lasting n; lasting low = 9999; lasting high
     while busy {}

@@ -1,12 +1,13 @@
 // Tries out whether some variables have a bearing on a failure. A run is made again, but whenever
-// it reads one of them, it gets the value that the other run had at the same place.
+// it reads one of them, it gets the value that the other run had at the same place. A failure may
+// have many suspects that it never even reads, so a trial is left out if it can't show anything.
 import ./loans { Loan, Turns }
 import ./machines { Machine }
 import ./memory { Cell }
 import ./runs { Cut, Run, StepLimit }
 import ./scripts { Action, Expression, Operation, Place, Script, StatementId, VariableId }
 import ./verdicts { Baseline, Symptom }
-import ./writes { Progress, Tear, progress_at, progress_of, writes_by_section }
+import ./writes { Progress, Tear, Write, progress_at, progress_of, writes_by_section }
 
 pub type Trials {
   script: Script,
@@ -20,7 +21,21 @@ pub type Trials {
   // inside a write that's already made counts as coming after the write.
   section: Int,
   cut: Int,
+
+  // The failing run as the power comes back after that cut, and the variables that it may then
+  // read.
+  restart: Run,
+  read_after_cut: Set<VariableId>,
+  // The passing run's values of the suspects, and its writes to them in the cut's section.
+  mend: Loan,
+  section_writes: List<Write>,
+  // The trials that mend every suspect, which are the same whichever of them is being tried. One
+  // that would be just like the failing run is none.
+  all_mended: Map<Timing, Outcome?> = Map(),
 }
+
+// How a trial ended, without its steps, and the variables that may have had any part in that.
+type Outcome { run: Run, inputs: Set<VariableId> }
 
 // Returns the limit for a run that's only made to explain a failure. Such a run may take one run's
 // long way at one test and the other's at the next, so it has room for the steps of both. But if
@@ -42,16 +57,32 @@ pub fn Trials.new(
   symptom: Symptom,
   suspects: Set<VariableId>,
 ) -> Trials {
+  script = trial_script(baseline, failing)
+  max_steps = step_limit(baseline, symptom)
+  lasting_suspects = suspects.filter(variable => script.variables[variable].is_lasting)
+  cut = failing.cuts[passing.cuts.size]
   Trials {
-    script: trial_script(baseline, failing),
-    max_steps: step_limit(baseline, symptom),
+    script,
+    max_steps,
     passing,
     failing,
     symptom,
-    lasting_suspects: suspects.filter(variable => baseline.script.variables[variable].is_lasting),
-    section: failing.cuts[passing.cuts.size].section,
-    cut: kept_steps(failing, passing.cuts.size) + idle_bytes(failing.cuts[passing.cuts.size]),
+    lasting_suspects,
+    section: cut.section,
+    cut: kept_steps(failing, passing.cuts.size) + idle_bytes(cut),
+    restart: restart_after(script, failing.cut_positions()[..=passing.cuts.size], max_steps),
+    read_after_cut: read_after(script, failing, passing.cuts.size + 1),
+    mend: Loan(script, passing, lasting_suspects),
+    section_writes: writes_by_section(passing, lasting_suspects)[cut.section],
   }
+}
+
+// Returns a run that has just made the last of these cuts. It's copied for each trial, so it keeps
+// none of its steps.
+fn restart_after(script: Script, cuts: [Int], max_steps: StepLimit) -> Run {
+  var run = Run { machine: Machine(script) }
+  while run.cuts.size < cuts.size and run.advance(script, cuts, max_steps) { run.steps.clear() }
+  run
 }
 
 // Returns how many of a run's steps come before a cut, apart from those of a task that it abandons.
@@ -80,50 +111,42 @@ fn idle_bytes(cut: Cut) -> Int {
 // or the passing run with the failing one's. It takes both, since a failure may have two causes
 // that are each enough, or two that only work together.
 pub fn Trials.have_bearing(self, variables: Set<VariableId>) -> Bool {
-  mend = Loan(@script, @passing, variables)
-  @changes(@failing, mend, :matched)
-    or @changes(@passing, Loan(@script, @failing, variables), :matched)
-    or @changes_if_taken_back(mend)
+  @changes_if_mended(variables, :matched)
+    or @changes_if_spoiled(variables)
+    or @were_left_too_soon(variables)
 }
 
 // Returns whether the failing run ends otherwise without the writes to these variables that the cut
-// left. This only uses the steps that both runs share, so the other run needn't pass.
+// left. It takes back the section's writes before the cut, and then just the last of them. This
+// only uses the steps that both runs share, so the other run needn't pass.
 pub fn Trials.were_left_too_soon(self, variables: Set<VariableId>) -> Bool {
-  @changes_if_taken_back(Loan(@script, @passing, variables))
-}
-
-// Takes back the section's writes before the cut, and then just the last of them.
-fn Trials.changes_if_taken_back(self, mend: Loan) -> Bool {
-  made = @write_positions(mend.variables).filter(position => position < @cut)
+  made = @write_positions(variables).filter(position => position < @cut)
   Set.of(made.first_items(1) + made.last_items(1))
-    .any(position => @changes(@failing, mend, :at(position)))
+    .any(position => @changes_if_mended(variables, :at(position)))
 }
 
 // Returns whether the failing run ends otherwise if writes to these variables that were still to
 // come at the cut have been made.
-pub fn Trials.are_awaited(self, variables: Set<VariableId>) -> Bool {
-  mend = Loan(@script, @passing, variables)
-  mend_all = Loan(@script, @passing, @lasting_suspects)
-  mend_others = Loan(@script, @passing, @lasting_suspects.difference(variables))
-
+pub fn Trials.are_awaited(edit self, variables: Set<VariableId>) -> Bool {
   // A statement that the passing run gets past can only be waiting for them if it sees others.
-  is_torn = @changes(@failing, mend_all, :at(@passing.section_end(@section - 1)))
+  at_start = Timing.at(@passing.section_end(@section - 1))
+  @mend_all(at_start)
+  is_torn = @all_mended[at_start] is some(all) and not end_alike(@symptom, @failing, all.run)
 
   var later = Set.of([@passing.section_end(@section), @passing.steps.size])
   if @write_positions(variables).first_where(position => position >= @cut) is some(next) {
     later.add(next + 1)
   }
 
-  // One field of a torn record may only make a difference once the others are mended.
-  later.any(position => {
+  for position in later {
     timing: Timing = if is_torn { :at(position) } else { :unmatched_at(position) }
-    @changes(@failing, mend, timing)
-      or not end_alike(
-        @symptom,
-        @mix(@failing, mend_all, timing),
-        @mix(@failing, mend_others, timing),
-      )
-  })
+    if @changes_if_mended(variables, timing) { return true }
+
+    // One field of a torn record may only make a difference once the others are mended.
+    if @changes_if_mended_last(variables, timing) { return true }
+  }
+
+  false
 }
 
 // Returns whether a tear at the cut makes a difference once the section's writes to other variables
@@ -132,18 +155,107 @@ pub fn Trials.is_enough(self, tear: Tear, untorn: Run) -> Bool {
   others = @lasting_suspects.difference(Set.of([tear.write.entry.cell.variable]))
   if others.is_empty() { return false }
 
-  mend = Loan(@script, @passing, others)
   timing = Timing.at(@passing.section_end(@section - 1))
-  not end_alike(@symptom, @mix(@failing, mend, timing), @mix(untorn, mend, timing))
+  not end_alike(
+    @symptom,
+    @mix(@failing, @mend, others, timing),
+    @mix(untorn, @mend, others, timing),
+  )
 }
 
 // Returns where the passing run writes these variables in the cut's section.
 fn Trials.write_positions(self, variables: Set<VariableId>) -> List<Int> {
-  writes_by_section(@passing, variables)[@section].map(write => write.position)
+  @section_writes
+    .filter(write => variables.has(write.entry.cell.variable))
+    .map(write => write.position)
 }
 
-fn Trials.changes(self, borrower: Run, loan: Loan, timing: Timing) -> Bool {
-  not end_alike(@symptom, borrower, @mix(borrower, loan, timing))
+fn Trials.changes_if_mended(self, variables: Set<VariableId>, timing: Timing) -> Bool {
+  @would_notice(variables, timing)
+    and not end_alike(@symptom, @failing, @mix(@failing, @mend, variables, timing))
+}
+
+fn Trials.changes_if_spoiled(self, variables: Set<VariableId>) -> Bool {
+  @could_spoil(variables)
+    and not end_alike(
+      @symptom,
+      @passing,
+      @mix(@passing, Loan(@script, @failing, variables), variables, :matched),
+    )
+}
+
+// Returns whether mending these variables makes a difference once the other suspects are mended.
+fn Trials.changes_if_mended_last(edit self, variables: Set<VariableId>, timing: Timing) -> Bool {
+  @mend_all(timing)
+  all = @all_mended[timing] else return false
+  others = @lasting_suspects.difference(variables)
+  variables.has_any(all.inputs)
+    and not end_alike(@symptom, all.run, @mix(@failing, @mend, others, timing))
+}
+
+fn Trials.mend_all(edit self, timing: Timing) {
+  if @all_mended.has(timing) { return }
+  if not @would_notice(@lasting_suspects, timing) {
+    @all_mended[timing] = none
+    return
+  }
+
+  // A later cut is placed by a run that goes on past it, and may read more than this one does.
+  run = @mix(@failing, @mend, @lasting_suspects, timing)
+  inputs = if @is_last_cut() {
+    read_after(@script, run, @failing.cuts.size)
+  } else {
+    @lasting_suspects
+  }
+
+  @all_mended[timing] = Outcome { run: Run { ..run, steps: [] }, inputs }
+}
+
+fn Trials.is_last_cut(self) -> Bool { @failing.cuts.size == @passing.cuts.size + 1 }
+
+// Returns false if the failing run would only borrow values that it has anyway.
+fn Trials.would_notice(self, variables: Set<VariableId>, timing: Timing) -> Bool {
+  borrowed = variables.intersection(@read_after_cut)
+  if borrowed.is_empty() { return false }
+
+  position = match timing {
+    :at(position) => position
+    // No statement of `recover` is matched.
+    :unmatched_at(position) if @is_last_cut() and @failing.machine.is_recovering => position
+    else => return true
+  }
+
+  interrupted = @failing.cuts[@passing.cuts.size].interrupted
+  (interrupted is some(write) and borrowed.has(write.cell.variable))
+    or any index, step in @passing.steps {
+      min(position, @cut) <= index < max(position, @cut)
+        and step.effect is :wrote_lasting(entry) | :held(entry)
+        and borrowed.has(entry.cell.variable)
+    }
+}
+
+// Returns false if the passing run would only borrow values that it has anyway. A run that stops in
+// the cut's section lends only those that it read. Until the cut, they're the normal run's own,
+// unless the cut abandoned a task.
+fn Trials.could_spoil(self, variables: Set<VariableId>) -> Bool {
+  is_stuck = @failing.stop is not none and @failing.section == @section
+  has_normal_start = @passing.cuts.is_empty() and @cut >= @failing.cuts[0].after_steps
+  variables.has_any(@read_after_cut) or not (is_stuck and has_normal_start)
+}
+
+// Returns the variables that may be read by the statements that a run tries after so many cuts.
+fn read_after(script: Script, run: Run, cuts: Int) -> Set<VariableId> {
+  var is_tried = List.filled(script.statements.size, false), found = Set<VariableId>()
+  for step in run.steps {
+    if step.cuts_before >= cuts { is_tried[Int(step.statement)] = true }
+  }
+
+  if run.stop is some(stop) { is_tried[Int(stop.statement)] = true }
+  for index, statement in script.statements {
+    if is_tried[index] { found.add_all(statement.action.loaded()) }
+  }
+
+  found
 }
 
 // Which of the lender's values a statement reads.
@@ -165,31 +277,46 @@ pub fn end_alike(symptom: Symptom, one: Run, other: Run) -> Bool {
   }
 }
 
-// Makes a run again with borrowed values.
-fn Trials.mix(self, borrower: Run, loan: Loan, timing: Timing) -> Run {
+// Makes a run again with borrowed values of these variables.
+fn Trials.mix(self, borrower: Run, loan: Loan, variables: Set<VariableId>, timing: Timing) -> Run {
   // The runs are alike until the first cut that they don't share.
   alike = min(@passing.cuts.size + 1, borrower.cuts.size)
-  var cuts = copy borrower.cut_positions()[..alike], mixed = @run(cuts, alike, loan, timing)
+  var cuts = copy borrower.cut_positions()[..alike]
+  var mixed = @run(cuts, alike, loan, variables, timing)
   for index in alike..borrower.cuts.size {
     cuts.push(same_place(@script, borrower, mixed, index))
-    mixed = @run(cuts, alike, loan, timing)
+    mixed = @run(cuts, alike, loan, variables, timing)
   }
 
   mixed
 }
 
 // Runs the script, with borrowed values once `alike` of the cuts have been made.
-fn Trials.run(self, cuts: [Int], alike: Int, loan: Loan, timing: Timing) -> Run {
-  var script = copy @script, run = Run { machine: Machine(@script) }
+fn Trials.run(
+  self,
+  cuts: [Int],
+  alike: Int,
+  loan: Loan,
+  variables: Set<VariableId>,
+  timing: Timing,
+) -> Run {
+  borrows = @script.statements.map(statement => statement.action.loaded().has_any(variables))
+  var script = copy @script
+  var run = if cuts[..alike] == @restart.cut_positions() {
+    copy @restart
+  } else {
+    Run { machine: Machine(@script) }
+  }
+
   var turns = Turns(), rewritten = Set<Cell>()
   loop {
     if run.steps_since_cut == 0 { turns.clear() }
     if run.cuts.size >= alike
         and run.machine.next is some(id)
-        and loan.is_read_by[Int(id)]
+        and borrows[Int(id)]
         and run.machine.writing is none {
       action = @script.statements[id].action
-      reader = Reader { script: @script, machine: run.machine, variables: loan.variables }
+      reader = Reader { script: @script, machine: run.machine, variables }
       fixed: Int? = match timing {
         :at(position) => position
         :unmatched_at(position) if not loan.matches(id) => position
