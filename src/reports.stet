@@ -112,6 +112,13 @@ pub fn check(script: Script, settings: CheckSettings) -> Report {
     result.passed == survives(script, settings.max_steps, 1 + max(settings.recovery_cuts, 0))
   }
 
+  // A search that stops early never passes, and only such a search is left without a verdict.
+  claim every search.search returned findings {
+    if findings.stopped_after is none { succeeds } else { fails or not result.passed }
+  }
+
+  claim before search.search(_, _, max_runs) { max_runs == settings.max_runs }
+
   // If it has no verdict, the script survives the recovery cuts that it says it finished.
   claim if fails unfinished {
     0 <= unfinished.recovery_cuts < settings.recovery_cuts
