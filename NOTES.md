@@ -1,7 +1,10 @@
 # Notes
 
 ## Open questions
-None.
+1. Should a flag that was set before the last restart point be blamed? In
+   `recover { assert not busy }; busy = 1; task { n += 1 }; busy = 0`, a cut inside the task fails with
+   "no lasting write is to blame", and so does a wait on `busy`. Rule 7 could be read as asking for the
+   missed `busy = 0`, which lies past the next restart point. It isn't named today.
 
 ## Rules that must always hold
 1. A power cut erases all working memory.

@@ -42,7 +42,7 @@ slots.power keeps one that survives.
 | `powercut check FILE` | Tries one cut before each step, and one after the last. |
 | `… --recovery-cuts N` | Follows each cut that passes with up to N more, at any step of the restarted run. If more cuts lead to no new state, it says that the script survives any number. |
 | `… --max-runs N` | Makes a run with recovery cuts only if the count of runs with cuts stays within N. Every single cut is tried, even past N. N is at least 1, and the default is 1,000,000. |
-| `… --all` | Describes every failure. Otherwise those with one cause are described once. |
+| `… --all` | Describes every failure. Otherwise those with one cause are described once. Wrong endings only have one cause if the same variables are wrong. |
 | `powercut run FILE` | Runs the script once, and shows every step. |
 | `… --cuts 3,1` | Cuts the power after 3 steps, and again 1 step into the restart. |
 | `--max-steps N` | For both: a run fails if it needs more than N steps without a cut. The default is 10,000. |
@@ -68,11 +68,32 @@ last line says that it stopped. If it hasn't, it prints no report, and its messa
 The exit code is 0 for a pass, 1 for a failure, 2 for a bad script or command line or a search that
 stopped with no failure, and 3 if the output couldn't be written.
 
-Time grows with the square of the steps: 10,000 take some 5 seconds,
-or up to 25 if thousands of cuts fail. Each variable that's considered for blame costs a few more runs
-for each failure, so a failure that hundreds of variables feed is slow to explain.
-A run keeps every step in memory, so an endless loop takes some 55 MB for each million steps that
-`--max-steps` allows.
+## Time and memory
+
+Time grows with the square of the steps. These were measured on scripts of nearly 10,000 steps, and a
+slower machine may take twice as long:
+
+| The check | Seconds |
+|-|-|
+| passes | 5 |
+| passes, with recovery cuts that lead to no new run | 10 |
+| fails at thousands of cuts | 10 to 30 |
+| hangs on a stale lock at thousands of cuts, in a script with five variables | 55 |
+| the same, if it waits in `recover` and does its work in tasks | 90 |
+
+Each variable that's considered for blame can cost a few more runs for each failure, so a failure that
+hundreds of variables feed is slow to explain. If a run hangs, every variable in any test may be
+considered. Each run with recovery cuts costs about twice as much as one with a single cut, so a
+million of them take 8 seconds for a script of 18 steps, and can take half an hour for one of 10,000.
+
+`--max-runs` limits runs, and nothing limits memory, which grows in two ways:
+- With `--recovery-cuts`, the search keeps a copy of each different lasting memory that a cut leaves,
+  and the cuts of each run. So it grows with the runs times the lasting cells that aren't 0, first
+  values included, at some 24 bytes a cell. A million runs of a script with 20 such cells take 0.8 GB,
+  and 2,000 different memories that each hold a table of 20,000 take 1 GB. For a script with many
+  cells, lower `--max-runs`: a million memories of 1,000 cells would take 24 GB.
+- A run keeps every step, so an endless loop takes some 55 MB for each million steps that
+  `--max-steps` allows, and can take a few times that while it's being explained.
 
 ## The language
 
@@ -124,7 +145,9 @@ than the normal run. The report then names the first lasting writes that went wr
 A write is named whether it leads to the failure through a value, an index, or by deciding an `if` or
 a `while`. But its variable has to have a bearing: the failure is about it, or the run ends otherwise
 when it's tried with that variable's values from a run that passes, or the other way around. So a
-doubled `boots` isn't blamed for what happens inside `if boots > 0`.
+doubled `boots` isn't blamed for what happens inside `if boots > 0`. A missed write also has a bearing
+if it makes a difference once the other variables are mended. So the next field of a half-written
+record may be named, though the failing run never reads it, and making it alone wouldn't help.
 
 A tear alone isn't a failure. It's named if the run would end otherwise with the old value or the new
 in its place, or if it's one of several causes, like a torn field of a record that's half written.
@@ -132,12 +155,17 @@ A torn value that's overwritten before anything reads it is never blamed. For th
 blame, a write is one write however many bytes it has. If a cut falls inside it, it's made if its
 cell already holds the new value, and not made if it still holds the old.
 
-Choosing among several wrong writes is a best guess. The report names those in the first stretch
-between restart points that has any. So it may name an effect beside its cause, or leave out a second
-cause that comes later. But a repeat is never named without an extra write that the restart made
-before it, if that has a bearing. Bearing is tried for a whole variable, so of two wrong writes to it,
-the harmless one may be named. In a loop that passes restart points, "missed" and "extra" are about
-one turn, and the other run may make that write in another. `powercut run` shows all the steps.
+Choosing among several wrong writes is a best guess, and `powercut run` shows all the steps.
+- The report names those in the first stretch between restart points that has any. So it may name an
+  effect beside its cause, or leave out a second cause that comes later, such as a task that's skipped
+  after a repeat. But a repeat is never named without an extra write that the restart made before it,
+  if that has a bearing.
+- Bearing is tried for a whole variable, and an array is one. So of two wrong writes to it, even to
+  different cells, the harmless one may be named in place of the cause.
+- A torn value that's still there when the run stops may be the only blame, though nothing read it, if
+  it would matter once the other writes were mended. The write that stopped the run then isn't named.
+- In a loop that passes restart points, "missed" and "extra" are about one turn, and the other run may
+  make that write in another.
 
 ## What's proved, and what's tested
 
@@ -177,8 +205,8 @@ Proved of the commands:
   of up to 1 + `--recovery-cuts` cuts. That includes the lists that it skips because it has tried one
   like them.
 - Its search counts every single cut, and no run with recovery cuts takes the count past the limit.
-  It only stops early once the count has reached that. If it then has no verdict, the script passes
-  with as many recovery cuts as it finished.
+  It only stops early once the count has reached that, and then `check` never passes. Any other search
+  gets a verdict. If there's none, the script passes with as many recovery cuts as were finished.
 - If it passes and says that the script survives any number of cuts, no list of any length fails.
 - Each failure that `check` finds is real: `run` accepts the same cuts, and fails too.
 - `check` finds all the failures that take just one cut. Of those that take more, it may skip some,
@@ -204,8 +232,8 @@ Only tested:
   says PASSED or FAILED as the exit code does, lists the failures that were found, names the right
   fault, keeps apart different faults and endings that are wrong in different variables, and has a
   replay command that prints the same failure again.
-- That `--max-runs` reaches the search, that a search which fits it exactly isn't stopped, and that
-  one which is stopped has found the same failures so far as it would without the limit.
+- That the limit is the one that `--max-runs` gave, that a search which fits it exactly isn't stopped,
+  and that one which is stopped has found the same failures so far as it would without the limit.
 - Which write is blamed. On random scripts, each blame is checked against the runs' steps, a failure
   has a blame if undoing the writes that its cuts left would prevent it, and a counter that makes no
   difference is never blamed. In random loops, a repeat is a write too many and a miss one too few.
@@ -216,6 +244,12 @@ Only tested:
   A harmless counter isn't blamed for being torn, and where nothing is torn, types change no blame.
   That an unread tear isn't blamed, and tears that share a failure with other causes, are tested on
   chosen scripts.
+- That a trial of a variable's bearing is only left out if it would show nothing.
+- That the search recognizes a lasting memory that it has seen, so that it counts no restart twice.
+- That a recovery cut which leads to no new run takes at most 5 times as long as the single cuts,
+  and a stale lock on a loop without tasks at most 8 times as long as an assertion in its place. They
+  measure about 2 and 3. slow/locks.sh times the locks at full size. The seconds and the memory above
+  were measured by hand.
 - That some write always explains a wrong ending. If none did, the report would say that it's a bug
   in powercut, and still give the failure and its cuts.
 - That nothing panics, which would lose the report.

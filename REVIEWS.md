@@ -1,5 +1,8 @@
 # Reviews
 
+The bugs below have since been fixed, and the owner has settled the questions. README.md gives the
+limits that remain.
+
 ## 2027-01-09, second review (b547c40)
 
 Two bugs were found, one in blame and one in time. No wrong verdict or panic was seen.
