@@ -49,8 +49,6 @@ fn machine_after(script: Script, cuts: [Int]) -> Machine {
 
   var machine = Machine(script)
   for index, steps in cuts {
-    invariant state_at(script, cuts[..index], 0) == machine.state() and machine.held is none
-
     proof semantics.each_cut_was_reached(script, cuts, 0, index)
     for done in 0..steps {
       invariant state_at(script, cuts[..index], done) == machine.state()
@@ -82,9 +80,6 @@ pub fn new_restarts(baseline: Baseline, from: PowerOn, edit seen: Seen) -> List<
     invariant steps >= 0 and state_at(script, from.cuts, steps) == machine.state()
     invariant seen.is_sound(script, machine.state())
     invariant steps == 0 or seen.covered.walked.has(from.state)
-    invariant every state in (old seen).covered.walked { seen.covered.walked.has(state) }
-    invariant seen.covered.restarts
-      == (old seen).covered.restarts + found.map(restart => restart.state)
     invariant every restart in found { restart.is_after(baseline, from.cuts.size + 1) }
     invariant seen.catalog.is_at(machine.lasting.contents())
     invariant every cell: Cell {

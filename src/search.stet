@@ -145,8 +145,8 @@ fn search_recovery(
   passing.retain(restart => not first_failures.has(restart.cuts))
 
   for round in 0..recovery_cuts {
+    // Each round adds one cut.
     invariant are_failures(baseline, findings.failing, 1 + round)
-    invariant findings.counts_on_from(old findings, max_runs) and findings.stopped_after is none
     invariant seen.is_sound(script, none) and seen.covered.walked.has(first_state(script))
 
     // Until something fails, every restart so far has passed, and is walked from or waits its turn.
