@@ -930,3 +930,186 @@ test "a stale lock is blamed on the missed release, and not on the work that it 
     `
   expect_report(source, "", report)
 }
+
+test "a half-written record is blamed on its missed write, though a task lies between its halves"
+    with scenarios {
+  source = `
+    lasting alt; lasting sum; lasting n
+    recover { assert sum == alt, "the record is whole" }
+    task { alt = 9000 }
+    task { n += 1 }
+    task { sum = 9000 }
+    `
+  report = `
+    The normal run takes 9 steps.
+
+    FAILED with --cuts 3: broken assertion at line 2, `assert sum == alt`: the record is whole
+      power cut after step 3 (line 3); recover, then restart at line 4
+      missed write: line 5, `sum = 9000`
+        the normal run writes sum = 9000 at step 8
+      replay: powercut run s --cuts 3
+      fails in the same way with --cuts 4 / 5 / 6 / 7 / 8
+
+    FAILED: 6 of 10 runs with cuts
+    `
+  expect_report(source, "", report)
+}
+
+test "a flag that's set around a task is blamed on the write that clears it" with scenarios {
+  source = `
+    lasting busy; lasting n
+    recover { assert not busy }
+    busy = 1
+    task { n += 1 }
+    busy = 0
+    checkpoint
+    `
+  report = `
+    step  line  statement        effect
+       1     3  busy = 1         busy = 1 (lasting)
+       2     4  task             begun
+       3     4  n += 1           n = 1 (held until the commit)
+    ----  power cut after step 3 (line 4); recover, then restart at line 4
+             2  assert not busy  STOPPED
+
+    Lasting memory: busy = 1
+
+    FAILED with --cuts 3: broken assertion at line 2, `assert not busy`
+      power cut after step 3 (line 4); recover, then restart at line 4
+      missed write: line 5, `busy = 0`
+        the normal run writes busy = 0 at step 5
+    `
+  with_script(source, () => {
+    expect run_command("run s --cuts 3") == CommandResult { exit_code: 1, stdout: "{report}\n" }
+  })
+}
+
+test "so is one that recovery waits on" with scenarios {
+  source = `
+    lasting busy; lasting n
+    recover { while busy {} }
+    busy = 1
+    task { n += 1 }
+    busy = 0
+    checkpoint
+    `
+  report = `
+    The normal run takes 6 steps.
+
+    FAILED with --cuts 1: still running after 10,000 steps (--max-steps), at line 2, `while busy`
+      power cut after step 1 (line 3); recover, then restart at line 3
+      surviving write: line 3, `busy = 1`
+        wrote busy = 1 at step 1, and the restart went back to before it
+      replay: powercut run s --cuts 1
+
+    FAILED with --cuts 2: still running after 10,000 steps (--max-steps), at line 2, `while busy`
+      power cut after step 2 (line 4); recover, then restart at line 4
+      missed write: line 5, `busy = 0`
+        the normal run writes busy = 0 at step 5
+      replay: powercut run s --cuts 2
+      fails in the same way with --cuts 3 / 4
+
+    FAILED: 4 of 7 runs with cuts
+    `
+  expect_report(source, "", report)
+}
+
+test "a record that isn't counted yet is blamed on the count, in each turn of a loop"
+    with scenarios {
+  source = `
+    lasting log[4]; lasting count; lasting stored
+    recover { assert log[count] == 0, "the next slot is free" }
+    while count < 2 {
+      task { log[count] = 300 + count }
+      task { stored += 1 }
+      task { count += 1 }
+    }
+    `
+  report = `
+    The normal run takes 21 steps.
+
+    FAILED with --cuts 4: broken assertion at line 2, `assert log[count] == 0`: the next slot is free
+      power cut after step 4 (line 4); recover, then restart at line 5
+      missed write: line 6, `count += 1`
+        the normal run writes count = 1 at step 9
+      replay: powercut run s --cuts 4
+      fails in the same way with --cuts 5 / 6 / 7 / 8 / 9 / 14 and 5 more
+
+    FAILED: 12 of 22 runs with cuts
+    `
+  expect_report(source, "", report)
+}
+
+test "a record's next field is blamed past a task, though it isn't the only one that's lacking"
+    with scenarios {
+  source = `
+    lasting a; lasting b; lasting c; lasting n
+    recover { assert a == b and b == c }
+    task { a = 7 }
+    task { n += 1 }
+    task { b = 7 }
+    task { c = 7 }
+    `
+  report = `
+    The normal run takes 12 steps.
+
+    FAILED with --cuts 3: broken assertion at line 2, `assert a == b and b == c`
+      power cut after step 3 (line 3); recover, then restart at line 4
+      missed write: line 5, `b = 7`
+        the normal run writes b = 7 at step 8
+      replay: powercut run s --cuts 3
+      fails in the same way with --cuts 4 / 5 / 6 / 7 / 8
+
+    FAILED with --cuts 9: broken assertion at line 2, `assert a == b and b == c`
+      power cut after step 9 (line 5); recover, then restart at line 6
+      missed write: line 6, `c = 7`
+        the normal run writes c = 7 at step 11
+      replay: powercut run s --cuts 9
+      fails in the same way with --cuts 10 / 11
+
+    FAILED: 9 of 13 runs with cuts
+    `
+  expect_report(source, "", report)
+}
+
+test "no write is blamed if no later cut would get through recovery" with scenarios {
+  source = `
+    lasting n; lasting spare
+    recover { assert n == 0 }
+    task { n = 1 }
+    task { spare = 1 }
+    `
+  report = `
+    The normal run takes 6 steps.
+
+    FAILED with --cuts 3: broken assertion at line 2, `assert n == 0`
+      power cut after step 3 (line 3); recover, then restart at line 4
+      no lasting write is to blame
+      replay: powercut run s --cuts 3
+      fails in the same way with --cuts 4 / 5 / 6
+
+    FAILED: 4 of 7 runs with cuts
+    `
+  expect_report(source, "", report)
+}
+
+test "a write past a restart point isn't blamed for a failure outside recovery" with scenarios {
+  source = `
+    lasting done; working w = 1
+    checkpoint
+    assert w or done
+    task { done = 1 }
+    `
+  report = `
+    The normal run takes 6 steps.
+
+    FAILED with --cuts 2: broken assertion at line 3, `assert w or done`
+      power cut after step 2 (line 2); erased w = 1; restart at line 3
+      no lasting write is to blame
+      replay: powercut run s --cuts 2
+      fails in the same way with --cuts 3
+
+    FAILED: 2 of 7 runs with cuts
+    `
+  expect_report(source, "", report)
+}
