@@ -486,6 +486,7 @@ test "every blame is true of the runs, and a wrong ending always has one" {
   samples = model.draw(3_000, model.sample)
     + model.draw(3_000, model.varied_sample)
     + model.draw(500, model.tearing_sample)
+    + model.draw(500, model.guarded_sample)
   for sample in samples {
     baseline = Baseline(parser.parse(sample.source()), model.max_steps) catch _ { continue }
     for cuts in search.search(baseline, 2).failing {
@@ -540,6 +541,33 @@ test "a write is blamed whenever the failure wouldn't happen without the writes 
   }
 
   expect stopped >= 1_000
+}
+
+test "a write is blamed if a cut makes recovery fail, and a later cut would get through it" {
+  set_time_limit(120s)
+  var single = 0, double = 0
+  samples = model.draw(600, model.guarded_sample)
+    + model.draw(150, seed => model.guarded_sample(seed).with_types(seed))
+    + model.draw(1_000, model.varied_sample)
+    + model.draw(300, model.tearing_sample)
+  for sample in samples {
+    baseline = Baseline(parser.parse(sample.source()), model.max_steps) catch _ { continue }
+    for cuts in search.search(baseline, 1).failing {
+      earlier = cuts[..cuts.size - 1]
+      is_mended_later = any later in cuts[earlier.size]..=sample.run(earlier).steps {
+        sample.recovers(earlier + [later])
+      }
+
+      if sample.recovers(cuts) or not is_mended_later { continue }
+
+      run = baseline.run(cuts)
+      symptom = baseline.symptom(run) else panic("it failed")
+      expect not diagnose(baseline, run, symptom).blames.is_empty()
+      if earlier.is_empty() { single += 1 } else { double += 1 }
+    }
+  }
+
+  expect single >= 1_000 and double >= 300
 }
 
 // Each of these sets TO to FROM, if that's 1 or 2.
@@ -615,7 +643,10 @@ fn with_idle_counter(source: Str, seed: u64) -> Text {
 test "a variable with no bearing on the failure is never blamed" {
   set_time_limit(120s)
   var failures = 0
-  for seed, sample in model.draw(400, model.sample) + model.draw(400, model.varied_sample) {
+  samples = model.draw(400, model.sample)
+    + model.draw(400, model.varied_sample)
+    + model.draw(60, model.guarded_sample)
+  for seed, sample in samples {
     script = parser.parse(with_idle_counter(sample.source(), u64(seed)))
     baseline = Baseline(script, 100) catch _ { continue }
     for cuts in short_cut_lists(baseline) {

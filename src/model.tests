@@ -207,6 +207,63 @@ pub fn cycling_sample(seed: u64) -> Sample {
   }
 }
 
+// Returns a condition on one or two lasting cells, which holds at first.
+fn random_rule(edit rng: random.Rng) -> Formula {
+  a = Formula.read(:plain(0))
+  b = Formula.read(:plain(1))
+  slot = Formula.read(:log(:number(rng.below(2))))
+  match rng.below(5) {
+    0 => :opposite(a)
+    1 => :binary(a, "<", b)
+    2 => :binary(a, "==", slot)
+    3 => :binary(:binary(slot, "+", :number(1)), "==", b)
+    else => :opposite(:read(:log(:binary(a, "%", :number(2)))))
+  }
+}
+
+// Returns a script whose `recover` insists on some rules, in any way that can stop it or hang. The
+// writes that break and mend them may have any number of restart points between them.
+pub fn guarded_sample(seed: u64) -> Sample {
+  var rng = random.new(seed), recovery = List<Line>(), body = List<Line>()
+  if rng.below(4) == 0 { recovery.push(add(formulas.spare, formulas.spare, 1)) }
+  for _ in 0..1 + rng.below(2) {
+    var rule = random_rule(edit rng)
+    if rng.below(2) == 0 {
+      rule = :binary(rule, ["and", "or"][rng.below(2)], random_rule(edit rng))
+    }
+
+    recovery.append(match rng.below(6) {
+      0 => [:repeat(:opposite(rule), [])]
+      1 => [:set(:plain(3), :binary(:number(1), "/", rule))]
+      2 => [:choose(rule, [], [:assert(:truth(false))])]
+      3 => [:set(:plain(3), rule), :assert(:read(:plain(3)))]
+      else => [:assert(rule)]
+    })
+  }
+
+  for _ in 0..3 + rng.below(4) {
+    var writes = List<Line>()
+    for _ in 0..1 + rng.below(2) {
+      writes.push(match rng.below(6) {
+        0 | 1 => :set(:plain(0), :number(rng.below(2)))
+        2 => add(1, rng.below(2), 1)
+        3 => :set(:log(:number(rng.below(2))), :read(:plain(0)))
+        4 => :set(:log(:number(rng.below(2))), :number(rng.below(2)))
+        else => add(formulas.spare, formulas.spare, 1)
+      })
+    }
+
+    body.append(match rng.below(4) {
+      0 => writes
+      1 => writes + [Line.checkpoint]
+      else => [:task(writes)]
+    })
+  }
+
+  if rng.below(4) == 0 { body = [:repeat(below(3, 2), body[..3] + [add(3, 3, 1)])] }
+  Sample { recovery, body }
+}
+
 // Returns a script with types, that may use any part of the language.
 pub fn typed_sample(seed: u64) -> Sample { varied_sample(seed).with_types(seed) }
 
@@ -386,6 +443,17 @@ pub fn Sample.run(self, cuts: [Int]) -> Outcome {
 
   device.lose_power()
   Outcome { trouble, steps, cells: device.cells }
+}
+
+// Returns whether `recover` gets to its end after the last of these cuts.
+pub fn Sample.recovers(self, cuts: [Int]) -> Bool {
+  var device = @after(cuts)
+  for _ in 0..max_steps {
+    if device.to_recover.is_empty() { break }
+    device.step() catch _ { return false }
+  }
+
+  device.to_recover.is_empty()
 }
 
 pub fn Sample.fails_with(self, cuts: [Int]) -> Bool {
