@@ -1,10 +1,7 @@
 # Notes
 
 ## Open questions
-1. Should a flag that was set before the last restart point be blamed? In
-   `recover { assert not busy }; busy = 1; task { n += 1 }; busy = 0`, a cut inside the task fails with
-   "no lasting write is to blame", and so does a wait on `busy`. Rule 7 could be read as asking for the
-   missed `busy = 0`, which lies past the next restart point. It isn't named today.
+None.
 
 ## Rules that must always hold
 1. A power cut erases all working memory.
@@ -31,6 +28,8 @@
     bearing on the failure.
 14. Runs that end wrongly in different variables are never said to fail in the same way.
 15. A search that stops early never passes. `--max-runs` changes nothing in any other search.
+16. If one cut makes `recover` fail, and a later single cut would get through it, the report names a
+    write.
 
 ## Other rules
 - A checkpoint saves only the place in the script. What a script needs later has to be lasting.
@@ -47,6 +46,12 @@
   passes. If that blames nothing, shorter ones are tried, down to the normal run. If none of those
   blames anything, and `--cuts` goes on after cuts that already fail, a write that one of the later
   cuts left is named as surviving, if it has a bearing.
+- A failure in `recover` that still has no blame then looks for a later cut in the longest start that
+  passes, and in no shorter one. That cut only has to get to the end of `recover` within
+  `--max-steps`, and its run may fail afterward. A write that the restart has made, by the same
+  statement to the same cell, isn't named as missed.
+- Bearing is then tried with the values that the first such cut leaves. A cut inside a write is only
+  used for that if no other would get through.
 - If the restart sees a torn record but completes it before the run fails, no write is missed, so
   the one before the cut is named as surviving.
 - If a loop makes the same write in several turns, each turn counts. The write is missed if it's

@@ -6,6 +6,7 @@
 // cell and value is harmless, unless it undoes a later one. But a loop may make the same write in
 // many turns, so it also matters how often each run makes it.
 import ./memory { Entry }
+import ./recoveries { awaited_write }
 import ./runs { Run }
 import ./scripts { StatementId, VariableId }
 import ./stretches { Span, Stretch, stretches }
@@ -69,7 +70,25 @@ pub fn diagnose(baseline: Baseline, run: Run, symptom: Symptom) -> Diagnosis {
     if diagnosis.blames.any(blame => is_due_to(blame, fate, run)) { torn.push_unique(fate.tear) }
   }
 
-  Diagnosis { ..diagnosis, blames: with_tears(diagnosis.blames, torn) }
+  blames = with_tears(diagnosis.blames, torn)
+  if blames.is_empty() and run.machine.is_recovering {
+    passing = longest_passing_start(baseline, run)
+    if awaited_write(baseline, passing, run, symptom, variables) is some(write) {
+      return Diagnosis { reference_cuts: passing.cuts.size, blames: [:missed(write)] }
+    }
+  }
+
+  Diagnosis { ..diagnosis, blames }
+}
+
+// Returns the run that has as many of a failing run's first cuts as it can, and passes.
+fn longest_passing_start(baseline: Baseline, run: Run) -> Run {
+  for count in reverse 1..run.cuts.size {
+    shorter = baseline.run(run.cut_positions()[..count])
+    if baseline.symptom(shorter) is none { return shorter }
+  }
+
+  baseline.normal
 }
 
 // A failure may have another cause that's enough, so that undoing a tear doesn't help. But if the

@@ -444,6 +444,65 @@ test "a failure is explained though its earlier cuts only pass thanks to a tear"
   expect blamed(source, [0, 6, 2]) == ["extra n = 255", "extra done = 1"]
 }
 
+// Returns the blames for a cut just after `a = 1`, which a task keeps apart from the rest.
+fn blamed_past_task(recovery: Str, rest: Str) -> List<Text> {
+  declarations = "lasting a; lasting b; lasting c; lasting d; lasting e; lasting n; working w\n"
+  blamed("{declarations}recover \{ {recovery} }\ntask \{ a = 1 }; task \{ n += 1 }; {rest}", [3])
+}
+
+test "a write past a task is missed, however recovery stops or hangs for want of it" {
+  recovery =
+    each(`assert a == b`, `w = 1 / (1 + b - a)`, `while a > b {}`, `while a > b { w += 1 }`)
+  rest = each(`b = 1`, `b = 0; checkpoint; b = 1`, `task { b = 1; b = 0; b = 1 }; b = 2; b = 1`)
+  expect blamed_past_task(recovery, rest) == ["missed b = 1"]
+}
+
+test "a write past a task isn't blamed just because recovery reads it, or might stop on it" {
+  recovery = each(
+    `assert c >= 0 and a == b`,
+    `assert a == b; assert c == d`,
+    `assert c == d; assert c >= 0 and a == b`,
+    `w = 1 / (1 + d - c); assert c >= 0 and a == b`,
+    `while c != d {}; assert c >= 0 and a == b`,
+  )
+  expect blamed_past_task(recovery, `c = 1; b = 1; d = 1`) == ["missed b = 1"]
+}
+
+test "of the writes past a task, the first is blamed if either would do, and if it takes both" {
+  recovery = each(`assert not a or b or c`, `assert not a or b and c`)
+  expect blamed_past_task(recovery, `task { b = 1; c = 1 }`) == ["missed b = 1"]
+}
+
+test "a write past a task is blamed though it only has a bearing together with others" {
+  recovery = `assert n >= 0 and (not a or b and c or d and e)`
+  expect blamed_past_task(recovery, `task { b = 1; c = 1; d = 1; e = 1 }`) == ["missed c = 1"]
+}
+
+test "no write past a task is blamed if no cut can fall while recovery would get through" {
+  rest = each(`task { b = 1; b = 2 }`, `b = 2`, `task { b = 1; c = 1 }`)
+  expect blamed_past_task(`assert a == b; assert not c`, rest) == []
+}
+
+test "a later cut only has to get through recovery, and needn't pass" {
+  expect blamed_past_task(`assert a == b`, `n += 1; b = 1`) == ["missed b = 1"]
+}
+
+test "a later cut that only gets through with a torn value is the last resort" {
+  start = "lasting a; lasting b; lasting c: u16 = 255; recover \{ assert a == b or not c }\n"
+    + "task \{ a = 1 }; task \{}; c = 256; "
+  expect blamed(start, [3]) == ["missed c = 256"]
+  expect blamed(start + `b = 1`, [3]) == ["missed b = 1"]
+}
+
+test "if more cuts follow one that fails, a write that was made on the way isn't called missed" {
+  source = `
+    lasting count; lasting busy
+    recover { while busy {} }
+    count += 1; checkpoint; busy = 2; busy = 1; task {}; busy = 0
+    `
+  expect blamed(source, each([5, 0], [5, 7], [1, 6], [1, 6, 3])) == ["missed busy = 0"]
+}
+
 fn Run.has(self, write: Write) -> Bool {
   @steps.get(write.position) == write.step
     and write.step.effect is :wrote_lasting(entry) | :held(entry)
@@ -546,7 +605,7 @@ test "a write is blamed whenever the failure wouldn't happen without the writes 
 test "a write is blamed if a cut makes recovery fail, and a later cut would get through it" {
   set_time_limit(120s)
   var single = 0, double = 0
-  samples = model.draw(600, model.guarded_sample)
+  samples = model.draw(1_200, model.guarded_sample)
     + model.draw(150, seed => model.guarded_sample(seed).with_types(seed))
     + model.draw(1_000, model.varied_sample)
     + model.draw(300, model.tearing_sample)

@@ -91,6 +91,13 @@ pub fn Machine.new(script: Script) -> Machine {
   Machine { lasting, restart_point: script.start, next: script.start }
 }
 
+// Returns a machine that a cut has left with this memory, and with nothing to do but recover.
+pub fn Machine.restarted_with(script: Script, take lasting: Memory) -> Machine {
+  var machine = Machine { lasting, restart_point: none, next: none }
+  machine.cut_power(script)
+  machine
+}
+
 // The power goes, and comes back.
 pub fn Machine.cut_power(edit self, script: Script) {
   // All working memory is erased, along with the writes of a task that hasn't committed.

@@ -1113,3 +1113,20 @@ test "a write past a restart point isn't blamed for a failure outside recovery" 
     `
   expect_report(source, "", report)
 }
+
+test "a write past a task is missed in the run with the earlier cuts, if that passes"
+    with scenarios {
+  source = `
+    lasting boots may differ; lasting busy
+    recover { boots += 1; assert not busy }
+    busy = 1; task {}; busy = 0
+    `
+  blame = """
+      missed write: line 3, `busy = 0`
+        the run with --cuts 0 writes busy = 0 at step 6 after cut 1
+
+    """
+  with_script(source, () => {
+    expect run_command("run s --cuts 0,4").stdout.ends_with(blame)
+  })
+}

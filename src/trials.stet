@@ -46,7 +46,7 @@ pub fn step_limit(baseline: Baseline, symptom: Symptom) -> StepLimit {
 }
 
 // Mixed values may well break other assertions, which says nothing about this failure.
-fn trial_script(baseline: Baseline, failing: Run) -> Script {
+pub fn trial_script(baseline: Baseline, failing: Run) -> Script {
   baseline.script.without_assertions(except: failing.stop?.statement)
 }
 
@@ -86,7 +86,7 @@ fn restart_after(script: Script, cuts: [Int], max_steps: StepLimit) -> Run {
 }
 
 // Returns how many of a run's steps come before a cut, apart from those of a task that it abandons.
-fn kept_steps(run: Run, cut: Int) -> Int {
+pub fn kept_steps(run: Run, cut: Int) -> Int {
   var kept = 0, is_in_task = false
   for position, step in run.steps {
     if step.cuts_before > cut { break }
