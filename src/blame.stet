@@ -6,7 +6,7 @@
 // cell and value is harmless, unless it undoes a later one. But a loop may make the same write in
 // many turns, so it also matters how often each run makes it.
 import ./memory { Entry }
-import ./recoveries { awaited_write }
+import ./recoveries { Recoveries }
 import ./runs { Run }
 import ./scripts { StatementId, VariableId }
 import ./stretches { Span, Stretch, stretches }
@@ -61,7 +61,12 @@ type Context {
 // Returns whether a write came before the first cut that the passing run doesn't have.
 fn Context.is_shared(self, write: Write) -> Bool { write.step.cuts_before <= @reference_cuts }
 
-pub fn diagnose(baseline: Baseline, run: Run, symptom: Symptom) -> Diagnosis {
+pub fn diagnose(
+  baseline: Baseline,
+  run: Run,
+  symptom: Symptom,
+  edit recoveries: Recoveries,
+) -> Diagnosis {
   variables = suspects(baseline.script, run, symptom)
   fates = tears.fates_in(baseline, run, variables)
   var torn = tears.with_bearing(baseline, run, symptom, variables, fates)
@@ -73,7 +78,7 @@ pub fn diagnose(baseline: Baseline, run: Run, symptom: Symptom) -> Diagnosis {
   blames = with_tears(diagnosis.blames, torn)
   if blames.is_empty() and run.machine.is_recovering {
     passing = longest_passing_start(baseline, run)
-    if awaited_write(baseline, passing, run, symptom, variables) is some(write) {
+    if recoveries.awaited_write(passing, run, symptom, variables) is some(write) {
       return Diagnosis { reference_cuts: passing.cuts.size, blames: [:missed(write)] }
     }
   }

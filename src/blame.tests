@@ -5,6 +5,11 @@ import ./parser
 import ./search
 import ./traces { entry_text }
 
+fn diagnose_alone(baseline: Baseline, run: Run, symptom: Symptom) -> Diagnosis {
+  var recoveries = Recoveries(baseline)
+  diagnose(baseline, run, symptom, edit recoveries)
+}
+
 // Returns each blame for a run's failure, with the cells and values that it's about.
 fn blamed(source: Str, cuts: [Int], max_steps: runs.StepLimit = 100) -> List<Text> {
   baseline = Baseline(parser.parse(source), max_steps)
@@ -12,7 +17,7 @@ fn blamed(source: Str, cuts: [Int], max_steps: runs.StepLimit = 100) -> List<Tex
   run = baseline.run(cuts)
   expect run.cuts.size == cuts.size
   symptom = baseline.symptom(run) else panic("the run should fail")
-  diagnose(baseline, run, symptom).blames.map(blame => match blame {
+  diagnose_alone(baseline, run, symptom).blames.map(blame => match blame {
     :repeated(first, again) =>
       "repeated {entry_text(script, first.entry)} as {entry_text(script, again.entry)}"
     :retried(first) => "retried {entry_text(script, first.entry)}"
@@ -552,7 +557,7 @@ test "every blame is true of the runs, and a wrong ending always has one" {
       // Someone may replay a failure with another cut after it.
       for run in [baseline.run(cuts), baseline.run(cuts + [1])] {
         symptom = baseline.symptom(run) else continue
-        diagnosis = diagnose(baseline, run, symptom)
+        diagnosis = diagnose_alone(baseline, run, symptom)
         reference = baseline.run(run.cut_positions()[..diagnosis.reference_cuts])
         expect baseline.symptom(reference) is none
         expect run.stop is not none or not diagnosis.blames.is_empty()
@@ -593,7 +598,7 @@ test "a write is blamed whenever the failure wouldn't happen without the writes 
       is_safe_if_sooner =
         sooner.cuts[last].section == run.cuts[last].section and baseline.symptom(sooner) is none
       if is_safe_if_undone or is_safe_if_sooner {
-        expect not diagnose(baseline, run, symptom).blames.is_empty()
+        expect not diagnose_alone(baseline, run, symptom).blames.is_empty()
         if run.stop is not none { stopped += 1 }
       }
     }
@@ -611,6 +616,7 @@ test "a write is blamed if a cut makes recovery fail, and a later cut would get 
     + model.draw(300, model.tearing_sample)
   for sample in samples {
     baseline = Baseline(parser.parse(sample.source()), model.max_steps) catch _ { continue }
+    var recoveries = Recoveries(baseline)
     for cuts in search.search(baseline, 1).failing {
       earlier = cuts[..cuts.size - 1]
       is_mended_later = any later in cuts[earlier.size]..=sample.run(earlier).steps {
@@ -621,7 +627,11 @@ test "a write is blamed if a cut makes recovery fail, and a later cut would get 
 
       run = baseline.run(cuts)
       symptom = baseline.symptom(run) else panic("it failed")
-      expect not diagnose(baseline, run, symptom).blames.is_empty()
+      diagnosis = diagnose(baseline, run, symptom, edit recoveries)
+      expect not diagnosis.blames.is_empty()
+
+      // What the earlier failures have found out changes nothing, so `run` agrees with `check`.
+      expect diagnosis == diagnose_alone(baseline, run, symptom)
       if earlier.is_empty() { single += 1 } else { double += 1 }
     }
   }
@@ -712,7 +722,7 @@ test "a variable with no bearing on the failure is never blamed" {
       run = baseline.run(cuts)
       symptom = baseline.symptom(run) else continue
       failures += 1
-      for blame in diagnose(baseline, run, symptom).blames {
+      for blame in diagnose_alone(baseline, run, symptom).blames {
         name = script.variables[blame.write().entry.cell.variable].name
         expect name is not "idle" | "echo"
       }
@@ -735,7 +745,7 @@ test "nor is one whose writes are torn" {
       if writes.tears_in(run, Set.of([VariableId(1)])).is_empty() { continue }
 
       failures += 1
-      for blame in diagnose(baseline, run, symptom).blames {
+      for blame in diagnose_alone(baseline, run, symptom).blames {
         expect baseline.script.variables[blame.variable()].name is not "idle" | "echo"
       }
     }
@@ -767,8 +777,8 @@ test "the limit on steps doesn't change which variables are blamed, unless a run
 
       symptom = roomy.symptom(run) else panic("it failed")
       tight = Baseline(script, tightest_limit(roomy, cuts))
-      expect diagnose(tight, run, symptom).blames.map(blame => blame.variable())
-        == diagnose(roomy, run, symptom).blames.map(blame => blame.variable())
+      expect diagnose_alone(tight, run, symptom).blames.map(blame => blame.variable())
+        == diagnose_alone(roomy, run, symptom).blames.map(blame => blame.variable())
       failures += 1
     }
   }
@@ -809,7 +819,11 @@ test "without loops, a missed write is never made, and an extra one is never mad
     baseline = Baseline(parser.parse(source), model.max_steps) catch _ { continue }
     for cuts in search.search(baseline, 0).failing {
       run = baseline.run(cuts)
-      for blame in diagnose(baseline, run, baseline.symptom(run) else panic("it failed")).blames {
+      for blame in diagnose_alone(
+        baseline,
+        run,
+        baseline.symptom(run) else panic("it failed"),
+      ).blames {
         match blame {
           :missed(expected) => expect not run.ever_makes(expected)
           :extra(actual) => expect not baseline.normal.ever_makes(actual)
@@ -858,7 +872,7 @@ test "in a loop whose values recur, a repeat is one write too many, and a miss o
     normal = baseline.normal
     for cuts in search.search(baseline, 0).failing {
       run = baseline.run(cuts)
-      blames = diagnose(baseline, run, baseline.symptom(run) else panic("it failed")).blames
+      blames = diagnose_alone(baseline, run, baseline.symptom(run) else panic("it failed")).blames
       expect not blames.is_empty()
       if run.stop is none {
         expect blames.all(blame => is_borne_out(blame, run, normal))
@@ -998,7 +1012,7 @@ test "a repeat hides no earlier extra write that has a bearing, and makes none u
     for cuts in search.search(baseline, 1).failing {
       run = baseline.run(cuts)
       symptom = baseline.symptom(run) else panic("it failed")
-      Diagnosis { reference_cuts, blames } = diagnose(baseline, run, symptom)
+      Diagnosis { reference_cuts, blames } = diagnose_alone(baseline, run, symptom)
       reference = baseline.run(cuts[..reference_cuts])
       variables = suspects(baseline.script, run, symptom)
       bearing = Trials(baseline, reference, run, symptom, variables)

@@ -1,8 +1,9 @@
 // Finds the write that a failure in `recover` was waiting for, however far off it is. What
 // `recover` does depends only on lasting memory, so it's run by itself: on what each later cut
 // would leave until one gets through, and then on mixtures of that and what the failing run had.
+import splitmix
 import ./machines { Machine }
-import ./memory { Entry, Memory }
+import ./memory { Cell, Entry, Memory }
 import ./runs { Run, Step, StepLimit, Stop }
 import ./scripts { Script, VariableId }
 import ./stretches { stretches }
@@ -10,10 +11,24 @@ import ./trials { end_alike, kept_steps, step_limit, trial_script }
 import ./verdicts { Baseline, Symptom }
 import ./writes { Write, writes_by_section }
 
+// What's known of a script's `recover` block. A check's failures share it, since thousands of them
+// may ask about the same later cuts.
+pub type Recoveries {
+  baseline: read Baseline,
+  // The variables that `recover` may read. No others need to be followed.
+  inputs: Set<VariableId>,
+  // Whether it gets through, by the digest of each memory that has been tried.
+  gets_through: Map<u64, Bool> = Map(),
+}
+
+pub fn Recoveries.new(baseline: Baseline) -> Recoveries {
+  Recoveries { baseline, inputs: baseline.script.loaded_in_recovery() }
+}
+
 // Returns the passing run's next write that changes a variable with a bearing, if a later cut of
 // that run would get through `recover`.
-pub fn awaited_write(
-  baseline: Baseline,
+pub fn Recoveries.awaited_write(
+  edit self,
   passing: Run,
   failing: Run,
   symptom: Symptom,
@@ -24,22 +39,20 @@ pub fn awaited_write(
   stretch = stretches(failing, passing, failing.cuts[shared].section).last()
     else panic("there's always a stretch")
   start = max(kept_steps(failing, shared), passing.section_end(stretch.passing.first - 1))
-  later = try first_recoverable(baseline, passing, start)
-  left = Storage.after(
-    baseline.script,
-    failing.steps[..failing.steps.size - failing.steps_since_cut],
-  ).memory
+  later = try @first_recoverable(passing, start)
+  left = @storage_after(failing.steps[..failing.steps.size - failing.steps_since_cut]).memory
+  variables = suspects.intersection(@inputs)
 
   // A write that the restart has made isn't missed.
   made = Set.of(
-    writes_by_section(failing, suspects)[stretch.failing.first..]
+    writes_by_section(failing, variables)[stretch.failing.first..]
       .join([])
       .filter(write => write.step.cuts_before > shared)
       .map(write => (write.step.statement, write.entry.cell))
   )
 
   var next = List<Write>(), changed = Set<VariableId>()
-  for write in writes_by_section(passing, suspects).join([]) {
+  for write in writes_by_section(passing, variables).join([]) {
     Entry { cell, value } = write.entry
     if write.position >= start
         and value != left.get(cell)
@@ -50,8 +63,8 @@ pub fn awaited_write(
   }
 
   mixer = Mixer {
-    script: trial_script(baseline, failing),
-    max_steps: step_limit(baseline, symptom),
+    script: trial_script(@baseline, failing),
+    max_steps: step_limit(@baseline, symptom),
     failing,
     symptom,
     left,
@@ -63,18 +76,31 @@ pub fn awaited_write(
 
 // Returns what's left by the first cut from this position on that would get through `recover`. A
 // cut inside a write may only get through thanks to a torn value, so that's the last resort.
-fn first_recoverable(baseline: Baseline, run: Run, start: Int) -> Memory? {
-  var storage = Storage.after(baseline.script, run.steps[..start]), torn: Memory? = none
+fn Recoveries.first_recoverable(edit self, run: Run, start: Int) -> Memory? {
+  var storage = @storage_after(run.steps[..start]), torn: Memory? = none
   for position in start..=run.steps.size {
-    if recover(baseline.script, storage.memory, baseline.max_steps).stop is none {
+    if @is_recoverable(storage) {
       if position == 0 or run.steps[position - 1].ends_statement { return take storage.memory }
       if torn is none { torn = storage.memory }
     }
 
-    if run.steps.get(position) is some(step) { storage.follow(step) }
+    if run.steps.get(position) is some(step) { storage.follow(step, @inputs) }
   }
 
   torn
+}
+
+fn Recoveries.is_recoverable(edit self, storage: Storage) -> Bool {
+  @gets_through.get_or_insert_by(
+    storage.digest,
+    () => recover(@baseline.script, copy storage.memory, @baseline.max_steps).stop is none,
+  )
+}
+
+fn Recoveries.storage_after(self, steps: [Step]) -> Storage {
+  var storage = Storage { memory: Machine(@baseline.script).lasting }
+  for step in steps { storage.follow(step, @inputs) }
+  storage
 }
 
 // Runs just the `recover` block, and keeps none of its steps.
@@ -92,23 +118,33 @@ fn recover(script: Script, take lasting: Memory, max_steps: StepLimit) -> Run {
   Run { machine }
 }
 
-// Follows a run's steps. `memory` is what a cut would leave.
-type Storage { memory: Memory, held: List<Entry> = [] }
+// Follows a run's writes to some variables. `memory` is what a cut would leave in them. `digest` is
+// a hash of how that differs from their first values, as a copy of each memory could take
+// gigabytes.
+type Storage { memory: Memory, digest: u64 = 0, held: List<Entry> = [] }
 
-fn Storage.after(script: Script, steps: [Step]) -> Storage {
-  var storage = Storage { memory: Machine(script).lasting }
-  for step in steps { storage.follow(step) }
-  storage
-}
-
-fn Storage.follow(edit self, step: Step) {
+fn Storage.follow(edit self, step: Step, variables: Set<VariableId>) {
   match step.effect {
-    :wrote_lasting(entry) => @memory.set(entry.cell, entry.value)
-    :held(entry) => @held.push(entry)
+    :wrote_lasting(entry) => if variables.has(entry.cell.variable) { @store(entry) }
+    :held(entry) => if variables.has(entry.cell.variable) { @held.push(entry) }
     :began_task => @held.clear()
-    :committed => for entry in @held { @memory.set(entry.cell, entry.value) }
+    :committed => for index in 0..@held.size { @store(@held[index]) }
     :wrote_working(_) | :tested(_) | :checkpointed => {}
   }
+}
+
+fn Storage.store(edit self, entry: Entry) {
+  @digest = @digest -% hash(entry.cell, @memory.get(entry.cell)) +% hash(entry.cell, entry.value)
+  @memory.set(entry.cell, entry.value)
+}
+
+fn hash(cell: Cell, value: Int) -> u64 {
+  var state: u64 = 0
+  for part in [Int(cell.variable), cell.index, value] {
+    state = splitmix.mix(state +% splitmix.increment +% u64.wrap(part))
+  }
+
+  state
 }
 
 // Tries `recover` on mixtures of what the failing run's last cut `left`, and what a `later` one

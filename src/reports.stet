@@ -1,6 +1,7 @@
 // Words what the commands found.
 import shlex
 import ./blame { Blame, Diagnosis }
+import ./recoveries { Recoveries }
 import ./runs { Run, StepLimit, Stop }
 import ./scripts { Script, StatementId, VariableId }
 import ./search { RunLimit }
@@ -26,8 +27,21 @@ type Ending =
   | does_not_fit(StatementId)
   | stopped(Stop)
 
-fn Failure.new(baseline: Baseline, take run: Run, take symptom: Symptom) -> Failure {
-  diagnosis: Diagnosis? = blame.diagnose(baseline, run, symptom) catch blame.Unexplained(_) { none }
+fn Failure.new(
+  baseline: Baseline,
+  take run: Run,
+  take symptom: Symptom,
+  edit recoveries: Recoveries,
+) -> Failure {
+  diagnosis: Diagnosis? = blame.diagnose(
+    baseline,
+    run,
+    symptom,
+    edit recoveries,
+  ) catch blame.Unexplained(_) {
+    none
+  }
+
   Failure { run, symptom, diagnosis }
 }
 
@@ -79,10 +93,9 @@ pub fn replay(script: Script, cuts: [Int], max_steps: StepLimit) -> Report {
 
   trace = traces.trace(script, run)
   symptom = baseline.symptom(run) else return Report { text: "{trace}\nPASSED\n", passed: true }
-  Report {
-    text: "{trace}\n{failure_text(baseline, Failure(baseline, run, symptom))}",
-    passed: false,
-  }
+  var recoveries = Recoveries(baseline)
+  failure = Failure(baseline, run, symptom, edit recoveries)
+  Report { text: "{trace}\n{failure_text(baseline, failure)}", passed: false }
 }
 
 pub data CheckSettings {
@@ -140,11 +153,11 @@ pub fn check(script: Script, settings: CheckSettings) -> Report {
   if passed and findings.stopped_after is some(recovery_cuts) { fail Unfinished { recovery_cuts } }
 
   var text = "The normal run takes {baseline.normal.steps.size.with_noun("step")}.\n"
-  var groups = Map<Cause, Group>()
+  var groups = Map<Cause, Group>(), recoveries = Recoveries(baseline)
   for cuts in findings.failing {
     run = baseline.run(cuts)
     symptom = baseline.symptom(run) else panic("the same cuts always give the same run")
-    failure = Failure(baseline, run, symptom)
+    failure = Failure(baseline, run, symptom, edit recoveries)
     cause = failure.cause()
     if settings.lists_all {
       text += "\n{failure_text(baseline, failure)}{replay_line(settings, cuts)}"

@@ -117,6 +117,22 @@ pub fn Script.without_assertions(self, except: StatementId? = none) -> Script {
   script
 }
 
+// Returns the variables that the `recover` block may read.
+pub fn Script.loaded_in_recovery(self) -> Set<VariableId> {
+  var found = Set<VariableId>()
+  var reached = Set<StatementId>()
+  var links: List<StatementId?> = [@recovery]
+  while not links.is_empty() {
+    if links.remove(links.size - 1) is some(id) and reached.add(id) {
+      statement = @statements[id]
+      found.add_all(statement.action.loaded())
+      links.extend([statement.next, statement.otherwise])
+    }
+  }
+
+  found
+}
+
 // Returns the variables that an action may read.
 pub fn Action.loaded(self) -> Set<VariableId> {
   var found = Set<VariableId>()

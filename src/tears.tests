@@ -2,17 +2,19 @@
 import ./blame { Diagnosis }
 import ./model
 import ./parser
+import ./recoveries { Recoveries }
 
 // Calls `check` for each failure of these scripts that has one or two cuts, and one inside a write.
 fn each_failure(samples: [model.Sample], check: fn(model.Sample, Run, Diagnosis)) {
   for sample in samples {
     baseline = Baseline(parser.parse(sample.source()), model.max_steps) catch _ { continue }
+    var recoveries = Recoveries(baseline)
     for first in 0..=baseline.normal.steps.size {
       for second in -1..=baseline.run([first]).steps_since_cut {
         run = baseline.run(if second < 0 { [first] } else { [first, second] })
         if run.cuts.all(cut => cut.interrupted is none) { continue }
         symptom = baseline.symptom(run) else continue
-        check(sample, run, blame.diagnose(baseline, run, symptom))
+        check(sample, run, blame.diagnose(baseline, run, symptom, edit recoveries))
       }
     }
   }
