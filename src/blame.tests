@@ -483,6 +483,15 @@ test "a write past a task is blamed though it only has a bearing together with o
   expect blamed_past_task(recovery, `task { b = 1; c = 1; d = 1; e = 1 }`) == ["missed c = 1"]
 }
 
+test "of many variables that recovery reads, the first with a bearing is blamed" {
+  names = List.filled_by(12, index => "v{index}")
+  (first, operator) = (each(0..11), each("and", "or"))
+  source = names.map(name => "lasting {name}; ").join("")
+    + "recover \{ assert {names.join(" + ")} >= 0 and (v{first} {operator} v11) }\n"
+    + "task \{}; task \{ {names.join(" = 1; ")} = 1 }"
+  expect blamed(source, [0]) == ["missed v{first} = 1"]
+}
+
 test "no write past a task is blamed if no cut can fall while recovery would get through" {
   rest = each(`task { b = 1; b = 2 }`, `b = 2`, `task { b = 1; c = 1 }`)
   expect blamed_past_task(`assert a == b; assert not c`, rest) == []

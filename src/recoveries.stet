@@ -105,14 +105,19 @@ fn Recoveries.storage_after(self, steps: [Step]) -> Storage {
 
 // Runs just the `recover` block, and keeps none of its steps.
 fn recover(script: Script, take lasting: Memory, max_steps: StepLimit) -> Run {
-  var machine = Machine.restarted_with(script, lasting), steps = 0
+  var machine = Machine.restarted_with(script, lasting), steps = 0, tests_in_a_row = 0
   while machine.is_recovering and machine.next is some(statement) {
-    if steps == max_steps {
+    // If a test comes around again with nothing written, it always will.
+    if steps == max_steps or tests_in_a_row > script.statements.size {
       return Run { machine, stop: Stop { statement, fault: :out_of_steps } }
     }
 
-    _ = machine.step(script) catch fault { return Run { machine, stop: Stop { statement, fault } } }
+    effect = machine.step(script) catch fault {
+      return Run { machine, stop: Stop { statement, fault } }
+    }
+
     steps += 1
+    tests_in_a_row = if effect is :tested(_) { tests_in_a_row + 1 } else { 0 }
   }
 
   Run { machine }
@@ -161,13 +166,22 @@ type Mixer {
 // Another fault may only mean that the mixture makes no sense, so it shows no bearing by itself.
 type Outcome = gets_through | fails_alike | fails_otherwise
 
+// Variables are only tried in groups if there are more than this. That takes far fewer trials, but
+// may pass over some that cancel each other out.
+const most_tried_singly = 4
+
 // Returns the first write whose variable makes all the difference, at one cut or the other.
 fn Mixer.first_with_bearing(self, writes: [Write]) -> Write? {
-  for write in writes {
-    if @spoiled([write]) == :fails_alike or @mended([write]) == :gets_through { return write }
+  if writes.size <= most_tried_singly {
+    return writes.first_where(
+      write => @spoiled([write]) == :fails_alike or @mended([write]) == :gets_through
+    )
   }
 
-  none
+  half = writes.size / 2
+  (early, late) = (writes[..half], writes[half..])
+  are_idle = @spoiled(early) == :gets_through and @mended(early) == :fails_alike
+  (if are_idle { none } else { @first_with_bearing(early) }) else @first_with_bearing(late)
 }
 
 // Several may have a bearing together, though none has alone. This returns one that makes a

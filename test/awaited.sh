@@ -6,21 +6,24 @@ set -eu
 . "$(dirname "$0")/timing.sh"
 
 turns=${1:-400}
-max_steps=${2:-2100}
+max_steps=${2:-2300}
 
-# Checks a script that makes a test in `recover`, and one that makes it at each restart point.
+# Checks a script that makes a test in `recover`, and one that makes it at each restart point. Both
+# set so many other variables just before they clear the flag.
 compare() {
   declarations="lasting busy; lasting n; lasting log[$turns]; working stale; working i; working sum"
+  declarations="$declarations$(seq -f '; lasting v%.0f' -s '' "${2:-1}")"
+  others=$(seq -f 'v%.0f = 1; ' -s '' "${2:-1}")
   echo "$declarations
     recover { $1 }
     busy = 1
     while n < $turns { task { log[n] = 3; n += 1 } }
-    busy = 0" > inside.power
+    ${others}busy = 0" > inside.power
   echo "$declarations
     recover { stale = busy }
     busy = 1
     while n < $turns { task { if stale { $1 }; n += 1 } }
-    busy = 0" > outside.power
+    ${others}busy = 0" > outside.power
 
   echo "$1"
   allow_times 5 check outside.power --max-steps "$max_steps"
@@ -32,3 +35,4 @@ compare() {
 compare 'assert not busy'
 compare 'while busy and n >= 0 { i += 1 }'
 compare 'while i < n { sum += log[i]; i += 1 }; assert sum >= 0 and not busy'
+compare "while busy { i += 1 }; if $(seq -f 'v%.0f' -s ' + ' 200) < 0 {}" 200
