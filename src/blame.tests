@@ -478,6 +478,11 @@ test "of the writes past a task, the first is blamed if either would do, and if 
   expect blamed_past_task(recovery, `task { b = 1; c = 1 }`) == ["missed b = 1"]
 }
 
+test "a write past a task is blamed though recovery only objects in a later turn of a loop" {
+  recovery = `while w < 2 { assert c >= 0 and (w == 0 or a == b); w += 1 }; w = 1 / (1 + d - c)`
+  expect blamed_past_task(recovery, `c = 1; d = 1; b = 1`) == ["missed b = 1"]
+}
+
 test "a write past a task is blamed though it only has a bearing together with others" {
   recovery = `assert n >= 0 and (not a or b and c or d and e)`
   expect blamed_past_task(recovery, `task { b = 1; c = 1; d = 1; e = 1 }`) == ["missed c = 1"]

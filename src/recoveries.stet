@@ -5,7 +5,7 @@ import splitmix
 import ./machines { Machine }
 import ./memory { Cell, Entry, Memory }
 import ./runs { Run, Step, StepLimit, Stop }
-import ./scripts { Script, VariableId }
+import ./scripts { Script, StatementId, VariableId }
 import ./stretches { stretches }
 import ./trials { end_alike, kept_steps, step_limit, trial_script }
 import ./verdicts { Baseline, Symptom }
@@ -15,6 +15,7 @@ import ./writes { Write, writes_by_section }
 // may ask about the same later cuts.
 pub type Recoveries {
   baseline: read Baseline,
+  first_values: Memory,
   // The variables that `recover` may read. No others need to be followed.
   inputs: Set<VariableId>,
   // Whether it gets through, by the digest of each memory that has been tried.
@@ -22,7 +23,12 @@ pub type Recoveries {
 }
 
 pub fn Recoveries.new(baseline: Baseline) -> Recoveries {
-  Recoveries { baseline, inputs: baseline.script.loaded_in_recovery() }
+  script = baseline.script
+  Recoveries {
+    baseline,
+    first_values: Machine(script).lasting,
+    inputs: script.loaded_in_recovery(),
+  }
 }
 
 // Returns the passing run's next write that changes a variable with a bearing, if a later cut of
@@ -69,6 +75,7 @@ pub fn Recoveries.awaited_write(
     symptom,
     left,
     later,
+    differing: differing_cells(left, later),
   }
 
   mixer.first_with_bearing(next) else mixer.first_with_joint_bearing(next)
@@ -98,15 +105,24 @@ fn Recoveries.is_recoverable(edit self, storage: Storage) -> Bool {
 }
 
 fn Recoveries.storage_after(self, steps: [Step]) -> Storage {
-  var storage = Storage { memory: Machine(@baseline.script).lasting }
+  var storage = Storage { memory: @first_values }
   for step in steps { storage.follow(step, @inputs) }
   storage
 }
 
-// Runs just the `recover` block, and keeps none of its steps.
-fn recover(script: Script, take lasting: Memory, max_steps: StepLimit) -> Run {
+// Runs just the `recover` block, and keeps none of its steps. If only one statement is of interest,
+// it ends once it's past that, and outside any loop that could lead back.
+fn recover(
+  script: Script,
+  take lasting: Memory,
+  max_steps: StepLimit,
+  until: StatementId? = none,
+) -> Run {
   var machine = Machine.restarted_with(script, lasting), steps = 0, tests_in_a_row = 0
   while machine.is_recovering and machine.next is some(statement) {
+    is_past = until is some(last) and Int(statement) > Int(last)
+    if is_past and script.statements[statement].guard is none { break }
+
     // If a test comes around again with nothing written, it always will.
     if steps == max_steps or tests_in_a_row > script.statements.size {
       return Run { machine, stop: Stop { statement, fault: :out_of_steps } }
@@ -152,6 +168,11 @@ fn hash(cell: Cell, value: Int) -> u64 {
   state
 }
 
+fn differing_cells(one: Memory, other: Memory) -> List<Cell> {
+  one.written.filter_map((cell, value) => if value != other.get(cell) { cell } else { none })
+    + other.written.keys().filter(cell => not one.written.has(cell))
+}
+
 // Tries `recover` on mixtures of what the failing run's last cut `left`, and what a `later` one
 // that gets through would.
 type Mixer {
@@ -161,6 +182,7 @@ type Mixer {
   symptom: read Symptom,
   left: read Memory,
   later: read Memory,
+  differing: List<Cell>,
 }
 
 // Another fault may only mean that the mixture makes no sense, so it shows no bearing by itself.
@@ -199,11 +221,12 @@ fn Mixer.spoiled(self, writes: [Write]) -> Outcome { @outcome(@later, @left, wri
 fn Mixer.outcome(self, borrower: Memory, lender: Memory, writes: [Write]) -> Outcome {
   variables = Set.of(writes.map(write => write.entry.cell.variable))
   var mixed = borrower
-  for cell in borrower.written.keys() + lender.written.keys() {
+  for cell in @differing {
     if variables.has(cell.variable) { mixed.set(cell, lender.get(cell)) }
   }
 
-  run = recover(@script, mixed, @max_steps)
+  until = if @failing.stop?.fault == :out_of_steps { none } else { @failing.stop?.statement }
+  run = recover(@script, mixed, @max_steps, until)
   if run.stop is none { return :gets_through }
   if end_alike(@symptom, @failing, run) { :fails_alike } else { :fails_otherwise }
 }
