@@ -14,7 +14,9 @@ None.
 6. A write that's blamed for a failure really went wrong in the way that the report says, and a
    variable with no bearing on the failure isn't blamed.
 7. A report never says that no lasting write is to blame when a repeated or missed write brought the
-   failure about, even if it did so only by deciding an `if` or a `while`.
+   failure about, even if it did so only by deciding an `if` or a `while`. A write that's only due
+   past the next restart point counts as missed just for a failure in `recover` that a later cut
+   would get through.
 8. A cut inside a write leaves just the bytes written so far over the old value's other bytes, and
    changes no other lasting cell. Rules 3 to 5 hold with typed variables too.
 9. A write that's called torn really left that value, and a failure that a tear brought about is
@@ -51,7 +53,8 @@ None.
   `--max-steps`, and its run may fail afterward. A write that the restart has made, by the same
   statement to the same cell, isn't named as missed.
 - Bearing is then tried with the values that the first such cut leaves. A cut inside a write is only
-  used for that if no other would get through.
+  used for that if no other would get through. Variables whose changes cancel each other out may be
+  passed over.
 - If the restart sees a torn record but completes it before the run fails, no write is missed, so
   the one before the cut is named as surviving.
 - If a loop makes the same write in several turns, each turn counts. The write is missed if it's

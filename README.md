@@ -85,6 +85,8 @@ Each variable that's considered for blame can cost a few more runs for each fail
 hundreds of variables feed is slow to explain. If a run hangs, every variable in any test may be
 considered. Each run with recovery cuts costs about twice as much as one with a single cut, so a
 million of them take 8 seconds for a script of 18 steps, and can take half an hour for one of 10,000.
+To explain a failure in `recover`, even `run` may try that block after every later cut, which can take
+a second or so.
 
 `--max-runs` limits runs, and nothing limits memory, which grows in two ways:
 - With `--recovery-cuts`, the search keeps a copy of each different lasting memory that a cut leaves,
@@ -149,6 +151,21 @@ doubled `boots` isn't blamed for what happens inside `if boots > 0`. A missed wr
 if it makes a difference once the other variables are mended. So the next field of a half-written
 record may be named, though the failing run never reads it, and making it alone wouldn't help.
 
+If a run stops or hangs in `recover` and none of that blames a write, the later cuts of the passing run
+are tried. If one would get through `recover`, that run's next write that changes a variable with a
+bearing is named as missed, however many restart points lie between. So a flag that's set around a task
+is blamed on the write that clears it. The passing run is the normal one, or with several cuts, the one
+with the longest start of them that passes.
+
+A report can still say that **no lasting write is to blame** if:
+- the failure is in `recover`, and no later cut of the passing run would get through it, as when
+  `recover` rejects what the script means to leave.
+- the run stops or hangs outside `recover`, and no write with a bearing had gone wrong by then. Erased
+  working memory is the usual cause. A write that's only due past the next restart point isn't named,
+  even if it would have helped.
+- there are several cuts and the failure is in `recover`, but the passing run has no write with a
+  bearing left that the restart hasn't already made.
+
 A tear alone isn't a failure. It's named if the run would end otherwise with the old value or the new
 in its place, or if it's one of several causes, like a torn field of a record that's half written.
 A torn value that's overwritten before anything reads it is never blamed. For the other kinds of
@@ -160,6 +177,8 @@ Choosing among several wrong writes is a best guess, and `powercut run` shows al
   effect beside its cause, or leave out a second cause that comes later, such as a task that's skipped
   after a repeat. But a repeat is never named without an extra write that the restart made before it,
   if that has a bearing.
+- A missed write that's found by trying later cuts is only the next one. It may take more to get
+  through `recover`, and a variable that only matters at a still later cut may be passed over.
 - Bearing is tried for a whole variable, and an array is one. So of two wrong writes to it, even to
   different cells, the harmless one may be named in place of the cause.
 - A torn value that's still there when the run stops may be the only blame, though nothing read it, if
@@ -238,18 +257,22 @@ Only tested:
   has a blame if undoing the writes that its cuts left would prevent it, and a counter that makes no
   difference is never blamed. In random loops, a repeat is a write too many and a miss one too few.
   A repeat hides no earlier extra write. A tight `--max-steps` changes no blame, and nor does where a
-  cut falls inside a task.
+  cut falls inside a task. If the interpreter says that a cut fails in `recover` and a later one gets
+  through, a write is blamed, and it's the same in `check` as in `run`. That it's the next one with a
+  bearing is tested on chosen scripts. `recover` is tried once for each memory, which is known by a
+  64-bit hash. A clash is most unlikely, and could only change the blame.
 - Which tears are blamed. On random scripts, a write that's called torn left that value and is called
   nothing else, and the last cut's tear is named if the run would pass with the old value or the new.
   A harmless counter isn't blamed for being torn, and where nothing is torn, types change no blame.
-  That an unread tear isn't blamed, and tears that share a failure with other causes, are tested on
-  chosen scripts.
+  That an unread tear isn't blamed, tears that share a failure with other causes, and a later cut that
+  only gets through `recover` by tearing a write, are tested on chosen scripts.
 - That a trial of a variable's bearing is only left out if it would show nothing.
 - That the search recognizes a lasting memory that it has seen, so that it counts no restart twice.
 - That a recovery cut which leads to no new run takes at most 5 times as long as the single cuts,
   and a stale lock on a loop without tasks at most 8 times as long as an assertion in its place. They
-  measure about 2 and 3. slow/locks.sh times the locks at full size. The seconds and the memory above
-  were measured by hand.
+  measure about 2 and 3. slow/locks.sh times the locks at full size. A failure that has later cuts
+  tried may take 5 times as long as one just after `recover`, and measures about 2. The seconds and the
+  memory above were measured by hand.
 - That some write always explains a wrong ending. If none did, the report would say that it's a bug
   in powercut, and still give the failure and its cuts.
 - That nothing panics, which would lose the report.
