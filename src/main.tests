@@ -54,6 +54,15 @@ test "cuts that can't be made are refused" with scenarios {
   })
 }
 
+test "a cut is refused if it's due one step after the restarted run has ended" with scenarios {
+  with_script("lasting n\nn = 1\ncheckpoint\n", () => {
+    expect run_command("run s --cuts 1,3") == CommandResult {
+      exit_code: 2,
+      stderr: "powercut: cut 2 is due after 3 steps, but the run ends after 2\n",
+    }
+  })
+}
+
 test "a script may take exactly --max-steps" with scenarios {
   with_script("assert 1; assert 2", () => {
     expect run_command("run s --max-steps 2").exit_code == 0

@@ -120,3 +120,110 @@ test "each replay command that has settings prints the failure that it came with
     with scenarios {
   expect_replays(each(model.sample(seed), model.tearing_sample(seed)).with_settings(seed))
 }
+
+test "the replay command has its settings in order, then the cuts and then the limit on steps"
+    with scenarios {
+  source = `
+    lasting step[2]; lasting count
+    count += step[1]
+    checkpoint
+    `
+  expected = `
+    The normal run takes 2 steps.
+
+    FAILED with --cuts 1: ends with count = -78 (normally -38)
+      power cut after step 1 (line 2); restart at line 2
+      repeated write: line 2, `count += step[1]`
+        wrote count = -38 at step 1, and then count = -78 at step 1 after cut 1
+      replay: powercut run s --set 'step[1]=-40' --set count=2 --cuts 1 --max-steps 9
+
+    FAILED: 1 of 3 runs with cuts
+    `
+  with_script(source, () => {
+    expect run_command("check s --set step[1]=-40 --set count=2 --max-steps 9")
+      == CommandResult { exit_code: 1, stdout: expected + "\n" }
+  })
+}
+
+test "--all describes each failure in full, though they have one cause" with scenarios {
+  source = `
+    lasting alt
+    working reading = 1200
+    task { alt = reading }
+    `
+  report = `
+    The normal run takes 4 steps.
+
+    FAILED with --cuts 2: ends with alt = 0 (normally 1200)
+      power cut after step 2 (line 3); erased reading = 1200; restart at line 3
+      changed write: line 3, `alt = reading`
+        wrote alt = 0 at step 2 after cut 1, where the normal run writes alt = 1200
+      replay: powercut run s --cuts 2
+
+    FAILED with --cuts 3: ends with alt = 0 (normally 1200)
+      power cut after step 3 (line 3); erased reading = 1200; restart at line 3
+      changed write: line 3, `alt = reading`
+        wrote alt = 0 at step 2 after cut 1, where the normal run writes alt = 1200
+      replay: powercut run s --cuts 3
+
+    FAILED: 2 of 5 runs with cuts
+    `
+  expect_report(source, "--all", report)
+}
+
+test "one repeated write gets a report for each variable that it leaves wrong" with scenarios {
+  source = `
+    lasting i; lasting total
+    while i < 3 {
+      task { total += 5 }
+      i += 1
+    }
+    `
+  report = `
+    The normal run takes 16 steps.
+
+    FAILED with --cuts 5: ends with total = 10 (normally 15)
+      power cut after step 5 (line 4); restart at line 4
+      repeated write: line 4, `i += 1`
+        wrote i = 1 at step 5, and then i = 2 at step 1 after cut 1
+      replay: powercut run s --cuts 5
+      fails in the same way with --cuts 6 / 10 / 11
+
+    FAILED with --cuts 15: ends with i = 4 (normally 3)
+      power cut after step 15 (line 4); restart at line 4
+      repeated write: line 4, `i += 1`
+        wrote i = 3 at step 15, and then i = 4 at step 1 after cut 1
+      replay: powercut run s --cuts 15
+      fails in the same way with --cuts 16
+
+    FAILED: 6 of 17 runs with cuts
+    `
+  expect_report(source, "", report)
+}
+
+test "one fault gets a report for each way that its write is blamed" with scenarios {
+  source = `
+    lasting mean; working samples = 4
+    checkpoint
+    mean = 1200 / samples
+    checkpoint
+    `
+  report = `
+    The normal run takes 4 steps.
+
+    FAILED with --cuts 2: division by zero at line 3, `mean = 1200 / samples`
+      power cut after step 2 (line 2); erased samples = 4; restart at line 3
+      missed write: line 3, `mean = 1200 / samples`
+        the normal run writes mean = 300 at step 3
+      replay: powercut run s --cuts 2
+
+    FAILED with --cuts 3: division by zero at line 3, `mean = 1200 / samples`
+      power cut after step 3 (line 3); erased samples = 4; restart at line 3
+      repeated write: line 3, `mean = 1200 / samples`
+        wrote mean = 300 at step 3, and stopped on writing it again
+      replay: powercut run s --cuts 3
+
+    FAILED: 2 of 5 runs with cuts
+    `
+  expect_report(source, "", report)
+}

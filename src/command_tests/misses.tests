@@ -219,3 +219,37 @@ test "a write past a task is missed in the run with the earlier cuts, if that pa
     expect run_command("run s --cuts 0,4").stdout.ends_with(blame)
   })
 }
+
+test "run shows a recovery that stops after a second cut, and the write that it missed"
+    with scenarios {
+  source = `
+    lasting boots may differ; lasting busy
+    recover { boots += 1; assert not busy }
+    busy = 1
+    task {}
+    busy = 0
+    `
+  expected = `
+    step  line  statement        effect
+    ----  power cut 1 before step 1; recover, then restart at line 3
+       1     2  boots += 1       boots = 1 (lasting)
+       2     2  assert not busy  true
+       3     3  busy = 1         busy = 1 (lasting)
+       4     4  task             begun
+    ----  power cut 2 after step 4 (line 4); recover, then restart at line 4
+       1     2  boots += 1       boots = 2 (lasting)
+             2  assert not busy  STOPPED
+
+    Lasting memory: boots = 2, busy = 1
+
+    FAILED with --cuts 0,4: broken assertion at line 2, `assert not busy`
+      power cut 1 before step 1; recover, then restart at line 3
+      power cut 2 after step 4 (line 4); recover, then restart at line 4
+      missed write: line 5, `busy = 0`
+        the run with --cuts 0 writes busy = 0 at step 6 after cut 1
+    `
+  with_script(source, () => {
+    expect run_command("run s --cuts 0,4")
+      == CommandResult { exit_code: 1, stdout: expected + "\n" }
+  })
+}

@@ -135,3 +135,17 @@ test "a search that needs no run beyond the single cuts passes with any --max-ru
     expect run_command("check s --recovery-cuts 5 --max-runs 1") == unlimited
   })
 }
+
+test "check names an index that's out of range in the normal run" with scenarios {
+  source = `
+    lasting log[2]; lasting n = 2
+    log[n] = 7
+    `
+  expected = `
+    FAILED with no cuts: log[2] is out of range at line 2, `log[n] = 7`
+      replay: powercut run s
+    `
+  with_script(source, () => {
+    expect run_command("check s") == CommandResult { exit_code: 1, stdout: expected + "\n" }
+  })
+}
