@@ -280,7 +280,7 @@ fn Comparison.narrowed(self, take first: List<Blame>, take trials: Trials) -> Li
 fn Comparison.is_the_symptom(self, blame: Blame) -> Bool {
   match @symptom {
     :differs(differences) => differences.any(wrong => wrong.cell.variable == blame.variable())
-    :stopped(stop) => blame.write().step.statement == stop.statement and stop.fault != :out_of_steps
+    :stopped(stop) => blame.write().step.statement == stop.statement and not stop.is_out_of_steps()
   }
 }
 

@@ -787,7 +787,7 @@ test "the limit on steps doesn't change which variables are blamed, unless a run
     roomy = Baseline(script, 200) catch _ { continue }
     for cuts in search.search(roomy, 1).failing {
       run = roomy.run(cuts)
-      if run.stop?.fault == :out_of_steps { continue }
+      if run.is_out_of_steps() { continue }
 
       symptom = roomy.symptom(run) else panic("it failed")
       tight = Baseline(script, tightest_limit(roomy, cuts))
@@ -955,7 +955,7 @@ test "if no write is torn, types change no blame" {
     baseline = Baseline(parser.parse(typed), 100) catch _ { continue }
     for cuts in short_cut_lists(baseline) {
       run = baseline.run(cuts)
-      if baseline.symptom(run) is none or run.stop?.fault == :out_of_steps { continue }
+      if baseline.symptom(run) is none or run.is_out_of_steps() { continue }
       if not run.cuts.any(cut => cut.interrupted is not none) { continue }
 
       expect blamed(typed, cuts) == blamed(plain, whole_cuts(run) else continue)

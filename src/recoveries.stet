@@ -225,7 +225,7 @@ fn Mixer.outcome(self, borrower: Memory, lender: Memory, writes: [Write]) -> Out
     if variables.has(cell.variable) { mixed.set(cell, lender.get(cell)) }
   }
 
-  until = if @failing.stop?.fault == :out_of_steps { none } else { @failing.stop?.statement }
+  until = if @failing.is_out_of_steps() { none } else { @failing.stop?.statement }
   run = recover(@script, mixed, @max_steps, until)
   if run.stop is none { return :gets_through }
   if end_alike(@symptom, @failing, run) { :fails_alike } else { :fails_otherwise }

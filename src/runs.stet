@@ -37,6 +37,9 @@ pub data Cut {
 // The statement that a run couldn't get past.
 pub data Stop { statement: StatementId, fault: Fault }
 
+// Returns whether the run used up its steps. Its statement is then only where it happened to be.
+pub fn Stop.is_out_of_steps(self) -> Bool { @fault is :out_of_steps }
+
 pub data Run {
   machine: Machine,
   steps: List<Step> = [],
@@ -157,6 +160,8 @@ pub fn Run.advance(edit self, script: Script, cuts: [Int], max_steps: StepLimit)
 
   @stop is none
 }
+
+pub fn Run.is_out_of_steps(self) -> Bool { @stop is some(stop) and stop.is_out_of_steps() }
 
 pub fn Run.cut_positions(self) -> List<Int> { @cuts.map(cut => cut.after_steps) }
 

@@ -12,7 +12,7 @@ pub fn suspects(script: Script, run: Run, symptom: Symptom) -> Set<VariableId> {
     :differs(differences) =>
       found.variables.extend(differences.map(difference => difference.cell.variable))
     // Any test may have kept the run going, or have used up the steps that it needed later.
-    :stopped(stop) if stop.fault is :out_of_steps => {
+    :stopped(stop) if stop.is_out_of_steps() => {
       for id: StatementId, statement in script.statements {
         if statement.action is :branch(_) { found.add(id) }
       }

@@ -41,7 +41,7 @@ type Outcome { run: Run, inputs: Set<VariableId> }
 // long way at one test and the other's at the next, so it has room for the steps of both. But if
 // the failure is that the steps ran out, the limit is what's being tried.
 pub fn step_limit(baseline: Baseline, symptom: Symptom) -> StepLimit {
-  if symptom is :stopped(stop) and stop.fault == :out_of_steps { return baseline.max_steps }
+  if symptom is :stopped(stop) and stop.is_out_of_steps() { return baseline.max_steps }
   baseline.max_steps.saturating_mul(2)
 }
 
@@ -267,8 +267,7 @@ type Timing =
 // Returns whether two runs agree on whatever the symptom is about.
 pub fn end_alike(symptom: Symptom, one: Run, other: Run) -> Bool {
   match symptom {
-    :stopped(stop) if stop.fault == :out_of_steps =>
-      (one.stop?.fault == :out_of_steps) == (other.stop?.fault == :out_of_steps)
+    :stopped(stop) if stop.is_out_of_steps() => one.is_out_of_steps() == other.is_out_of_steps()
     :stopped(stop) =>
       (one.stop?.statement == stop.statement) == (other.stop?.statement == stop.statement)
     :differs(differences) => differences.all(difference => {
