@@ -5,15 +5,14 @@
 // the blame falls in the first one where they disagree. A write that's made again with the same
 // cell and value is harmless, unless it undoes a later one. But a loop may make the same write in
 // many turns, so it also matters how often each run makes it.
+import ./failures { Failure }
 import ./memory { Entry }
 import ./recoveries { Recoveries }
 import ./runs { Run }
 import ./scripts { StatementId, VariableId }
 import ./stretches { Span, Stretch, stretches }
-import ./suspects { suspects }
 import ./tears { Fate }
-import ./trials { Trials, step_limit, without_tears }
-import ./verdicts { Baseline, Symptom }
+import ./trials { Trials, without_tears }
 import ./writes { Tear, Write, progress_at, writes_by_section }
 
 // Each `expected` is a write of the passing run, and the others are the failing run's.
@@ -61,24 +60,19 @@ type Context {
 // Returns whether a write came before the first cut that the passing run doesn't have.
 fn Context.is_shared(self, write: Write) -> Bool { write.step.cuts_before <= @reference_cuts }
 
-pub fn diagnose(
-  baseline: Baseline,
-  run: Run,
-  symptom: Symptom,
-  edit recoveries: Recoveries,
-) -> Diagnosis {
-  variables = suspects(baseline.script, run, symptom)
-  fates = tears.fates_in(baseline, run, variables)
-  var torn = tears.with_bearing(baseline, run, symptom, variables, fates)
-  diagnosis = compare_with_passing(baseline, run, symptom, variables, fates, torn)
+pub fn diagnose(failure: Failure, edit recoveries: Recoveries) -> Diagnosis {
+  run = failure.run
+  fates = tears.fates_in(failure)
+  var torn = tears.with_bearing(failure, fates)
+  diagnosis = compare_with_passing(failure, fates, torn)
   for fate in fates {
     if diagnosis.blames.any(blame => is_due_to(blame, fate, run)) { torn.push_unique(fate.tear) }
   }
 
   blames = with_tears(diagnosis.blames, torn)
   if blames.is_empty() and run.machine.is_recovering {
-    passing = longest_passing_start(baseline, run)
-    if recoveries.awaited_write(passing, run, symptom, variables) is some(write) {
+    passing = longest_passing_start(failure)
+    if recoveries.awaited_write(failure, passing) is some(write) {
       return Diagnosis { reference_cuts: passing.cuts.size, blames: [:missed(write)] }
     }
   }
@@ -87,9 +81,10 @@ pub fn diagnose(
 }
 
 // Returns the run that has as many of a failing run's first cuts as it can, and passes.
-fn longest_passing_start(baseline: Baseline, run: Run) -> Run {
+fn longest_passing_start(failure: Failure) -> Run {
+  Failure { baseline, run, .. } = failure
   for count in reverse 1..run.cuts.size {
-    shorter = baseline.run(run.cut_positions()[..count])
+    shorter = failure.shorter_run(count)
     if baseline.symptom(shorter) is none { return shorter }
   }
 
@@ -121,41 +116,22 @@ fn apart_from_tears(blames: [Blame], torn: [Tear]) -> List<Blame> {
   }))
 }
 
-fn compare_with_passing(
-  baseline: Baseline,
-  run: Run,
-  symptom: Symptom,
-  variables: Set<VariableId>,
-  fates: [Fate],
-  torn: [Tear],
-) -> Diagnosis {
+fn compare_with_passing(failure: Failure, fates: [Fate], torn: [Tear]) -> Diagnosis {
+  Failure { baseline, run, .. } = failure
+
   // Only the rest of a section shows whether a write in it was one too many.
   whole = if run.stop?.fault == :broken_assertion {
-    runs.run(
-      baseline.script.without_assertions(),
-      run.cut_positions(),
-      step_limit(baseline, symptom),
-    )
+    runs.run(baseline.script.without_assertions(), run.cut_positions(), failure.trial_limit())
   } else {
     run
   }
 
   // The run's last cuts are left off until it passes. What recovery did right after the earlier
   // cuts is then in both runs, and is only blamed if nothing that came later is.
-  cuts = run.cut_positions()
-  for count in reverse 1..cuts.size {
-    reference = baseline.run(cuts[..count])
+  for count in reverse 1..run.cuts.size {
+    reference = failure.shorter_run(count)
     if baseline.symptom(reference) is not none { continue }
-    blames = Comparison {
-      baseline,
-      reference,
-      run,
-      whole,
-      symptom,
-      suspects: variables,
-      fates,
-      torn,
-    }.blames() catch Unexplained(_) {
+    blames = Comparison { failure, reference, whole, fates, torn }.blames() catch Unexplained(_) {
       // That run may only pass thanks to a torn value, which isn't among the writes that are
       // compared.
       continue
@@ -164,19 +140,9 @@ fn compare_with_passing(
     if not blames.is_empty() { return Diagnosis { reference_cuts: count, blames } }
   }
 
-  comparison = Comparison {
-    baseline,
-    reference: baseline.normal,
-    run,
-    whole,
-    symptom,
-    suspects: variables,
-    fates,
-    torn,
-  }
-
+  comparison = Comparison { failure, reference: baseline.normal, whole, fates, torn }
   var blames = comparison.blames()
-  if blames.is_empty() and left_by_later_cut(baseline, run, symptom, variables) is some(write) {
+  if blames.is_empty() and left_by_later_cut(failure) is some(write) {
     blames.push(:surviving(write))
   }
 
@@ -185,18 +151,14 @@ fn compare_with_passing(
 
 // Someone may replay a failure with more cuts after it. No run that passes gets to those, so the
 // comparisons don't see what they left. This returns the last such write that has a bearing.
-fn left_by_later_cut(
-  baseline: Baseline,
-  run: Run,
-  symptom: Symptom,
-  variables: Set<VariableId>,
-) -> Write? {
+fn left_by_later_cut(failure: Failure) -> Write? {
+  Failure { baseline, run, .. } = failure
   for count in reverse 1..run.cuts.size {
-    shorter = baseline.run(run.cut_positions()[..count])
+    shorter = failure.shorter_run(count)
     if baseline.symptom(shorter) is none { continue }
 
-    trials = Trials(baseline, shorter, run, symptom, variables)
-    left = writes_by_section(run, variables)[run.cuts[count].section]
+    trials = Trials(failure, shorter)
+    left = writes_by_section(run, failure.suspects)[run.cuts[count].section]
       .filter(write => write.step.cuts_before <= count)
     var tried = Set<VariableId>()
     for write in reverse left {
@@ -211,12 +173,9 @@ fn left_by_later_cut(
 // A run that fails, and the passing run that it's compared with. `whole` is the failing run, taken
 // on past a broken assertion, and `torn` has its tears that have a bearing.
 type Comparison {
-  baseline: read Baseline,
+  failure: read Failure,
   reference: read Run,
-  run: read Run,
   whole: read Run,
-  symptom: read Symptom,
-  suspects: read Set<VariableId>,
   fates: [Fate],
   torn: [Tear],
 }
@@ -224,17 +183,15 @@ type Comparison {
 // Returns the first wrong writes to variables that have a bearing on the failure. Finding that out
 // takes further runs, so it's only done for a variable that's about to be blamed.
 fn Comparison.blames(self) -> List<Blame> {
-  first = @first_wrong_writes(@suspects)
+  first = @first_wrong_writes(@failure.suspects)
   if @in_doubt(first).is_empty() { return first }
 
   // A trial may take another path, and mustn't find a torn value there that the run never read.
   unread = tears.erased_unread(@fates).filter(tear => tear.cut >= @reference.cuts.size)
-  if unread.is_empty() {
-    return @narrowed(first, Trials(@baseline, @reference, @run, @symptom, @suspects))
-  }
+  if unread.is_empty() { return @narrowed(first, Trials(@failure, @reference)) }
 
-  untorn = without_tears(@baseline, @run, @symptom, unread, :not_made)
-  @narrowed(first, Trials(@baseline, @reference, untorn, @symptom, @suspects))
+  untorn = @failure.with_run(without_tears(@failure, unread, :not_made))
+  @narrowed(first, Trials(untorn, @reference))
 }
 
 // Returns the blamed variables whose bearing only a trial can show.
@@ -250,7 +207,7 @@ fn Comparison.in_doubt(self, blames: [Blame]) -> Set<VariableId> {
 
 // Clears the blamed variables that have no bearing, and looks again without them.
 fn Comparison.narrowed(self, take first: List<Blame>, take trials: Trials) -> List<Blame> {
-  var blames = first, variables = copy @suspects, cleared = Set<VariableId>()
+  var blames = first, variables = copy @failure.suspects, cleared = Set<VariableId>()
   while not blames.is_empty() {
     var idle = @in_doubt(blames)
     idle.retain(variable => {
@@ -278,14 +235,15 @@ fn Comparison.narrowed(self, take first: List<Blame>, take trials: Trials) -> Li
 
 // Returns whether the failure is about what was written, whether or not anything reads it.
 fn Comparison.is_the_symptom(self, blame: Blame) -> Bool {
-  match @symptom {
+  match @failure.symptom {
     :differs(differences) => differences.any(wrong => wrong.cell.variable == blame.variable())
     :stopped(stop) => blame.write().step.statement == stop.statement and not stop.is_out_of_steps()
   }
 }
 
 fn Comparison.first_wrong_writes(self, variables: Set<VariableId>) -> List<Blame> {
-  Comparison { reference, run, whole, .. } = self
+  Comparison { reference, whole, .. } = self
+  run = @failure.run
   reference_cuts = reference.cuts.size
   all_expected = writes_by_section(reference, variables)
   all_actual = writes_by_section(whole, variables)
@@ -353,7 +311,7 @@ fn Comparison.compare_until_stop(
   context: Context,
 ) -> List<Blame> {
   compare(expected, actual, context)
-    .filter(blame => blame is :missed(_) or blame.write().position < @run.steps.size)
+    .filter(blame => blame is :missed(_) or blame.write().position < @failure.run.steps.size)
 }
 
 fn writes_in(span: Span, sections: [List<Write>]) -> List<Write> {
@@ -396,7 +354,7 @@ fn Blame.depth_in(self, stretch: Stretch) -> Int {
 fn Comparison.only_react_to_tear(self, blames: [Blame], writes: [Write]) -> Bool {
   blames.all(blame => blame is not :missed(_) and blame.write().step.is_recovering)
     and writes.any(
-      write => write.step.cuts_before == @run.cuts.size - 1 and not write.step.is_recovering
+      write => write.step.cuts_before == @failure.run.cuts.size - 1 and not write.step.is_recovering
     )
 }
 
@@ -428,8 +386,10 @@ fn awaited(
 
 // Blames the last write that a restart went back on.
 fn Comparison.surviving(self, sections: [List<Write>]) -> List<Blame> {
-  for index in @reference.cuts.size..@run.cuts.size {
-    left = sections[@run.cuts[index].section].last_where(write => write.step.cuts_before <= index)
+  for index in @reference.cuts.size..@failure.run.cuts.size {
+    left = sections[@failure.run.cuts[index].section].last_where(
+      write => write.step.cuts_before <= index
+    )
     if left is some(write) { return [:surviving(write)] }
   }
 

@@ -4,10 +4,11 @@ import ./model
 import ./parser
 import ./search
 import ./traces { entry_text }
+import ./verdicts { Baseline, Symptom }
 
 fn diagnose_alone(baseline: Baseline, run: Run, symptom: Symptom) -> Diagnosis {
   var recoveries = Recoveries(baseline)
-  diagnose(baseline, run, symptom, edit recoveries)
+  diagnose(Failure(baseline, run, symptom), edit recoveries)
 }
 
 // Returns each blame for a run's failure, with the cells and values that it's about.
@@ -641,7 +642,7 @@ test "a write is blamed if a cut makes recovery fail, and a later cut would get 
 
       run = baseline.run(cuts)
       symptom = baseline.symptom(run) else panic("it failed")
-      diagnosis = diagnose(baseline, run, symptom, edit recoveries)
+      diagnosis = diagnose(Failure(baseline, run, symptom), edit recoveries)
       expect not diagnosis.blames.is_empty()
 
       // What the earlier failures have found out changes nothing, so `run` agrees with `check`.
@@ -1028,8 +1029,9 @@ test "a repeat hides no earlier extra write that has a bearing, and makes none u
       symptom = baseline.symptom(run) else panic("it failed")
       Diagnosis { reference_cuts, blames } = diagnose_alone(baseline, run, symptom)
       reference = baseline.run(cuts[..reference_cuts])
-      variables = suspects(baseline.script, run, symptom)
-      bearing = Trials(baseline, reference, run, symptom, variables)
+      failure = Failure(baseline, run, symptom)
+      variables = failure.suspects
+      bearing = Trials(failure, reference)
       for write in blames.flat_map(blame => unexpected_before(blame, run, reference, variables)) {
         if bearing.have_bearing(Set.of([write.entry.cell.variable])) {
           expect blames.any(blame => blame.write().step.statement == write.step.statement)

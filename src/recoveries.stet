@@ -2,13 +2,14 @@
 // `recover` does depends only on lasting memory, so it's run by itself: on what each later cut
 // would leave until one gets through, and then on mixtures of that and what the failing run had.
 import splitmix
+import ./failures { Failure }
 import ./machines { Machine }
 import ./memory { Cell, Entry, Memory }
 import ./runs { Run, Step, StepLimit, Stop }
 import ./scripts { Script, StatementId, VariableId }
 import ./stretches { stretches }
-import ./trials { end_alike, kept_steps, step_limit, trial_script }
-import ./verdicts { Baseline, Symptom }
+import ./trials { kept_steps }
+import ./verdicts { Baseline }
 import ./writes { Write, writes_by_section }
 
 // What's known of a script's `recover` block. A check's failures share it, since thousands of them
@@ -33,13 +34,9 @@ pub fn Recoveries.new(baseline: Baseline) -> Recoveries {
 
 // Returns the passing run's next write that changes a variable with a bearing, if a later cut of
 // that run would get through `recover`.
-pub fn Recoveries.awaited_write(
-  edit self,
-  passing: Run,
-  failing: Run,
-  symptom: Symptom,
-  suspects: Set<VariableId>,
-) -> Write? {
+pub fn Recoveries.awaited_write(edit self, failure: Failure, passing: Run) -> Write? {
+  failing = failure.run
+
   // If `--cuts` goes on after cuts that already fail, the run may be further on than they are.
   shared = passing.cuts.size
   stretch = stretches(failing, passing, failing.cuts[shared].section).last()
@@ -47,7 +44,7 @@ pub fn Recoveries.awaited_write(
   start = max(kept_steps(failing, shared), passing.section_end(stretch.passing.first - 1))
   later = try @first_recoverable(passing, start)
   left = @storage_after(failing.steps[..failing.steps.size - failing.steps_since_cut]).memory
-  variables = suspects.intersection(@inputs)
+  variables = failure.suspects.intersection(@inputs)
 
   // A write that the restart has made isn't missed.
   made = Set.of(
@@ -69,10 +66,9 @@ pub fn Recoveries.awaited_write(
   }
 
   mixer = Mixer {
-    script: trial_script(@baseline, failing),
-    max_steps: step_limit(@baseline, symptom),
-    failing,
-    symptom,
+    script: failure.trial_script(),
+    max_steps: failure.trial_limit(),
+    failure,
     left,
     later,
     differing: differing_cells(left, later),
@@ -178,8 +174,7 @@ fn differing_cells(one: Memory, other: Memory) -> List<Cell> {
 type Mixer {
   script: Script,
   max_steps: StepLimit,
-  failing: read Run,
-  symptom: read Symptom,
+  failure: read Failure,
   left: read Memory,
   later: read Memory,
   differing: List<Cell>,
@@ -225,8 +220,8 @@ fn Mixer.outcome(self, borrower: Memory, lender: Memory, writes: [Write]) -> Out
     if variables.has(cell.variable) { mixed.set(cell, lender.get(cell)) }
   }
 
-  until = if @failing.is_out_of_steps() { none } else { @failing.stop?.statement }
+  until = if @failure.run.is_out_of_steps() { none } else { @failure.run.stop?.statement }
   run = recover(@script, mixed, @max_steps, until)
   if run.stop is none { return :gets_through }
-  if end_alike(@symptom, @failing, run) { :fails_alike } else { :fails_otherwise }
+  if @failure.recurs_in(run) { :fails_alike } else { :fails_otherwise }
 }

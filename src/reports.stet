@@ -1,6 +1,7 @@
 // Words what the commands found.
 import shlex
 import ./blame { Blame, Diagnosis }
+import ./failures { Failure }
 import ./recoveries { Recoveries }
 import ./runs { Run, StepLimit, Stop }
 import ./scripts { Script, StatementId, VariableId }
@@ -13,9 +14,6 @@ import ./writes { Write }
 
 pub data Report { text: Text, passed: Bool }
 
-// There's no diagnosis if working it out ran into a bug.
-type Failure { run: Run, symptom: Symptom, diagnosis: Diagnosis? }
-
 // Two failures have the same cause if they end in the same way, and blame the same lines for the
 // same things.
 type Cause { ending: Ending, blamed: List<(Text, StatementId)>? }
@@ -27,26 +25,13 @@ type Ending =
   | does_not_fit(StatementId)
   | stopped(Stop)
 
-fn Failure.new(
-  baseline: Baseline,
-  take run: Run,
-  take symptom: Symptom,
-  edit recoveries: Recoveries,
-) -> Failure {
-  diagnosis: Diagnosis? = blame.diagnose(
-    baseline,
-    run,
-    symptom,
-    edit recoveries,
-  ) catch blame.Unexplained(_) {
-    none
-  }
-
-  Failure { run, symptom, diagnosis }
+// Returns none if working out the diagnosis runs into a bug.
+fn try_diagnose(failure: Failure, edit recoveries: Recoveries) -> Diagnosis? {
+  blame.diagnose(failure, edit recoveries) catch blame.Unexplained(_) { none }
 }
 
-fn Failure.cause(self) -> Cause {
-  ending: Ending = match @symptom {
+fn Cause.new(symptom: Symptom, diagnosis: Diagnosis?) -> Cause {
+  ending: Ending = match symptom {
     :differs(differences) => :wrong_in(Set.of(differences.map(wrong => wrong.cell.variable)).keys())
     :stopped(stop) => match stop.fault {
       :out_of_steps => :endless
@@ -56,10 +41,10 @@ fn Failure.cause(self) -> Cause {
     }
   }
 
-  diagnosis = @diagnosis else return Cause { ending, blamed: none }
+  blames = diagnosis?.blames else return Cause { ending, blamed: none }
   Cause {
     ending,
-    blamed: diagnosis.blames.map(culprit => (blame_kind(culprit), culprit.write().step.statement)),
+    blamed: blames.map(culprit => (blame_kind(culprit), culprit.write().step.statement)),
   }
 }
 
@@ -94,8 +79,9 @@ pub fn replay(script: Script, cuts: [Int], max_steps: StepLimit) -> Report {
   trace = traces.trace(script, run)
   symptom = baseline.symptom(run) else return Report { text: "{trace}\nPASSED\n", passed: true }
   var recoveries = Recoveries(baseline)
-  failure = Failure(baseline, run, symptom, edit recoveries)
-  Report { text: "{trace}\n{failure_text(baseline, failure)}", passed: false }
+  failure = Failure(baseline, run, symptom)
+  diagnosis = try_diagnose(failure, edit recoveries)
+  Report { text: "{trace}\n{failure_text(failure, diagnosis)}", passed: false }
 }
 
 pub data CheckSettings {
@@ -155,16 +141,15 @@ pub fn check(script: Script, settings: CheckSettings) -> Report {
   var text = "The normal run takes {baseline.normal.steps.size.with_noun("step")}.\n"
   var groups = Map<Cause, Group>(), recoveries = Recoveries(baseline)
   for cuts in findings.failing {
-    run = baseline.run(cuts)
-    symptom = baseline.symptom(run) else panic("the same cuts always give the same run")
-    failure = Failure(baseline, run, symptom, edit recoveries)
-    cause = failure.cause()
+    failure = Failure.after(baseline, cuts) else panic("the same cuts always give the same run")
+    diagnosis = try_diagnose(failure, edit recoveries)
+    cause = Cause(failure.symptom, diagnosis)
     if settings.lists_all {
-      text += "\n{failure_text(baseline, failure)}{replay_line(settings, cuts)}"
+      text += "\n{failure_text(failure, diagnosis)}{replay_line(settings, cuts)}"
     } else if edit groups.get(cause) is some(group) {
       group.other_cuts.push(cuts_text(cuts))
     } else {
-      groups[cause] = Group { text: failure_text(baseline, failure) + replay_line(settings, cuts) }
+      groups[cause] = Group { text: failure_text(failure, diagnosis) + replay_line(settings, cuts) }
     }
   }
 
@@ -211,21 +196,21 @@ fn broken_text(script: Script, broken: BrokenScript, max_steps: StepLimit) -> Te
   "FAILED with no cuts: {stop_text(script, broken.stop, max_steps)}\n"
 }
 
-fn failure_text(baseline: Baseline, failure: Failure) -> Text {
-  Failure { run, symptom, .. } = failure
+fn failure_text(failure: Failure, diagnosis: Diagnosis?) -> Text {
+  Failure { baseline, run, symptom, .. } = failure
   cuts = cuts_text(run.cut_positions())
   var text = "FAILED with --cuts {cuts}: {symptom_text(baseline, symptom)}\n"
   for index in 0..run.cuts.size { text += "  {traces.cut_text(baseline.script, run, index)}\n" }
 
-  diagnosis = failure.diagnosis
-    else return text + "  a bug in powercut kept it from finding the write to blame\n"
-  reference = match diagnosis.reference_cuts {
+  Diagnosis { reference_cuts, blames } =
+    diagnosis else return text + "  a bug in powercut kept it from finding the write to blame\n"
+  reference = match reference_cuts {
     0 => "the normal run"
-    else => "the run with --cuts {cuts_text(run.cut_positions()[..diagnosis.reference_cuts])}"
+    else => "the run with --cuts {cuts_text(run.cut_positions()[..reference_cuts])}"
   }
 
-  for culprit in diagnosis.blames { text += blame_text(baseline.script, culprit, reference) }
-  if diagnosis.blames.is_empty() { text += "  no lasting write is to blame\n" }
+  for culprit in blames { text += blame_text(baseline.script, culprit, reference) }
+  if blames.is_empty() { text += "  no lasting write is to blame\n" }
   text
 }
 

@@ -115,8 +115,8 @@ test "a failure is still described if no write can be found that explains it" {
   // No script is known to get there, so this makes up a difference.
   made_up = Difference { cell: Cell { variable: VariableId(0), index: 0 }, expected: 1, actual: 2 }
   var recoveries = Recoveries(baseline)
-  failure = Failure(baseline, baseline.run([1]), :differs([made_up]), edit recoveries)
-  expect failure_text(baseline, failure) == """
+  failure = Failure(baseline, baseline.run([1]), :differs([made_up]))
+  expect failure_text(failure, try_diagnose(failure, edit recoveries)) == """
     FAILED with --cuts 1: ends with n = 2 (normally 1)
       power cut after step 1 (line 1); restart at line 1
       a bug in powercut kept it from finding the write to blame

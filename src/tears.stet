@@ -1,11 +1,12 @@
 // Decides which of a run's torn writes have a bearing on its failure. The run is made again with
 // the cut moved to just before the write, and to just after it.
+import ./failures { Failure }
 import ./machines { Machine }
 import ./memory { Cell }
 import ./runs { Run }
-import ./scripts { Action, Expression, Script, StatementId, VariableId }
-import ./trials { Trials, end_alike, without_tears }
-import ./verdicts { Baseline, Symptom }
+import ./scripts { Action, Expression, Script, StatementId }
+import ./trials { Trials, without_tears }
+import ./verdicts { Baseline }
 import ./writes { Tear, Write, cell_changes, tears_in }
 
 // What became of a torn value: the statements that read it, and the write that replaced it.
@@ -13,9 +14,9 @@ pub data Fate { tear: Tear, readers: Set<StatementId>, replaced_by: Write? }
 
 fn Fate.is_overwritten_unread(self) -> Bool { @replaced_by is not none and @readers.is_empty() }
 
-// Returns the fate of each value that a cut left in one of these variables.
-pub fn fates_in(baseline: Baseline, run: Run, variables: Set<VariableId>) -> List<Fate> {
-  tears_in(run, variables).map(tear => fate_of(baseline, run, tear))
+// Returns the fate of each torn value that a cut left in a suspect.
+pub fn fates_in(failure: Failure) -> List<Fate> {
+  tears_in(failure.run, failure.suspects).map(tear => fate_of(failure.baseline, failure.run, tear))
 }
 
 // Returns the tears that are overwritten before they're read, and not by a write that's torn too.
@@ -88,28 +89,22 @@ fn is_read_in(expression: Expression, script: Script, machine: Machine, cell: Ce
 }
 
 // Returns the tears that have a bearing on a run's failure.
-pub fn with_bearing(
-  baseline: Baseline,
-  run: Run,
-  symptom: Symptom,
-  suspects: Set<VariableId>,
-  fates: [Fate],
-) -> List<Tear> {
+pub fn with_bearing(failure: Failure, fates: [Fate]) -> List<Tear> {
   exposed = fates.filter(fate => not fate.is_overwritten_unread()).map(fate => fate.tear)
   named = exposed.filter(tear => {
-    matter(baseline, run, symptom, [tear])
-      or Trials(baseline, baseline.run(run.cut_positions()[..tear.cut]), run, symptom, suspects)
-        .is_enough(tear, without_tears(baseline, run, symptom, [tear], :not_made))
+    matter(failure, [tear])
+      or Trials(failure, failure.shorter_run(tear.cut))
+        .is_enough(tear, without_tears(failure, [tear], :not_made))
   })
 
   if not named.is_empty() or fates.size < 2 { return named }
 
   // Several may have a bearing together, though none has alone. Then only those that it takes stay.
   var needed = fates.map(fate => fate.tear)
-  if not matter(baseline, run, symptom, needed) { return [] }
+  if not matter(failure, needed) { return [] }
   for fate in fates {
     others = needed.filter(tear => tear != fate.tear)
-    if not others.is_empty() and matter(baseline, run, symptom, others) { needed = others }
+    if not others.is_empty() and matter(failure, others) { needed = others }
   }
 
   // A torn value that's torn again before it's read is blamed through the one that replaces it.
@@ -123,7 +118,7 @@ pub fn with_bearing(
 }
 
 // Returns whether the run ends otherwise if these cuts leave the old values, or the new ones.
-fn matter(baseline: Baseline, run: Run, symptom: Symptom, tears: [Tear]) -> Bool {
-  not end_alike(symptom, run, without_tears(baseline, run, symptom, tears, :not_made))
-    or not end_alike(symptom, run, without_tears(baseline, run, symptom, tears, :made))
+fn matter(failure: Failure, tears: [Tear]) -> Bool {
+  not failure.recurs_in(without_tears(failure, tears, :not_made))
+    or not failure.recurs_in(without_tears(failure, tears, :made))
 }

@@ -14,7 +14,7 @@ fn each_failure(samples: [model.Sample], check: fn(model.Sample, Run, Diagnosis)
         run = baseline.run(if second < 0 { [first] } else { [first, second] })
         if run.cuts.all(cut => cut.interrupted is none) { continue }
         symptom = baseline.symptom(run) else continue
-        check(sample, run, blame.diagnose(baseline, run, symptom, edit recoveries))
+        check(sample, run, blame.diagnose(Failure(baseline, run, symptom), edit recoveries))
       }
     }
   }

@@ -1,20 +1,19 @@
 // Tries out whether some variables have a bearing on a failure. A run is made again, but whenever
 // it reads one of them, it gets the value that the other run had at the same place. A failure may
 // have many suspects that it never even reads, so a trial is left out if it can't show anything.
+import ./failures { Failure }
 import ./loans { Loan, Turns }
 import ./machines { Machine }
 import ./memory { Cell }
 import ./runs { Cut, Run, StepLimit }
 import ./scripts { Action, Expression, Operation, Place, Script, StatementId, VariableId }
-import ./verdicts { Baseline, Symptom }
 import ./writes { Progress, Tear, Write, progress_at, progress_of, writes_by_section }
 
 pub type Trials {
   script: Script,
   max_steps: StepLimit,
   passing: read Run,
-  failing: read Run,
-  symptom: read Symptom,
+  failure: read Failure,
   lasting_suspects: Set<VariableId>,
   // The first cut that the runs don't share: its section, and its position in both of them. A cut
   // inside a task leaves none of its writes, so it counts as coming before the task. One
@@ -37,36 +36,17 @@ pub type Trials {
 // How a trial ended, without its steps, and the variables that may have had any part in that.
 type Outcome { run: Run, inputs: Set<VariableId> }
 
-// Returns the limit for a run that's only made to explain a failure. Such a run may take one run's
-// long way at one test and the other's at the next, so it has room for the steps of both. But if
-// the failure is that the steps ran out, the limit is what's being tried.
-pub fn step_limit(baseline: Baseline, symptom: Symptom) -> StepLimit {
-  if symptom is :stopped(stop) and stop.is_out_of_steps() { return baseline.max_steps }
-  baseline.max_steps.saturating_mul(2)
-}
-
-// Mixed values may well break other assertions, which says nothing about this failure.
-pub fn trial_script(baseline: Baseline, failing: Run) -> Script {
-  baseline.script.without_assertions(except: failing.stop?.statement)
-}
-
-pub fn Trials.new(
-  baseline: Baseline,
-  passing: Run,
-  failing: Run,
-  symptom: Symptom,
-  suspects: Set<VariableId>,
-) -> Trials {
-  script = trial_script(baseline, failing)
-  max_steps = step_limit(baseline, symptom)
-  lasting_suspects = suspects.filter(variable => script.variables[variable].is_lasting)
+pub fn Trials.new(failure: Failure, passing: Run) -> Trials {
+  failing = failure.run
+  script = failure.trial_script()
+  max_steps = failure.trial_limit()
+  lasting_suspects = failure.suspects.filter(variable => script.variables[variable].is_lasting)
   cut = failing.cuts[passing.cuts.size]
   Trials {
     script,
     max_steps,
     passing,
-    failing,
-    symptom,
+    failure,
     lasting_suspects,
     section: cut.section,
     cut: kept_steps(failing, passing.cuts.size) + idle_bytes(cut),
@@ -131,7 +111,7 @@ pub fn Trials.are_awaited(edit self, variables: Set<VariableId>) -> Bool {
   // A statement that the passing run gets past can only be waiting for them if it sees others.
   at_start = Timing.at(@passing.section_end(@section - 1))
   @mend_all(at_start)
-  is_torn = @all_mended[at_start] is some(all) and not end_alike(@symptom, @failing, all.run)
+  is_torn = @all_mended[at_start] is some(all) and not @failure.recurs_in(all.run)
 
   var later = Set.of([@passing.section_end(@section), @passing.steps.size])
   if @write_positions(variables).first_where(position => position >= @cut) is some(next) {
@@ -156,9 +136,8 @@ pub fn Trials.is_enough(self, tear: Tear, untorn: Run) -> Bool {
   if others.is_empty() { return false }
 
   timing = Timing.at(@passing.section_end(@section - 1))
-  not end_alike(
-    @symptom,
-    @mix(@failing, @mend, others, timing),
+  not @failure.end_alike(
+    @mix(@failure.run, @mend, others, timing),
     @mix(untorn, @mend, others, timing),
   )
 }
@@ -172,15 +151,14 @@ fn Trials.write_positions(self, variables: Set<VariableId>) -> List<Int> {
 
 fn Trials.changes_if_mended(self, variables: Set<VariableId>, timing: Timing) -> Bool {
   @would_notice(variables, timing)
-    and not end_alike(@symptom, @failing, @mix(@failing, @mend, variables, timing))
+    and not @failure.recurs_in(@mix(@failure.run, @mend, variables, timing))
 }
 
 fn Trials.changes_if_spoiled(self, variables: Set<VariableId>) -> Bool {
   @could_spoil(variables)
-    and not end_alike(
-      @symptom,
+    and not @failure.end_alike(
       @passing,
-      @mix(@passing, Loan(@script, @failing, variables), variables, :matched),
+      @mix(@passing, Loan(@script, @failure.run, variables), variables, :matched),
     )
 }
 
@@ -190,7 +168,7 @@ fn Trials.changes_if_mended_last(edit self, variables: Set<VariableId>, timing: 
   all = @all_mended[timing] else return false
   others = @lasting_suspects.difference(variables)
   variables.has_any(all.inputs)
-    and not end_alike(@symptom, all.run, @mix(@failing, @mend, others, timing))
+    and not @failure.end_alike(all.run, @mix(@failure.run, @mend, others, timing))
 }
 
 fn Trials.mend_all(edit self, timing: Timing) {
@@ -201,9 +179,9 @@ fn Trials.mend_all(edit self, timing: Timing) {
   }
 
   // A later cut is placed by a run that goes on past it, and may read more than this one does.
-  run = @mix(@failing, @mend, @lasting_suspects, timing)
+  run = @mix(@failure.run, @mend, @lasting_suspects, timing)
   inputs = if @is_last_cut() {
-    read_after(@script, run, @failing.cuts.size)
+    read_after(@script, run, @failure.run.cuts.size)
   } else {
     @lasting_suspects
   }
@@ -211,7 +189,7 @@ fn Trials.mend_all(edit self, timing: Timing) {
   @all_mended[timing] = Outcome { run: Run { ..run, steps: [] }, inputs }
 }
 
-fn Trials.is_last_cut(self) -> Bool { @failing.cuts.size == @passing.cuts.size + 1 }
+fn Trials.is_last_cut(self) -> Bool { @failure.run.cuts.size == @passing.cuts.size + 1 }
 
 // Returns false if the failing run would only borrow values that it has anyway.
 fn Trials.would_notice(self, variables: Set<VariableId>, timing: Timing) -> Bool {
@@ -221,11 +199,11 @@ fn Trials.would_notice(self, variables: Set<VariableId>, timing: Timing) -> Bool
   position = match timing {
     :at(position) => position
     // No statement of `recover` is matched.
-    :unmatched_at(position) if @is_last_cut() and @failing.machine.is_recovering => position
+    :unmatched_at(position) if @is_last_cut() and @failure.run.machine.is_recovering => position
     else => return true
   }
 
-  interrupted = @failing.cuts[@passing.cuts.size].interrupted
+  interrupted = @failure.run.cuts[@passing.cuts.size].interrupted
   (interrupted is some(write) and borrowed.has(write.cell.variable))
     or any index, step in @passing.steps {
       min(position, @cut) <= index < max(position, @cut)
@@ -238,8 +216,8 @@ fn Trials.would_notice(self, variables: Set<VariableId>, timing: Timing) -> Bool
 // the cut's section lends only those that it read. Until the cut, they're the normal run's own,
 // unless the cut abandoned a task.
 fn Trials.could_spoil(self, variables: Set<VariableId>) -> Bool {
-  is_stuck = @failing.stop is not none and @failing.section == @section
-  has_normal_start = @passing.cuts.is_empty() and @cut >= @failing.cuts[0].after_steps
+  is_stuck = @failure.run.stop is not none and @failure.run.section == @section
+  has_normal_start = @passing.cuts.is_empty() and @cut >= @failure.run.cuts[0].after_steps
   variables.has_any(@read_after_cut) or not (is_stuck and has_normal_start)
 }
 
@@ -263,18 +241,6 @@ type Timing =
   | matched            // Those at the same statement.
   | at(Int)            // Those at this position, until they're written again.
   | unmatched_at(Int)  // The same, but only for a statement that the lender never ran.
-
-// Returns whether two runs agree on whatever the symptom is about.
-pub fn end_alike(symptom: Symptom, one: Run, other: Run) -> Bool {
-  match symptom {
-    :stopped(stop) if stop.is_out_of_steps() => one.is_out_of_steps() == other.is_out_of_steps()
-    :stopped(stop) =>
-      (one.stop?.statement == stop.statement) == (other.stop?.statement == stop.statement)
-    :differs(differences) => differences.all(difference => {
-      one.machine.lasting.get(difference.cell) == other.machine.lasting.get(difference.cell)
-    })
-  }
-}
 
 // Makes a run again with borrowed values of these variables.
 fn Trials.mix(self, borrower: Run, loan: Loan, variables: Set<VariableId>, timing: Timing) -> Run {
@@ -348,15 +314,10 @@ fn Trials.run(
 }
 
 // Makes a failing run again, with these tears' cuts moved so that their writes get this far.
-pub fn without_tears(
-  baseline: Baseline,
-  failing: Run,
-  symptom: Symptom,
-  tears: [Tear],
-  progress: Progress,
-) -> Run {
-  script = trial_script(baseline, failing)
-  max_steps = step_limit(baseline, symptom)
+pub fn without_tears(failure: Failure, tears: [Tear], progress: Progress) -> Run {
+  failing = failure.run
+  script = failure.trial_script()
+  max_steps = failure.trial_limit()
   var cuts = copy failing.cut_positions()[..tears[0].cut], run = runs.run(script, cuts, max_steps)
   for index in tears[0].cut..failing.cuts.size {
     is_moved = tears.any(tear => tear.cut == index)

@@ -2,7 +2,7 @@
 import ./model
 import ./parser
 import ./search
-import ./suspects { suspects }
+import ./verdicts { Baseline }
 
 // Returns a sample that has to take a lock, so that most of its cuts make it hang.
 fn with_lock(source: Str, in_recovery: Bool) -> Text {
@@ -25,9 +25,9 @@ const stale_loans: List<Text> = [
 // Makes every trial of these variables, and returns how many of them would have been left out.
 fn expect_none_is_missed(edit trials: Trials, variables: Set<VariableId>) -> Int {
   var left_out = 0
-  spoil = Loan(trials.script, trials.failing, variables)
+  spoil = Loan(trials.script, trials.failure.run, variables)
   spoiled = trials.mix(trials.passing, spoil, variables, :matched)
-  expect trials.changes_if_spoiled(variables) != end_alike(trials.symptom, trials.passing, spoiled)
+  expect trials.changes_if_spoiled(variables) != trials.failure.end_alike(trials.passing, spoiled)
   left_out += Int(not trials.could_spoil(variables))
 
   var timings: List<Timing> = [:matched]
@@ -36,15 +36,18 @@ fn expect_none_is_missed(edit trials: Trials, variables: Set<VariableId>) -> Int
   }
 
   for timing in timings {
-    alone = trials.mix(trials.failing, trials.mend, variables, timing)
-    expect trials.changes_if_mended(variables, timing)
-      != end_alike(trials.symptom, trials.failing, alone)
+    alone = trials.mix(trials.failure.run, trials.mend, variables, timing)
+    expect trials.changes_if_mended(variables, timing) != trials.failure.recurs_in(alone)
     left_out += Int(not trials.would_notice(variables, timing))
 
-    all = trials.mix(trials.failing, trials.mend, trials.lasting_suspects, timing)
-    others =
-      trials.mix(trials.failing, trials.mend, trials.lasting_suspects.difference(variables), timing)
-    differs = not end_alike(trials.symptom, all, others)
+    all = trials.mix(trials.failure.run, trials.mend, trials.lasting_suspects, timing)
+    others = trials.mix(
+      trials.failure.run,
+      trials.mend,
+      trials.lasting_suspects.difference(variables),
+      timing,
+    )
+    differs = not trials.failure.end_alike(all, others)
     expect trials.changes_if_mended_last(variables, timing) == differs
   }
 
@@ -62,12 +65,10 @@ test "a trial is only left out if it would make no difference" {
   for source in sources {
     baseline = Baseline(parser.parse(source), model.max_steps) catch _ { continue }
     for cuts in search.search(baseline, 1).failing {
-      run = baseline.run(cuts)
-      symptom = baseline.symptom(run) else panic("it failed")
+      failure = Failure.after(baseline, cuts) else panic("it failed")
       for shared in 0..cuts.size {
         passing = baseline.run(cuts[..shared])
-        var trials =
-          Trials(baseline, passing, run, symptom, suspects(baseline.script, run, symptom))
+        var trials = Trials(failure, passing)
         for variable in trials.lasting_suspects.keys() {
           left_out += expect_none_is_missed(edit trials, Set.of([variable]))
         }
