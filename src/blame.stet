@@ -7,12 +7,13 @@
 // many turns, so it also matters how often each run makes it.
 import ./failures { Failure }
 import ./memory { Entry }
+import ./moved_cuts { without_tears }
 import ./recoveries { Recoveries }
 import ./runs { Run }
 import ./scripts { StatementId, VariableId }
 import ./stretches { Span, Stretch, stretches }
 import ./tears { Fate }
-import ./trials { Trials, without_tears }
+import ./trials { Trials }
 import ./writes { Tear, Write, progress_at, writes_by_section }
 
 // Each `expected` is a write of the passing run, and the others are the failing run's.

@@ -8,7 +8,6 @@ import ./memory { Cell, Entry, Memory }
 import ./runs { Run, Step, StepLimit, Stop }
 import ./scripts { Script, StatementId, VariableId }
 import ./stretches { stretches }
-import ./trials { kept_steps }
 import ./verdicts { Baseline }
 import ./writes { Write, writes_by_section }
 
@@ -41,7 +40,7 @@ pub fn Recoveries.awaited_write(edit self, failure: Failure, passing: Run) -> Wr
   shared = passing.cuts.size
   stretch = stretches(failing, passing, failing.cuts[shared].section).last()
     else panic("there's always a stretch")
-  start = max(kept_steps(failing, shared), passing.section_end(stretch.passing.first - 1))
+  start = max(failing.kept_steps(shared), passing.section_end(stretch.passing.first - 1))
   later = try @first_recoverable(passing, start)
   left = @storage_after(failing.steps[..failing.steps.size - failing.steps_since_cut]).memory
   variables = failure.suspects.intersection(@inputs)

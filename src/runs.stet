@@ -170,6 +170,19 @@ pub fn Run.section_end(self, section: Int) -> Int {
   @steps.partition_point(step => step.section <= section)
 }
 
+// Returns how many of a run's steps come before a cut, apart from those of a task that it abandons.
+pub fn Run.kept_steps(self, cut: Int) -> Int {
+  var kept = 0, is_in_task = false
+  for position, step in @steps {
+    if step.cuts_before > cut { break }
+    if step.number == 1 or step.effect is :committed { is_in_task = false }
+    if step.effect is :began_task { is_in_task = true }
+    if not is_in_task { kept = position + 1 }
+  }
+
+  kept
+}
+
 fn Run.step(edit self, script: Script, statement: StatementId, max_steps: StepLimit) {
   if @steps_since_cut == max_steps { fail Fault.out_of_steps }
   restart_point = @machine.restart_point

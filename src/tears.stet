@@ -3,9 +3,10 @@
 import ./failures { Failure }
 import ./machines { Machine }
 import ./memory { Cell }
+import ./moved_cuts { without_tears }
 import ./runs { Run }
 import ./scripts { Action, Expression, Script, StatementId }
-import ./trials { Trials, without_tears }
+import ./trials { Trials }
 import ./verdicts { Baseline }
 import ./writes { Tear, Write, cell_changes, tears_in }
 

@@ -5,9 +5,11 @@ import ./failures { Failure }
 import ./loans { Loan, Turns }
 import ./machines { Machine }
 import ./memory { Cell }
+import ./moved_cuts { same_place }
 import ./runs { Cut, Run, StepLimit }
-import ./scripts { Action, Expression, Operation, Place, Script, StatementId, VariableId }
-import ./writes { Progress, Tear, Write, progress_at, progress_of, writes_by_section }
+import ./scripts { Script, VariableId }
+import ./substitutions { Substitution }
+import ./writes { Tear, Write, progress_of, writes_by_section }
 
 pub type Trials {
   script: Script,
@@ -49,7 +51,7 @@ pub fn Trials.new(failure: Failure, passing: Run) -> Trials {
     failure,
     lasting_suspects,
     section: cut.section,
-    cut: kept_steps(failing, passing.cuts.size) + idle_bytes(cut),
+    cut: failing.kept_steps(passing.cuts.size) + idle_bytes(cut),
     restart: restart_after(script, failing.cut_positions()[..=passing.cuts.size], max_steps),
     read_after_cut: read_after(script, failing, passing.cuts.size + 1),
     mend: Loan(script, passing, lasting_suspects),
@@ -63,19 +65,6 @@ fn restart_after(script: Script, cuts: [Int], max_steps: StepLimit) -> Run {
   var run = Run { machine: Machine(script) }
   while run.cuts.size < cuts.size and run.advance(script, cuts, max_steps) { run.steps.clear() }
   run
-}
-
-// Returns how many of a run's steps come before a cut, apart from those of a task that it abandons.
-pub fn kept_steps(run: Run, cut: Int) -> Int {
-  var kept = 0, is_in_task = false
-  for position, step in run.steps {
-    if step.cuts_before > cut { break }
-    if step.number == 1 or step.effect is :committed { is_in_task = false }
-    if step.effect is :began_task { is_in_task = true }
-    if not is_in_task { kept = position + 1 }
-  }
-
-  kept
 }
 
 // Returns how many bytes a write still had to go at a cut, if none of them would change its cell.
@@ -281,7 +270,7 @@ fn Trials.run(
         and borrows[Int(id)]
         and run.machine.writing is none {
       action = @script.statements[id].action
-      reader = Reader { script: @script, machine: run.machine, variables }
+      substitution = Substitution { script: @script, machine: run.machine, variables }
       fixed: Int? = match timing {
         :at(position) => position
         :unmatched_at(position) if not loan.matches(id) => position
@@ -289,7 +278,7 @@ fn Trials.run(
       }
 
       script.statements[id].action = if fixed is some(position) {
-        reader.fill_action(action, cell => {
+        substitution.in_action(action, cell => {
           if rewritten.has(cell) {
             run.machine.load(@script, cell)
           } else {
@@ -297,7 +286,7 @@ fn Trials.run(
           }
         })
       } else if loan.position(run, id, edit turns) is some(position) {
-        reader.fill_action(action, cell => loan.value(cell, position))
+        substitution.in_action(action, cell => loan.value(cell, position))
       } else {
         action
       }
@@ -309,109 +298,6 @@ fn Trials.run(
         and step.cuts_before >= alike
         and step.effect is :wrote_lasting(entry) | :held(entry) {
       rewritten.add(entry.cell)
-    }
-  }
-}
-
-// Makes a failing run again, with these tears' cuts moved so that their writes get this far.
-pub fn without_tears(failure: Failure, tears: [Tear], progress: Progress) -> Run {
-  failing = failure.run
-  script = failure.trial_script()
-  max_steps = failure.trial_limit()
-  var cuts = copy failing.cut_positions()[..tears[0].cut], run = runs.run(script, cuts, max_steps)
-  for index in tears[0].cut..failing.cuts.size {
-    is_moved = tears.any(tear => tear.cut == index)
-    cuts.push(same_place(script, failing, run, index, if is_moved { progress } else { :torn }))
-    run = runs.run(script, cuts, max_steps)
-  }
-
-  run
-}
-
-// Other values may take more steps or fewer. So this finds the last step before one of `original`'s
-// cuts that `mixed` takes too, and returns its number there. If the cut tore a write, `progress`
-// says whether to go back to its start, stay at the same byte or go on to its end.
-fn same_place(
-  script: Script,
-  original: Run,
-  mixed: Run,
-  cut: Int,
-  progress: Progress = :torn,
-) -> Int {
-  numbers = step_numbers(script, mixed, cut)
-  places = step_numbers(script, original, cut).keys()
-  shared = places.find_last_where(place => numbers.has(place)) else return 0
-  number = numbers[places[shared]]
-  write = original.cuts[cut].interrupted else return number
-  if shared < places.size - 1 or progress_of(write) != :torn { return number }
-
-  match progress {
-    :not_made => number - write.format.number_type.size
-    :torn => number - write.bytes_left()
-    :made => number
-  }
-}
-
-// A statement, and which turn it's in of each test that leads to it, outermost first. Counting how
-// often it has run wouldn't do, since an `if` may skip it in some turns of a loop.
-type Occurrence { statement: StatementId, outer_turns: List<Int>, turn: Int }
-
-// Returns the number of each statement's last step, after so many cuts.
-fn step_numbers(script: Script, run: Run, cuts_before: Int) -> Map<Occurrence, Int> {
-  var numbers = Map<Occurrence, Int>(), latest = Map<StatementId, Occurrence>()
-  for step in run.steps {
-    if step.cuts_before != cuts_before or progress_at(run, step) == :not_made { continue }
-
-    var occurrence = Occurrence { statement: step.statement, outer_turns: [], turn: 1 }
-    if script.statements[step.statement].guard is some(guard) and latest.get(guard) is some(outer) {
-      occurrence.outer_turns = outer.outer_turns + [outer.turn]
-    }
-
-    if latest.get(step.statement) is some(last) and last.outer_turns == occurrence.outer_turns {
-      occurrence.turn = last.turn + 1
-    }
-
-    numbers[occurrence] = step.number
-    latest[step.statement] = occurrence
-  }
-
-  numbers
-}
-
-// Puts values into a statement, in place of its reads of some variables.
-type Reader { script: read Script, machine: read Machine, variables: read Set<VariableId> }
-
-fn Reader.fill_action(self, action: Action, value_of: fn(Cell) -> Int) -> Action {
-  match action {
-    :assign(place, value) => :assign(@fill_place(place, value_of), @fill(value, value_of))
-    :assert(condition) => :assert(@fill(condition, value_of))
-    :branch(condition) => :branch(@fill(condition, value_of))
-    :checkpoint | :begin_task | :commit_task => action
-  }
-}
-
-fn Reader.fill_place(self, place: Place, value_of: fn(Cell) -> Int) -> Place {
-  Place { variable: place.variable, index: @fill(place.index, value_of) }
-}
-
-fn Reader.fill(self, expression: Expression, value_of: fn(Cell) -> Int) -> Expression {
-  match expression {
-    :number(_) => expression
-    :load(unfilled) => {
-      place = @fill_place(unfilled, value_of)
-      if not @variables.has(place.variable) { return :load(place) }
-
-      // A read that's at fault is left for the machine, which may never get to it.
-      cell = @machine.locate(@script, place) catch _ { return :load(place) }
-      :number(value_of(cell))
-    }
-    :chain(first, rest) => {
-      operations = rest.map(operation => Operation {
-        ..operation,
-        operand: @fill(operation.operand, value_of),
-      })
-
-      :chain(@fill(first, value_of), operations)
     }
   }
 }
