@@ -2,18 +2,13 @@
 // it reads one of them, it gets the value that the other run had at the same place. A failure may
 // have many suspects that it never even reads, so a trial is left out if it can't show anything.
 import ./failures { Failure }
-import ./loans { Loan, Turns }
-import ./machines { Machine }
-import ./memory { Cell }
-import ./moved_cuts { same_place }
-import ./runs { Cut, Run, StepLimit }
+import ./loans { Loan }
+import ./reruns { Reruns, Timing }
+import ./runs { Cut, Run }
 import ./scripts { Script, VariableId }
-import ./substitutions { Substitution }
 import ./writes { Tear, Write, progress_of, writes_by_section }
 
 pub type Trials {
-  script: Script,
-  max_steps: StepLimit,
   passing: read Run,
   failure: read Failure,
   lasting_suspects: Set<VariableId>,
@@ -23,9 +18,8 @@ pub type Trials {
   section: Int,
   cut: Int,
 
-  // The failing run as the power comes back after that cut, and the variables that it may then
-  // read.
-  restart: Run,
+  reruns: Reruns,
+  // The variables that the failing run may read after that cut.
   read_after_cut: Set<VariableId>,
   // The passing run's values of the suspects, and its writes to them in the cut's section.
   mend: Loan,
@@ -40,31 +34,21 @@ type Outcome { run: Run, inputs: Set<VariableId> }
 
 pub fn Trials.new(failure: Failure, passing: Run) -> Trials {
   failing = failure.run
-  script = failure.trial_script()
-  max_steps = failure.trial_limit()
+  reruns = Reruns(failure, passing.cuts.size)
+  script = reruns.script
   lasting_suspects = failure.suspects.filter(variable => script.variables[variable].is_lasting)
   cut = failing.cuts[passing.cuts.size]
   Trials {
-    script,
-    max_steps,
     passing,
     failure,
     lasting_suspects,
     section: cut.section,
     cut: failing.kept_steps(passing.cuts.size) + idle_bytes(cut),
-    restart: restart_after(script, failing.cut_positions()[..=passing.cuts.size], max_steps),
     read_after_cut: read_after(script, failing, passing.cuts.size + 1),
     mend: Loan(script, passing, lasting_suspects),
     section_writes: writes_by_section(passing, lasting_suspects)[cut.section],
+    reruns,
   }
-}
-
-// Returns a run that has just made the last of these cuts. It's copied for each trial, so it keeps
-// none of its steps.
-fn restart_after(script: Script, cuts: [Int], max_steps: StepLimit) -> Run {
-  var run = Run { machine: Machine(script) }
-  while run.cuts.size < cuts.size and run.advance(script, cuts, max_steps) { run.steps.clear() }
-  run
 }
 
 // Returns how many bytes a write still had to go at a cut, if none of them would change its cell.
@@ -125,10 +109,7 @@ pub fn Trials.is_enough(self, tear: Tear, untorn: Run) -> Bool {
   if others.is_empty() { return false }
 
   timing = Timing.at(@passing.section_end(@section - 1))
-  not @failure.end_alike(
-    @mix(@failure.run, @mend, others, timing),
-    @mix(untorn, @mend, others, timing),
-  )
+  not @failure.end_alike(@mended(others, timing), @reruns.borrowing(untorn, @mend, others, timing))
 }
 
 // Returns where the passing run writes these variables in the cut's section.
@@ -138,17 +119,22 @@ fn Trials.write_positions(self, variables: Set<VariableId>) -> List<Int> {
     .map(write => write.position)
 }
 
+// Returns the failing run, made with the passing run's values of these variables.
+fn Trials.mended(self, variables: Set<VariableId>, timing: Timing) -> Run {
+  @reruns.borrowing(@failure.run, @mend, variables, timing)
+}
+
+// Returns the passing run, made with the failing run's values of these variables.
+fn Trials.spoiled(self, variables: Set<VariableId>) -> Run {
+  @reruns.borrowing(@passing, Loan(@reruns.script, @failure.run, variables), variables, :matched)
+}
+
 fn Trials.changes_if_mended(self, variables: Set<VariableId>, timing: Timing) -> Bool {
-  @would_notice(variables, timing)
-    and not @failure.recurs_in(@mix(@failure.run, @mend, variables, timing))
+  @would_notice(variables, timing) and not @failure.recurs_in(@mended(variables, timing))
 }
 
 fn Trials.changes_if_spoiled(self, variables: Set<VariableId>) -> Bool {
-  @could_spoil(variables)
-    and not @failure.end_alike(
-      @passing,
-      @mix(@passing, Loan(@script, @failure.run, variables), variables, :matched),
-    )
+  @could_spoil(variables) and not @failure.end_alike(@passing, @spoiled(variables))
 }
 
 // Returns whether mending these variables makes a difference once the other suspects are mended.
@@ -156,8 +142,7 @@ fn Trials.changes_if_mended_last(edit self, variables: Set<VariableId>, timing: 
   @mend_all(timing)
   all = @all_mended[timing] else return false
   others = @lasting_suspects.difference(variables)
-  variables.has_any(all.inputs)
-    and not @failure.end_alike(all.run, @mix(@failure.run, @mend, others, timing))
+  variables.has_any(all.inputs) and not @failure.end_alike(all.run, @mended(others, timing))
 }
 
 fn Trials.mend_all(edit self, timing: Timing) {
@@ -168,9 +153,9 @@ fn Trials.mend_all(edit self, timing: Timing) {
   }
 
   // A later cut is placed by a run that goes on past it, and may read more than this one does.
-  run = @mix(@failure.run, @mend, @lasting_suspects, timing)
+  run = @mended(@lasting_suspects, timing)
   inputs = if @is_last_cut() {
-    read_after(@script, run, @failure.run.cuts.size)
+    read_after(@reruns.script, run, @failure.run.cuts.size)
   } else {
     @lasting_suspects
   }
@@ -223,81 +208,4 @@ fn read_after(script: Script, run: Run, cuts: Int) -> Set<VariableId> {
   }
 
   found
-}
-
-// Which of the lender's values a statement reads.
-type Timing =
-  | matched            // Those at the same statement.
-  | at(Int)            // Those at this position, until they're written again.
-  | unmatched_at(Int)  // The same, but only for a statement that the lender never ran.
-
-// Makes a run again with borrowed values of these variables.
-fn Trials.mix(self, borrower: Run, loan: Loan, variables: Set<VariableId>, timing: Timing) -> Run {
-  // The runs are alike until the first cut that they don't share.
-  alike = min(@passing.cuts.size + 1, borrower.cuts.size)
-  var cuts = copy borrower.cut_positions()[..alike]
-  var mixed = @run(cuts, alike, loan, variables, timing)
-  for index in alike..borrower.cuts.size {
-    cuts.push(same_place(@script, borrower, mixed, index))
-    mixed = @run(cuts, alike, loan, variables, timing)
-  }
-
-  mixed
-}
-
-// Runs the script, with borrowed values once `alike` of the cuts have been made.
-fn Trials.run(
-  self,
-  cuts: [Int],
-  alike: Int,
-  loan: Loan,
-  variables: Set<VariableId>,
-  timing: Timing,
-) -> Run {
-  borrows = @script.statements.map(statement => statement.action.loaded().has_any(variables))
-  var script = copy @script
-  var run = if cuts[..alike] == @restart.cut_positions() {
-    copy @restart
-  } else {
-    Run { machine: Machine(@script) }
-  }
-
-  var turns = Turns(), rewritten = Set<Cell>()
-  loop {
-    if run.steps_since_cut == 0 { turns.clear() }
-    if run.cuts.size >= alike
-        and run.machine.next is some(id)
-        and borrows[Int(id)]
-        and run.machine.writing is none {
-      action = @script.statements[id].action
-      substitution = Substitution { script: @script, machine: run.machine, variables }
-      fixed: Int? = match timing {
-        :at(position) => position
-        :unmatched_at(position) if not loan.matches(id) => position
-        else => none
-      }
-
-      script.statements[id].action = if fixed is some(position) {
-        substitution.in_action(action, cell => {
-          if rewritten.has(cell) {
-            run.machine.load(@script, cell)
-          } else {
-            loan.value(cell, position)
-          }
-        })
-      } else if loan.position(run, id, edit turns) is some(position) {
-        substitution.in_action(action, cell => loan.value(cell, position))
-      } else {
-        action
-      }
-    }
-
-    if not run.advance(script, cuts, @max_steps) { return run }
-    if timing is not :matched
-        and run.steps.last() is some(step)
-        and step.cuts_before >= alike
-        and step.effect is :wrote_lasting(entry) | :held(entry) {
-      rewritten.add(entry.cell)
-    }
-  }
 }

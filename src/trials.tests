@@ -25,8 +25,7 @@ const stale_loans: List<Text> = [
 // Makes every trial of these variables, and returns how many of them would have been left out.
 fn expect_none_is_missed(edit trials: Trials, variables: Set<VariableId>) -> Int {
   var left_out = 0
-  spoil = Loan(trials.script, trials.failure.run, variables)
-  spoiled = trials.mix(trials.passing, spoil, variables, :matched)
+  spoiled = trials.spoiled(variables)
   expect trials.changes_if_spoiled(variables) != trials.failure.end_alike(trials.passing, spoiled)
   left_out += Int(not trials.could_spoil(variables))
 
@@ -36,17 +35,12 @@ fn expect_none_is_missed(edit trials: Trials, variables: Set<VariableId>) -> Int
   }
 
   for timing in timings {
-    alone = trials.mix(trials.failure.run, trials.mend, variables, timing)
+    alone = trials.mended(variables, timing)
     expect trials.changes_if_mended(variables, timing) != trials.failure.recurs_in(alone)
     left_out += Int(not trials.would_notice(variables, timing))
 
-    all = trials.mix(trials.failure.run, trials.mend, trials.lasting_suspects, timing)
-    others = trials.mix(
-      trials.failure.run,
-      trials.mend,
-      trials.lasting_suspects.difference(variables),
-      timing,
-    )
+    all = trials.mended(trials.lasting_suspects, timing)
+    others = trials.mended(trials.lasting_suspects.difference(variables), timing)
     differs = not trials.failure.end_alike(all, others)
     expect trials.changes_if_mended_last(variables, timing) == differs
   }
