@@ -179,8 +179,9 @@ type Mixer {
   differing: List<Cell>,
 }
 
-// Another fault may only mean that the mixture makes no sense, so it shows no bearing by itself.
-type Outcome = gets_through | fails_alike | fails_otherwise
+// How `recover` goes on a mixture. Another fault may only mean that the mixture makes no sense, so
+// it shows no bearing by itself.
+type MixtureResult = gets_through | fails_alike | fails_otherwise
 
 // Variables are only tried in groups if there are more than this. That takes far fewer trials, but
 // may pass over some that cancel each other out.
@@ -207,12 +208,12 @@ fn Mixer.first_with_joint_bearing(self, writes: [Write]) -> Write? {
   writes.get(counts.partition_point(count => @mended(writes[..count]) == :fails_alike))
 }
 
-fn Mixer.mended(self, writes: [Write]) -> Outcome { @outcome(@left, @later, writes) }
+fn Mixer.mended(self, writes: [Write]) -> MixtureResult { @try_mixture(@left, @later, writes) }
 
-fn Mixer.spoiled(self, writes: [Write]) -> Outcome { @outcome(@later, @left, writes) }
+fn Mixer.spoiled(self, writes: [Write]) -> MixtureResult { @try_mixture(@later, @left, writes) }
 
 // Tries one memory with the other's values of the variables that these writes change.
-fn Mixer.outcome(self, borrower: Memory, lender: Memory, writes: [Write]) -> Outcome {
+fn Mixer.try_mixture(self, borrower: Memory, lender: Memory, writes: [Write]) -> MixtureResult {
   variables = Set.of(writes.map(write => write.entry.cell.variable))
   var mixed = borrower
   for cell in @differing {

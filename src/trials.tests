@@ -27,7 +27,7 @@ fn expect_none_is_missed(edit trials: Trials, variables: Set<VariableId>) -> Int
   var left_out = 0
   spoiled = trials.spoiled(variables)
   expect trials.changes_if_spoiled(variables) != trials.failure.end_alike(trials.passing, spoiled)
-  left_out += Int(not trials.could_spoil(variables))
+  left_out += Int(not trials.shortcuts.could_spoil(variables))
 
   var timings: List<Timing> = [:matched]
   for position in 0..=trials.passing.steps.size by 2 {
@@ -37,7 +37,7 @@ fn expect_none_is_missed(edit trials: Trials, variables: Set<VariableId>) -> Int
   for timing in timings {
     alone = trials.mended(variables, timing)
     expect trials.changes_if_mended(variables, timing) != trials.failure.recurs_in(alone)
-    left_out += Int(not trials.would_notice(variables, timing))
+    left_out += Int(not trials.shortcuts.would_notice(variables, timing))
 
     all = trials.mended(trials.lasting_suspects, timing)
     others = trials.mended(trials.lasting_suspects.difference(variables), timing)
