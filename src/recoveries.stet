@@ -9,7 +9,7 @@ import ./runs { Run, Step, StepLimit, Stop }
 import ./scripts { Script, StatementId, VariableId }
 import ./stretches { stretches }
 import ./verdicts { Baseline }
-import ./writes { Write, writes_by_section }
+import ./writes { Write, WriteTracker, writes_by_section }
 
 // What's known of a script's `recover` block. A check's failures share it, since thousands of them
 // may ask about the same later cuts.
@@ -86,7 +86,7 @@ fn Recoveries.first_recoverable(edit self, run: Run, start: Int) -> Memory? {
       if torn is none { torn = storage.memory }
     }
 
-    if run.steps.get(position) is some(step) { storage.follow(step, @inputs) }
+    if run.steps.get(position) is some(step) { storage.follow(position, step, @inputs) }
   }
 
   torn
@@ -101,7 +101,7 @@ fn Recoveries.is_recoverable(edit self, storage: Storage) -> Bool {
 
 fn Recoveries.storage_after(self, steps: [Step]) -> Storage {
   var storage = Storage { memory: @first_values }
-  for step in steps { storage.follow(step, @inputs) }
+  for position, step in steps { storage.follow(position, step, @inputs) }
   storage
 }
 
@@ -137,21 +137,14 @@ fn recover(
 // Follows a run's writes to some variables. `memory` is what a cut would leave in them. `digest` is
 // a hash of how that differs from their first values, as a copy of each memory could take
 // gigabytes.
-type Storage { memory: Memory, digest: u64 = 0, held: List<Entry> = [] }
+type Storage { memory: Memory, digest: u64 = 0, tracker: WriteTracker = WriteTracker() }
 
-fn Storage.follow(edit self, step: Step, variables: Set<VariableId>) {
-  match step.effect {
-    :wrote_lasting(entry) => if variables.has(entry.cell.variable) { @store(entry) }
-    :held(entry) => if variables.has(entry.cell.variable) { @held.push(entry) }
-    :began_task => @held.clear()
-    :committed => for index in 0..@held.size { @store(@held[index]) }
-    :wrote_working(_) | :tested(_) | :checkpointed => {}
-  }
-}
-
-fn Storage.store(edit self, entry: Entry) {
-  @digest = @digest -% hash(entry.cell, @memory.get(entry.cell)) +% hash(entry.cell, entry.value)
-  @memory.set(entry.cell, entry.value)
+fn Storage.follow(edit self, position: Int, step: Step, variables: Set<VariableId>) {
+  @tracker.follow(position, step, variables, write => {
+    Entry { cell, value } = write.entry
+    @digest = @digest -% hash(cell, @memory.get(cell)) +% hash(cell, value)
+    @memory.set(cell, value)
+  })
 }
 
 fn hash(cell: Cell, value: Int) -> u64 {

@@ -26,25 +26,46 @@ pub fn progress_at(run: Run, step: Step) -> Progress {
   }
 }
 
+// Follows a run's steps, to see when its lasting writes take effect. `held` has those of the latest
+// task, whether or not it has committed.
+pub type WriteTracker { held: List<Write> = [] }
+
+pub fn WriteTracker.new() -> WriteTracker { WriteTracker {} }
+
+// Calls `take_effect` with each write to these variables that a step makes lasting: its own, even
+// if that's only a byte, or those of the task that it commits. It never gets an abandoned task's.
+pub fn WriteTracker.follow(
+  edit self,
+  position: Int,
+  step: Step,
+  variables: Set<VariableId>,
+  take_effect: fn(Write),
+) {
+  match step.effect {
+    :wrote_lasting(entry) => if variables.has(entry.cell.variable) {
+      take_effect(Write { position, step, entry })
+    }
+    :held(entry) => if variables.has(entry.cell.variable) {
+      @held.push(Write { position, step, entry })
+    }
+    :began_task => @held.clear()
+    :committed => for write in @held { take_effect(write) }
+    :wrote_working(_) | :tested(_) | :checkpointed => {}
+  }
+}
+
 // Returns the lasting writes to these variables, apart from those of tasks that a cut abandoned.
 // Each is one write, however many bytes it has.
 pub fn writes_by_section(run: Run, variables: Set<VariableId>) -> List<List<Write>> {
-  var sections = List.filled(run.section + 1, List<Write>()), held = List<Write>()
+  var sections = List.filled(run.section + 1, List<Write>()), tracker = WriteTracker()
   for position, step in run.steps {
-    match step.effect {
-      :wrote_lasting(entry)
-        if variables.has(entry.cell.variable) and progress_at(run, step) == :made =>
-          sections[step.section].push(Write { position, step, entry })
-      :held(entry) if variables.has(entry.cell.variable) =>
-        held.push(Write { position, step, entry })
-      :began_task => held.clear()
-      :committed => sections[step.section].append(replace(edit held, []))
-      else => {}
-    }
+    tracker.follow(position, step, variables, write => {
+      if progress_at(run, write.step) == :made { sections[step.section].push(write) }
+    })
   }
 
   // A task that stopped the run has seen its own writes.
-  if run.machine.held is not none { sections[run.section].append(held) }
+  if run.machine.held is not none { sections[run.section].extend(tracker.held) }
 
   sections
 }
