@@ -10,7 +10,7 @@ import ./recoveries { Recoveries }
 import ./runs { Run }
 import ./scripts { StatementId, VariableId }
 import ./stretches { Span, Stretch, stretches }
-import ./tears { Fate }
+import ./tears { TornWrites, apart_from_tears, with_tears }
 import ./trials { Trials }
 import ./writes { Tear, Write, progress_at, writes_by_section }
 
@@ -50,14 +50,9 @@ fn Blame.variable(self) -> VariableId { @write().entry.cell.variable }
 
 pub fn diagnose(failure: Failure, edit recoveries: Recoveries) -> Diagnosis {
   run = failure.run
-  fates = tears.fates_in(failure)
-  var torn = tears.with_bearing(failure, fates)
-  diagnosis = compare_with_passing(failure, fates, torn)
-  for fate in fates {
-    if diagnosis.blames.any(blame => is_due_to(blame, fate, run)) { torn.push_unique(fate.tear) }
-  }
-
-  blames = with_tears(diagnosis.blames, torn)
+  torn = TornWrites(failure)
+  diagnosis = compare_with_passing(failure, torn)
+  blames = torn.added_to(diagnosis.blames, run)
   if blames.is_empty() and run.machine.is_recovering {
     passing = longest_passing_start(failure)
     if recoveries.awaited_write(failure, passing) is some(write) {
@@ -79,32 +74,7 @@ fn longest_passing_start(failure: Failure) -> Run {
   baseline.normal
 }
 
-// A failure may have another cause that's enough, so that undoing a tear doesn't help. But if the
-// torn write is blamed anyway, and it or the statement that stopped the run read the torn value,
-// then the tear is what's wrong with it.
-fn is_due_to(blame: Blame, fate: Fate, run: Run) -> Bool {
-  torn = fate.tear.write
-  blame.write().step.statement == torn.step.statement
-    and blame.write().entry.cell == torn.entry.cell
-    and fate.readers.any(reader => reader == torn.step.statement or reader == run.stop?.statement)
-}
-
-// Names each of these tears, in place of any other blame for its statement, in the script's order.
-fn with_tears(blames: [Blame], torn: [Tear]) -> List<Blame> {
-  (apart_from_tears(blames, torn) + torn.map(tear => Blame.torn(tear))).sorted_by(
-    blame => Int(blame.write().step.statement)
-  )
-}
-
-// A value that changes after a tear is likely to be the tear's doing, so that's left out too.
-fn apart_from_tears(blames: [Blame], torn: [Tear]) -> List<Blame> {
-  blames.filter(blame => not torn.any(tear => {
-    blame.write().step.statement == tear.write.step.statement
-      or (blame is :changed(_, effect) and tear.write.position < effect.position)
-  }))
-}
-
-fn compare_with_passing(failure: Failure, fates: [Fate], torn: [Tear]) -> Diagnosis {
+fn compare_with_passing(failure: Failure, torn: TornWrites) -> Diagnosis {
   Failure { baseline, run, .. } = failure
 
   // Only the rest of a section shows whether a write in it was one too many.
@@ -119,7 +89,7 @@ fn compare_with_passing(failure: Failure, fates: [Fate], torn: [Tear]) -> Diagno
   for count in reverse 1..run.cuts.size {
     reference = failure.shorter_run(count)
     if baseline.symptom(reference) is not none { continue }
-    blames = Comparison { failure, reference, whole, fates, torn }.blames() catch Unexplained(_) {
+    blames = Comparison { failure, reference, whole, torn }.blames() catch Unexplained(_) {
       // That run may only pass thanks to a torn value, which isn't among the writes that are
       // compared.
       continue
@@ -128,7 +98,7 @@ fn compare_with_passing(failure: Failure, fates: [Fate], torn: [Tear]) -> Diagno
     if not blames.is_empty() { return Diagnosis { reference_cuts: count, blames } }
   }
 
-  comparison = Comparison { failure, reference: baseline.normal, whole, fates, torn }
+  comparison = Comparison { failure, reference: baseline.normal, whole, torn }
   var blames = comparison.blames()
   if blames.is_empty() and left_by_later_cut(failure) is some(write) {
     blames.push(:surviving(write))
@@ -159,13 +129,12 @@ fn left_by_later_cut(failure: Failure) -> Write? {
 }
 
 // A run that fails, and the passing run that it's compared with. `whole` is the failing run, taken
-// on past a broken assertion, and `torn` has its tears that have a bearing.
+// on past a broken assertion.
 type Comparison {
   failure: read Failure,
   reference: read Run,
   whole: read Run,
-  fates: [Fate],
-  torn: [Tear],
+  torn: read TornWrites,
 }
 
 // Returns the first wrong writes to variables that have a bearing on the failure. Finding that out
@@ -175,7 +144,7 @@ fn Comparison.blames(self) -> List<Blame> {
   if @in_doubt(first).is_empty() { return first }
 
   // A trial may take another path, and mustn't find a torn value there that the run never read.
-  unread = tears.erased_unread(@fates).filter(tear => tear.cut >= @reference.cuts.size)
+  unread = @torn.erased_unread().filter(tear => tear.cut >= @reference.cuts.size)
   if unread.is_empty() { return @narrowed(first, Trials(@failure, @reference)) }
 
   untorn = @failure.with_run(without_tears(@failure, unread, :not_made))
@@ -261,7 +230,7 @@ fn Comparison.first_wrong_writes(self, variables: Set<VariableId>) -> List<Blame
     }
 
     blames = @compare_until_stop(expected, actual, context)
-    torn = @torn.filter(
+    torn = @torn.with_bearing.filter(
       tear => tear.cut >= reference_cuts and tear.write.step.section <= stretch.failing.last
     )
     if not torn.is_empty() {

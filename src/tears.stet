@@ -1,5 +1,6 @@
 // Decides which of a run's torn writes have a bearing on its failure. The run is made again with
 // the cut moved to just before the write, and to just after it.
+import ./blame { Blame }
 import ./failures { Failure }
 import ./machines { Machine }
 import ./memory { Cell }
@@ -11,21 +12,61 @@ import ./verdicts { Baseline }
 import ./writes { Tear, Write, cell_changes, tears_in }
 
 // What became of a torn value: the statements that read it, and the write that replaced it.
-pub data Fate { tear: Tear, readers: Set<StatementId>, replaced_by: Write? }
+type Fate { tear: Tear, readers: Set<StatementId>, replaced_by: Write? }
 
 fn Fate.is_overwritten_unread(self) -> Bool { @replaced_by is not none and @readers.is_empty() }
 
-// Returns the fate of each torn value that a cut left in a suspect.
-pub fn fates_in(failure: Failure) -> List<Fate> {
-  tears_in(failure.run, failure.suspects).map(tear => fate_of(failure.baseline, failure.run, tear))
+// The torn values that a failing run's cuts left in its suspects.
+pub type TornWrites { fates: List<Fate>, pub readonly with_bearing: List<Tear> }
+
+pub fn TornWrites.new(failure: Failure) -> TornWrites {
+  Failure { baseline, run, suspects, .. } = failure
+  fates = tears_in(run, suspects).map(tear => fate_of(baseline, run, tear))
+  bearing = tears_with_bearing(failure, fates)
+  TornWrites { fates, with_bearing: bearing }
 }
 
 // Returns the tears that are overwritten before they're read, and not by a write that's torn too.
-pub fn erased_unread(fates: [Fate]) -> List<Tear> {
-  fates
+pub fn TornWrites.erased_unread(self) -> List<Tear> {
+  @fates
     .filter(fate => fate.is_overwritten_unread())
-    .filter(fate => not fates.any(later => later.tear.write == fate.replaced_by))
+    .filter(fate => not @fates.any(later => later.tear.write == fate.replaced_by))
     .map(fate => fate.tear)
+}
+
+// Returns these blames with each tear that has a bearing, or that one of them is due to.
+pub fn TornWrites.added_to(self, blames: [Blame], run: Run) -> List<Blame> {
+  var named = copy @with_bearing
+  for fate in @fates {
+    if blames.any(blame => is_due_to(blame, fate, run)) { named.push_unique(fate.tear) }
+  }
+
+  with_tears(blames, named)
+}
+
+// A failure may have another cause that's enough, so that undoing a tear doesn't help. But if the
+// torn write is blamed anyway, and it or the statement that stopped the run read the torn value,
+// then the tear is what's wrong with it.
+fn is_due_to(blame: Blame, fate: Fate, run: Run) -> Bool {
+  torn = fate.tear.write
+  blame.write().step.statement == torn.step.statement
+    and blame.write().entry.cell == torn.entry.cell
+    and fate.readers.any(reader => reader == torn.step.statement or reader == run.stop?.statement)
+}
+
+// Names each of these tears, in place of any other blame for its statement, in the script's order.
+pub fn with_tears(blames: [Blame], torn: [Tear]) -> List<Blame> {
+  (apart_from_tears(blames, torn) + torn.map(tear => Blame.torn(tear))).sorted_by(
+    blame => Int(blame.write().step.statement)
+  )
+}
+
+// A value that changes after a tear is likely to be the tear's doing, so that's left out too.
+pub fn apart_from_tears(blames: [Blame], torn: [Tear]) -> List<Blame> {
+  blames.filter(blame => not torn.any(tear => {
+    blame.write().step.statement == tear.write.step.statement
+      or (blame is :changed(_, effect) and tear.write.position < effect.position)
+  }))
 }
 
 fn fate_of(baseline: Baseline, run: Run, tear: Tear) -> Fate {
@@ -89,8 +130,7 @@ fn is_read_in(expression: Expression, script: Script, machine: Machine, cell: Ce
   }
 }
 
-// Returns the tears that have a bearing on a run's failure.
-pub fn with_bearing(failure: Failure, fates: [Fate]) -> List<Tear> {
+fn tears_with_bearing(failure: Failure, fates: [Fate]) -> List<Tear> {
   exposed = fates.filter(fate => not fate.is_overwritten_unread()).map(fate => fate.tear)
   named = exposed.filter(tear => {
     matter(failure, [tear])
