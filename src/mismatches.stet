@@ -18,7 +18,7 @@ pub data Context {
 }
 
 // Returns whether a write came before the first cut that the passing run doesn't have.
-fn Context.is_shared(self, write: Write) -> Bool { write.step.cuts_before <= @reference_cuts }
+pub fn Context.is_shared(self, write: Write) -> Bool { write.step.cuts_before <= @reference_cuts }
 
 // There's at most one blame for each statement, in the script's order.
 pub fn compare(expected: [Write], actual: [Write], context: Context) -> List<Blame> {

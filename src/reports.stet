@@ -1,6 +1,7 @@
 // Words what the commands found.
 import shlex
 import ./blame { Blame, Diagnosis }
+import ./comparisons { Unexplained }
 import ./failures { Failure }
 import ./recoveries { Recoveries }
 import ./runs { Run, StepLimit, Stop }
@@ -27,7 +28,7 @@ type Ending =
 
 // Returns none if working out the diagnosis runs into a bug.
 fn try_diagnose(failure: Failure, edit recoveries: Recoveries) -> Diagnosis? {
-  blame.diagnose(failure, edit recoveries) catch blame.Unexplained(_) { none }
+  blame.diagnose(failure, edit recoveries) catch Unexplained(_) { none }
 }
 
 fn Cause.new(symptom: Symptom, diagnosis: Diagnosis?) -> Cause {
