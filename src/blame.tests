@@ -1,10 +1,16 @@
 import random
+import ./diagnoses { Diagnosis, diagnose }
+import ./failures { Failure }
 import ./memory { Cell, Entry }
 import ./model
 import ./parser
+import ./recoveries { Recoveries }
+import ./runs { Run }
 import ./search
 import ./traces { entry_text }
+import ./trials { Trials }
 import ./verdicts { Baseline, Symptom }
+import ./writes { writes_by_section }
 
 fn diagnose_alone(baseline: Baseline, run: Run, symptom: Symptom) -> Diagnosis {
   var recoveries = Recoveries(baseline)

@@ -33,7 +33,7 @@ pub fn Recoveries.new(baseline: Baseline) -> Recoveries {
 
 // Returns the passing run's next write that changes a variable with a bearing, if a later cut of
 // that run would get through `recover`.
-pub fn Recoveries.awaited_write(edit self, failure: Failure, passing: Run) -> Write? {
+pub fn Recoveries.missed_write(edit self, failure: Failure, passing: Run) -> Write? {
   failing = failure.run
 
   // If `--cuts` goes on after cuts that already fail, the run may be further on than they are.

@@ -1,7 +1,8 @@
 // Words what the commands found.
 import shlex
-import ./blame { Blame, Diagnosis }
+import ./blame { Blame }
 import ./comparisons { Unexplained }
+import ./diagnoses { Diagnosis, diagnose }
 import ./failures { Failure }
 import ./recoveries { Recoveries }
 import ./runs { Run, StepLimit, Stop }
@@ -28,7 +29,7 @@ type Ending =
 
 // Returns none if working out the diagnosis runs into a bug.
 fn try_diagnose(failure: Failure, edit recoveries: Recoveries) -> Diagnosis? {
-  blame.diagnose(failure, edit recoveries) catch Unexplained(_) { none }
+  diagnose(failure, edit recoveries) catch Unexplained(_) { none }
 }
 
 fn Cause.new(symptom: Symptom, diagnosis: Diagnosis?) -> Cause {

@@ -1,5 +1,5 @@
 // Checks the blame for torn writes against the model, on random scripts.
-import ./blame { Diagnosis }
+import ./diagnoses { Diagnosis, diagnose }
 import ./model
 import ./parser
 import ./recoveries { Recoveries }
@@ -14,7 +14,7 @@ fn each_failure(samples: [model.Sample], check: fn(model.Sample, Run, Diagnosis)
         run = baseline.run(if second < 0 { [first] } else { [first, second] })
         if run.cuts.all(cut => cut.interrupted is none) { continue }
         symptom = baseline.symptom(run) else continue
-        check(sample, run, blame.diagnose(Failure(baseline, run, symptom), edit recoveries))
+        check(sample, run, diagnose(Failure(baseline, run, symptom), edit recoveries))
       }
     }
   }
