@@ -13,6 +13,20 @@ pub type Blame =
   | surviving(actual: Write)
   | torn(Tear)
 
+// What a report calls a blame. A write that's retried counts as repeated.
+pub type BlameKind = repeated | missed | changed | extra | surviving | torn
+
+pub fn Blame.kind(self) -> BlameKind {
+  match self {
+    :repeated(_, _) | :retried(_) => :repeated
+    :missed(_) => :missed
+    :changed(_, _) => :changed
+    :extra(_) => :extra
+    :surviving(_) => :surviving
+    :torn(_) => :torn
+  }
+}
+
 // Returns the write that's at fault.
 pub fn Blame.write(self) -> Write {
   match self {

@@ -1,12 +1,13 @@
 // Words what the commands found.
 import shlex
-import ./blame { Blame }
+import ./blame { Blame, BlameKind }
+import ./causes { Cause }
 import ./comparisons { Unexplained }
 import ./diagnoses { Diagnosis, diagnose }
 import ./failures { Failure }
 import ./recoveries { Recoveries }
 import ./runs { Run, StepLimit, Stop }
-import ./scripts { Script, StatementId, VariableId }
+import ./scripts { Script }
 import ./search { RunLimit }
 import ./traces { cell_text, entry_text, shorten, statement_text }
 import ./verdicts {
@@ -16,38 +17,9 @@ import ./writes { Write }
 
 pub data Report { text: Text, passed: Bool }
 
-// Two failures have the same cause if they end in the same way, and blame the same lines for the
-// same things.
-type Cause { ending: Ending, blamed: List<(Text, StatementId)>? }
-
-type Ending =
-  | wrong_in(List<VariableId>)
-  | endless
-  | out_of_range(StatementId, VariableId)
-  | does_not_fit(StatementId)
-  | stopped(Stop)
-
 // Returns none if working out the diagnosis runs into a bug.
 fn try_diagnose(failure: Failure, edit recoveries: Recoveries) -> Diagnosis? {
   diagnose(failure, edit recoveries) catch Unexplained(_) { none }
-}
-
-fn Cause.new(symptom: Symptom, diagnosis: Diagnosis?) -> Cause {
-  ending: Ending = match symptom {
-    :differs(differences) => :wrong_in(Set.of(differences.map(wrong => wrong.cell.variable)).keys())
-    :stopped(stop) => match stop.fault {
-      :out_of_steps => :endless
-      :out_of_range(cell) => :out_of_range(stop.statement, cell.variable)
-      :does_not_fit(_) => :does_not_fit(stop.statement)
-      :broken_assertion | :division_by_zero | :overflow => :stopped(stop)
-    }
-  }
-
-  blames = diagnosis?.blames else return Cause { ending, blamed: none }
-  Cause {
-    ending,
-    blamed: blames.map(culprit => (blame_kind(culprit), culprit.write().step.statement)),
-  }
 }
 
 // A cut was asked for at a step that the run never gets to.
@@ -216,15 +188,13 @@ fn failure_text(failure: Failure, diagnosis: Diagnosis?) -> Text {
   text
 }
 
-fn blame_kind(culprit: Blame) -> Text {
-  match culprit {
-    :repeated(_, _) | :retried(_) => "repeated"
-    :missed(_) => "missed"
-    :changed(_, _) => "changed"
-    :extra(_) => "extra"
-    :surviving(_) => "surviving"
-    :torn(_) => "torn"
-  }
+table kind_text(kind: BlameKind) -> Str {
+  :repeated  => "repeated"
+  :missed    => "missed"
+  :changed   => "changed"
+  :extra     => "extra"
+  :surviving => "surviving"
+  :torn      => "torn"
 }
 
 fn blame_text(script: Script, culprit: Blame, reference: Str) -> Text {
@@ -241,7 +211,7 @@ fn blame_text(script: Script, culprit: Blame, reference: Str) -> Text {
   }
 
   place = statement_text(script, culprit.write().step.statement)
-  "  {blame_kind(culprit)} write: {place}\n    {story}\n"
+  "  {kind_text(culprit.kind())} write: {place}\n    {story}\n"
 }
 
 fn write_text(script: Script, write: Write) -> Text {
