@@ -3,9 +3,10 @@ import cli
 import io
 import scan
 import system
+import ./commands { CheckRequest, Report }
 import ./first_values
 import ./parser
-import ./reports { CheckSettings, Report }
+import ./reports
 import ./runs { StepLimit }
 import ./scripts { Script }
 import ./search { RunLimit }
@@ -43,7 +44,7 @@ RunOptions is cli.Cli { set as "--set NAME=N", cuts as "--cuts A,B,..." }
 type CutList { steps: List<Int> }
 
 CutList is Shown {
-  fn text(self) -> Text { @steps.map(count => "{count}").join(",") }
+  fn text(self) -> Text { reports.cuts_text(@steps) }
 }
 
 CutList is FromText {
@@ -101,9 +102,9 @@ fn perform(command: Command) -> Report {
 
   match command {
     :check(file, options) => {
-      settings = CheckSettings {
+      request = CheckRequest {
         file_name: file.text(),
-        set: texts(options.set),
+        settings: texts(options.set),
         max_steps: options.max_steps,
         recovery_cuts: options.recovery_cuts,
         max_runs: options.max_runs,
@@ -111,7 +112,7 @@ fn perform(command: Command) -> Report {
       }
 
       script = load(file, options.set)
-      reports.check(script, settings) catch unfinished {
+      commands.check(script, request) catch unfinished {
         fail Refusal {
           message: "stopped at --max-runs {options.max_runs} with no failure so far; "
             + "the largest --recovery-cuts that it finished is {unfinished.recovery_cuts}",
@@ -120,7 +121,7 @@ fn perform(command: Command) -> Report {
     }
     :run(file, options) => {
       script = load(file, options.set)
-      reports.replay(script, options.cuts?.steps else [], options.max_steps) catch unreached {
+      commands.replay(script, options.cuts?.steps else [], options.max_steps) catch unreached {
         fail Refusal { message: unreached.message }
       }
     }

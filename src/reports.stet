@@ -1,139 +1,40 @@
 // Words what the commands found.
 import shlex
 import ./blame { Blame, BlameKind }
-import ./causes { Cause }
-import ./comparisons { Unexplained }
-import ./diagnoses { Diagnosis, diagnose }
+import ./diagnoses { Diagnosis }
 import ./failures { Failure }
-import ./recoveries { Recoveries }
 import ./runs { Run, StepLimit, Stop }
 import ./scripts { Script }
-import ./search { RunLimit }
+import ./search { Findings }
 import ./traces { cell_text, entry_text, shorten, statement_text }
-import ./verdicts {
-  Baseline, BrokenScript, Symptom, breaks, is_reached, survives, survives_any_number,
-}
+import ./verdicts { Baseline, BrokenScript, Symptom }
 import ./writes { Write }
 
-pub data Report { text: Text, passed: Bool }
-
-// Returns none if working out the diagnosis runs into a bug.
-fn try_diagnose(failure: Failure, edit recoveries: Recoveries) -> Diagnosis? {
-  diagnose(failure, edit recoveries) catch Unexplained(_) { none }
-}
-
-// A cut was asked for at a step that the run never gets to.
-pub data UnreachedCut { message: Text }
-
-// Runs the script with these cuts, and shows every step.
-pub fn replay(script: Script, cuts: [Int], max_steps: StepLimit) -> Report {
-  // Cuts that the search reports are never refused, and fail here too.
-  claim if is_reached(script, max_steps, cuts) {
-    succeeds and result.passed == not breaks(script, max_steps, cuts)
-  }
-
-  // Nor does it ever pass other cuts that break the script, or a script that's broken without any.
-  claim if succeeds and result.passed {
-    not breaks(script, max_steps, cuts) and not breaks(script, max_steps, [])
-  }
-
-  baseline = Baseline(script, max_steps) catch broken {
-    text = "{traces.trace(script, broken.normal)}\n{broken_text(script, broken, max_steps)}"
-    return Report { text, passed: false }
-  }
-
-  run = baseline.run(cuts)
-  if cuts.get(run.cuts.size) is some(steps) {
-    fail UnreachedCut {
-      message: "cut {run.cuts.size + 1} is due after {steps.with_noun("step")}, "
-        + "but the run ends after {run.steps_since_cut.with_commas()}",
-    }
-  }
-
-  trace = traces.trace(script, run)
-  symptom = baseline.symptom(run) else return Report { text: "{trace}\nPASSED\n", passed: true }
-  var recoveries = Recoveries(baseline)
-  failure = Failure(baseline, run, symptom)
-  diagnosis = try_diagnose(failure, edit recoveries)
-  Report { text: "{trace}\n{failure_text(failure, diagnosis)}", passed: false }
-}
-
-pub data CheckSettings {
-  file_name: Str,
-  // What `--set` gave. The script already has these first values, but a replay needs them again.
-  set: List<Text> = [],
-  max_steps: StepLimit,
-  recovery_cuts: Int,
-  max_runs: RunLimit = search.default_run_limit,
-  lists_all: Bool,
-}
-
-// The search stopped at its limit with no failure, so there's no verdict. It had finished this many
-// recovery cuts.
-pub data Unfinished { recovery_cuts: Int }
-
 // Failures with one cause: the first in full, and the cuts of the others.
-type Group { text: Text, other_cuts: List<Text> = [] }
+pub data Group { text: Text, other_cuts: List<List<Int>> = [] }
 
-const any_number_line =
+pub const passed_line = "PASSED\n"
+
+pub const any_number_line =
   "More cuts lead to no new state, so the script survives any number of them.\n"
 
-// Runs the script with every cut, and describes the runs that fail.
-pub fn check(script: Script, settings: CheckSettings) -> Report {
-  // It passes just if the script ends well with no cut, and with any that were asked for.
-  claim if succeeds {
-    result.passed == survives(script, settings.max_steps, 1 + max(settings.recovery_cuts, 0))
+// Returns all that `check` prints for a script whose normal run passes.
+pub fn check_text(baseline: Baseline, findings: Findings, take groups: List<Group>) -> Text {
+  // A pass only says that the script survives any number of cuts if the search found that.
+  claim if findings.failing.is_empty() and result.ends_with(any_number_line) {
+    findings.is_exhaustive
   }
-
-  // A search that stops early never passes, and only such a search is left without a verdict.
-  claim every search.search returned findings {
-    if findings.stopped_after is none { succeeds } else { fails or not result.passed }
-  }
-
-  claim before search.search(_, _, max_runs) { max_runs == settings.max_runs }
-
-  // If it has no verdict, the script survives the recovery cuts that it says it finished.
-  claim if fails unfinished {
-    0 <= unfinished.recovery_cuts < settings.recovery_cuts
-      and survives(script, settings.max_steps, 1 + unfinished.recovery_cuts)
-  }
-
-  // It only says that the script survives any number of cuts if that's so.
-  claim if succeeds and result.passed and result.text.ends_with(any_number_line) {
-    survives_any_number(script, settings.max_steps)
-  }
-
-  baseline = Baseline(script, settings.max_steps) catch broken {
-    text = broken_text(script, broken, settings.max_steps) + replay_line(settings, [])
-    return Report { text, passed: false }
-  }
-
-  findings = search.search(baseline, settings.recovery_cuts, settings.max_runs)
-  passed = findings.failing.is_empty()
-  if passed and findings.stopped_after is some(recovery_cuts) { fail Unfinished { recovery_cuts } }
 
   var text = "The normal run takes {baseline.normal.steps.size.with_noun("step")}.\n"
-  var groups = Map<Cause, Group>(), recoveries = Recoveries(baseline)
-  for cuts in findings.failing {
-    failure = Failure.after(baseline, cuts) else panic("the same cuts always give the same run")
-    diagnosis = try_diagnose(failure, edit recoveries)
-    cause = Cause(failure.symptom, diagnosis)
-    if settings.lists_all {
-      text += "\n{failure_text(failure, diagnosis)}{replay_line(settings, cuts)}"
-    } else if edit groups.get(cause) is some(group) {
-      group.other_cuts.push(cuts_text(cuts))
-    } else {
-      groups[cause] = Group { text: failure_text(failure, diagnosis) + replay_line(settings, cuts) }
-    }
-  }
-
-  for _, group in groups {
+  for group in take groups {
     text += "\n{group.text}"
     if not group.other_cuts.is_empty() {
-      text += "  fails in the same way with --cuts {shorten(group.other_cuts, " / ")}\n"
+      others = shorten(group.other_cuts.map(cuts => cuts_text(cuts)), " / ")
+      text += "  fails in the same way with --cuts {others}\n"
     }
   }
 
+  passed = findings.failing.is_empty()
   run_count = findings.run_count.with_noun("run")
   text += if passed {
     "PASSED: no failure in {run_count} with cuts\n"
@@ -146,31 +47,38 @@ pub fn check(script: Script, settings: CheckSettings) -> Report {
     text += "Stopped at --max-runs, so some recovery cuts weren't tried.\n"
   }
 
-  Report { text, passed }
+  text
 }
 
-fn cuts_text(cuts: [Int]) -> Text { cuts.map(steps => "{steps}").join(",") }
+// Says that a run has ended before its next cut, which is due after so many steps.
+pub fn unreached_text(run: Run, steps: Int) -> Text {
+  "cut {run.cuts.size + 1} is due after {steps.with_noun("step")}, "
+    + "but the run ends after {run.steps_since_cut.with_commas()}"
+}
+
+// Returns a list of cuts as `--cuts` takes it.
+pub fn cuts_text(cuts: [Int]) -> Text { cuts.map(steps => "{steps}").join(",") }
 
 // Returns the command that repeats a run.
-fn replay_line(settings: CheckSettings, cuts: [Int]) -> Text {
+pub fn replay_line(file_name: Str, settings: [Text], cuts: [Int], max_steps: StepLimit) -> Text {
   // A name that begins with a dash would be taken for an option.
-  folder = if settings.file_name.starts_with("-") { "./" } else { "" }
-  var line = "  replay: powercut run {shlex.quote("{folder}{settings.file_name}")}"
-  for setting in settings.set {
+  folder = if file_name.starts_with("-") { "./" } else { "" }
+  var line = "  replay: powercut run {shlex.quote("{folder}{file_name}")}"
+  for setting in settings {
     // Brackets are all that a shell would misread in a valid setting.
     line += " --set {if setting.has('[') { shlex.quote(setting) } else { setting }}"
   }
 
   if not cuts.is_empty() { line += " --cuts {cuts_text(cuts)}" }
-  if settings.max_steps != runs.default_step_limit { line += " --max-steps {settings.max_steps}" }
+  if max_steps != runs.default_step_limit { line += " --max-steps {max_steps}" }
   line + "\n"
 }
 
-fn broken_text(script: Script, broken: BrokenScript, max_steps: StepLimit) -> Text {
+pub fn broken_text(script: Script, broken: BrokenScript, max_steps: StepLimit) -> Text {
   "FAILED with no cuts: {stop_text(script, broken.stop, max_steps)}\n"
 }
 
-fn failure_text(failure: Failure, diagnosis: Diagnosis?) -> Text {
+pub fn failure_text(failure: Failure, diagnosis: Diagnosis?) -> Text {
   Failure { baseline, run, symptom, .. } = failure
   cuts = cuts_text(run.cut_positions())
   var text = "FAILED with --cuts {cuts}: {symptom_text(baseline, symptom)}\n"

@@ -21,7 +21,7 @@ table Example | recovery_cuts: Int | finding: Str {
 fn check_example(example: Example, recovery_cuts: Int) -> Report {
   file_name = "{example.name}.power"
   (_, bytes) = examples.first_where(((name, _)) => name == file_name) else panic("no such example")
-  settings = CheckSettings { file_name, max_steps: 100, recovery_cuts, lists_all: false }
+  settings = CheckRequest { file_name, max_steps: 100, recovery_cuts, lists_all: false }
   check(parser.parse(bytes.utf8_lossy()), settings)
 }
 
@@ -57,7 +57,7 @@ test "no damage to an example makes the checker panic" (which: u8, edits: List<(
     return
   }
 
-  report = check(script, CheckSettings {
+  report = check(script, CheckRequest {
     file_name: "s",
     max_steps: 50,
     recovery_cuts: 1,
@@ -83,7 +83,7 @@ test "failures on one line are described together just if they're the same fault
   // An early cut leaves w at 1, and a late one at 0.
   source = "lasting a[1]; lasting b[1]; working w = 1; checkpoint; w += 1; checkpoint\n"
     + "assert (w != 1 or {early.source}) and (w != 0 or {late.source})"
-  settings = CheckSettings { file_name: "s", max_steps: 9, recovery_cuts: 0, lists_all: false }
+  settings = CheckRequest { file_name: "s", max_steps: 9, recovery_cuts: 0, lists_all: false }
   report = check(parser.parse(source), settings).text
   expect report.contains(early.heading) and report.contains(late.heading)
   expect report.count("FAILED with") == if early == late { 1 } else { 2 }
@@ -94,17 +94,17 @@ test "a write that doesn't fit is one fault, whatever the value or index" {
     lasting a[2]: u8; working w = 1; checkpoint; w += 1; checkpoint
     task { a[w % 2] = 257 - w }
     `
-  settings = CheckSettings { file_name: "s", max_steps: 9, recovery_cuts: 0, lists_all: true }
+  settings = CheckRequest { file_name: "s", max_steps: 9, recovery_cuts: 0, lists_all: true }
   listed = check(parser.parse(source), settings).text
   expect listed.contains("a[1] = 256 doesn't fit in u8 at line 2, `a[w % 2] = 257 - w`")
   expect listed.contains("a[0] = 257 doesn't fit in u8")
-  grouped = check(parser.parse(source), CheckSettings { ..settings, lists_all: false }).text
+  grouped = check(parser.parse(source), CheckRequest { ..settings, lists_all: false }).text
   expect grouped.count("FAILED with") == 1
 }
 
 test "an array ends wrongly in one way, whichever cells are wrong, and however many" {
   source = `lasting log[4]; lasting i; while i < 4 { i += 1; log[i - 1] = log[0] + i }`
-  settings = CheckSettings { file_name: "s", max_steps: 99, recovery_cuts: 0, lists_all: false }
+  settings = CheckRequest { file_name: "s", max_steps: 99, recovery_cuts: 0, lists_all: false }
   report = check(parser.parse(source), settings).text
   expect report.count("FAILED with") == 1 and report.contains("same way with --cuts 5 / 8 / 11\n")
 }
@@ -116,7 +116,7 @@ test "a failure is still described if no write can be found that explains it" {
   made_up = Difference { cell: Cell { variable: VariableId(0), index: 0 }, expected: 1, actual: 2 }
   var recoveries = Recoveries(baseline)
   failure = Failure(baseline, baseline.run([1]), :differs([made_up]))
-  expect failure_text(failure, try_diagnose(failure, edit recoveries)) == """
+  expect reports.failure_text(failure, try_diagnose(failure, edit recoveries)) == """
     FAILED with --cuts 1: ends with n = 2 (normally 1)
       power cut after step 1 (line 1); restart at line 1
       a bug in powercut kept it from finding the write to blame
@@ -146,7 +146,7 @@ test "runs that are said to fail in the same way end wrongly in the same variabl
   samples = model.draw(1_000, model.sample)
     + model.draw(1_000, model.varied_sample)
     + model.draw(200, model.tearing_sample)
-  settings = CheckSettings {
+  settings = CheckRequest {
     file_name: "s",
     max_steps: model.max_steps,
     recovery_cuts: 1,
