@@ -42,7 +42,7 @@ fn narrowed(comparison: Comparison, take first: List<Blame>, take trials: Trials
     idle.retain(variable => {
       alone = Set.of([variable])
       is_missed = blames.any(blame => blame is :missed(_) and blame.variable() == variable)
-      not (trials.have_bearing(alone) or (is_missed and trials.are_awaited(alone)))
+      not (trials.have_bearing(alone) or (is_missed and trials.have_bearing_once_made(alone)))
     })
 
     if idle.is_empty() { return blames }

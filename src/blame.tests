@@ -88,7 +88,7 @@ test "an interrupted repair is blamed, and not the part of it that was right" {
   expect blamed(source, [3, 2]) == ["repeated n = 5 as n = 10"]
 }
 
-test "a torn record is blamed on the write that the cut came before" {
+test "a half-written record is blamed on the write that the cut came before" {
   source = `lasting a; lasting b; lasting c; recover { assert a == b }; a += 1; c = 1; b += 1`
   expect blamed(source, [1]) == ["missed b = 1"]
 }
@@ -189,15 +189,15 @@ test "a repeat is blamed if it moves the point where a later cut restarts" {
 
 test "a surviving write is blamed though the run stops after another restart point" {
   source = `
-    lasting a; lasting b; working torn
-    recover { if a != b { torn = 1 } }
+    lasting a; lasting b; working seen
+    recover { if a != b { seen = 1 } }
     a = 1; b = 1; checkpoint
-    assert not torn
+    assert not seen
     `
   expect blamed(source, [1]) == ["surviving a = 1"]
 }
 
-test "a torn record is blamed, and not what recovery writes on the way to finding it" {
+test "a half-written record is blamed, and not what recovery writes on the way to finding it" {
   recovery = each(`if a != b { x = 1 }; assert not x`, `x += 1; if x > 0 { assert a == b }`)
   source = "lasting a; lasting b; lasting x may differ; recover \{ {recovery} }; a = 1; b = 1"
   expect blamed(source + "; checkpoint", [1]) == ["missed b = 1"]
@@ -256,7 +256,7 @@ test "in a loop, a write before a repeat is extra if it's one too many, and not 
   expect not blamed(start + early, [4]).any(blame => blame.starts_with("extra"))
 }
 
-test "a record that's tested at the top of the script is torn, as if recovery had tested it" {
+test "a half-written record that's tested at the top of the script is blamed as if recovery had tested it" {
   check = each(`assert a == b`, `if a == b {} else { assert false }`)
   expect blamed("lasting a; lasting b; {check}; a = 1; b = 1; checkpoint", [2]) == ["missed b = 1"]
 }
@@ -807,7 +807,7 @@ test "the limit on steps doesn't change which variables are blamed, unless a run
   expect failures >= 1_000
 }
 
-test "a torn record is blamed on its next field, however it's written and tested" {
+test "a half-written record is blamed on its next field, however it's written and tested" {
   whole = each(`a == b and b == c`, `c == 2 * a - b and b == a`)
   check = each(`assert WHOLE`, `if WHOLE { ok = 1 }; assert ok`, `if WHOLE {} else { assert 0 }`)
   (body, first_step, gap) = each(
@@ -887,7 +887,7 @@ fn is_borne_out(blame: Blame, run: Run, normal: Run) -> Bool {
 
 test "in a loop whose values recur, a repeat is one write too many, and a miss one too few" {
   set_time_limit(120s)
-  var endings = 0, tears = 0
+  var endings = 0, stops = 0
   for sample in model.draw(1_000, model.cycling_sample) {
     baseline = Baseline(parser.parse(sample.source()), 100)
     normal = baseline.normal
@@ -901,12 +901,12 @@ test "in a loop whose values recur, a repeat is one write too many, and a miss o
       } else if normal.machine.lasting.get(Cell { variable: VariableId(0), index: 0 }) != 1 {
         // Recovery objects to a value that the normal run goes on to replace.
         expect blames.all(blame => blame is :missed(write) and write.position >= cuts[0])
-        tears += 1
+        stops += 1
       }
     }
   }
 
-  expect endings >= 1_000 and tears >= 300
+  expect endings >= 1_000 and stops >= 300
 }
 
 test "a cut anywhere inside a task is blamed like one at its start" {

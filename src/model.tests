@@ -59,11 +59,11 @@ pub fn Sample.setting_texts(self) -> List<Text> {
 }
 
 // Returns the same script on a device whose cuts undo every write since the restart point, so that
-// none can be repeated and no record can be torn.
+// none can be repeated and no record can be left half written.
 pub fn Sample.undoing_writes(self) -> Sample { Sample { ..self, undoes_writes: true } }
 
 // Where a block is decides what it may hold.
-type Setting = plain | recovery | task
+type BlockKind = plain | recovery | task
 
 fn add(cell: Int, source: Int, amount: Int) -> Line {
   :set(:plain(cell), :binary(:read(:plain(source)), "+", :number(amount)))
@@ -72,22 +72,21 @@ fn add(cell: Int, source: Int, amount: Int) -> Line {
 fn below(cell: Int, bound: Int) -> Formula { :binary(:read(:plain(cell)), "<", :number(bound)) }
 
 // These blocks only count and compare, so that most of them run to the end.
-fn random_block(edit rng: random.Rng, setting: Setting, depth: Int, most: Int) -> List<Line> {
+fn random_block(edit rng: random.Rng, kind: BlockKind, depth: Int, most: Int) -> List<Line> {
   var lines = List<Line>()
   for _ in 0..1 + rng.below(most) {
     cell = rng.below(formulas.plain_count)
     other = rng.below(formulas.plain_count)
     lines.push(match rng.below(13) {
-      0 | 1 if setting == :plain => :checkpoint
-      2 | 3 | 4 if setting != :task and depth > 0 =>
-        :task(random_block(edit rng, :task, depth - 1, 2))
+      0 | 1 if kind == :plain => :checkpoint
+      2 | 3 | 4 if kind != :task and depth > 0 => :task(random_block(edit rng, :task, depth - 1, 2))
       5 | 6 if depth > 0 => {
-        yes = random_block(edit rng, setting, depth - 1, 2)
-        no = random_block(edit rng, setting, depth - 1, 1)
+        yes = random_block(edit rng, kind, depth - 1, 2)
+        no = random_block(edit rng, kind, depth - 1, 1)
         :choose(below(cell, 1 + rng.below(2)), yes, no)
       }
       7 if depth > 0 => {
-        body = random_block(edit rng, setting, depth - 1, 2)
+        body = random_block(edit rng, kind, depth - 1, 2)
         :repeat(below(cell, 2), body + [add(cell, cell, 1)])
       }
       8 => :assert(below(cell, 2 + rng.below(2)))
@@ -102,20 +101,20 @@ fn random_block(edit rng: random.Rng, setting: Setting, depth: Int, most: Int) -
 }
 
 // These blocks use every kind of statement, variable and operator.
-fn varied_block(edit rng: random.Rng, setting: Setting, depth: Int, most: Int) -> List<Line> {
+fn varied_block(edit rng: random.Rng, kind: BlockKind, depth: Int, most: Int) -> List<Line> {
   var lines = List<Line>()
   for _ in 0..rng.below(most + 1) {
     formula = random_formula(edit rng, rng.below(3))
     lines.push(match rng.below(14) {
-      0 | 1 if setting == :plain => :checkpoint
-      2 | 3 if setting != :task and depth > 0 => :task(varied_block(edit rng, :task, depth - 1, 3))
+      0 | 1 if kind == :plain => :checkpoint
+      2 | 3 if kind != :task and depth > 0 => :task(varied_block(edit rng, :task, depth - 1, 3))
       4 | 5 if depth > 0 => {
-        yes = varied_block(edit rng, setting, depth - 1, 3)
-        :choose(formula, yes, varied_block(edit rng, setting, depth - 1, 2))
+        yes = varied_block(edit rng, kind, depth - 1, 3)
+        :choose(formula, yes, varied_block(edit rng, kind, depth - 1, 2))
       }
       6 if depth > 0 => {
         cell = rng.below(formulas.plain_count)
-        body = varied_block(edit rng, setting, depth - 1, 3)
+        body = varied_block(edit rng, kind, depth - 1, 3)
         :repeat(below(cell, 2), body + [Line.update(:plain(cell), "+", :number(1))])
       }
       7 => :assert(:binary(formula, "!=", :number(2)))

@@ -81,11 +81,11 @@ pub fn Trials.were_left_too_soon(self, variables: Set<VariableId>) -> Bool {
 
 // Returns whether the failing run ends otherwise if writes to these variables that were still to
 // come at the cut have been made.
-pub fn Trials.are_awaited(edit self, variables: Set<VariableId>) -> Bool {
+pub fn Trials.have_bearing_once_made(edit self, variables: Set<VariableId>) -> Bool {
   // A statement that the passing run gets past can only be waiting for them if it sees others.
   at_start = Timing.at(@passing.section_end(@section - 1))
   @mend_all(at_start)
-  is_torn = @all_mended[at_start] is some(all) and not @failure.recurs_in(all.run)
+  sees_half_done_work = @all_mended[at_start] is some(all) and not @failure.recurs_in(all.run)
 
   var later = Set.of([@passing.section_end(@section), @passing.steps.size])
   if @write_positions(variables).first_where(position => position >= @cut_position) is some(next) {
@@ -93,10 +93,10 @@ pub fn Trials.are_awaited(edit self, variables: Set<VariableId>) -> Bool {
   }
 
   for position in later {
-    timing: Timing = if is_torn { :at(position) } else { :unmatched_at(position) }
+    timing: Timing = if sees_half_done_work { :at(position) } else { :unmatched_at(position) }
     if @changes_if_mended(variables, timing) { return true }
 
-    // One field of a torn record may only make a difference once the others are mended.
+    // One field of a half-written record may only make a difference once the others are mended.
     if @changes_if_mended_last(variables, timing) { return true }
   }
 
