@@ -5,10 +5,13 @@ import random
 // The cells are a, b, spare, w, log[0], log[1], buffer[0] and buffer[1].
 const plain_names: List<Text> = ["a", "b", "spare", "w"]
 pub const plain_count = 4
+pub const a = 0
+pub const b = 1
 pub const spare = 2
+pub const w = 3
 pub const log_start = 4
 const buffer_start = 6
-pub const working_cells: List<Int> = [3, 6, 7]
+pub const working_cells: List<Int> = [w, buffer_start, buffer_start + 1]
 
 pub type Target = plain(cell: Int) | log(index: Formula) | buffer(index: Formula)
 

@@ -1,7 +1,9 @@
 // Random scripts, and a plain interpreter for them that shares nothing with the real one. It works
 // on a list of the statements that are left to do, and undoes a task where the real one holds it.
 import random
-import ./formulas { Formula, Target, Trouble, random_formula, random_target }
+import ./formulas {
+  Formula, Target, Trouble, a, b, log_start, random_formula, random_target, spare, w,
+}
 import ./layouts { Layout, random_layout }
 
 pub const max_steps = 30
@@ -30,13 +32,11 @@ pub type Sample {
 // Returns the same script with types for most of its lasting variables.
 pub fn Sample.with_types(self, seed: u64) -> Sample {
   var rng = random.new(~seed), sample = self
-  for cell in [0, 1, formulas.spare, formulas.log_start] {
+  for cell in [a, b, spare, log_start] {
     if rng.below(6) > 0 { sample.layouts[cell] = random_layout(edit rng) }
   }
 
-  if sample.layouts.get(formulas.log_start) is some(layout) {
-    sample.layouts[formulas.log_start + 1] = layout
-  }
+  if sample.layouts.get(log_start) is some(layout) { sample.layouts[log_start + 1] = layout }
 
   sample
 }
@@ -45,7 +45,7 @@ pub fn Sample.with_types(self, seed: u64) -> Sample {
 pub fn Sample.with_settings(self, seed: u64) -> Sample {
   var rng = random.new(seed +% 3), sample = self
   for _ in 0..1 + rng.below(4) {
-    cell = [0, 1, formulas.spare, formulas.log_start, formulas.log_start + 1][rng.below(5)]
+    cell = [a, b, spare, log_start, log_start + 1][rng.below(5)]
     values = [0, 1, 2, -1, 127, -128, 255, 256, 65_535]
     fitting = values.filter(value => @layouts.get(cell)?.holds(value) else true)
     sample.settings.push((cell, fitting[rng.below(fitting.size)]))
@@ -65,11 +65,13 @@ pub fn Sample.undoing_writes(self) -> Sample { Sample { ..self, undoes_writes: t
 // Where a block is decides what it may hold.
 type BlockKind = plain | recovery | task
 
+fn value_of(cell: Int) -> Formula { :read(:plain(cell)) }
+
 fn add(cell: Int, source: Int, amount: Int) -> Line {
-  :set(:plain(cell), :binary(:read(:plain(source)), "+", :number(amount)))
+  :set(:plain(cell), :binary(value_of(source), "+", :number(amount)))
 }
 
-fn below(cell: Int, bound: Int) -> Formula { :binary(:read(:plain(cell)), "<", :number(bound)) }
+fn below(cell: Int, bound: Int) -> Formula { :binary(value_of(cell), "<", :number(bound)) }
 
 // These blocks only count and compare, so that most of them run to the end.
 fn random_block(edit rng: random.Rng, kind: BlockKind, depth: Int, most: Int) -> List<Line> {
@@ -90,7 +92,7 @@ fn random_block(edit rng: random.Rng, kind: BlockKind, depth: Int, most: Int) ->
         :repeat(below(cell, 2), body + [add(cell, cell, 1)])
       }
       8 => :assert(below(cell, 2 + rng.below(2)))
-      9 => :set(:log(:read(:plain(0))), :read(:plain(other)))
+      9 => :set(:log(value_of(a)), value_of(other))
       10 => add(cell, cell, 1)
       11 => add(cell, other, rng.below(3) - 1)
       else => :set(:plain(cell), :number(rng.below(3)))
@@ -128,7 +130,7 @@ fn varied_block(edit rng: random.Rng, kind: BlockKind, depth: Int, most: Int) ->
 
 // Returns a `recover` block that counts the cuts, and only runs these lines from the given one on.
 fn after_boots(count: Int, take lines: List<Line>) -> List<Line> {
-  [add(formulas.spare, formulas.spare, 1), :choose(below(formulas.spare, count), [], lines)]
+  [add(spare, spare, 1), :choose(below(spare, count), [], lines)]
 }
 
 pub fn sample(seed: u64) -> Sample {
@@ -176,10 +178,10 @@ pub fn varied_sample(seed: u64) -> Sample {
 // still, so the script may well survive any number.
 pub fn patient_sample(seed: u64) -> Sample {
   var rng = random.new(seed)
-  count = add(formulas.spare, formulas.spare, 1)
+  count = add(spare, spare, 1)
   repair = random_block(edit rng, :recovery, 1, 2)
   Sample {
-    recovery: [:choose(below(formulas.spare, 2 + rng.below(5)), [count], repair)],
+    recovery: [:choose(below(spare, 2 + rng.below(5)), [count], repair)],
     body: random_block(edit rng, :plain, 2, 3),
   }
 }
@@ -188,35 +190,39 @@ pub fn patient_sample(seed: u64) -> Sample {
 // restart point in it, and `recover` may insist that `a` isn't 1.
 pub fn cycling_sample(seed: u64) -> Sample {
   var rng = random.new(seed), turn = List<Line>()
-  a = Formula.read(:plain(0))
   for _ in 0..1 + rng.below(3) {
     turn.push(match rng.below(6) {
-      0 | 1 => :set(:plain(0), :binary(:binary(a, "+", :number(1)), "%", :number(2 + rng.below(2))))
-      2 => :set(:plain(0), :number(rng.below(3)))
-      3 => add(0, 3, 0)
-      4 => :set(:log(:binary(a, "%", :number(2))), :read(:plain(rng.below(2))))
-      else => :choose(below(0, 1), [:set(:plain(0), :number(1))], [:set(:plain(0), :number(0))])
+      0 | 1 => :set(
+        :plain(a),
+        :binary(:binary(value_of(a), "+", :number(1)), "%", :number(2 + rng.below(2))),
+      )
+      2 => :set(:plain(a), :number(rng.below(3)))
+      3 => add(a, w, 0)
+      4 => :set(:log(:binary(value_of(a), "%", :number(2))), value_of([a, b][rng.below(2)]))
+      else => :choose(below(a, 1), [:set(:plain(a), :number(1))], [:set(:plain(a), :number(0))])
     })
   }
 
-  turn.insert(rng.below(turn.size + 1), add(1, 1, 1))
+  turn.insert(rng.below(turn.size + 1), add(b, b, 1))
   Sample {
-    recovery: if rng.below(3) == 0 { [:assert(:binary(a, "!=", :number(1)))] } else { [] },
-    body: [:set(:plain(3), :number(2)), :checkpoint, :repeat(below(1, 3 + rng.below(4)), turn)],
+    recovery: if rng.below(3) == 0 {
+      [:assert(:binary(value_of(a), "!=", :number(1)))]
+    } else {
+      []
+    },
+    body: [:set(:plain(w), :number(2)), :checkpoint, :repeat(below(b, 3 + rng.below(4)), turn)],
   }
 }
 
 // Returns a condition on one or two lasting cells, which holds at first.
 fn random_rule(edit rng: random.Rng) -> Formula {
-  a = Formula.read(:plain(0))
-  b = Formula.read(:plain(1))
   slot = Formula.read(:log(:number(rng.below(2))))
   match rng.below(5) {
-    0 => :opposite(a)
-    1 => :binary(a, "<", b)
-    2 => :binary(a, "==", slot)
-    3 => :binary(:binary(slot, "+", :number(1)), "==", b)
-    else => :opposite(:read(:log(:binary(a, "%", :number(2)))))
+    0 => :opposite(value_of(a))
+    1 => :binary(value_of(a), "<", value_of(b))
+    2 => :binary(value_of(a), "==", slot)
+    3 => :binary(:binary(slot, "+", :number(1)), "==", value_of(b))
+    else => :opposite(:read(:log(:binary(value_of(a), "%", :number(2)))))
   }
 }
 
@@ -224,7 +230,7 @@ fn random_rule(edit rng: random.Rng) -> Formula {
 // writes that break and mend them may have any number of restart points between them.
 pub fn guarded_sample(seed: u64) -> Sample {
   var rng = random.new(seed), recovery = List<Line>(), body = List<Line>()
-  if rng.below(4) == 0 { recovery.push(add(formulas.spare, formulas.spare, 1)) }
+  if rng.below(4) == 0 { recovery.push(add(spare, spare, 1)) }
   for _ in 0..1 + rng.below(2) {
     var rule = random_rule(edit rng)
     if rng.below(2) == 0 {
@@ -233,9 +239,9 @@ pub fn guarded_sample(seed: u64) -> Sample {
 
     recovery.append(match rng.below(6) {
       0 => [:repeat(:opposite(rule), [])]
-      1 => [:set(:plain(3), :binary(:number(1), "/", rule))]
+      1 => [:set(:plain(w), :binary(:number(1), "/", rule))]
       2 => [:choose(rule, [], [:assert(:truth(false))])]
-      3 => [:set(:plain(3), rule), :assert(:read(:plain(3)))]
+      3 => [:set(:plain(w), rule), :assert(value_of(w))]
       else => [:assert(rule)]
     })
   }
@@ -244,11 +250,11 @@ pub fn guarded_sample(seed: u64) -> Sample {
     var writes = List<Line>()
     for _ in 0..1 + rng.below(2) {
       writes.push(match rng.below(6) {
-        0 | 1 => :set(:plain(0), :number(rng.below(2)))
-        2 => add(1, rng.below(2), 1)
-        3 => :set(:log(:number(rng.below(2))), :read(:plain(0)))
+        0 | 1 => :set(:plain(a), :number(rng.below(2)))
+        2 => add(b, [a, b][rng.below(2)], 1)
+        3 => :set(:log(:number(rng.below(2))), value_of(a))
         4 => :set(:log(:number(rng.below(2))), :number(rng.below(2)))
-        else => add(formulas.spare, formulas.spare, 1)
+        else => add(spare, spare, 1)
       })
     }
 
@@ -259,7 +265,7 @@ pub fn guarded_sample(seed: u64) -> Sample {
     })
   }
 
-  if rng.below(4) == 0 { body = [:repeat(below(3, 2), body[..3] + [add(3, 3, 1)])] }
+  if rng.below(4) == 0 { body = [:repeat(below(w, 2), body[..3] + [add(w, w, 1)])] }
   Sample { recovery, body }
 }
 
@@ -273,7 +279,7 @@ pub fn tearing_sample(seed: u64) -> Sample {
   start = if rng.below(2) == 0 { sample(seed) } else { longer_sample(seed) }
   var recovery = scaled(start.recovery, unit)
   if rng.below(3) == 0 {
-    rest = Formula.binary(:read(:plain(rng.below(3))), "%", :number(unit))
+    rest = Formula.binary(value_of([a, b, spare][rng.below(3)]), "%", :number(unit))
     recovery.push(:assert(:binary(rest, "<=", :number(1))))
   }
 
@@ -316,8 +322,8 @@ fn block_text(lines: [Line]) -> Text {
 }
 
 pub fn Sample.source(self) -> Text {
-  "lasting a{@type_of(0)}; lasting b{@type_of(1)} = 1; lasting spare{@type_of(formulas.spare)} may differ; "
-    + "working w; lasting log[2]{@type_of(formulas.log_start)}; working buffer[2]\n"
+  "lasting a{@type_of(a)}; lasting b{@type_of(b)} = 1; lasting spare{@type_of(spare)} may differ; "
+    + "working w; lasting log[2]{@type_of(log_start)}; working buffer[2]\n"
     + "recover \{\n{block_text(@recovery)}}\n{block_text(@body)}"
 }
 
@@ -459,7 +465,7 @@ pub fn Sample.fails_with(self, cuts: [Int]) -> Bool {
   normal = @run([])
   outcome = @run(cuts)
   outcome.trouble is not none
-    or any cell, value in outcome.cells { cell != formulas.spare and value != normal.cells[cell] }
+    or any cell, value in outcome.cells { cell != spare and value != normal.cells[cell] }
 }
 
 // Tries every way of adding up to `more` cuts, with no shortcuts.
