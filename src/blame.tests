@@ -1,41 +1,14 @@
 import random
-import ./diagnoses { Diagnosis, diagnose }
+import ./blame_tests/helpers { blamed, diagnose_alone, each_failure }
+import ./diagnoses { Diagnosis }
 import ./failures { Failure }
 import ./memory { Cell, Entry }
 import ./model
 import ./parser
-import ./recoveries { Recoveries }
 import ./runs { Run }
-import ./search
-import ./traces { entry_text }
 import ./trials { Trials }
-import ./verdicts { Baseline, Symptom }
+import ./verdicts { Baseline }
 import ./writes { writes_by_section }
-
-fn diagnose_alone(baseline: Baseline, run: Run, symptom: Symptom) -> Diagnosis {
-  var recoveries = Recoveries(baseline)
-  diagnose(Failure(baseline, run, symptom), edit recoveries)
-}
-
-// Returns each blame for a run's failure, with the cells and values that it's about.
-fn blamed(source: Str, cuts: [Int], max_steps: runs.StepLimit = 100) -> List<Text> {
-  baseline = Baseline(parser.parse(source), max_steps)
-  script = baseline.script
-  run = baseline.run(cuts)
-  expect run.cuts.size == cuts.size
-  symptom = baseline.symptom(run) else panic("the run should fail")
-  diagnose_alone(baseline, run, symptom).blames.map(blame => match blame {
-    :repeated(first, again) =>
-      "repeated {entry_text(script, first.entry)} as {entry_text(script, again.entry)}"
-    :retried(first) => "retried {entry_text(script, first.entry)}"
-    :surviving(actual) => "surviving {entry_text(script, actual.entry)}"
-    :missed(expected) => "missed {entry_text(script, expected.entry)}"
-    :changed(expected, actual) =>
-      "changed {entry_text(script, expected.entry)} to {entry_text(script, actual.entry)}"
-    :extra(actual) => "extra {entry_text(script, actual.entry)}"
-    :torn(tear) => "torn {entry_text(script, tear.write.entry)}"
-  })
-}
 
 test "a doubled record is blamed, and a harmless repeat isn't" {
   source = `lasting log[2]; lasting n; lasting on; on = 1; log[n] = 7 * on; n += 1`
@@ -573,30 +546,13 @@ test "every blame is true of the runs, and a wrong ending always has one" {
     + model.draw(500, model.tearing_sample)
     + model.draw(500, model.guarded_sample)
   for sample in samples {
-    baseline = Baseline(parser.parse(sample.source()), model.max_steps) catch _ { continue }
-    for cuts in search.search(baseline, 2).failing {
-      // Someone may replay a failure with another cut after it.
-      for run in [baseline.run(cuts), baseline.run(cuts + [1])] {
-        symptom = baseline.symptom(run) else continue
-        diagnosis = diagnose_alone(baseline, run, symptom)
-        reference = baseline.run(run.cut_positions()[..diagnosis.reference_cuts])
-        expect baseline.symptom(reference) is none
-        expect run.stop is not none or not diagnosis.blames.is_empty()
-        for blame in diagnosis.blames { expect is_true_of(blame, run, reference) }
-      }
-    }
+    each_failure(sample.source(), :found_and_longer(2), model.max_steps, (failure, diagnosis) => {
+      reference = failure.shorter_run(diagnosis.reference_cuts)
+      expect failure.baseline.symptom(reference) is none
+      expect failure.run.stop is not none or not diagnosis.blames.is_empty()
+      for blame in diagnosis.blames { expect is_true_of(blame, failure.run, reference) }
+    })
   }
-}
-
-// Returns every list of one or two cuts that a run of this script gets to.
-fn short_cut_lists(baseline: Baseline) -> List<List<Int>> {
-  var lists = List<List<Int>>()
-  for first in 0..=baseline.normal.steps.size {
-    lists.push([first])
-    for second in 0..=baseline.run([first]).steps_since_cut { lists.push([first, second]) }
-  }
-
-  lists
 }
 
 test "a write is blamed whenever the failure wouldn't happen without the writes that a cut left" {
@@ -607,22 +563,21 @@ test "a write is blamed whenever the failure wouldn't happen without the writes 
     + model.draw(1_000, model.varied_sample)
     + model.draw(500, model.tearing_sample)
   for sample in samples {
-    baseline = Baseline(parser.parse(sample.source()), model.max_steps) catch _ { continue }
     is_safe_if_undone = not sample.undoing_writes().can_fail([], 2)
-    for cuts in short_cut_lists(baseline) {
-      run = baseline.run(cuts)
-      symptom = baseline.symptom(run) else continue
+    each_failure(sample.source(), :all_up_to_two, model.max_steps, (failure, diagnosis) => {
+      Failure { baseline, run, .. } = failure
 
       // If a cut one step sooner goes back to the same place, only that step's write sets it apart.
+      cuts = run.cut_positions()
       last = cuts.size - 1
       sooner = baseline.run(cuts[..last] + [max(cuts[last] - 1, 0)])
       is_safe_if_sooner =
         sooner.cuts[last].section == run.cuts[last].section and baseline.symptom(sooner) is none
       if is_safe_if_undone or is_safe_if_sooner {
-        expect not diagnose_alone(baseline, run, symptom).blames.is_empty()
+        expect not diagnosis.blames.is_empty()
         if run.stop is not none { stopped += 1 }
       }
-    }
+    })
   }
 
   expect stopped >= 1_000
@@ -636,25 +591,18 @@ test "a write is blamed if a cut makes recovery fail, and a later cut would get 
     + model.draw(1_000, model.varied_sample)
     + model.draw(300, model.tearing_sample)
   for sample in samples {
-    baseline = Baseline(parser.parse(sample.source()), model.max_steps) catch _ { continue }
-    var recoveries = Recoveries(baseline)
-    for cuts in search.search(baseline, 1).failing {
+    each_failure(sample.source(), :found(1), model.max_steps, (failure, diagnosis) => {
+      cuts = failure.run.cut_positions()
       earlier = cuts[..cuts.size - 1]
       is_mended_later = any later in cuts[earlier.size]..=sample.run(earlier).steps {
         sample.recovers(earlier + [later])
       }
 
-      if sample.recovers(cuts) or not is_mended_later { continue }
+      if sample.recovers(cuts) or not is_mended_later { return }
 
-      run = baseline.run(cuts)
-      symptom = baseline.symptom(run) else panic("it failed")
-      diagnosis = diagnose(Failure(baseline, run, symptom), edit recoveries)
       expect not diagnosis.blames.is_empty()
-
-      // What the earlier failures have found out changes nothing, so `run` agrees with `check`.
-      expect diagnosis == diagnose_alone(baseline, run, symptom)
       if earlier.is_empty() { single += 1 } else { double += 1 }
-    }
+    })
   }
 
   expect single >= 1_000 and double >= 300
@@ -730,6 +678,12 @@ fn with_idle_counter(source: Str, seed: u64) -> Text {
   "working kept\n{text}"
 }
 
+fn expect_idle_counter_unblamed(failure: Failure, diagnosis: Diagnosis) {
+  for blame in diagnosis.blames {
+    expect failure.baseline.script.variables[blame.variable()].name is not "idle" | "echo"
+  }
+}
+
 test "a variable with no bearing on the failure is never blamed" {
   set_time_limit(120s)
   var failures = 0
@@ -737,17 +691,11 @@ test "a variable with no bearing on the failure is never blamed" {
     + model.draw(400, model.varied_sample)
     + model.draw(60, model.guarded_sample)
   for seed, sample in samples {
-    script = parser.parse(with_idle_counter(sample.source(), u64(seed)))
-    baseline = Baseline(script, 100) catch _ { continue }
-    for cuts in short_cut_lists(baseline) {
-      run = baseline.run(cuts)
-      symptom = baseline.symptom(run) else continue
+    source = with_idle_counter(sample.source(), u64(seed))
+    each_failure(source, :all_up_to_two, 100, (failure, diagnosis) => {
+      expect_idle_counter_unblamed(failure, diagnosis)
       failures += 1
-      for blame in diagnose_alone(baseline, run, symptom).blames {
-        name = script.variables[blame.write().entry.cell.variable].name
-        expect name is not "idle" | "echo"
-      }
-    }
+    })
   }
 
   expect failures >= 1_000
@@ -759,17 +707,10 @@ test "nor is one whose writes are torn" {
   for seed, sample in model.draw(150, model.sample) {
     source = with_idle_counter(sample.source(), u64(seed))
       .replace("lasting idle", "lasting idle: u16{[" = 255", " high first = 255"][seed % 2]}")
-    baseline = Baseline(parser.parse(source), 100) catch _ { continue }
-    for cuts in short_cut_lists(baseline) {
-      run = baseline.run(cuts)
-      symptom = baseline.symptom(run) else continue
-      if writes.tears_in(run, Set.of([VariableId(1)])).is_empty() { continue }
-
-      failures += 1
-      for blame in diagnose_alone(baseline, run, symptom).blames {
-        expect baseline.script.variables[blame.variable()].name is not "idle" | "echo"
-      }
-    }
+    each_failure(source, :all_up_to_two, 100, (failure, diagnosis) => {
+      expect_idle_counter_unblamed(failure, diagnosis)
+      if not writes.tears_in(failure.run, Set.of([VariableId(1)])).is_empty() { failures += 1 }
+    })
   }
 
   expect failures >= 300
@@ -790,18 +731,16 @@ test "the limit on steps doesn't change which variables are blamed, unless a run
   set_time_limit(120s)
   var failures = 0
   for seed, sample in model.draw(1_000, model.longer_sample) {
-    script = parser.parse(with_idle_counter(sample.source(), u64(seed)))
-    roomy = Baseline(script, 200) catch _ { continue }
-    for cuts in search.search(roomy, 1).failing {
-      run = roomy.run(cuts)
-      if run.is_out_of_steps() { continue }
+    source = with_idle_counter(sample.source(), u64(seed))
+    each_failure(source, :found(1), 200, (failure, diagnosis) => {
+      Failure { baseline, run, symptom, .. } = failure
+      if run.is_out_of_steps() { return }
 
-      symptom = roomy.symptom(run) else panic("it failed")
-      tight = Baseline(script, tightest_limit(roomy, cuts))
-      expect diagnose_alone(tight, run, symptom).blames.map(blame => blame.variable())
-        == diagnose_alone(roomy, run, symptom).blames.map(blame => blame.variable())
+      tight = Baseline(baseline.script, tightest_limit(baseline, run.cut_positions()))
+      expect diagnose_alone(Failure(tight, run, symptom)).blames.map(blame => blame.variable())
+        == diagnosis.blames.map(blame => blame.variable())
       failures += 1
-    }
+    })
   }
 
   expect failures >= 1_000
@@ -837,23 +776,17 @@ test "without loops, a missed write is never made, and an extra one is never mad
   for sample in model.draw(6_000, model.longer_sample) + model.draw(6_000, model.varied_sample) {
     source = sample.source()
     if source.contains("while") { continue }
-    baseline = Baseline(parser.parse(source), model.max_steps) catch _ { continue }
-    for cuts in search.search(baseline, 0).failing {
-      run = baseline.run(cuts)
-      for blame in diagnose_alone(
-        baseline,
-        run,
-        baseline.symptom(run) else panic("it failed"),
-      ).blames {
+    each_failure(source, :found(0), model.max_steps, (failure, diagnosis) => {
+      for blame in diagnosis.blames {
         match blame {
-          :missed(expected) => expect not run.ever_makes(expected)
-          :extra(actual) => expect not baseline.normal.ever_makes(actual)
+          :missed(expected) => expect not failure.run.ever_makes(expected)
+          :extra(actual) => expect not failure.baseline.normal.ever_makes(actual)
           else => continue
         }
 
         checked += 1
       }
-    }
+    })
   }
 
   expect checked >= 1_000
@@ -889,21 +822,21 @@ test "in a loop whose values recur, a repeat is one write too many, and a miss o
   set_time_limit(120s)
   var endings = 0, stops = 0
   for sample in model.draw(1_000, model.cycling_sample) {
-    baseline = Baseline(parser.parse(sample.source()), 100)
-    normal = baseline.normal
-    for cuts in search.search(baseline, 0).failing {
-      run = baseline.run(cuts)
-      blames = diagnose_alone(baseline, run, baseline.symptom(run) else panic("it failed")).blames
+    normal = Baseline(parser.parse(sample.source()), 100).normal
+    each_failure(sample.source(), :found(0), 100, (failure, diagnosis) => {
+      run = failure.run
+      blames = diagnosis.blames
       expect not blames.is_empty()
       if run.stop is none {
         expect blames.all(blame => is_borne_out(blame, run, normal))
         endings += 1
       } else if normal.machine.lasting.get(Cell { variable: VariableId(0), index: 0 }) != 1 {
         // Recovery objects to a value that the normal run goes on to replace.
-        expect blames.all(blame => blame is :missed(write) and write.position >= cuts[0])
+        cut = run.cuts[0].after_steps
+        expect blames.all(blame => blame is :missed(write) and write.position >= cut)
         stops += 1
       }
-    }
+    })
   }
 
   expect endings >= 1_000 and stops >= 300
@@ -959,15 +892,13 @@ test "if no write is torn, types change no blame" {
       .replace("lasting b", "lasting b: i16 high first")
       .replace("lasting spare", "lasting spare: i32")
       .replace("lasting log[2]", "lasting log[2]: i16")
-    baseline = Baseline(parser.parse(typed), 100) catch _ { continue }
-    for cuts in short_cut_lists(baseline) {
-      run = baseline.run(cuts)
-      if baseline.symptom(run) is none or run.is_out_of_steps() { continue }
-      if not run.cuts.any(cut => cut.interrupted is not none) { continue }
+    each_failure(typed, :all_up_to_two, 100, (failure, _) => {
+      run = failure.run
+      if run.is_out_of_steps() or run.cuts.all(cut => cut.interrupted is none) { return }
 
-      expect blamed(typed, cuts) == blamed(plain, whole_cuts(run) else continue)
+      expect blamed(typed, run.cut_positions()) == blamed(plain, whole_cuts(run) else return)
       compared += 1
-    }
+    })
   }
 
   expect compared >= 1_000
@@ -1029,17 +960,13 @@ test "a repeat hides no earlier extra write that has a bearing, and makes none u
   sources = List.filled_by(1_000, seed => flagged_script(u64(seed)))
     + model.draw(1_000, model.longer_sample).map(sample => sample.source())
   for source in sources {
-    baseline = Baseline(parser.parse(source), 100) catch _ { continue }
-    for cuts in search.search(baseline, 1).failing {
-      run = baseline.run(cuts)
-      symptom = baseline.symptom(run) else panic("it failed")
-      Diagnosis { reference_cuts, blames } = diagnose_alone(baseline, run, symptom)
-      reference = baseline.run(cuts[..reference_cuts])
-      failure = Failure(baseline, run, symptom)
-      variables = failure.suspects
-      bearing = Trials(failure, reference)
-      for write in blames.flat_map(blame => unexpected_before(blame, run, reference, variables)) {
-        if bearing.have_bearing(Set.of([write.entry.cell.variable])) {
+    each_failure(source, :found(1), 100, (failure, diagnosis) => {
+      Failure { run, suspects, .. } = failure
+      Diagnosis { reference_cuts, blames } = diagnosis
+      reference = failure.shorter_run(reference_cuts)
+      trials = Trials(failure, reference)
+      for write in blames.flat_map(blame => unexpected_before(blame, run, reference, suspects)) {
+        if trials.have_bearing(Set.of([write.entry.cell.variable])) {
           expect blames.any(blame => blame.write().step.statement == write.step.statement)
           named += 1
         }
@@ -1048,7 +975,7 @@ test "a repeat hides no earlier extra write that has a bearing, and makes none u
       if reference_cuts == 0 and not source.contains("while") {
         expect not blames.any(blame => blame is :extra(write) and reference.ever_makes(write))
       }
-    }
+    })
   }
 
   expect named >= 300

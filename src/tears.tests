@@ -1,24 +1,7 @@
 // Checks the blame for torn writes against the model, on random scripts.
-import ./diagnoses { Diagnosis, diagnose }
+import ./blame_tests/helpers { each_failure }
+import ./diagnoses { Diagnosis }
 import ./model
-import ./parser
-import ./recoveries { Recoveries }
-
-// Calls `check` for each failure of these scripts that has one or two cuts, and one inside a write.
-fn each_failure(samples: [model.Sample], check: fn(model.Sample, Run, Diagnosis)) {
-  for sample in samples {
-    baseline = Baseline(parser.parse(sample.source()), model.max_steps) catch _ { continue }
-    var recoveries = Recoveries(baseline)
-    for first in 0..=baseline.normal.steps.size {
-      for second in -1..=baseline.run([first]).steps_since_cut {
-        run = baseline.run(if second < 0 { [first] } else { [first, second] })
-        if run.cuts.all(cut => cut.interrupted is none) { continue }
-        symptom = baseline.symptom(run) else continue
-        check(sample, run, diagnose(Failure(baseline, run, symptom), edit recoveries))
-      }
-    }
-  }
-}
 
 fn Diagnosis.tears(self) -> List<Tear> {
   @blames.filter_map(culprit => if culprit is :torn(tear) { tear } else { none })
@@ -36,21 +19,24 @@ fn around(run: Run, index: Int) -> List<List<Int>> {
 test "a write that's called torn left that value, and is called nothing else" {
   set_time_limit(120s)
   var named = 0
-  each_failure(model.draw(300, model.tearing_sample), (sample, run, diagnosis) => {
-    for tear in diagnosis.tears() {
-      Cell { variable, index } = tear.write.entry.cell
-      cell = Int(variable) + index
-      left = sample.cells_after(run.cut_positions()[..=tear.cut])[cell]
-      whole = around(run, tear.cut).map(cuts => sample.cells_after(cuts)[cell])
-      expect left == tear.write.entry.value and not whole.has(left)
-      expect whole == [tear.before, tear.after]
-      expect diagnosis.blames.all(
-        culprit => culprit is :torn(_)
-          or culprit.write().step.statement != tear.write.step.statement
-      )
-      named += 1
-    }
-  })
+  for sample in model.draw(300, model.tearing_sample) {
+    each_failure(sample.source(), :all_up_to_two, model.max_steps, (failure, diagnosis) => {
+      run = failure.run
+      for tear in diagnosis.tears() {
+        Cell { variable, index } = tear.write.entry.cell
+        cell = Int(variable) + index
+        left = sample.cells_after(run.cut_positions()[..=tear.cut])[cell]
+        whole = around(run, tear.cut).map(cuts => sample.cells_after(cuts)[cell])
+        expect left == tear.write.entry.value and not whole.has(left)
+        expect whole == [tear.before, tear.after]
+        expect diagnosis.blames.all(
+          culprit => culprit is :torn(_)
+            or culprit.write().step.statement != tear.write.step.statement
+        )
+        named += 1
+      }
+    })
+  }
 
   expect named >= 1_000
 }
@@ -59,16 +45,19 @@ test "a tear is named if the run would pass with the old value or the new" {
   set_time_limit(120s)
   var brought_about = 0
   samples = model.draw(700, model.tearing_sample) + model.draw(300, model.typed_sample)
-  each_failure(samples, (sample, run, diagnosis) => {
-    last = run.cuts.size - 1
-    left = sample.cells_after(run.cut_positions())
-    whole = around(run, last)
-    is_torn = whole.all(cuts => sample.cells_after(cuts) != left)
-    if is_torn and whole.any(cuts => not sample.fails_with(cuts)) {
-      expect diagnosis.tears().any(tear => tear.cut == last)
-      brought_about += 1
-    }
-  })
+  for sample in samples {
+    each_failure(sample.source(), :all_up_to_two, model.max_steps, (failure, diagnosis) => {
+      run = failure.run
+      last = run.cuts.size - 1
+      left = sample.cells_after(run.cut_positions())
+      whole = around(run, last)
+      is_torn = whole.all(cuts => sample.cells_after(cuts) != left)
+      if is_torn and whole.any(cuts => not sample.fails_with(cuts)) {
+        expect diagnosis.tears().any(tear => tear.cut == last)
+        brought_about += 1
+      }
+    })
+  }
 
   expect brought_about >= 400
 }

@@ -1,8 +1,6 @@
 // Checks that a trial which isn't run would have shown nothing, by running it.
+import ./blame_tests/helpers { each_failure }
 import ./model
-import ./parser
-import ./search
-import ./verdicts { Baseline }
 
 // Returns a sample that has to take a lock, so that most of its cuts make it hang.
 fn with_lock(source: Str, in_recovery: Bool) -> Text {
@@ -57,17 +55,15 @@ test "a trial is only left out if it would make no difference" {
   })
 
   for source in sources {
-    baseline = Baseline(parser.parse(source), model.max_steps) catch _ { continue }
-    for cuts in search.search(baseline, 1).failing {
-      failure = Failure.after(baseline, cuts) else panic("it failed")
-      for shared in 0..cuts.size {
-        passing = baseline.run(cuts[..shared])
+    each_failure(source, :found(1), model.max_steps, (failure, _) => {
+      for shared in 0..failure.run.cuts.size {
+        passing = failure.shorter_run(shared)
         var trials = Trials(failure, passing)
         for variable in trials.lasting_suspects.keys() {
           left_out += expect_none_is_missed(edit trials, Set.of([variable]))
         }
       }
-    }
+    })
   }
 
   expect left_out >= 10_000
