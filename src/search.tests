@@ -44,16 +44,16 @@ test "every run with up to two cuts ends as it does in the model" (seed: u64) {
   expect_runs_as_in_model(model.sample(seed))
 }
 
-test "so does every such run of a script whose writes can be torn" (seed: u64) {
+test "runs with up to two cuts end as in the model, if writes can be torn" (seed: u64) {
   expect_runs_as_in_model(model.tearing_sample(seed))
 }
 
-test "so does every such run from first values that are set" (seed: u64) {
+test "runs with up to two cuts end as in the model, from first values that are set" (seed: u64) {
   sample = each(model.sample(seed), model.typed_sample(seed), model.tearing_sample(seed))
   expect_runs_as_in_model(sample.with_settings(seed))
 }
 
-test "so does every such run of a script that uses the whole language" {
+test "runs with up to two cuts end as in the model, whatever part of the language they use" {
   set_time_limit(120s)
   var troubles = Set<Trouble?>()
   for sample in model.draw(1_000, model.varied_sample) + model.draw(500, model.typed_sample) {

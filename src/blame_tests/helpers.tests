@@ -4,10 +4,11 @@ import ../diagnoses { Diagnosis, diagnose }
 import ../failures { Failure }
 import ../parser
 import ../recoveries { Recoveries }
-import ../runs { StepLimit }
+import ../runs { Run, StepLimit }
 import ../search
 import ../traces { entry_text }
 import ../verdicts { Baseline }
+import ../writes { Write, writes_by_section }
 
 // Diagnoses a failure as `run` does, with nothing learned from any other.
 pub fn diagnose_alone(failure: Failure) -> Diagnosis {
@@ -83,4 +84,13 @@ pub fn each_failure(
     if failure.run.machine.is_recovering { expect diagnosis == diagnose_alone(failure) }
     check(failure, diagnosis)
   }
+}
+
+// Returns whether the run makes the same write from the same statement, at any time.
+pub fn ever_makes(run: Run, write: Write) -> Bool {
+  writes_by_section(run, Set.of([write.entry.cell.variable])).any(section => {
+    section.any(
+      other => other.step.statement == write.step.statement and other.entry == write.entry
+    )
+  })
 }
