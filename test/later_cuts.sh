@@ -3,7 +3,7 @@
 # Each script is compared with one that fails at as many cuts, in the same way, but after `recover`,
 # where no later cut is looked for. It takes about twice as long, and the rest is for noise.
 set -eu
-. "$(dirname "$0")/timing.sh"
+. "$(dirname "$0")/helpers.sh"
 
 turns=${1:-400}
 max_steps=${2:-2300}

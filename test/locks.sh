@@ -2,7 +2,7 @@
 # A script that hangs on a stale lock is reported in a few times as long as one that asserts that
 # the lock is free. It takes some 3 times as long, and the rest of the allowance is for noise.
 set -eu
-. "$(dirname "$0")/timing.sh"
+. "$(dirname "$0")/helpers.sh"
 
 turns=${1:-500}
 max_steps=${2:-3100}
