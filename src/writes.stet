@@ -34,7 +34,8 @@ pub fn WriteTracker.new() -> WriteTracker { WriteTracker {} }
 
 // Calls `take_effect` with each write to these variables that a step makes lasting: its own, even
 // if that's only a byte, or those of the task that it commits. It never gets an abandoned task's.
-pub fn WriteTracker.follow(
+// It's inline because it runs for every step of several runs, for each failure.
+pub inline fn WriteTracker.follow(
   edit self,
   position: Int,
   step: Step,
